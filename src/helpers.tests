@@ -1,0 +1,6 @@
+import time { Date }
+
+// Tests count days from the start of 2027, so that day 1 is 2027-01-01.
+pub fn day(number: Int) -> Date {
+  Date { year: 2027, month: 1, day: 1 }.plus_days(number - 1) else panic("it's near 2027")
+}

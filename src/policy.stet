@@ -1,0 +1,17 @@
+// What the finance team decides: when a resource is idle, how long its owner has to react, and how
+// often they may ask for more time.
+import json { Json }
+
+// The upper bound is the length of the calendar, from the year 0 to 9999.
+pub type Days = Int where 1 <= it <= 3_652_425
+
+// A measure of one day's usage, in whatever unit its metric has.
+pub type Amount = F64 where it >= 0.0, "can't be negative"
+
+// With no thresholds, no amount of use would ever count.
+pub type Thresholds = Map<Text, Amount> where not it.is_empty(), "needs at least one metric"
+
+// A resource is idle when no metric has been above its threshold for `idle_days` in a row.
+pub data Idleness { idle_days: Days, thresholds: Thresholds }
+
+pub Idleness is Json

@@ -1,0 +1,79 @@
+// Decides from daily readings whether a resource is in use, idle, or not measured enough to tell.
+import json { Json }
+import time { Date }
+import ./policy { Amount, Days, Idleness }
+
+pub data Reading { date: Date, metrics: Map<Text, Amount> }
+
+pub type Activity = active | idle | unmeasured
+
+// Consecutive days, including both ends.
+data Span { first: Date, last: Date }
+
+pub type History {
+  last_used: Date? = none,
+  measured: Span? = none,  // The latest unbroken run of days that have a full reading.
+}
+
+pub History is Json
+
+fn Reading.shows_use(self, idleness: Idleness) -> Bool {
+  idleness.thresholds.any((metric, threshold) => {
+    @metrics.get(metric) is some(amount) and amount > threshold
+  })
+}
+
+// A reading of today isn't full, because the resource may still be used before the day ends.
+fn Reading.is_full(self, idleness: Idleness, today: Date) -> Bool {
+  @date < today and idleness.thresholds.all((metric, _) => @metrics.has(metric))
+}
+
+// Adds a resource's readings, which may be late, repeated or in any order, and judges it.
+pub fn History.observe(
+  edit self,
+  readings: [Reading],
+  idleness: Idleness,
+  today: Date,
+) -> Activity {
+  var has_new_use = false
+  for reading in readings {
+    is_latest = if @last_used is some(last) { reading.date > last } else { true }
+    if is_latest and reading.shows_use(idleness) {
+      @last_used = reading.date
+      has_new_use = true
+    }
+  }
+
+  full = readings.filter(reading => reading.is_full(idleness, today))
+  @measured = extended(@measured, full.map(reading => reading.date).sorted())
+
+  // Use that's reported late still has to restart the process, however long ago it was.
+  if has_new_use or @was_used_within(idleness.idle_days, today) { return :active }
+  if @was_measured_for(idleness.idle_days, today) { :idle } else { :unmeasured }
+}
+
+fn History.was_used_within(self, days: Days, today: Date) -> Bool {
+  @last_used is some(date) and time.days_between(date, today) <= days
+}
+
+fn History.was_measured_for(self, days: Days, today: Date) -> Bool {
+  @measured is some(span)
+    and time.days_between(span.last, today) == 1
+    and time.days_between(span.first, today) >= days
+}
+
+// Returns the latest unbroken run among the days of `known` and the ascending `dates`.
+fn extended(known: Span?, dates: [Date]) -> Span? {
+  earliest = dates.first() else return known
+  var span = known else Span { first: earliest, last: earliest }
+  for date in dates {
+    if time.days_between(span.last, date) > 1 { span.first = date }
+    if date > span.last { span.last = date }
+  }
+
+  for date in reverse dates {
+    if time.days_between(date, span.first) == 1 { span.first = date }
+  }
+
+  span
+}

@@ -1,0 +1,67 @@
+import ./helpers { day }
+
+fn three_days() -> Idleness {
+  Idleness { idle_days: 3, thresholds: Map.of_pairs([("cpu", 2.0), ("network", 10.0)]) }
+}
+
+fn reading(on: Int, cpu: Amount = 0.0, network: Amount = 0.0) -> Reading {
+  Reading { date: day(on), metrics: Map.of_pairs([("cpu", cpu), ("network", network)]) }
+}
+
+fn quiet(days: [Int]) -> List<Reading> { days.map(on => reading(on)) }
+
+fn judge(readings: [Reading], today: Int) -> Activity {
+  var history = History {}
+  history.observe(readings, three_days(), day(today))
+}
+
+test "a resource is idle after enough quiet days, in any order" {
+  expect judge([], 4) == :unmeasured
+  expect judge(quiet([2, 3]), 4) == :unmeasured
+  expect judge(quiet([1, 2, 3]), 4) == :idle
+  expect judge(quiet([3, 1, 2, 1]), 4) == :idle
+}
+
+test "any one metric above its threshold is real use" {
+  expect judge(quiet([1, 2]) + [reading(3, cpu: 2.0, network: 10.0)], 4) == :idle
+  expect judge(quiet([1, 2]) + [reading(3, cpu: 2.1)], 4) == :active
+  expect judge(quiet([1, 2]) + [reading(3, network: 11.0)], 4) == :active
+}
+
+test "a quiet reading doesn't cancel a busy one of the same day" {
+  expect judge([reading(2, cpu: 9.0)] + quiet([1, 2, 3]), 4) == :active
+}
+
+test "a missing day or a missing metric isn't idleness" {
+  expect judge(quiet([1, 2, 4, 5]), 6) == :unmeasured
+  expect judge(quiet([1, 2, 3]), 5) == :unmeasured
+  partial = Reading { date: day(3), metrics: Map.of_pairs([("cpu", 0.0)]) }
+  expect judge(quiet([1, 2]) + [partial], 4) == :unmeasured
+}
+
+test "today's reading can show use, but not idleness" {
+  expect judge(quiet([2, 3, 4]), 4) == :unmeasured
+  expect judge(quiet([1, 2, 3, 4]), 4) == :idle
+  expect judge(quiet([1, 2, 3]) + [reading(4, cpu: 9.0)], 4) == :active
+}
+
+test "use keeps a resource active for the idle period, even if it's reported again" {
+  var history = History {}
+  busy = reading(1, cpu: 9.0)
+  expect history.observe([busy], three_days(), day(2)) == :active
+  expect history.observe(quiet([2, 3]), three_days(), day(4)) == :active
+  expect history.observe([busy, reading(4)], three_days(), day(5)) == :idle
+}
+
+test "use that's reported late makes a resource active for one run" {
+  var history = History {}
+  expect history.observe(quiet([1, 2, 3, 4, 5]), three_days(), day(6)) == :idle
+  expect history.observe([reading(1, cpu: 9.0), reading(6)], three_days(), day(7)) == :active
+  expect history.observe(quiet([7]), three_days(), day(8)) == :idle
+}
+
+test "a gap is mended by sending the missing days" {
+  var history = History {}
+  expect history.observe(quiet([1, 4]), three_days(), day(5)) == :unmeasured
+  expect history.observe(quiet([3, 5]), three_days(), day(6)) == :idle
+}
