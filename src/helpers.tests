@@ -1,6 +1,17 @@
 import time { Date }
+import ./staff { Change, Departure, Person, Position }
 
 // Tests count days from the start of 2027, so that day 1 is 2027-01-01.
 pub fn day(number: Int) -> Date {
   Date { year: 2027, month: 1, day: 1 }.plus_days(number - 1) else panic("it's near 2027")
+}
+
+pub fn joined(person: Person, manager: Person? = none) -> Change {
+  :joined(Position { person, manager })
+}
+
+pub fn moved(person: Person, manager: Person?) -> Change { :moved(Position { person, manager }) }
+
+pub fn left(person: Person, successor: Person? = none) -> Change {
+  :left(Departure { person, successor })
 }
