@@ -1,4 +1,5 @@
 import time { Date }
+import ./policy { Idleness, Policy }
 import ./staff { Change, Departure, Person, Position }
 
 // Tests count days from the start of 2027, so that day 1 is 2027-01-01.
@@ -14,4 +15,16 @@ pub fn moved(person: Person, manager: Person?) -> Change { :moved(Position { per
 
 pub fn left(person: Person, successor: Person? = none) -> Change {
   :left(Departure { person, successor })
+}
+
+// A resource is idle after 2 days, stopped 3 days after its warning, and deleted 4 days after that.
+pub fn short_policy() -> Policy {
+  idleness = Idleness { idle_days: 2, thresholds: Map.of_pairs([("cpu", 2.0)]) }
+  Policy {
+    kinds: Map.of_pairs([("server", idleness)]),
+    warning_days: 3,
+    final_notice_days: 4,
+    snooze_days: 5,
+    max_snoozes: 2,
+  }
 }

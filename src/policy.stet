@@ -1,6 +1,7 @@
 // What the finance team decides: when a resource is idle, how long its owner has to react, and how
 // often they may ask for more time.
 import json { Json }
+import ./staff { Person }
 
 // The upper bound is the length of the calendar, from the year 0 to 9999.
 pub type Days = Int where 1 <= it <= 3_652_425
@@ -14,4 +15,13 @@ pub type Thresholds = Map<Text, Amount> where not it.is_empty(), "needs at least
 // A resource is idle when no metric has been above its threshold for `idle_days` in a row.
 pub data Idleness { idle_days: Days, thresholds: Thresholds }
 
-pub Idleness is Json
+pub data Policy {
+  kinds: Map<Text, Idleness>,
+  warning_days: Days,       // from the warning to stopping
+  final_notice_days: Days,  // from stopping to deletion
+  snooze_days: Days,
+  max_snoozes: Size,
+  fallback_owner: Person? = none,
+}
+
+pub Policy is Json
