@@ -84,11 +84,8 @@ pub fn Progress.advance(
   if group is :stop and not notice.is_final {
     @deadline = @deadline_after(policy.final_notice_days, today)
     @notice = Notice { to, is_final: true }
-    was_stopped = replace(edit @is_stopped, true)
-    return Step {
-      message: Message { to, kind: :final_notice, deadline: @deadline },
-      action: if was_stopped { none } else { :stop },
-    }
+    @is_stopped = true
+    return Step { message: Message { to, kind: :final_notice, deadline: @deadline }, action: :stop }
   }
 
   Step { action: if group is :delete { :delete } else { none } }

@@ -32,10 +32,10 @@ test "a late run skips no stage" {
   expect progress.pass("ann", 300) == told("ann", :final_notice, 304, :stop)
 }
 
-test "a new owner gets both notices in full, while the resource stays stopped" {
+test "a new owner gets both notices in full, even if the resource was already stopped" {
   var progress = stopped_on_day_4()
   expect progress.pass("bob", 8) == told("bob", :warning, 11)
-  expect progress.pass("bob", 11) == told("bob", :final_notice, 15)
+  expect progress.pass("bob", 11) == told("bob", :final_notice, 15, :stop)
   expect progress.pass("bob", 14) == Step {}
   expect progress.pass("bob", 15) == Step { action: :delete }
 }
