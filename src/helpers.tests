@@ -1,6 +1,8 @@
 import time { Date }
+import ./feed { Attachment, Cost, Resource, ResourceId }
 import ./policy { Idleness, Policy }
 import ./staff { Change, Departure, Person, Position }
+import ./usage { Reading }
 
 // Tests count days from the start of 2027, so that day 1 is 2027-01-01.
 pub fn day(number: Int) -> Date {
@@ -27,4 +29,16 @@ pub fn short_policy() -> Policy {
     snooze_days: 5,
     max_snoozes: 2,
   }
+}
+
+pub fn server(id: ResourceId, owner: Person? = "ann", monthly_cost: Cost = 10) -> Resource {
+  Resource { id, kind: "server", monthly_cost, owner }
+}
+
+pub fn attached(resource: ResourceId, needs: ResourceId) -> Attachment {
+  Attachment { resource, needs }
+}
+
+pub fn cpu_reading(on: Int, is_busy: Bool) -> Reading {
+  Reading { date: day(on), metrics: Map.of_pairs([("cpu", if is_busy { 50.0 } else { 0.5 })]) }
 }

@@ -1,0 +1,75 @@
+// One run's input, and the checks that it has to pass before anything is decided from it.
+import json { Json }
+import time { Date }
+import ./links { Link }
+import ./policy { Policy }
+import ./staff { Change, Person }
+import ./usage { Reading }
+
+pub type ResourceId = distinct Text
+pub type Money = Decimal(2)
+pub type Cost = Money where it >= 0, "can't be negative"
+
+pub data Resource { id: ResourceId, kind: Text, monthly_cost: Cost, owner: Person? = none }
+pub data Attachment { resource: ResourceId, needs: ResourceId }
+
+// The resources and attachments are all that exist today, and the rest is news since the last run.
+// The attachments have no default, because forgetting them would leave needed resources exposed.
+pub data Feed {
+  resources: List<Resource>,
+  attachments: List<Attachment>,
+  usage: Map<ResourceId, List<Reading>> = Map(),
+  staff_changes: List<Change> = [],
+}
+
+pub Feed is Json
+
+pub type InvalidFeed =
+  | listed_twice(ResourceId)
+  | unknown_kind(ResourceId)
+  | attached_but_not_listed(ResourceId)
+  | usage_in_future(ResourceId)
+  | total_cost_too_large
+
+// The resources of a feed that passed its checks, by their positions in it.
+pub data Inventory { positions: Map<ResourceId, Size>, links: List<Link> }
+
+pub fn Feed.index(self, policy: Policy, today: Date) -> Inventory {
+  @check_kinds_and_costs(policy)
+  for id, readings in @usage {
+    if readings.any(reading => reading.date > today) { fail InvalidFeed.usage_in_future(id) }
+  }
+
+  positions = find_positions(@resources)
+  Inventory { positions, links: find_links(@attachments, positions) }
+}
+
+fn Feed.check_kinds_and_costs(self, policy: Policy) {
+  var total: Money = 0
+  for resource in @resources {
+    if not policy.kinds.has(resource.kind) { fail InvalidFeed.unknown_kind(resource.id) }
+    total = total.checked_add(resource.monthly_cost) else fail InvalidFeed.total_cost_too_large
+  }
+}
+
+fn find_positions(resources: [Resource]) -> Map<ResourceId, Size> {
+  var positions = Map<ResourceId, Size>()
+  for at, resource in resources {
+    if positions.has(resource.id) { fail InvalidFeed.listed_twice(resource.id) }
+    positions[resource.id] = at
+  }
+
+  positions
+}
+
+// An attachment to something unlisted isn't skipped, because that something may be in use.
+fn find_links(attachments: [Attachment], positions: Map<ResourceId, Size>) -> List<Link> {
+  var links = List<Link>()
+  for Attachment { resource, needs } in attachments {
+    dependent = positions.get(resource) else fail InvalidFeed.attached_but_not_listed(resource)
+    needed = positions.get(needs) else fail InvalidFeed.attached_but_not_listed(needs)
+    links.push(Link { dependent, needed })
+  }
+
+  links
+}
