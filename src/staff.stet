@@ -19,6 +19,8 @@ pub type Staff { employees: Map<Person, Employee> = Map() }
 
 pub Staff is Json
 
+pub fn Staff.new() -> Staff { Staff {} }
+
 pub fn Staff.is_present(self, person: Person) -> Bool {
   @employees.get(person) is some(employee) and not employee.has_left
 }

@@ -17,6 +17,8 @@ pub type History {
 
 pub History is Json
 
+pub fn History.new() -> History { History {} }
+
 fn Reading.shows_use(self, idleness: Idleness) -> Bool {
   idleness.thresholds.any((metric, threshold) => {
     @metrics.get(metric) is some(amount) and amount > threshold

@@ -1,0 +1,115 @@
+import ./feed { Attachment }
+import ./helpers { attached, cpu_reading, day, joined, left, server, short_policy }
+import ./staff { NeverJoined }
+
+// Runs a tracker one day at a time, starting on day 1. News in `feed` is cleared after each run.
+data Company { tracker: Tracker, feed: Feed, today: Int = 0 }
+
+fn Company.new(resources: [Resource], attachments: [Attachment] = []) -> Company {
+  staff_changes = [joined("ann", "meg"), joined("bob", "meg"), joined("meg")]
+  Company { tracker: Tracker(), feed: Feed { resources, attachments, staff_changes } }
+}
+
+// Runs the next day with a reading of yesterday, and lists what's due as "DAY RESOURCE WHAT".
+fn Company.next(edit self, busy: [ResourceId] = [], unmeasured: [ResourceId] = []) -> List<Text> {
+  @today += 1
+  for resource in @feed.resources {
+    if unmeasured.has(resource.id) { continue }
+    @feed.usage.get_or_insert(resource.id, []).push(cpu_reading(@today - 1, busy.has(resource.id)))
+  }
+
+  decisions = @tracker.run(short_policy(), @feed, day(@today))
+  @feed = Feed { resources: @feed.resources, attachments: @feed.attachments }
+  var due = List<Text>()
+  for outcome in decisions.outcomes {
+    prefix = "{@today} {outcome.resource.id}"
+    if outcome.step.message is some(message) {
+      due.push("{prefix} {message.kind.name} {message.to}")
+    }
+
+    if outcome.step.action is some(action) { due.push("{prefix} {action.name}") }
+  }
+
+  due
+}
+
+fn Company.through(edit self, last_day: Int, busy: [ResourceId] = []) -> Text {
+  var due = List<Text>()
+  while @today < last_day { due.append(@next(busy)) }
+  due.join(", ")
+}
+
+test "an idle resource is warned, stopped, and proposed for deletion until it's gone" {
+  var company = Company([server("a")])
+  expect company.through(10)
+    == "2 a warning ann, 5 a final_notice ann, 5 a stop, 9 a delete, 10 a delete"
+  company.feed.resources.clear()
+  expect company.through(12) == ""
+}
+
+test "what an active resource needs is spared, while an idle one that shares it goes" {
+  var company = Company(
+    [server("web"), server("disk"), server("backup"), server("stale")],
+    [attached("web", "disk"), attached("disk", "backup"), attached("stale", "disk")],
+  )
+  expect company.through(9, busy: ["web"])
+    == "2 stale warning ann, 5 stale final_notice ann, 5 stale stop, 9 stale delete"
+}
+
+test "real use on the last day restarts the process, also for what the resource needs" {
+  var company = Company([server("a"), server("b")], [attached("a", "b")])
+  _ = company.through(8)
+  expect company.through(9, busy: ["a"])
+    == "9 a withdrawal ann, 9 a start, 9 b withdrawal ann, 9 b start"
+  expect company.through(13) == "11 a warning ann, 11 b warning ann"
+}
+
+test "attaching an active resource rescues one that's due for deletion" {
+  var company = Company([server("web"), server("disk")])
+  _ = company.through(9, busy: ["web"])
+  company.feed.attachments.push(attached("web", "disk"))
+  expect company.through(20, busy: ["web"]) == "10 disk withdrawal ann, 10 disk start"
+}
+
+test "when an owner leaves, the group waits until their manager has had full notice" {
+  var company = Company([server("a"), server("b", "bob")], [attached("a", "b")])
+  _ = company.through(8)
+  company.feed.staff_changes.push(left("ann"))
+  expect company.through(16)
+    == "9 a warning meg, 12 a final_notice meg, 12 a stop, 16 a delete, 16 b delete"
+}
+
+test "a group with a member that nobody answers for stays where it is" {
+  var company = Company([server("a"), server("b", none)], [attached("a", "b")])
+  expect company.through(20) == ""
+}
+
+test "a missing reading holds the group until it arrives" {
+  var company = Company([server("a"), server("b")], [attached("a", "b")])
+  _ = company.through(8)
+  expect company.next(unmeasured: ["a"]).is_empty()
+  company.feed.usage["a"] = [cpu_reading(8, false)]
+  expect company.through(10) == "10 a delete, 10 b delete"
+}
+
+test "a resource that drops out of the feed needs fresh notice when it's back" {
+  var company = Company([server("a")])
+  _ = company.through(7)
+  company.feed.resources.clear()
+  _ = company.through(8)
+  company.feed.resources.push(server("a"))
+  expect company.through(12) == "10 a warning ann"
+}
+
+test "a run that's refused changes nothing" {
+  var company = Company([server("a")])
+  _ = company.through(4)
+  was = copy company.tracker
+  expect company.tracker.run(short_policy(), company.feed, day(each(3, 4))) fails NotAfterLastRun {
+    last_run: day(4),
+  }
+
+  company.feed.staff_changes = [left("ann"), left("anne")]
+  expect company.next() fails NeverJoined { person: "anne" }
+  expect company.tracker == was
+}
