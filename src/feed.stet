@@ -13,6 +13,11 @@ pub type Cost = Money where it >= 0, "can't be negative"
 pub data Resource { id: ResourceId, kind: Text, monthly_cost: Cost, owner: Person? = none }
 pub data Attachment { resource: ResourceId, needs: ResourceId }
 
+pub type Reply = snooze(Snooze)
+pub data Snooze { resource: ResourceId, from: Person }
+
+pub Reply is Json { tag = :member("type") }
+
 // The resources and attachments are all that exist today, and the rest is news since the last run.
 // The attachments have no default, because forgetting them would leave needed resources exposed.
 pub data Feed {
@@ -20,6 +25,7 @@ pub data Feed {
   attachments: List<Attachment>,
   usage: Map<ResourceId, List<Reading>> = Map(),
   staff_changes: List<Change> = [],
+  replies: List<Reply> = [],
 }
 
 pub Feed is Json

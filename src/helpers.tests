@@ -1,5 +1,5 @@
 import time { Date }
-import ./feed { Attachment, Cost, Resource, ResourceId }
+import ./feed { Attachment, Cost, Reply, Resource, ResourceId, Snooze }
 import ./policy { Idleness, Policy }
 import ./staff { Change, Departure, Person, Position }
 import ./usage { Reading }
@@ -42,3 +42,5 @@ pub fn attached(resource: ResourceId, needs: ResourceId) -> Attachment {
 pub fn cpu_reading(on: Int, is_busy: Bool) -> Reading {
   Reading { date: day(on), metrics: Map.of_pairs([("cpu", if is_busy { 50.0 } else { 0.5 })]) }
 }
+
+pub fn snooze(resource: ResourceId, from: Person) -> Reply { :snooze(Snooze { resource, from }) }

@@ -91,6 +91,19 @@ pub fn Progress.advance(
   Step { action: if group is :delete { :delete } else { none } }
 }
 
+// Puts off the next stage. A member of the group that's still to be warned gets the time on top of
+// its warning, or else the group would pay for a snooze and gain nothing.
+pub fn Progress.snooze(edit self, policy: Policy, today: Date) {
+  due = if @notice is none {
+    @deadline_after(policy.warning_days, today)
+  } else {
+    later_of(@deadline, today)
+  }
+
+  @deadline = add_days(due, policy.snooze_days)
+  @snoozes_used += 1
+}
+
 // A new notice never brings forward a date that has been promised.
 fn Progress.deadline_after(self, days: Days, today: Date) -> Date {
   later_of(@deadline, add_days(today, days))

@@ -5,6 +5,7 @@ import time { Date }
 import ./cases { Case, Outcome, Record }
 import ./feed { Feed, Resource, ResourceId }
 import ./policy { Policy }
+import ./replies { Answer }
 import ./staff { Staff }
 import ./stages { Progress }
 import ./usage { History }
@@ -19,8 +20,9 @@ pub Tracker is Json
 
 pub data NotAfterLastRun { last_run: Date }
 
-// `outcomes` has one item for each of the feed's resources, in the same order.
-pub data Decisions { outcomes: List<Outcome> }
+// `outcomes` has one item for each of the feed's resources, in the same order, and `answers` has
+// one for each reply.
+pub data Decisions { outcomes: List<Outcome>, answers: List<Answer> }
 
 pub fn Tracker.new() -> Tracker { Tracker { staff: Staff() } }
 
@@ -33,12 +35,13 @@ pub fn Tracker.run(edit self, policy: Policy, feed: Feed, today: Date) -> Decisi
   var staff = @staff
   for change in feed.staff_changes { staff.apply(change) }
 
-  listed = feed.resources.map(resource => @open_case(resource, staff, policy, feed, today))
+  var listed = feed.resources.map(resource => @open_case(resource, staff, policy, feed, today))
   grouping = cases.group(listed, inventory.links)
+  answers = replies.answer(edit listed, feed.replies, inventory, grouping, policy, today)
   outcomes = cases.escalate(listed, grouping, policy, today)
 
   self = Tracker { last_run: today, staff, records: @records_after(listed, outcomes) }
-  Decisions { outcomes }
+  Decisions { outcomes, answers }
 }
 
 // Brings a resource's record up to date with its usage and its owner.

@@ -1,5 +1,5 @@
 import ./feed { Attachment }
-import ./helpers { attached, cpu_reading, day, joined, left, server, short_policy }
+import ./helpers { attached, cpu_reading, day, joined, left, server, short_policy, snooze }
 import ./staff { NeverJoined }
 
 // Runs a tracker one day at a time, starting on day 1. News in `feed` is cleared after each run.
@@ -21,6 +21,10 @@ fn Company.next(edit self, busy: [ResourceId] = [], unmeasured: [ResourceId] = [
   decisions = @tracker.run(short_policy(), @feed, day(@today))
   @feed = Feed { resources: @feed.resources, attachments: @feed.attachments }
   var due = List<Text>()
+  for answer in decisions.answers {
+    if answer.refused is some(reason) { due.push("{@today} refused {reason.name}") }
+  }
+
   for outcome in decisions.outcomes {
     prefix = "{@today} {outcome.resource.id}"
     if outcome.step.message is some(message) {
@@ -112,4 +116,74 @@ test "a run that's refused changes nothing" {
   company.feed.staff_changes = [left("ann"), left("anne")]
   expect company.next() fails NeverJoined { person: "anne" }
   expect company.tracker == was
+}
+
+test "a snooze puts off the next stage for the whole group" {
+  var company = Company([server("a"), server("b", "bob")], [attached("a", "b")])
+  _ = company.through(2)
+  company.feed.replies = [snooze("b", "bob")]
+  expect company.through(10) == "10 a final_notice ann, 10 a stop, 10 b final_notice bob, 10 b stop"
+  company.feed.replies = [snooze("a", "ann")]
+  expect company.through(19) == "19 a delete, 19 b delete"
+}
+
+test "a snooze still counts once deletion has been proposed" {
+  var company = Company([server("a")])
+  _ = company.through(11)
+  company.feed.replies = [snooze("a", "ann")]
+  expect company.through(17) == "17 a delete"
+}
+
+test "only the owner of a resource that has a notice can snooze it" {
+  var company = Company([server("a")])
+  company.feed.replies = [snooze("a", "ann"), snooze("a", "bob"), snooze("b", "ann")]
+  expect company.through(2)
+    == "1 refused nothing_to_snooze, 1 refused not_the_owner, 1 refused unknown_resource, "
+      + "2 a warning ann"
+  company.feed.replies = [snooze("a", "ann")]
+  expect company.through(3, busy: ["a"]) == "3 refused nothing_to_snooze, 3 a withdrawal ann"
+}
+
+// Both snoozes are used on day 3, so a and b are to be stopped on day 15.
+fn out_of_snoozes() -> Company {
+  var company = Company([server("a"), server("b")], [attached("a", "b")])
+  _ = company.through(2)
+  company.feed.replies = [snooze("a", "ann"), snooze("a", "ann"), snooze("a", "ann")]
+  expect company.through(3) == "3 refused no_snoozes_left"
+  company
+}
+
+test "a new owner gets the time that was granted, but no new snoozes" {
+  var company = out_of_snoozes()
+  company.feed.resources[0].owner = "bob"
+  expect company.through(4) == "4 a warning bob"
+  company.feed.replies = [snooze("a", "bob")]
+  expect company.through(14) == "5 refused no_snoozes_left"
+}
+
+test "splitting a group or adding to it earns no snoozes" {
+  var company = out_of_snoozes()
+  company.feed.resources.push(server("c"))
+  company.feed.attachments = [attached("c", "a")]
+  expect company.through(5) == "5 c warning ann"
+  company.feed.replies = [snooze("b", "ann"), snooze("c", "ann")]
+  expect company.through(6) == "6 refused no_snoozes_left, 6 refused no_snoozes_left"
+}
+
+test "dropping out of the feed earns no snoozes" {
+  var company = out_of_snoozes()
+  company.feed = Feed { resources: [], attachments: [] }
+  _ = company.through(4)
+  company.feed.resources.push(server("a"))
+  expect company.through(6) == "6 a warning ann"
+  company.feed.replies = [snooze("a", "ann")]
+  expect company.through(7) == "7 refused no_snoozes_left"
+}
+
+test "real use refills the allowance" {
+  var company = out_of_snoozes()
+  _ = company.through(4, busy: ["a"])
+  expect company.through(6) == "6 a warning ann, 6 b warning ann"
+  company.feed.replies = [snooze("a", "ann")]
+  expect company.through(13) == ""
 }
