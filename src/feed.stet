@@ -13,8 +13,9 @@ pub type Cost = Money where it >= 0, "can't be negative"
 pub data Resource { id: ResourceId, kind: Text, monthly_cost: Cost, owner: Person? = none }
 pub data Attachment { resource: ResourceId, needs: ResourceId }
 
-pub type Reply = snooze(Snooze)
+pub type Reply = snooze(Snooze) | hand_over(HandOver)
 pub data Snooze { resource: ResourceId, from: Person }
+pub data HandOver { resource: ResourceId, from: Person, to: Person }
 
 pub Reply is Json { tag = :member("type") }
 

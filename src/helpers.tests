@@ -1,5 +1,5 @@
 import time { Date }
-import ./feed { Attachment, Cost, Reply, Resource, ResourceId, Snooze }
+import ./feed { Attachment, Cost, HandOver, Reply, Resource, ResourceId, Snooze }
 import ./policy { Idleness, Policy }
 import ./staff { Change, Departure, Person, Position }
 import ./usage { Reading }
@@ -44,3 +44,7 @@ pub fn cpu_reading(on: Int, is_busy: Bool) -> Reading {
 }
 
 pub fn snooze(resource: ResourceId, from: Person) -> Reply { :snooze(Snooze { resource, from }) }
+
+pub fn hand_over(resource: ResourceId, from: Person, to: Person) -> Reply {
+  :hand_over(HandOver { resource, from, to })
+}

@@ -1,11 +1,16 @@
 // Owners' replies to their notices. A bad reply is refused by itself, and doesn't stop the run.
 import time { Date }
-import ./cases { Case, Grouping }
-import ./feed { Inventory, Reply, ResourceId }
+import ./cases { Case, Grouping, Transfer }
+import ./feed { HandOver, Inventory, Reply, ResourceId, Snooze }
 import ./policy { Policy }
-import ./staff { Person }
+import ./staff { Person, Staff }
 
-pub type Refusal = unknown_resource | not_the_owner | nothing_to_snooze | no_snoozes_left
+pub type Refusal =
+  | unknown_resource
+  | not_the_owner
+  | nothing_to_snooze
+  | no_snoozes_left
+  | recipient_not_on_staff
 
 pub data Answer { reply: Reply, refused: Refusal? }
 
@@ -15,6 +20,7 @@ pub fn answer(
   replies: [Reply],
   inventory: Inventory,
   grouping: Grouping,
+  staff: Staff,
   policy: Policy,
   today: Date,
 ) -> List<Answer> {
@@ -24,11 +30,15 @@ pub fn answer(
     var refused: Refusal? = none
     {
       match reply {
-        :snooze(request) => {
-          at = find_owned(cases, inventory, request.resource, request.from)
+        :snooze(Snooze { resource, from }) => {
+          at = find_owned(cases, inventory, resource, from)
           has_notice = cases[at].record.progress.notice is not none
           if grouping.is_spared[at] or not has_notice { fail Refusal.nothing_to_snooze }
           snooze_group(edit cases, members[grouping.groups[at]], policy, today)
+        }
+        :hand_over(HandOver { resource, from, to }) => {
+          at = find_owned(cases, inventory, resource, from)
+          hand_over(edit cases[at], to, staff)
         }
       }
     } catch Refusal(reason) {
@@ -61,4 +71,12 @@ fn snooze_group(edit cases: [Case], members: [Size], policy: Policy, today: Date
   }
 
   for at in members { cases[at].record.progress.snooze(policy, today) }
+}
+
+fn hand_over(edit case: Case, to: Person, staff: Staff) {
+  if not staff.is_present(to) { fail Refusal.recipient_not_on_staff }
+
+  case.owner = to
+  case.record.transfer = Transfer { listed_owner: case.resource.owner, to }
+  case.record.progress.follow_owner(to)
 }

@@ -37,7 +37,7 @@ pub fn Tracker.run(edit self, policy: Policy, feed: Feed, today: Date) -> Decisi
 
   var listed = feed.resources.map(resource => @open_case(resource, staff, policy, feed, today))
   grouping = cases.group(listed, inventory.links)
-  answers = replies.answer(edit listed, feed.replies, inventory, grouping, policy, today)
+  answers = replies.answer(edit listed, feed.replies, inventory, grouping, staff, policy, today)
   outcomes = cases.escalate(listed, grouping, policy, today)
 
   self = Tracker { last_run: today, staff, records: @records_after(listed, outcomes) }
@@ -56,7 +56,13 @@ fn Tracker.open_case(
   var record = @records.get(resource.id) else Record { history: History(), progress: Progress() }
   idleness = policy.kinds.get(resource.kind) else panic("the feed's kinds were checked")
   activity = record.history.observe(feed.usage.get(resource.id) else [], idleness, today)
-  owner = staff.find_responsible(resource.owner, policy.fallback_owner)
+
+  if record.transfer is some(transfer) and transfer.listed_owner != resource.owner {
+    record.transfer = none
+  }
+
+  named = record.transfer?.to else resource.owner
+  owner = staff.find_responsible(named, policy.fallback_owner)
   record.progress.follow_owner(owner)
   Case { resource, record, activity, owner }
 }
@@ -70,7 +76,7 @@ fn Tracker.records_after(self, listed: [Case], outcomes: [Outcome]) -> Map<Resou
   // A resource can drop out of the feed for a while, as when it moves between accounts. It mustn't
   // come back with fresh snoozes, and since nobody was watching it, it needs fresh notice.
   for id, record in @records {
-    if records.has(id) or record.progress == Progress() { continue }
+    if records.has(id) or (record.progress == Progress() and record.transfer is none) { continue }
     var unlisted = record
     unlisted.progress.follow_owner(none)
     records[id] = unlisted

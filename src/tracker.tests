@@ -1,5 +1,7 @@
 import ./feed { Attachment }
-import ./helpers { attached, cpu_reading, day, joined, left, server, short_policy, snooze }
+import ./helpers {
+  attached, cpu_reading, day, hand_over, joined, left, server, short_policy, snooze,
+}
 import ./staff { NeverJoined }
 
 // Runs a tracker one day at a time, starting on day 1. News in `feed` is cleared after each run.
@@ -186,4 +188,38 @@ test "real use refills the allowance" {
   expect company.through(6) == "6 a warning ann, 6 b warning ann"
   company.feed.replies = [snooze("a", "ann")]
   expect company.through(13) == ""
+}
+
+test "a handover stands until the feed names another owner" {
+  var company = Company([server("a")])
+  _ = company.through(8)
+  company.feed.replies = [hand_over("a", "ann", "bob")]
+  expect company.through(12) == "9 a warning bob, 12 a final_notice bob, 12 a stop"
+  company.feed.resources[0].owner = "meg"
+  expect company.through(13) == "13 a warning meg"
+  company.feed.resources[0].owner = "ann"
+  expect company.through(14) == "14 a warning ann"
+}
+
+test "only the owner can hand a resource over, and only to someone on the staff" {
+  var company = Company([server("a")])
+  _ = company.through(2)
+  company.feed.staff_changes = [left("bob")]
+  company.feed.replies = [hand_over("a", "meg", "meg"), hand_over("a", "ann", "bob")]
+  expect company.through(3) == "3 refused not_the_owner, 3 refused recipient_not_on_staff"
+}
+
+test "handing a resource to yourself gains no time" {
+  var company = Company([server("a")])
+  _ = company.through(8)
+  company.feed.replies = [hand_over("a", "ann", "ann")]
+  expect company.through(9) == "9 a delete"
+}
+
+test "handing a resource back and forth earns no snoozes" {
+  var company = out_of_snoozes()
+  company.feed.replies = [hand_over("a", "ann", "bob"), hand_over("a", "bob", "ann")]
+  expect company.through(4) == "4 a warning ann"
+  company.feed.replies = [snooze("a", "ann")]
+  expect company.through(5) == "5 refused no_snoozes_left"
 }
