@@ -1,0 +1,141 @@
+// Arranges a run's decisions for the people who act on them. It decides nothing itself.
+import json { Json }
+import time { Date }
+import ./cases { Outcome, Status }
+import ./feed { Money, ResourceId }
+import ./policy { Policy }
+import ./replies { Answer }
+import ./staff { Person }
+import ./stages { Action, Message, NoticeKind }
+import ./tracker { Decisions }
+
+pub data Report {
+  date: Date,
+  notices: List<NoticeDue>,
+  actions: List<ActionDue>,
+  replies: List<Answer>,
+  groups: List<Group>,       // All the resources that aren't in use or needed.
+  needed: List<ResourceId>,  // These aren't in use, but something that is needs them.
+  monthly_cost: Totals,
+}
+
+pub Report is Json
+
+// One message, about all of a person's resources that have the same news.
+pub data NoticeDue {
+  to: Person,
+  kind: NoticeKind,
+  deadline: Date?,
+  resources: List<ResourceId>,
+  monthly_cost: Money,
+}
+
+// One action on one group.
+pub data ActionDue { action: Action, resources: List<ResourceId>, monthly_cost: Money }
+
+pub data Group {
+  status: Status,
+  resources: List<ResourceId>,
+  owners: List<Person>,
+  next_stage_on: Date?,
+  snoozes_left: Size,
+  monthly_cost: Money,
+}
+
+// Each resource is in exactly one of the first seven. `at_stake` adds up the four that are idle.
+pub data Totals {
+  in_use: Money,
+  needed: Money,
+  unmeasured: Money,
+  unowned: Money,
+  warned: Money,
+  stopped: Money,
+  deleting: Money,
+  at_stake: Money,
+}
+
+pub fn Report.new(decisions: Decisions, policy: Policy, today: Date) -> Report {
+  outcomes = decisions.outcomes
+  Report {
+    date: today,
+    notices: notices_due(outcomes),
+    actions: actions_due(outcomes),
+    replies: decisions.answers,
+    groups: describe_groups(outcomes, policy),
+    needed: ids(outcomes.filter(outcome => outcome.status is :needed)),
+    monthly_cost: add_up(outcomes),
+  }
+}
+
+fn notices_due(outcomes: [Outcome]) -> List<NoticeDue> {
+  var due = List<NoticeDue>()
+  for message, batch in outcomes.group_by(outcome => outcome.step.message) {
+    Message { to, kind, deadline } = message else continue
+    due.push(NoticeDue { to, kind, deadline, resources: ids(batch), monthly_cost: cost(batch) })
+  }
+
+  due
+}
+
+fn actions_due(outcomes: [Outcome]) -> List<ActionDue> {
+  var due = List<ActionDue>()
+  for (_, planned), batch in outcomes.group_by(outcome => (outcome.group, outcome.step.action)) {
+    action = planned else continue
+    due.push(ActionDue { action, resources: ids(batch), monthly_cost: cost(batch) })
+  }
+
+  due
+}
+
+fn describe_groups(outcomes: [Outcome], policy: Policy) -> List<Group> {
+  unspared = outcomes.filter(outcome => outcome.status is not :in_use | :needed)
+  unspared.group_by(outcome => outcome.group).map((_, members) => describe_group(members, policy))
+}
+
+fn describe_group(members: [Outcome], policy: Policy) -> Group {
+  most_used =
+    members.map(member => member.progress.snoozes_used).max() else panic("a group has a member")
+  Group {
+    status: members[0].status,
+    resources: ids(members),
+    owners: Set.of(members.filter_map(member => member.owner)).keys(),
+    next_stage_on: members.filter_map(member => deadline_for_next_stage(member)).max(),
+    snoozes_left: max(policy.max_snoozes - most_used, 0),  // The limit may have been lowered.
+    monthly_cost: cost(members),
+  }
+}
+
+// A member that's further along than its group doesn't hold up the group's next stage.
+fn deadline_for_next_stage(member: Outcome) -> Date? {
+  notice = try member.progress.notice
+  match member.status {
+    :warned if not notice.is_final => member.progress.deadline
+    :stopped => member.progress.deadline
+    else => none
+  }
+}
+
+fn add_up(outcomes: [Outcome]) -> Totals {
+  unowned = cost_with_status(outcomes, :unowned)
+  warned = cost_with_status(outcomes, :warned)
+  stopped = cost_with_status(outcomes, :stopped)
+  deleting = cost_with_status(outcomes, :deleting)
+  Totals {
+    in_use: cost_with_status(outcomes, :in_use),
+    needed: cost_with_status(outcomes, :needed),
+    unmeasured: cost_with_status(outcomes, :unmeasured),
+    unowned,
+    warned,
+    stopped,
+    deleting,
+    at_stake: unowned + warned + stopped + deleting,
+  }
+}
+
+fn cost_with_status(outcomes: [Outcome], status: Status) -> Money {
+  outcomes.sum(outcome => if outcome.status == status { outcome.resource.monthly_cost } else { 0 })
+}
+
+fn cost(outcomes: [Outcome]) -> Money { outcomes.sum(outcome => outcome.resource.monthly_cost) }
+
+fn ids(outcomes: [Outcome]) -> List<ResourceId> { outcomes.map(outcome => outcome.resource.id) }
