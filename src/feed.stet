@@ -38,6 +38,18 @@ pub type InvalidFeed =
   | usage_in_future(ResourceId)
   | total_cost_too_large
 
+pub InvalidFeed is Shown {
+  fn text(self) -> LogLine {
+    match self {
+      :listed_twice(id) => "{id} is listed twice"
+      :unknown_kind(id) => "{id} is of a kind that the policy doesn't have"
+      :attached_but_not_listed(id) => "{id} has an attachment, but isn't among the resources"
+      :usage_in_future(id) => "{id} has a usage reading that's dated after today"
+      :total_cost_too_large => "the costs are too large to add up"
+    }
+  }
+}
+
 // The resources of a feed that passed its checks, by their positions in it.
 pub data Inventory { positions: Map<ResourceId, Size>, links: List<Link> }
 

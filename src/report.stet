@@ -20,6 +20,8 @@ pub data Report {
 }
 
 pub Report is Json
+pub NoticeDue is Json
+pub ActionDue is Json
 
 // One message, about all of a person's resources that have the same news.
 pub data NoticeDue {

@@ -12,6 +12,10 @@ pub Change is Json { tag = :member("type") }
 // Skipping a misspelled departure would leave the warnings going to someone who has left.
 pub data NeverJoined { person: Person }
 
+pub NeverJoined is Shown {
+  fn text(self) -> LogLine { "{@person} can't move or leave without having joined" }
+}
+
 data Employee { manager: Person? = none, has_left: Bool = false, successor: Person? = none }
 
 // People stay here after they leave, because resources go on naming them.

@@ -19,6 +19,10 @@ pub data Step { message: Message? = none, action: Action? = none }
 
 pub data DeadlinePastCalendar {}
 
+pub DeadlinePastCalendar is Shown {
+  fn text(self) -> LogLine { "a deadline would fall after the year 9999" }
+}
+
 // The latest notice that the current owner was sent.
 pub data Notice { to: Person, is_final: Bool }
 

@@ -20,6 +20,12 @@ pub Tracker is Json
 
 pub data NotAfterLastRun { last_run: Date }
 
+pub NotAfterLastRun is Shown {
+  fn text(self) -> LogLine {
+    "the last run was on {@last_run}, so the next has to be on a later day"
+  }
+}
+
 // `outcomes` has one item for each of the feed's resources, in the same order, and `answers` has
 // one for each reply.
 pub data Decisions { outcomes: List<Outcome>, answers: List<Answer> }
