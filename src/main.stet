@@ -1,8 +1,10 @@
 // The command that drives the library: it reads a policy and a feed, prints the day's report as
 // JSON, and keeps the tracker in a folder.
 import cli
+import codec
 import io
 import json { Json }
+import sha256
 import system
 import time { Date }
 import ./feed { Feed }
@@ -23,7 +25,10 @@ Options is cli.Cli {
   feed as "FEED", state as "--state DIR", today as "--today DATE"
 }
 
-data Saved { tracker: Tracker }
+// The last report is kept because the tracker issues each notice only once, so running the same
+// command again would otherwise replace that report with an error.
+data Saved { tracker: Tracker, last_report: Printed? = none }
+data Printed { input_digest: Text, text: Text }
 
 Saved is Json { is_saved = true }
 
@@ -54,19 +59,33 @@ fn choose_day(options: Options) -> Date {
   today
 }
 
+fn Saved.report_for(edit self, policy_json: [u8], feed_json: [u8], today: Date) -> Text {
+  input_digest = codec.hex(sha256.sha256(policy_json)) + codec.hex(sha256.sha256(feed_json))
+  if @tracker.last_run == today
+      and @last_report is some(last)
+      and last.input_digest == input_digest {
+    return last.text
+  }
+
+  policy = parse<Policy>("policy", policy_json)
+  feed = parse<Feed>("feed", feed_json)
+  decisions = @tracker.run(policy, feed, today) catch e { fail Failure.refused("{e}") }
+  text = json.pretty(json.encode(Report(decisions, policy, today))) + "\n"
+  @last_report = Printed { input_digest, text }
+  text
+}
+
 fn run(options: Options) {
-  policy = parse<Policy>("policy", io.read(options.policy.path()))
-  feed = parse<Feed>("feed", io.read(options.feed.path()))
+  policy_json = io.read(options.policy.path())
+  feed_json = io.read(options.feed.path())
   folder = options.state.path()
   if not options.dry_run { io.make_folders(folder) }
   _lock: io.Lock? = if options.dry_run { none } else { io.lock("{folder}/") }
 
-  today = choose_day(options)
   var saved = load("{folder}/state.json")
-  decisions = saved.tracker.run(policy, feed, today) catch e { fail Failure.refused("{e}") }
 
   // Printing comes first, so that a notice that nobody saw never counts as given.
-  io.write_stdout(json.pretty(json.encode(Report(decisions, policy, today))) + "\n")
+  io.write_stdout(saved.report_for(policy_json, feed_json, choose_day(options)))
   if not options.dry_run { io.save("{folder}/state.json", json.encode(saved)) }
 }
 

@@ -101,3 +101,21 @@ test "a damaged state is refused, and left as it is" with scenarios {
 test "two runs at once act as if one ran after the other" with scenarios {
   with_tool(() => check_concurrent(on_day(2), on_day(each(2, 3))))
 }
+
+test "a repeated run prints the same report, but a second feed for the day is refused"
+    with scenarios {
+  with_tool(() => {
+    first = report_of(on_day(2))
+    expect first.notices.size == 1 and report_of(on_day(2)) == first
+    write_file("feed2", feed_json(2).replace("12.5", "13"))
+    expect run_command(on_day(2))
+      == error(1, "the last run was on 2020-01-02, so the next has to be on a later day")
+  })
+}
+
+test "whatever fails, the state is the old one or the new one" with scenarios {
+  with_tool(() => {
+    _ = report_of(on_day(2))
+    check_all_or_nothing(on_day(3), reads: ["{on_day(4)} --dry-run"])
+  })
+}
