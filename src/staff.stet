@@ -30,6 +30,8 @@ pub fn Staff.is_present(self, person: Person) -> Bool {
 }
 
 pub fn Staff.apply(edit self, change: Change) {
+  claim if succeeds and change is :left(departure) { not @is_present(departure.person) }
+
   match change {
     :joined(position) => @employees[position.person] = Employee { manager: position.manager }
     :moved(Position { person, manager }) => {
@@ -47,9 +49,18 @@ pub fn Staff.apply(edit self, change: Change) {
 // Returns the owner if they still work here. Otherwise it looks in the same way at their successor,
 // then at their manager, and last at the fallback.
 pub fn Staff.find_responsible(self, owner: Person?, fallback: Person?) -> Person? {
+  claim if result is some(person) { @is_present(person) }
+  claim if owner is some(person) and @is_present(person) { result == person }
+  claim if fallback is some(person) and @is_present(person) { result is not none }
+
   // The last one is tried first.
   var candidates: List<Person?> = [fallback, owner], tried = Set<Person>()
   while candidates.pop() is some(candidate) {
+    invariant if owner is some(named) and @is_present(named) { candidates.last() == some(owner) }
+    invariant if fallback is some(named) and @is_present(named) {
+      candidates.first() == some(fallback)
+    }
+
     person = candidate else continue
     employee = @employees.get(person) else continue
     if not employee.has_left { return person }

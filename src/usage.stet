@@ -30,6 +30,13 @@ fn Reading.is_full(self, idleness: Idleness, today: Date) -> Bool {
   @date < today and idleness.thresholds.all((metric, _) => @metrics.has(metric))
 }
 
+pub spec fn is_recent_use(reading: Reading, idleness: Idleness, today: Date) -> Bool {
+  today.day_number() - reading.date.day_number() <= idleness.idle_days
+    and any metric, threshold in idleness.thresholds {
+      reading.metrics.get(metric) is some(amount) and amount > threshold
+    }
+}
+
 // Adds a resource's readings, which may be late, repeated or in any order, and judges it.
 pub fn History.observe(
   edit self,
@@ -37,8 +44,15 @@ pub fn History.observe(
   idleness: Idleness,
   today: Date,
 ) -> Activity {
+  // A reading above a threshold within the idle period always makes the resource active.
+  claim if readings.any(reading => is_recent_use(reading, idleness, today)) { result is :active }
+
   var has_new_use = false
-  for reading in readings {
+  for at, reading in readings {
+    invariant every seen in readings[..at] {
+      if seen.shows_use(idleness) { @last_used is some(date) and date >= seen.date }
+    }
+
     is_latest = if @last_used is some(last) { reading.date > last } else { true }
     if is_latest and reading.shows_use(idleness) {
       @last_used = reading.date
