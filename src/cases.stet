@@ -37,11 +37,76 @@ pub fn group(cases: [Case], attached: [Link]) -> Grouping {
   Grouping { is_spared, groups }
 }
 
+pub spec fn is_spared(outcome: Outcome) -> Bool { outcome.status is :in_use | :needed }
+
+// What has to hold of a resource's outcome, given its progress before the run.
+pub spec fn is_fair(was: Progress, outcome: Outcome, policy: Policy, today: Date) -> Bool {
+  stages.acts_after_notice(was, outcome.step, outcome.owner, today)
+    and stages.gives_full_notice(was, outcome.progress, outcome.step, policy, today)
+    and (outcome.step.action == :delete) == (outcome.status is :deleting)
+    and if is_spared(outcome) {
+      outcome.progress == Progress() and outcome.step.action != :stop
+    } else {
+      stages.keeps_promises(was, outcome.progress)
+    }
+}
+
+spec fn follows_from(
+  case: Case,
+  spared: Bool,
+  readiness: Readiness,
+  outcome: Outcome,
+  policy: Policy,
+  today: Date,
+) -> Bool {
+  outcome.resource == case.resource
+    and outcome.owner == case.owner
+    and is_spared(outcome) == spared
+    and (spared or outcome.status == status_after(readiness))
+    and outcome.progress.snoozes_used <= case.record.progress.snoozes_used
+    and is_fair(case.record.progress, outcome, policy, today)
+}
+
 // Restarts the process for what's spared, and moves each other group on if all of it is ready.
 pub fn escalate(cases: [Case], grouping: Grouping, policy: Policy, today: Date) -> List<Outcome> {
+  proved require grouping.is_spared.size == cases.size, grouping.groups.size == cases.size
+  claim if succeeds { result.size == cases.size }
+  claim if succeeds {
+    every at, outcome in result {
+      outcome.resource == cases[at].resource
+        and outcome.owner == cases[at].owner
+        and is_spared(outcome) == grouping.is_spared[at]
+        and outcome.progress.snoozes_used <= cases[at].record.progress.snoozes_used
+        and is_fair(cases[at].record.progress, outcome, policy, today)
+    }
+  }
+
+  claim if succeeds {
+    every a in 0..cases.size {
+      every b in 0..cases.size {
+        grouping.is_spared[a]
+          or grouping.is_spared[b]
+          or grouping.groups[a] != grouping.groups[b]
+          or result[a].status == result[b].status
+      }
+    }
+  }
+
   readiness = readiness_of_groups(cases, grouping.groups, today)
   var outcomes = List<Outcome>()
   for at, case in cases {
+    invariant outcomes.size == at
+    invariant every done in 0..at {
+      follows_from(
+        cases[done],
+        grouping.is_spared[done],
+        readiness[grouping.groups[done]],
+        outcomes[done],
+        policy,
+        today,
+      )
+    }
+
     group = grouping.groups[at]
     outcomes.push(
       if grouping.is_spared[at] {
@@ -56,8 +121,19 @@ pub fn escalate(cases: [Case], grouping: Grouping, policy: Policy, today: Date) 
 }
 
 fn readiness_of_groups(cases: [Case], groups: [Size], today: Date) -> List<Readiness> {
+  proved require groups.size == cases.size
+  claim result.size == cases.size
+  claim every at, case in cases {
+    groups[at] < cases.size and Int(result[groups[at]]) <= Int(case.readiness(today))
+  }
+
   var least = List.filled(cases.size, Readiness.delete)
   for at, case in cases {
+    invariant least.size == cases.size
+    invariant every done in 0..at {
+      groups[done] < cases.size and Int(least[groups[done]]) <= Int(cases[done].readiness(today))
+    }
+
     own = case.readiness(today)
     if Int(own) < Int(least[groups[at]]) { least[groups[at]] = own }
   }
@@ -77,6 +153,9 @@ fn Case.spare(self, group: Size) -> Outcome {
 }
 
 fn Case.advance(self, group: Size, readiness: Readiness, policy: Policy, today: Date) -> Outcome {
+  proved require Int(readiness) <= Int(@readiness(today))
+  claim if succeeds { follows_from(self, false, readiness, result, policy, today) }
+
   var progress = @record.progress
   step = progress.advance(readiness, @owner, policy, today)
   status = status_after(readiness)

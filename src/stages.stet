@@ -38,6 +38,61 @@ pub Progress is Json
 
 pub fn Progress.new() -> Progress { Progress {} }
 
+// The owner holds a notice of this kind, and its deadline has come.
+pub spec fn has_run_out(progress: Progress, is_final: Bool, owner: Person?, today: Date) -> Bool {
+  progress.notice is some(notice)
+    and owner == notice.to
+    and notice.is_final == is_final
+    and progress.deadline is some(deadline)
+    and deadline <= today
+}
+
+// Whatever happened between the two gave no notice, shortened no wait and returned no snooze.
+pub spec fn is_no_sooner(was: Progress, now: Progress) -> Bool {
+  (now.notice is none or now.notice == was.notice) and keeps_promises(was, now)
+}
+
+pub spec fn keeps_promises(was: Progress, now: Progress) -> Bool {
+  now.snoozes_used >= was.snoozes_used
+    and if was.deadline is some(promised) {
+      now.deadline is some(deadline) and deadline >= promised
+    }
+}
+
+// A resource only comes to hold a notice by its being sent today, with the policy's full period. A
+// final notice also has to follow a warning to the same person that has run out, and comes with a
+// stop.
+pub spec fn gives_full_notice(
+  was: Progress,
+  now: Progress,
+  step: Step,
+  policy: Policy,
+  today: Date,
+) -> Bool {
+  notice = now.notice else return true
+  if was.notice == notice { return true }
+
+  message = step.message else return false
+  deadline = now.deadline else return false
+  days_given = deadline.day_number() - today.day_number()
+  message.to == notice.to
+    and message.deadline == deadline
+    and if notice.is_final {
+      message.kind is :final_notice
+        and days_given >= policy.final_notice_days
+        and has_run_out(was, false, notice.to, today)
+        and step.action == :stop
+    } else {
+      message.kind is :warning and days_given >= policy.warning_days
+    }
+}
+
+// A stop needs the owner's warning to have run out, and a deletion needs their final notice to.
+pub spec fn acts_after_notice(was: Progress, step: Step, owner: Person?, today: Date) -> Bool {
+  (step.action != :stop or has_run_out(was, false, owner, today))
+    and (step.action != :delete or has_run_out(was, true, owner, today))
+}
+
 // A notice only counts for the person that it was sent to.
 pub fn Progress.follow_owner(edit self, owner: Person?) {
   if @notice is some(notice) and owner != notice.to { @notice = none }
@@ -45,6 +100,8 @@ pub fn Progress.follow_owner(edit self, owner: Person?) {
 
 // For a resource that's in use, or needed by one that is.
 pub fn Progress.restart(edit self) -> Step {
+  claim self == Progress() and result.action != :stop and result.action != :delete
+
   step = Step {
     message: @notice.map(notice => Message { to: notice.to, kind: :withdrawal }),
     action: if @is_stopped { :start } else { none },
@@ -76,6 +133,12 @@ pub fn Progress.advance(
   policy: Policy,
   today: Date,
 ) -> Step {
+  proved require Int(group) <= Int(@readiness(true, owner, today))
+  claim if succeeds { acts_after_notice(old self, result, owner, today) }
+  claim if succeeds { gives_full_notice(old self, self, result, policy, today) }
+  claim keeps_promises(old self, self) and @snoozes_used == old @snoozes_used
+  claim if succeeds { (result.action == :delete) == (group is :delete) }
+
   if group is :unmeasured | :unowned { return Step {} }
 
   to = owner else panic("a group with an unowned member is unowned")
@@ -98,6 +161,9 @@ pub fn Progress.advance(
 // Puts off the next stage. A member of the group that's still to be warned gets the time on top of
 // its warning, or else the group would pay for a snooze and gain nothing.
 pub fn Progress.snooze(edit self, policy: Policy, today: Date) {
+  claim is_no_sooner(old self, self)
+  claim if succeeds { @snoozes_used == old @snoozes_used + 1 }
+
   due = if @notice is none {
     @deadline_after(policy.warning_days, today)
   } else {
@@ -118,5 +184,9 @@ fn later_of(promised: Date?, date: Date) -> Date {
 }
 
 fn add_days(date: Date, days: Days) -> Date {
+  claim if succeeds {
+    result.day_number() == date.day_number() + days and result > date
+  }
+
   date.plus_days(days) else fail DeadlinePastCalendar {}
 }
