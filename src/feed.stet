@@ -53,7 +53,29 @@ pub InvalidFeed is Shown {
 // The resources of a feed that passed its checks, by their positions in it.
 pub data Inventory { positions: Map<ResourceId, Size>, links: List<Link> }
 
+pub spec fn has_distinct_ids(resources: [Resource]) -> Bool {
+  every b in 0..resources.size {
+    every a in 0..b { resources[a].id != resources[b].id }
+  }
+}
+
+pub spec fn Feed.attaches(self, dependent: ResourceId, needed: ResourceId) -> Bool {
+  any attachment in @attachments {
+    attachment.resource == dependent and attachment.needs == needed
+  }
+}
+
 pub fn Feed.index(self, policy: Policy, today: Date) -> Inventory {
+  claim if succeeds { has_distinct_ids(@resources) }
+  claim if succeeds { links.are_within(result.links, @resources.size) }
+  claim if succeeds {
+    every a, dependent in @resources {
+      every b, needed in @resources {
+        if @attaches(dependent.id, needed.id) { result.links.has(Link { dependent: a, needed: b }) }
+      }
+    }
+  }
+
   @check_kinds_and_costs(policy)
   for id, readings in @usage {
     if readings.any(reading => reading.date > today) { fail InvalidFeed.usage_in_future(id) }
@@ -72,8 +94,19 @@ fn Feed.check_kinds_and_costs(self, policy: Policy) {
 }
 
 fn find_positions(resources: [Resource]) -> Map<ResourceId, Size> {
+  claim if succeeds {
+    every at, resource in resources { result.get(resource.id) == at }
+  }
+
+  claim if succeeds {
+    every _, at in result { at < resources.size }
+  }
+
   var positions = Map<ResourceId, Size>()
   for at, resource in resources {
+    invariant every done in 0..at { positions.get(resources[done].id) == done }
+    invariant every _, position in positions { position < at }
+
     if positions.has(resource.id) { fail InvalidFeed.listed_twice(resource.id) }
     positions[resource.id] = at
   }
@@ -83,12 +116,19 @@ fn find_positions(resources: [Resource]) -> Map<ResourceId, Size> {
 
 // An attachment to something unlisted isn't skipped, because that something may be in use.
 fn find_links(attachments: [Attachment], positions: Map<ResourceId, Size>) -> List<Link> {
-  var links = List<Link>()
+  claim if succeeds {
+    result.size == attachments.size and every at, link in result {
+      positions.get(attachments[at].resource) == link.dependent
+        and positions.get(attachments[at].needs) == link.needed
+    }
+  }
+
+  var found = List<Link>()
   for Attachment { resource, needs } in attachments {
     dependent = positions.get(resource) else fail InvalidFeed.attached_but_not_listed(resource)
     needed = positions.get(needs) else fail InvalidFeed.attached_but_not_listed(needs)
-    links.push(Link { dependent, needed })
+    found.push(Link { dependent, needed })
   }
 
-  links
+  found
 }

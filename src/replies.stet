@@ -4,6 +4,7 @@ import ./cases { Case, Grouping, Transfer }
 import ./feed { HandOver, Inventory, Reply, ResourceId, Snooze }
 import ./policy { Policy }
 import ./staff { Person, Staff }
+import ./stages
 
 pub type Refusal =
   | unknown_resource
@@ -13,6 +14,25 @@ pub type Refusal =
   | recipient_not_on_staff
 
 pub data Answer { reply: Reply, refused: Refusal? }
+
+// Replies can only buy time within the allowance, or pass a resource to someone who works here.
+pub spec fn is_allowed(was: Case, now: Case, staff: Staff, policy: Policy) -> Bool {
+  is_within_allowance(was, now, policy)
+    and (now.owner == was.owner or (now.owner is some(person) and staff.is_present(person)))
+}
+
+pub spec fn is_within_allowance(was: Case, now: Case, policy: Policy) -> Bool {
+  now.resource == was.resource
+    and stages.is_no_sooner(was.record.progress, now.record.progress)
+    and now.record.progress.snoozes_used
+      <= max(was.record.progress.snoozes_used, policy.max_snoozes)
+    and (not is_addressed(was) or is_addressed(now))
+}
+
+// Any notice that the resource holds is to its current owner.
+pub spec fn is_addressed(case: Case) -> Bool {
+  if case.record.progress.notice is some(notice) { case.owner == notice.to }
+}
 
 // Acts on the replies in order.
 pub fn answer(
@@ -24,9 +44,15 @@ pub fn answer(
   policy: Policy,
   today: Date,
 ) -> List<Answer> {
+  claim if succeeds {
+    every at, case in cases { is_allowed((old cases)[at], case, staff, policy) }
+  }
+
   members = members_of_groups(grouping.groups)
   var answers = List<Answer>()
   for reply in replies {
+    invariant every at, case in cases { is_allowed((old cases)[at], case, staff, policy) }
+
     var refused: Refusal? = none
     {
       match reply {
@@ -51,9 +77,24 @@ pub fn answer(
   answers
 }
 
+spec fn is_ascending(positions: [Size]) -> Bool {
+  every b in 0..positions.size {
+    every a in 0..b { positions[a] < positions[b] }
+  }
+}
+
 fn members_of_groups(groups: [Size]) -> List<List<Size>> {
+  claim every list in result { is_ascending(list) }
+
   var members = List.filled(groups.size, List<Size>())
-  for at, group in groups { members[group].push(at) }
+  for at, group in groups {
+    invariant every list in members {
+      is_ascending(list) and every member in list { member < at }
+    }
+
+    members[group].push(at)
+  }
+
   members
 }
 
@@ -66,11 +107,23 @@ fn find_owned(cases: [Case], inventory: Inventory, id: ResourceId, from: Person)
 // Every member gains the time, so every member pays for it. Then neither splitting a group nor
 // adding a fresh resource to it earns a snooze.
 fn snooze_group(edit cases: [Case], members: [Size], policy: Policy, today: Date) {
+  proved require is_ascending(members)
+  claim every at, case in cases { is_within_allowance((old cases)[at], case, policy) }
+  claim every at, case in cases { case.owner == (old cases)[at].owner }
+
   if members.any(at => cases[at].record.progress.snoozes_used >= policy.max_snoozes) {
     fail Refusal.no_snoozes_left
   }
 
-  for at in members { cases[at].record.progress.snooze(policy, today) }
+  for done, member in members {
+    invariant every at, case in cases { is_within_allowance((old cases)[at], case, policy) }
+    invariant every later in done..members.size {
+      members[later] < cases.size
+        and cases[members[later]].record.progress.snoozes_used < policy.max_snoozes
+    }
+
+    cases[member].record.progress.snooze(policy, today)
+  }
 }
 
 fn hand_over(edit case: Case, to: Person, staff: Staff) {

@@ -33,6 +33,7 @@ pub type Progress {
   pub readonly is_stopped: Bool = false,
   pub readonly snoozes_used: Size = 0,
 }
+  claim @notice is none or @deadline is not none
 
 pub Progress is Json
 
@@ -70,7 +71,7 @@ pub spec fn gives_full_notice(
   today: Date,
 ) -> Bool {
   notice = now.notice else return true
-  if was.notice == notice { return true }
+  if was.notice == notice and step.message is none { return true }
 
   message = step.message else return false
   deadline = now.deadline else return false
@@ -161,7 +162,7 @@ pub fn Progress.advance(
 // Puts off the next stage. A member of the group that's still to be warned gets the time on top of
 // its warning, or else the group would pay for a snooze and gain nothing.
 pub fn Progress.snooze(edit self, policy: Policy, today: Date) {
-  claim is_no_sooner(old self, self)
+  claim is_no_sooner(old self, self) and @snoozes_used <= old @snoozes_used + 1
   claim if succeeds { @snoozes_used == old @snoozes_used + 1 }
 
   due = if @notice is none {
