@@ -39,6 +39,16 @@ pub fn group(cases: [Case], attached: [Link]) -> Grouping {
 
 pub spec fn is_spared(outcome: Outcome) -> Bool { outcome.status is :in_use | :needed }
 
+// Any notice that the resource holds is to its current owner.
+pub spec fn is_addressed(case: Case) -> Bool {
+  if case.record.progress.notice is some(notice) { case.owner == notice.to }
+}
+
+pub spec fn concerns_only_owner(outcome: Outcome) -> Bool {
+  (if outcome.progress.notice is some(notice) { outcome.owner == notice.to })
+    and (if outcome.step.message is some(message) { outcome.owner == message.to })
+}
+
 // What has to hold of a resource's outcome, given its progress before the run.
 pub spec fn is_fair(was: Progress, outcome: Outcome, policy: Policy, today: Date) -> Bool {
   stages.acts_after_notice(was, outcome.step, outcome.owner, today)
@@ -65,6 +75,7 @@ spec fn follows_from(
     and (spared or outcome.status == status_after(readiness))
     and outcome.progress.snoozes_used <= case.record.progress.snoozes_used
     and is_fair(case.record.progress, outcome, policy, today)
+    and (not is_addressed(case) or concerns_only_owner(outcome))
 }
 
 // Restarts the process for what's spared, and moves each other group on if all of it is ready.
@@ -78,6 +89,7 @@ pub fn escalate(cases: [Case], grouping: Grouping, policy: Policy, today: Date) 
         and is_spared(outcome) == grouping.is_spared[at]
         and outcome.progress.snoozes_used <= cases[at].record.progress.snoozes_used
         and is_fair(cases[at].record.progress, outcome, policy, today)
+        and (not is_addressed(cases[at]) or concerns_only_owner(outcome))
     }
   }
 

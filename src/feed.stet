@@ -53,9 +53,9 @@ pub InvalidFeed is Shown {
 // The resources of a feed that passed its checks, by their positions in it.
 pub data Inventory { positions: Map<ResourceId, Size>, links: List<Link> }
 
-pub spec fn has_distinct_ids(resources: [Resource]) -> Bool {
-  every b in 0..resources.size {
-    every a in 0..b { resources[a].id != resources[b].id }
+pub spec fn Feed.has_distinct_ids(self) -> Bool {
+  every b in 0..@resources.size {
+    every a in 0..b { @resources[a].id != @resources[b].id }
   }
 }
 
@@ -66,7 +66,7 @@ pub spec fn Feed.attaches(self, dependent: ResourceId, needed: ResourceId) -> Bo
 }
 
 pub fn Feed.index(self, policy: Policy, today: Date) -> Inventory {
-  claim if succeeds { has_distinct_ids(@resources) }
+  claim if succeeds { @has_distinct_ids() }
   claim if succeeds { links.are_within(result.links, @resources.size) }
   claim if succeeds {
     every a, dependent in @resources {

@@ -1,6 +1,6 @@
 // Owners' replies to their notices. A bad reply is refused by itself, and doesn't stop the run.
 import time { Date }
-import ./cases { Case, Grouping, Transfer }
+import ./cases { Case, Grouping, Transfer, is_addressed }
 import ./feed { HandOver, Inventory, Reply, ResourceId, Snooze }
 import ./policy { Policy }
 import ./staff { Person, Staff }
@@ -27,11 +27,6 @@ pub spec fn is_within_allowance(was: Case, now: Case, policy: Policy) -> Bool {
     and now.record.progress.snoozes_used
       <= max(was.record.progress.snoozes_used, policy.max_snoozes)
     and (not is_addressed(was) or is_addressed(now))
-}
-
-// Any notice that the resource holds is to its current owner.
-pub spec fn is_addressed(case: Case) -> Bool {
-  if case.record.progress.notice is some(notice) { case.owner == notice.to }
 }
 
 // Acts on the replies in order.

@@ -32,9 +32,96 @@ pub data Decisions { outcomes: List<Outcome>, answers: List<Answer> }
 
 pub fn Tracker.new() -> Tracker { Tracker { staff: Staff() } }
 
+spec fn Tracker.progress_of(self, id: ResourceId) -> Progress {
+  @records.get(id)?.progress else Progress()
+}
+
+spec fn shows_recent_use(feed: Feed, resource: Resource, policy: Policy, today: Date) -> Bool {
+  feed.usage.get(resource.id) is some(readings)
+    and policy.kinds.get(resource.kind) is some(idleness)
+    and any reading in readings { usage.is_recent_use(reading, idleness, today) }
+}
+
+spec fn is_set_aside(was: Progress, now: Progress) -> Bool {
+  stages.keeps_promises(was, now) and now.notice is none
+}
+
 // Takes in a feed and decides what's due. Notice periods count from `today`, so it has to be the
 // day on which the notices are really sent. A run that fails changes nothing.
 pub fn Tracker.run(edit self, policy: Policy, feed: Feed, today: Date) -> Decisions {
+  claim if fails { identical(self, old self) }
+
+  // Each resource has exactly one outcome, and the next run goes on from it.
+  claim if succeeds {
+    result.outcomes.size == feed.resources.size
+      and feed.has_distinct_ids()
+      and every at, outcome in result.outcomes {
+        outcome.resource == feed.resources[at]
+          and @progress_of(outcome.resource.id) == outcome.progress
+      }
+  }
+
+  // What's used is spared, and so is all that a spared resource needs.
+  claim if succeeds {
+    every outcome in result.outcomes {
+      if shows_recent_use(feed, outcome.resource, policy, today) { cases.is_spared(outcome) }
+    }
+  }
+
+  claim if succeeds {
+    every dependent in result.outcomes {
+      every needed in result.outcomes {
+        if feed.attaches(dependent.resource.id, needed.resource.id) {
+          cases.is_spared(needed)
+            or (not cases.is_spared(dependent) and dependent.status == needed.status)
+        }
+      }
+    }
+  }
+
+  // Nothing is deleted from under a resource that stays.
+  claim if succeeds {
+    every dependent in result.outcomes {
+      every needed in result.outcomes {
+        if feed.attaches(dependent.resource.id, needed.resource.id)
+            and needed.step.action == :delete {
+          dependent.step.action == :delete
+        }
+      }
+    }
+  }
+
+  // Each stage waits for full notice, and only sparing a resource clears its deadline and its
+  // snoozes.
+  claim if succeeds {
+    every outcome in result.outcomes {
+      cases.is_fair((old self).progress_of(outcome.resource.id), outcome, policy, today)
+    }
+  }
+
+  claim if succeeds {
+    every outcome in result.outcomes {
+      outcome.progress.snoozes_used
+        <= max((old self).progress_of(outcome.resource.id).snoozes_used, policy.max_snoozes)
+    }
+  }
+
+  claim if succeeds {
+    every id: ResourceId {
+      if not feed.resources.any(resource => resource.id == id) {
+        is_set_aside((old self).progress_of(id), @progress_of(id))
+      }
+    }
+  }
+
+  // Owners work here, and no notice is sent to anyone else or kept for them.
+  claim if succeeds {
+    every outcome in result.outcomes {
+      (if outcome.owner is some(person) { @staff.is_present(person) })
+        and cases.concerns_only_owner(outcome)
+    }
+  }
+
   if @last_run is some(last_run) and today <= last_run { fail NotAfterLastRun { last_run } }
 
   inventory = feed.index(policy, today)
@@ -59,6 +146,12 @@ fn Tracker.open_case(
   feed: Feed,
   today: Date,
 ) -> Case {
+  claim result.resource == resource and cases.is_addressed(result)
+  claim stages.is_no_sooner(@progress_of(resource.id), result.record.progress)
+  claim result.record.progress.snoozes_used == @progress_of(resource.id).snoozes_used
+  claim if shows_recent_use(feed, resource, policy, today) { result.activity is :active }
+  claim if result.owner is some(person) { staff.is_present(person) }
+
   var record = @records.get(resource.id) else Record { history: History(), progress: Progress() }
   idleness = policy.kinds.get(resource.kind) else panic("the feed's kinds were checked")
   activity = record.history.observe(feed.usage.get(resource.id) else [], idleness, today)
@@ -74,8 +167,28 @@ fn Tracker.open_case(
 }
 
 fn Tracker.records_after(self, listed: [Case], outcomes: [Outcome]) -> Map<ResourceId, Record> {
+  proved require outcomes.size == listed.size
+  proved require every b in 0..listed.size {
+    every a in 0..b { listed[a].resource.id != listed[b].resource.id }
+  }
+
+  claim every at, case in listed {
+    result.get(case.resource.id)?.progress == outcomes[at].progress
+  }
+
+  claim every id: ResourceId {
+    listed.any(case => case.resource.id == id)
+      or is_set_aside(@progress_of(id), result.get(id)?.progress else Progress())
+  }
+
   var records = Map<ResourceId, Record>()
   for at, case in listed {
+    invariant every done in 0..at {
+      records.get(listed[done].resource.id)?.progress == outcomes[done].progress
+    }
+
+    invariant every id, _ in records { listed.any(other => other.resource.id == id) }
+
     records[case.resource.id] = Record { ..case.record, progress: outcomes[at].progress }
   }
 
