@@ -76,6 +76,10 @@ fn Saved.report_for(edit self, policy_json: [u8], feed_json: [u8], today: Date) 
 }
 
 fn run(options: Options) {
+  // A notice that nobody saw never counts as given.
+  claim before io.save(_, _) { io.write_stdout returned _ }
+  claim if options.dry_run { io.save never called }
+
   policy_json = io.read(options.policy.path())
   feed_json = io.read(options.feed.path())
   folder = options.state.path()
@@ -83,8 +87,6 @@ fn run(options: Options) {
   _lock: io.Lock? = if options.dry_run { none } else { io.lock("{folder}/") }
 
   var saved = load("{folder}/state.json")
-
-  // Printing comes first, so that a notice that nobody saw never counts as given.
   io.write_stdout(saved.report_for(policy_json, feed_json, choose_day(options)))
   if not options.dry_run { io.save("{folder}/state.json", json.encode(saved)) }
 }

@@ -56,7 +56,44 @@ pub data Totals {
   at_stake: Money,
 }
 
+spec fn was_decided(due: ActionDue, outcomes: [Outcome]) -> Bool {
+  every id in due.resources {
+    any outcome in outcomes {
+      outcome.resource.id == id and outcome.step.action == due.action
+    }
+  }
+}
+
+spec fn is_conveyed(outcome: Outcome, notices: [NoticeDue]) -> Bool {
+  message = outcome.step.message else return true
+  any due in notices {
+    due.to == message.to
+      and due.kind == message.kind
+      and due.deadline == message.deadline
+      and due.resources.has(outcome.resource.id)
+  }
+}
+
 pub fn Report.new(decisions: Decisions, policy: Policy, today: Date) -> Report {
+  // Each resource's cost is counted once.
+  claim result.monthly_cost.at_stake == decisions.outcomes.sum(outcome => {
+    if outcome.status is :in_use | :needed | :unmeasured {
+      0
+    } else {
+      outcome.resource.monthly_cost
+    }
+  })
+
+  claim result.monthly_cost.in_use
+      + result.monthly_cost.needed
+      + result.monthly_cost.unmeasured
+      + result.monthly_cost.at_stake
+    == decisions.outcomes.sum(outcome => outcome.resource.monthly_cost)
+
+  // No action is reported unless it was decided, and no notice is left out.
+  claim every due in result.actions { was_decided(due, decisions.outcomes) }
+  claim every outcome in decisions.outcomes { is_conveyed(outcome, result.notices) }
+
   outcomes = decisions.outcomes
   Report {
     date: today,
@@ -70,8 +107,19 @@ pub fn Report.new(decisions: Decisions, policy: Policy, today: Date) -> Report {
 }
 
 fn notices_due(outcomes: [Outcome]) -> List<NoticeDue> {
+  claim every outcome in outcomes { is_conveyed(outcome, result) }
+
   var due = List<NoticeDue>()
-  for message, batch in outcomes.group_by(outcome => outcome.step.message) {
+  batches = outcomes.group_by(outcome => outcome.step.message)
+  for message, batch in batches {
+    invariant every outcome in outcomes {
+      _rest.has(outcome.step.message) or is_conveyed(outcome, due)
+    }
+
+    prove every outcome in outcomes {
+      if outcome.step.message == message { batch.has(outcome) }
+    }
+
     Message { to, kind, deadline } = message else continue
     due.push(NoticeDue { to, kind, deadline, resources: ids(batch), monthly_cost: cost(batch) })
   }
@@ -80,6 +128,8 @@ fn notices_due(outcomes: [Outcome]) -> List<NoticeDue> {
 }
 
 fn actions_due(outcomes: [Outcome]) -> List<ActionDue> {
+  claim every planned in result { was_decided(planned, outcomes) }
+
   var due = List<ActionDue>()
   for (_, planned), batch in outcomes.group_by(outcome => (outcome.group, outcome.step.action)) {
     action = planned else continue
@@ -140,4 +190,8 @@ fn cost_with_status(outcomes: [Outcome], status: Status) -> Money {
 
 fn cost(outcomes: [Outcome]) -> Money { outcomes.sum(outcome => outcome.resource.monthly_cost) }
 
-fn ids(outcomes: [Outcome]) -> List<ResourceId> { outcomes.map(outcome => outcome.resource.id) }
+fn ids(outcomes: [Outcome]) -> List<ResourceId> {
+  claim every outcome in outcomes { result.has(outcome.resource.id) }
+
+  outcomes.map(outcome => outcome.resource.id)
+}
