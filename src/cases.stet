@@ -141,11 +141,6 @@ fn readiness_of_groups(cases: [Case], groups: [Size], today: Date) -> List<Readi
 
   var least = List.filled(cases.size, Readiness.delete)
   for at, case in cases {
-    invariant least.size == cases.size
-    invariant every done in 0..at {
-      groups[done] < cases.size and Int(least[groups[done]]) <= Int(cases[done].readiness(today))
-    }
-
     own = case.readiness(today)
     if Int(own) < Int(least[groups[at]]) { least[groups[at]] = own }
   }

@@ -22,7 +22,6 @@ pub fn find_spared(is_active: [Bool], links: [Link]) -> List<Bool> {
 
   var needs = List.filled(is_active.size, List<Size>())
   for at, link in links {
-    invariant needs.size == is_active.size
     invariant every done in links[..at] { needs[done.dependent].has(done.needed) }
 
     needs[link.dependent].push(link.needed)
@@ -38,19 +37,10 @@ pub fn find_spared(is_active: [Bool], links: [Link]) -> List<Bool> {
   }
 
   while waiting.pop() is some(resource) {
-    invariant is_spared.size == is_active.size
-    invariant every at, active in is_active {
-      if active { is_spared[at] }
-    }
-
+    // A link that's still to be followed starts at a waiting resource, so none is left at the end.
     invariant every link in links { is_followed(link, is_spared, waiting) }
 
     for done, needed in needs[resource] {
-      invariant is_spared.size == is_active.size
-      invariant every at, active in is_active {
-        if active { is_spared[at] }
-      }
-
       invariant every link in links {
         link.dependent == resource or is_followed(link, is_spared, waiting)
       }

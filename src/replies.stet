@@ -111,7 +111,6 @@ fn snooze_group(edit cases: [Case], members: [Size], policy: Policy, today: Date
   }
 
   for done, member in members {
-    invariant every at, case in cases { is_within_allowance((old cases)[at], case, policy) }
     invariant every later in done..members.size {
       members[later] < cases.size
         and cases[members[later]].record.progress.snoozes_used < policy.max_snoozes

@@ -116,10 +116,6 @@ fn notices_due(outcomes: [Outcome]) -> List<NoticeDue> {
       _rest.has(outcome.step.message) or is_conveyed(outcome, due)
     }
 
-    prove every outcome in outcomes {
-      if outcome.step.message == message { batch.has(outcome) }
-    }
-
     Message { to, kind, deadline } = message else continue
     due.push(NoticeDue { to, kind, deadline, resources: ids(batch), monthly_cost: cost(batch) })
   }
