@@ -72,6 +72,7 @@ spec fn follows_from(
   outcome.resource == case.resource
     and outcome.owner == case.owner
     and is_spared(outcome) == spared
+    and (outcome.status is :in_use) == (spared and case.activity is :active)
     and (spared or outcome.status == status_after(readiness))
     and outcome.progress.snoozes_used <= case.record.progress.snoozes_used
     and is_fair(case.record.progress, outcome, policy, today)
@@ -87,6 +88,8 @@ pub fn escalate(cases: [Case], grouping: Grouping, policy: Policy, today: Date) 
       outcome.resource == cases[at].resource
         and outcome.owner == cases[at].owner
         and is_spared(outcome) == grouping.is_spared[at]
+        and (outcome.status is :in_use)
+          == (grouping.is_spared[at] and cases[at].activity is :active)
         and outcome.progress.snoozes_used <= cases[at].record.progress.snoozes_used
         and is_fair(cases[at].record.progress, outcome, policy, today)
         and (not is_addressed(cases[at]) or concerns_only_owner(outcome))

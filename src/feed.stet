@@ -65,8 +65,20 @@ pub spec fn Feed.attaches(self, dependent: ResourceId, needed: ResourceId) -> Bo
   }
 }
 
+// The attachments, with each resource given by its position.
+pub spec fn Feed.links(self) -> [Link] {
+  @attachments.map(attachment => {
+    Link { dependent: @position_of(attachment.resource), needed: @position_of(attachment.needs) }
+  })
+}
+
+spec fn Feed.position_of(self, id: ResourceId) -> Size {
+  @resources.find_where(resource => resource.id == id) else @resources.size
+}
+
 pub fn Feed.index(self, policy: Policy, today: Date) -> Inventory {
   claim if succeeds { @has_distinct_ids() }
+  claim if succeeds { result.links == @links() }
   claim if succeeds { links.are_within(result.links, @resources.size) }
   claim if succeeds {
     every a, dependent in @resources {
@@ -99,13 +111,13 @@ fn find_positions(resources: [Resource]) -> Map<ResourceId, Size> {
   }
 
   claim if succeeds {
-    every _, at in result { at < resources.size }
+    every id, at in result { at < resources.size and resources[at].id == id }
   }
 
   var positions = Map<ResourceId, Size>()
   for at, resource in resources {
     invariant every done in 0..at { positions.get(resources[done].id) == done }
-    invariant every _, position in positions { position < at }
+    invariant every id, position in positions { position < at and resources[position].id == id }
 
     if positions.has(resource.id) { fail InvalidFeed.listed_twice(resource.id) }
     positions[resource.id] = at

@@ -2,10 +2,32 @@
 // inventory.
 import graph
 
+part proofs/links
+
 pub data Link { dependent: Size, needed: Size }
 
 pub fn are_within(links: [Link], count: Size) -> Bool {
   links.all(link => link.dependent < count and link.needed < count)
+}
+
+// `from` is `to`, or needs it however indirectly.
+pub spec fn leads_to(links: [Link], from: Int, to: Int) -> Bool {
+  any steps: Steps { leads_within(links, from, to, steps.count) }
+}
+
+spec data Steps { count: Int }
+
+spec fn leads_within(links: [Link], from: Int, to: Int, steps: Int) -> Bool {
+  decreases steps
+
+  from == to
+    or (steps > 0 and any link in links {
+      link.needed == to and leads_within(links, from, link.dependent, steps - 1)
+    })
+}
+
+pub spec fn is_needed_by_any(links: [Link], is_flagged: [Bool], at: Int) -> Bool {
+  any from in 0..is_flagged.size { is_flagged[from] and leads_to(links, from, at) }
 }
 
 // Flags each resource that's active, or that an active one needs through any number of links.
@@ -20,9 +42,15 @@ pub fn find_spared(is_active: [Bool], links: [Link]) -> List<Bool> {
     if result[link.dependent] { result[link.needed] }
   }
 
+  claim every at, spared in result { spared == is_needed_by_any(links, is_active, at) }
+
   var needs = List.filled(is_active.size, List<Size>())
   for at, link in links {
     invariant every done in links[..at] { needs[done.dependent].has(done.needed) }
+
+    invariant every dependent, list in needs {
+      every needed in list { links.has(Link { dependent, needed }) }
+    }
 
     needs[link.dependent].push(link.needed)
   }
@@ -33,12 +61,24 @@ pub fn find_spared(is_active: [Bool], links: [Link]) -> List<Bool> {
       if is_active[at] { waiting.has(at) }
     }
 
+    invariant every at in waiting { at < is_active.size and is_active[at] }
+
     if active { waiting.push(resource) }
+  }
+
+  prove every at, active in is_active {
+    if active { is_needed_by_any(links, is_active, at) }
+  } by {
+    leads_to_itself(links, at)
   }
 
   while waiting.pop() is some(resource) {
     // A link that's still to be followed starts at a waiting resource, so none is left at the end.
     invariant every link in links { is_followed(link, is_spared, waiting) }
+    invariant every at in waiting { at < is_spared.size and is_spared[at] }
+    invariant every at, spared in is_spared {
+      if spared { is_needed_by_any(links, is_active, at) }
+    }
 
     for done, needed in needs[resource] {
       invariant every link in links {
@@ -46,12 +86,25 @@ pub fn find_spared(is_active: [Bool], links: [Link]) -> List<Bool> {
       }
 
       invariant every earlier in needs[resource][..done] { is_spared[earlier] }
+      invariant is_spared[resource]
+      invariant every at in waiting { at < is_spared.size and is_spared[at] }
+      invariant every at, spared in is_spared {
+        if spared { is_needed_by_any(links, is_active, at) }
+      }
+
+      proof follow_link(links, is_active, Link { dependent: resource, needed })
 
       if not is_spared[needed] {
         is_spared[needed] = true
         waiting.push(needed)
       }
     }
+  }
+
+  prove every at in 0..is_spared.size {
+    if is_needed_by_any(links, is_active, at) { is_spared[at] }
+  } by {
+    closed_holds_needed(links, is_active, is_spared, at)
   }
 
   is_spared

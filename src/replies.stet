@@ -23,6 +23,7 @@ pub spec fn is_allowed(was: Case, now: Case, staff: Staff, policy: Policy) -> Bo
 
 pub spec fn is_within_allowance(was: Case, now: Case, policy: Policy) -> Bool {
   now.resource == was.resource
+    and now.activity == was.activity
     and stages.is_no_sooner(was.record.progress, now.record.progress)
     and now.record.progress.snoozes_used
       <= max(was.record.progress.snoozes_used, policy.max_snoozes)

@@ -4,6 +4,7 @@ import json { Json }
 import time { Date }
 import ./cases { Case, Outcome, Record }
 import ./feed { Feed, Resource, ResourceId }
+import ./links
 import ./policy { Policy }
 import ./replies { Answer }
 import ./staff { Staff }
@@ -75,6 +76,15 @@ pub fn Tracker.run(edit self, policy: Policy, feed: Feed, today: Date) -> Decisi
           cases.is_spared(needed)
             or (not cases.is_spared(dependent) and dependent.status == needed.status)
         }
+      }
+    }
+  }
+
+  // Nothing else is spared, so resources that only need each other aren't.
+  claim if succeeds {
+    every at, outcome in result.outcomes {
+      cases.is_spared(outcome) == any user in 0..result.outcomes.size {
+        result.outcomes[user].status is :in_use and links.leads_to(feed.links(), user, at)
       }
     }
   }

@@ -1,0 +1,74 @@
+// Lemmas about chains of links.
+part of links
+
+proof fn leads_in(links: [Link], from: Int, to: Int, steps: Steps) {
+  require leads_within(links, from, to, steps.count)
+  claim leads_to(links, from, to)
+}
+
+proof fn leads_to_itself(links: [Link], at: Int) {
+  claim leads_to(links, at, at)
+
+  leads_in(links, at, at, Steps { count: 0 })
+}
+
+proof fn leads_further(links: [Link], from: Int, link: Link) {
+  require links.has(link)
+  claim if leads_to(links, from, link.dependent) { leads_to(links, from, link.needed) }
+
+  prove every steps: Steps {
+    if leads_within(links, from, link.dependent, steps.count) { leads_to(links, from, link.needed) }
+  } by {
+    leads_in(links, from, link.needed, Steps { count: max(steps.count, 0) + 1 })
+  }
+}
+
+proof fn follow_link(links: [Link], is_start: [Bool], link: Link) {
+  require links.has(link), is_needed_by_any(links, is_start, link.dependent)
+  claim is_needed_by_any(links, is_start, link.needed)
+
+  prove every from in 0..is_start.size {
+    if leads_to(links, from, link.dependent) { leads_to(links, from, link.needed) }
+  } by {
+    leads_further(links, from, link)
+  }
+}
+
+spec fn is_closed(links: [Link], is_found: [Bool]) -> Bool {
+  every link in links {
+    if is_found.get(link.dependent) == true { is_found.get(link.needed) == true }
+  }
+}
+
+proof fn closed_holds_chain(links: [Link], is_found: [Bool], from: Int, to: Int, steps: Int) {
+  require is_closed(links, is_found), is_found.get(from) == true
+  claim if leads_within(links, from, to, steps) { is_found.get(to) == true }
+  decreases steps
+
+  if steps > 0 {
+    prove every link in links {
+      if leads_within(links, from, link.dependent, steps - 1) {
+        is_found.get(link.dependent) == true
+      }
+    } by {
+      closed_holds_chain(links, is_found, from, link.dependent, steps - 1)
+    }
+  }
+}
+
+proof fn closed_holds_needed(links: [Link], is_start: [Bool], is_found: [Bool], to: Int) {
+  require is_closed(links, is_found)
+  require every at, start in is_start {
+    if start { is_found.get(at) == true }
+  }
+
+  claim if is_needed_by_any(links, is_start, to) { is_found.get(to) == true }
+
+  prove every from in 0..is_start.size {
+    every steps: Steps {
+      if is_start[from] and leads_within(links, from, to, steps.count) { is_found.get(to) == true }
+    }
+  } by {
+    closed_holds_chain(links, is_found, from, to, steps.count)
+  }
+}
