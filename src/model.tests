@@ -21,6 +21,8 @@ data Machine {
   handed_to: Int? = none,
   busy_days: Set<Int> = Set(),
   measured_days: Set<Int> = Set(),
+  has_late_use_that_counts: Bool = false,  // in today's run
+  was_warned_or_snoozed: Bool = false,     // since it was last spared
   told: Int? = none,
   times_told: Int = 0,
   deadline: Int = 0,
@@ -46,7 +48,21 @@ fn Model.owner(self, at: Int) -> Int? {
 }
 
 fn Model.is_active(self, at: Int) -> Bool {
-  [1, 2].any(ago => @machines[at].busy_days.has(@today - ago))
+  @machines[at].has_late_use_that_counts
+    or [1, 2].any(ago => @machines[at].busy_days.has(@today - ago))
+}
+
+// Whether the resource, or anything that it needs, has been warned or snoozed.
+fn Model.is_at_risk(self, at: Int, depth: Int = resource_count) -> Bool {
+  @machines[at].was_warned_or_snoozed
+    or (depth > 0 and @needs.any(((user, used)) => user == at and @is_at_risk(used, depth - 1)))
+}
+
+fn Model.take_late_use(edit self, at: Int, on: Int) {
+  is_new = @machines[at].busy_days.all(known => known < on)
+  if is_new and @is_at_risk(at) { @machines[at].has_late_use_that_counts = true }
+  @machines[at].busy_days.add(on)
+  @machines[at].measured_days.add(on)
 }
 
 fn Model.is_measured(self, at: Int) -> Bool {
@@ -94,6 +110,7 @@ fn Model.reply(edit self, at: Int, from: Int, to: Int?) -> Bool {
   for member in group {
     edit machine = @machines[member]
     machine.snoozes += 1
+    machine.was_warned_or_snoozed = true
     machine.deadline = max(machine.deadline, @today + if machine.told is none { 3 } else { 0 }) + 5
   }
 
@@ -129,6 +146,8 @@ fn Model.finish_day(edit self) -> List<Text> {
       if machine.is_stopped { lines.push("r{at} start") }
       machine = Machine {
         ..machine,
+        has_late_use_that_counts: false,
+        was_warned_or_snoozed: false,
         told: none,
         times_told: 0,
         deadline: 0,
@@ -138,6 +157,7 @@ fn Model.finish_day(edit self) -> List<Text> {
     } else if status == "warned" and machine.times_told == 0 {
       machine = Machine {
         ..machine,
+        was_warned_or_snoozed: true,
         told: owner,
         times_told: 1,
         deadline: max(machine.deadline, @today + 3),
@@ -192,6 +212,15 @@ fn Model.invent_day(edit self, edit rng: random.Rng, calm: Int) -> (Feed, List<B
   @needs.retain(_ => rng.below(15) > 0)
   feed.attachments = @needs.map(((user, used)) => attached(id(user), id(used)))
   @forget_former_owners()
+
+  // Use of any age turns up late, and most often in the first feeds, as history is loaded.
+  for at in everything() {
+    while rng.below(min(@today + 1, calm)) == 0 {
+      on = @today - 1 - rng.below(20)
+      @take_late_use(at, on)
+      feed.usage.get_or_insert(id(at), []).push(cpu_reading(on, true))
+    }
+  }
 
   var granted = List<Bool>()
   while rng.below(3) == 0 {
