@@ -43,6 +43,29 @@ spec fn shows_recent_use(feed: Feed, resource: Resource, policy: Policy, today: 
     and any reading in readings { usage.is_recent_use(reading, idleness, today) }
 }
 
+spec fn Tracker.history_of(self, id: ResourceId) -> History {
+  @records.get(id)?.history else History()
+}
+
+spec fn Tracker.knows_recent_use(self, resource: Resource, policy: Policy, today: Date) -> Bool {
+  policy.kinds.get(resource.kind) is some(idleness)
+    and @history_of(resource.id).has_recent_use(idleness, today)
+}
+
+spec fn Tracker.learns_of_use(self, feed: Feed, resource: Resource, policy: Policy) -> Bool {
+  feed.usage.get(resource.id) is some(readings)
+    and policy.kinds.get(resource.kind) is some(idleness)
+    and any reading in readings { @history_of(resource.id).is_new_use(reading, idleness) }
+}
+
+// The resource at `user`, or one that it needs, has been warned or snoozed since it was last
+// spared.
+spec fn Tracker.is_at_risk(self, feed: Feed, user: Int) -> Bool {
+  any at, resource in feed.resources {
+    @progress_of(resource.id) != Progress() and links.leads_to(feed.links(), user, at)
+  }
+}
+
 spec fn is_set_aside(was: Progress, now: Progress) -> Bool {
   stages.keeps_promises(was, now) and now.notice is none
 }
@@ -80,7 +103,32 @@ pub fn Tracker.run(edit self, policy: Policy, feed: Feed, today: Date) -> Decisi
     }
   }
 
-  // Nothing else is spared, so resources that only need each other aren't.
+  // A resource is in use for one of two causes: use within its idle period, whichever feed brought
+  // it, or new use of any age while it's at risk.
+  claim if succeeds {
+    every at, outcome in result.outcomes {
+      (outcome.status is :in_use)
+        == (shows_recent_use(feed, outcome.resource, policy, today)
+          or (old self).knows_recent_use(outcome.resource, policy, today)
+          or ((old self).learns_of_use(feed, outcome.resource, policy)
+            and (old self).is_at_risk(feed, at)))
+    }
+  }
+
+  // However late use is reported, no earlier notice stands on the resource or on what it needs.
+  claim if succeeds {
+    every user, resource in feed.resources {
+      every at, outcome in result.outcomes {
+        if (old self).learns_of_use(feed, resource, policy)
+            and links.leads_to(feed.links(), user, at)
+            and (old self).progress_of(outcome.resource.id).notice is not none {
+          cases.is_spared(outcome) and outcome.progress.notice is none
+        }
+      }
+    }
+  }
+
+  // Only what's in use and what it needs are spared, and not resources that just need each other.
   claim if succeeds {
     every at, outcome in result.outcomes {
       cases.is_spared(outcome) == any user in 0..result.outcomes.size {

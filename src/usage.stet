@@ -30,11 +30,27 @@ fn Reading.is_full(self, idleness: Idleness, today: Date) -> Bool {
   @date < today and idleness.thresholds.all((metric, _) => @metrics.has(metric))
 }
 
+spec fn is_use(reading: Reading, idleness: Idleness) -> Bool {
+  any metric, threshold in idleness.thresholds {
+    reading.metrics.get(metric) is some(amount) and amount > threshold
+  }
+}
+
+spec fn is_recent(date: Date, idleness: Idleness, today: Date) -> Bool {
+  today.day_number() - date.day_number() <= idleness.idle_days
+}
+
 pub spec fn is_recent_use(reading: Reading, idleness: Idleness, today: Date) -> Bool {
-  today.day_number() - reading.date.day_number() <= idleness.idle_days
-    and any metric, threshold in idleness.thresholds {
-      reading.metrics.get(metric) is some(amount) and amount > threshold
-    }
+  is_recent(reading.date, idleness, today) and is_use(reading, idleness)
+}
+
+pub spec fn History.has_recent_use(self, idleness: Idleness, today: Date) -> Bool {
+  @last_used is some(date) and is_recent(date, idleness, today)
+}
+
+// Use isn't new if the same or a later day's use is known.
+pub spec fn History.is_new_use(self, reading: Reading, idleness: Idleness) -> Bool {
+  is_use(reading, idleness) and not (@last_used is some(known) and known >= reading.date)
 }
 
 // Adds a resource's readings, which may be late, repeated or in any order, and judges it.
