@@ -110,6 +110,25 @@ pub fn find_spared(is_active: [Bool], links: [Link]) -> List<Bool> {
   is_spared
 }
 
+// Flags each resource that's flagged already, or that needs one through any number of links.
+pub fn find_dependents(is_flagged: [Bool], links: [Link]) -> List<Bool> {
+  require are_within(links, is_flagged.size)
+  claim result.size == is_flagged.size
+  claim every at, is_found in result {
+    is_found == any to in 0..is_flagged.size { is_flagged[to] and leads_to(links, at, to) }
+  }
+
+  reversed = links.map(link => Link { dependent: link.needed, needed: link.dependent })
+  prove every from in 0..is_flagged.size {
+    every to in 0..is_flagged.size { leads_to(links, from, to) == leads_to(reversed, to, from) }
+  } by {
+    leads_back(links, reversed, from, to)
+    leads_back(reversed, links, to, from)
+  }
+
+  find_spared(is_flagged, reversed)
+}
+
 spec fn is_followed(link: Link, is_spared: [Bool], waiting: [Size]) -> Bool {
   is_spared.get(link.dependent) != true
     or is_spared.get(link.needed) == true

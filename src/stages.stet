@@ -94,6 +94,10 @@ pub spec fn acts_after_notice(was: Progress, step: Step, owner: Person?, today: 
     and (step.action != :delete or has_run_out(was, true, owner, today))
 }
 
+// Whether the resource has been warned or snoozed since it was last spared. It may hold no notice,
+// as after a change of owner.
+pub fn Progress.has_begun(self) -> Bool { self != Progress {} }
+
 // A notice only counts for the person that it was sent to.
 pub fn Progress.follow_owner(edit self, owner: Person?) {
   if @notice is some(notice) and owner != notice.to { @notice = none }

@@ -186,7 +186,13 @@ pub fn Tracker.run(edit self, policy: Policy, feed: Feed, today: Date) -> Decisi
   var staff = @staff
   for change in feed.staff_changes { staff.apply(change) }
 
-  var listed = feed.resources.map(resource => @open_case(resource, staff, policy, feed, today))
+  has_begun =
+    feed.resources.map(resource => @records.get(resource.id)?.progress.has_begun() else false)
+  is_at_risk = links.find_dependents(has_begun, inventory.links)
+  var listed = List.filled_by(feed.resources.size, at => {
+    @open_case(feed.resources[at], is_at_risk[at], staff, policy, feed, today)
+  })
+
   grouping = cases.group(listed, inventory.links)
   answers = replies.answer(edit listed, feed.replies, inventory, grouping, staff, policy, today)
   outcomes = cases.escalate(listed, grouping, policy, today)
@@ -199,6 +205,7 @@ pub fn Tracker.run(edit self, policy: Policy, feed: Feed, today: Date) -> Decisi
 fn Tracker.open_case(
   self,
   resource: Resource,
+  is_at_risk: Bool,
   staff: Staff,
   policy: Policy,
   feed: Feed,
@@ -207,12 +214,17 @@ fn Tracker.open_case(
   claim result.resource == resource and cases.is_addressed(result)
   claim stages.is_no_sooner(@progress_of(resource.id), result.record.progress)
   claim result.record.progress.snoozes_used == @progress_of(resource.id).snoozes_used
-  claim if shows_recent_use(feed, resource, policy, today) { result.activity is :active }
+  claim (result.activity is :active)
+    == (shows_recent_use(feed, resource, policy, today)
+      or @knows_recent_use(resource, policy, today)
+      or (is_at_risk and @learns_of_use(feed, resource, policy)))
+
   claim if result.owner is some(person) { staff.is_present(person) }
 
   var record = @records.get(resource.id) else Record { history: History(), progress: Progress() }
   idleness = policy.kinds.get(resource.kind) else panic("the feed's kinds were checked")
-  activity = record.history.observe(feed.usage.get(resource.id) else [], idleness, today)
+  readings = feed.usage.get(resource.id) else []
+  activity = record.history.observe(readings, idleness, today, is_at_risk)
 
   if record.transfer is some(transfer) and transfer.listed_owner != resource.owner {
     record.transfer = none

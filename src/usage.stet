@@ -53,20 +53,33 @@ pub spec fn History.is_new_use(self, reading: Reading, idleness: Idleness) -> Bo
   is_use(reading, idleness) and not (@last_used is some(known) and known >= reading.date)
 }
 
-// Adds a resource's readings, which may be late, repeated or in any order, and judges it.
+// Adds a resource's readings, which may be late, repeated or in any order, and judges it. Use from
+// before the idle period only counts if it's new and `is_at_risk`, which says that the resource, or
+// one that it needs, has a process to restart.
 pub fn History.observe(
   edit self,
   readings: [Reading],
   idleness: Idleness,
   today: Date,
+  is_at_risk: Bool,
 ) -> Activity {
-  // A reading above a threshold within the idle period always makes the resource active.
-  claim if readings.any(reading => is_recent_use(reading, idleness, today)) { result is :active }
+  claim (result is :active)
+    == (readings.any(reading => is_recent_use(reading, idleness, today))
+      or (old self).has_recent_use(idleness, today)
+      or (is_at_risk and readings.any(reading => (old self).is_new_use(reading, idleness))))
 
   var has_new_use = false
   for at, reading in readings {
     invariant every seen in readings[..at] {
       if seen.shows_use(idleness) { @last_used is some(date) and date >= seen.date }
+    }
+
+    invariant if has_new_use {
+      any seen in readings[..at] {
+        (old self).is_new_use(seen, idleness) and @last_used == seen.date
+      }
+    } else {
+      @last_used == old @last_used
     }
 
     is_latest = if @last_used is some(last) { reading.date > last } else { true }
@@ -79,8 +92,7 @@ pub fn History.observe(
   full = readings.filter(reading => reading.is_full(idleness, today))
   @measured = extended(@measured, full.map(reading => reading.date).sorted())
 
-  // Use that's reported late still has to restart the process, however long ago it was.
-  if has_new_use or @was_used_within(idleness.idle_days, today) { return :active }
+  if (has_new_use and is_at_risk) or @was_used_within(idleness.idle_days, today) { return :active }
   if @was_measured_for(idleness.idle_days, today) { :idle } else { :unmeasured }
 }
 

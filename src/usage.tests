@@ -10,9 +10,13 @@ fn reading(on: Int, cpu: Amount = 0.0, network: Amount = 0.0) -> Reading {
 
 fn quiet(days: [Int]) -> List<Reading> { days.map(on => reading(on)) }
 
+fn History.add(edit self, readings: [Reading], today: Int, is_at_risk: Bool = false) -> Activity {
+  @observe(readings, three_days(), day(today), is_at_risk)
+}
+
 fn judge(readings: [Reading], today: Int) -> Activity {
   var history = History {}
-  history.observe(readings, three_days(), day(today))
+  history.add(readings, today)
 }
 
 test "a resource is idle after enough quiet days, in any order" {
@@ -48,20 +52,26 @@ test "today's reading can show use, but not idleness" {
 test "use keeps a resource active for the idle period, even if it's reported again" {
   var history = History {}
   busy = reading(1, cpu: 9.0)
-  expect history.observe([busy], three_days(), day(2)) == :active
-  expect history.observe(quiet([2, 3]), three_days(), day(4)) == :active
-  expect history.observe([busy, reading(4)], three_days(), day(5)) == :idle
+  expect history.add([busy], 2) == :active
+  expect history.add(quiet([2, 3]), 4) == :active
+  expect history.add([busy, reading(4)], 5, is_at_risk: each(false, true)) == :idle
 }
 
-test "use that's reported late makes a resource active for one run" {
+test "use that's reported late makes a resource that's at risk active for one run" {
   var history = History {}
-  expect history.observe(quiet([1, 2, 3, 4, 5]), three_days(), day(6)) == :idle
-  expect history.observe([reading(1, cpu: 9.0), reading(6)], three_days(), day(7)) == :active
-  expect history.observe(quiet([7]), three_days(), day(8)) == :idle
+  expect history.add(quiet([1, 2, 3, 4, 5]), 6) == :idle
+  expect history.add([reading(1, cpu: 9.0), reading(6)], 7, is_at_risk: true) == :active
+  expect history.add(quiet([7]), 8, is_at_risk: true) == :idle
+}
+
+test "old use that didn't count is still known, so it isn't new once the resource is at risk" {
+  var history = History {}
+  expect history.add([reading(2, cpu: 9.0)] + quiet([3, 4, 5]), 6) == :idle
+  expect history.add([reading(each(1, 2), cpu: 9.0), reading(6)], 7, is_at_risk: true) == :idle
 }
 
 test "a gap is mended by sending the missing days" {
   var history = History {}
-  expect history.observe(quiet([1, 4]), three_days(), day(5)) == :unmeasured
-  expect history.observe(quiet([3, 5]), three_days(), day(6)) == :idle
+  expect history.add(quiet([1, 4]), 5) == :unmeasured
+  expect history.add(quiet([3, 5]), 6) == :idle
 }

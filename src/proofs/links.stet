@@ -72,3 +72,50 @@ proof fn closed_holds_needed(links: [Link], is_start: [Bool], is_found: [Bool], 
     closed_holds_chain(links, is_found, from, to, steps.count)
   }
 }
+
+spec fn reverses_all(reversed: [Link], links: [Link]) -> Bool {
+  every link in links {
+    reversed.has(Link { dependent: link.needed, needed: link.dependent })
+  }
+}
+
+// Reversing a chain's links, one at a time from its end, extends a chain of reversed ones.
+proof fn chain_leads_back(
+  links: [Link],
+  reversed: [Link],
+  from: Int,
+  to: Int,
+  end: Int,
+  steps: Int,
+) {
+  require reverses_all(reversed, links)
+  claim if leads_within(links, from, to, steps) and leads_to(reversed, end, to) {
+    leads_to(reversed, end, from)
+  }
+
+  decreases steps
+
+  if steps > 0 {
+    prove every link in links {
+      if leads_within(links, from, link.dependent, steps - 1)
+          and leads_to(reversed, end, link.needed) {
+        leads_to(reversed, end, from)
+      }
+    } by {
+      leads_further(reversed, end, Link { dependent: link.needed, needed: link.dependent })
+      chain_leads_back(links, reversed, from, link.dependent, end, steps - 1)
+    }
+  }
+}
+
+proof fn leads_back(links: [Link], reversed: [Link], from: Int, to: Int) {
+  require reverses_all(reversed, links)
+  claim if leads_to(links, from, to) { leads_to(reversed, to, from) }
+
+  leads_to_itself(reversed, to)
+  prove every steps: Steps {
+    if leads_within(links, from, to, steps.count) { leads_to(reversed, to, from) }
+  } by {
+    chain_leads_back(links, reversed, from, to, to, steps.count)
+  }
+}
