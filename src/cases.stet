@@ -32,7 +32,7 @@ pub data Outcome {
 pub data Grouping { is_spared: List<Bool>, groups: List<Size> }
 
 pub fn group(cases: [Case], attached: [Link]) -> Grouping {
-  is_spared = links.find_spared(cases.map(case => case.activity is :active), attached)
+  is_spared = links.find_needed(cases.map(case => case.activity is :active), attached)
   groups = links.find_groups(is_spared, attached)
   Grouping { is_spared, groups }
 }

@@ -30,21 +30,21 @@ pub spec fn is_needed_by_any(links: [Link], is_flagged: [Bool], at: Int) -> Bool
   any from in 0..is_flagged.size { is_flagged[from] and leads_to(links, from, at) }
 }
 
-// Flags each resource that's active, or that an active one needs through any number of links.
-pub fn find_spared(is_active: [Bool], links: [Link]) -> List<Bool> {
-  require are_within(links, is_active.size)
-  claim result.size == is_active.size
-  claim every at, active in is_active {
-    if active { result[at] }
+// Finds each resource that's flagged, or that a flagged one needs through any number of links.
+pub fn find_needed(is_flagged: [Bool], links: [Link]) -> List<Bool> {
+  require are_within(links, is_flagged.size)
+  claim result.size == is_flagged.size
+  claim every at, flagged in is_flagged {
+    if flagged { result[at] }
   }
 
   claim every link in links {
     if result[link.dependent] { result[link.needed] }
   }
 
-  claim every at, spared in result { spared == is_needed_by_any(links, is_active, at) }
+  claim every at, found in result { found == is_needed_by_any(links, is_flagged, at) }
 
-  var needs = List.filled(is_active.size, List<Size>())
+  var needs = List.filled(is_flagged.size, List<Size>())
   for at, link in links {
     invariant every done in links[..at] { needs[done.dependent].has(done.needed) }
 
@@ -55,67 +55,73 @@ pub fn find_spared(is_active: [Bool], links: [Link]) -> List<Bool> {
     needs[link.dependent].push(link.needed)
   }
 
-  var is_spared = copy is_active, waiting = List<Size>()
-  for resource, active in is_active {
+  var is_found = copy is_flagged, waiting = List<Size>()
+  for resource, flagged in is_flagged {
     invariant every at in 0..resource {
-      if is_active[at] { waiting.has(at) }
+      if is_flagged[at] { waiting.has(at) }
     }
 
-    invariant every at in waiting { at < is_active.size and is_active[at] }
+    invariant every at in waiting { at < is_flagged.size and is_flagged[at] }
 
-    if active { waiting.push(resource) }
+    if flagged { waiting.push(resource) }
   }
 
-  prove every at, active in is_active {
-    if active { is_needed_by_any(links, is_active, at) }
+  prove every at, flagged in is_flagged {
+    if flagged { is_needed_by_any(links, is_flagged, at) }
   } by {
     leads_to_itself(links, at)
   }
 
   while waiting.pop() is some(resource) {
     // A link that's still to be followed starts at a waiting resource, so none is left at the end.
-    invariant every link in links { is_followed(link, is_spared, waiting) }
-    invariant every at in waiting { at < is_spared.size and is_spared[at] }
-    invariant every at, spared in is_spared {
-      if spared { is_needed_by_any(links, is_active, at) }
+    invariant every link in links { is_followed(link, is_found, waiting) }
+    invariant every at in waiting { at < is_found.size and is_found[at] }
+    invariant every at, found in is_found {
+      if found { is_needed_by_any(links, is_flagged, at) }
     }
 
     for done, needed in needs[resource] {
       invariant every link in links {
-        link.dependent == resource or is_followed(link, is_spared, waiting)
+        link.dependent == resource or is_followed(link, is_found, waiting)
       }
 
-      invariant every earlier in needs[resource][..done] { is_spared[earlier] }
-      invariant is_spared[resource]
-      invariant every at in waiting { at < is_spared.size and is_spared[at] }
-      invariant every at, spared in is_spared {
-        if spared { is_needed_by_any(links, is_active, at) }
+      invariant every earlier in needs[resource][..done] { is_found[earlier] }
+      invariant is_found[resource]
+      invariant every at in waiting { at < is_found.size and is_found[at] }
+      invariant every at, found in is_found {
+        if found { is_needed_by_any(links, is_flagged, at) }
       }
 
-      proof follow_link(links, is_active, Link { dependent: resource, needed })
+      proof follow_link(links, is_flagged, Link { dependent: resource, needed })
 
-      if not is_spared[needed] {
-        is_spared[needed] = true
+      if not is_found[needed] {
+        is_found[needed] = true
         waiting.push(needed)
       }
     }
   }
 
-  prove every at in 0..is_spared.size {
-    if is_needed_by_any(links, is_active, at) { is_spared[at] }
+  prove every at in 0..is_found.size {
+    if is_needed_by_any(links, is_flagged, at) { is_found[at] }
   } by {
-    closed_holds_needed(links, is_active, is_spared, at)
+    closed_holds_needed(links, is_flagged, is_found, at)
   }
 
-  is_spared
+  is_found
 }
 
-// Flags each resource that's flagged already, or that needs one through any number of links.
+spec fn is_followed(link: Link, is_found: [Bool], waiting: [Size]) -> Bool {
+  is_found.get(link.dependent) != true
+    or is_found.get(link.needed) == true
+    or waiting.has(link.dependent)
+}
+
+// Finds each resource that's flagged, or that needs a flagged one through any number of links.
 pub fn find_dependents(is_flagged: [Bool], links: [Link]) -> List<Bool> {
   require are_within(links, is_flagged.size)
   claim result.size == is_flagged.size
-  claim every at, is_found in result {
-    is_found == any to in 0..is_flagged.size { is_flagged[to] and leads_to(links, at, to) }
+  claim every at, found in result {
+    found == any to in 0..is_flagged.size { is_flagged[to] and leads_to(links, at, to) }
   }
 
   reversed = links.map(link => Link { dependent: link.needed, needed: link.dependent })
@@ -126,13 +132,7 @@ pub fn find_dependents(is_flagged: [Bool], links: [Link]) -> List<Bool> {
     leads_back(reversed, links, to, from)
   }
 
-  find_spared(is_flagged, reversed)
-}
-
-spec fn is_followed(link: Link, is_spared: [Bool], waiting: [Size]) -> Bool {
-  is_spared.get(link.dependent) != true
-    or is_spared.get(link.needed) == true
-    or waiting.has(link.dependent)
+  find_needed(is_flagged, reversed)
 }
 
 // Gives each resource the position of the first one in its group. Links in either direction make a

@@ -4,13 +4,13 @@ fn links_of(pairs: [(Size, Size)]) -> List<Link> {
 
 test "what an active resource needs is spared, but not what needs it" {
   chain = links_of([(0, 1), (1, 2), (2, 3)])
-  expect find_spared([false, true, false, false], chain) == [false, true, true, true]
+  expect find_needed([false, true, false, false], chain) == [false, true, true, true]
 }
 
 test "resources that only need each other aren't spared" {
   ring = links_of([(0, 1), (1, 0), (2, 2)])
-  expect find_spared([false, false, false], ring) == [false, false, false]
-  expect find_spared([false, true, false], ring) == [true, true, false]
+  expect find_needed([false, false, false], ring) == [false, false, false]
+  expect find_needed([false, true, false], ring) == [true, true, false]
 }
 
 test "servers that share a disk are one group, unless the disk is spared" {
@@ -21,6 +21,6 @@ test "servers that share a disk are one group, unless the disk is spared" {
 
 test "a long chain is followed to its end" {
   chain = List.filled_by(49_999, at => Link { dependent: at, needed: at + 1 })
-  expect find_spared(List.filled_by(50_000, at => at == 0), chain).all(spared => spared)
+  expect find_needed(List.filled_by(50_000, at => at == 0), chain).all(spared => spared)
   expect find_groups(List.filled(50_000, false), chain).all(group => group == 0)
 }

@@ -23,11 +23,11 @@ proof fn leads_further(links: [Link], from: Int, link: Link) {
   }
 }
 
-proof fn follow_link(links: [Link], is_start: [Bool], link: Link) {
-  require links.has(link), is_needed_by_any(links, is_start, link.dependent)
-  claim is_needed_by_any(links, is_start, link.needed)
+proof fn follow_link(links: [Link], is_flagged: [Bool], link: Link) {
+  require links.has(link), is_needed_by_any(links, is_flagged, link.dependent)
+  claim is_needed_by_any(links, is_flagged, link.needed)
 
-  prove every from in 0..is_start.size {
+  prove every from in 0..is_flagged.size {
     if leads_to(links, from, link.dependent) { leads_to(links, from, link.needed) }
   } by {
     leads_further(links, from, link)
@@ -56,17 +56,19 @@ proof fn closed_holds_chain(links: [Link], is_found: [Bool], from: Int, to: Int,
   }
 }
 
-proof fn closed_holds_needed(links: [Link], is_start: [Bool], is_found: [Bool], to: Int) {
+proof fn closed_holds_needed(links: [Link], is_flagged: [Bool], is_found: [Bool], to: Int) {
   require is_closed(links, is_found)
-  require every at, start in is_start {
+  require every at, start in is_flagged {
     if start { is_found.get(at) == true }
   }
 
-  claim if is_needed_by_any(links, is_start, to) { is_found.get(to) == true }
+  claim if is_needed_by_any(links, is_flagged, to) { is_found.get(to) == true }
 
-  prove every from in 0..is_start.size {
+  prove every from in 0..is_flagged.size {
     every steps: Steps {
-      if is_start[from] and leads_within(links, from, to, steps.count) { is_found.get(to) == true }
+      if is_flagged[from] and leads_within(links, from, to, steps.count) {
+        is_found.get(to) == true
+      }
     }
   } by {
     closed_holds_chain(links, is_found, from, to, steps.count)
