@@ -24,3 +24,9 @@ test "a long chain is followed to its end" {
   expect find_needed(List.filled_by(50_000, at => at == 0), chain).all(spared => spared)
   expect find_groups(List.filled(50_000, false), chain).all(group => group == 0)
 }
+
+test "what needs a flagged resource is found however indirectly, but not what that one needs" {
+  chain = links_of([(0, 1), (1, 2), (2, 3), (4, 3)])
+  expect find_dependents([false, false, true, false, false], chain)
+    == [true, true, true, false, false]
+}

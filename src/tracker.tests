@@ -223,3 +223,60 @@ test "handing a resource back and forth earns no snoozes" {
   company.feed.replies = [snooze("a", "ann")]
   expect company.through(5) == "5 refused no_snoozes_left"
 }
+
+// Adds a server whose last use was long before day 1, and is reported in the next feed.
+fn Company.add_once_used(edit self, id: ResourceId, needs: ResourceId) {
+  @feed.resources.push(server(id))
+  @feed.attachments.push(attached(id, needs))
+  @feed.usage[id] = [cpu_reading(-30, true)]
+}
+
+test "old use rescues a stopped resource that's needed through one that was never warned" {
+  var company = Company([server("disk")])
+  _ = company.through(8)
+  company.feed.resources.push(server("mount"))
+  company.feed.attachments.push(attached("mount", "disk"))
+  company.add_once_used("lab", needs: "mount")
+  expect company.through(9) == "9 disk withdrawal ann, 9 disk start"
+  expect company.through(10) == "10 disk warning ann, 10 mount warning ann, 10 lab warning ann"
+}
+
+test "old use doesn't count because a resource that needs this one has been warned" {
+  var company = Company([server("a")])
+  _ = company.through(2)
+  company.feed.resources.push(server("b"))
+  company.feed.attachments.push(attached("a", "b"))
+  company.feed.usage["b"] = [cpu_reading(-30, true), cpu_reading(1, false)]
+  expect company.through(3) == "3 b warning ann"
+}
+
+test "old use restarts a resource that was warned, even if its notice has lapsed" {
+  var company = Company([server("a")])
+  _ = company.through(5)
+  company.feed.resources[0].owner = none
+  _ = company.through(6)
+  company.feed.usage["a"] = [cpu_reading(-30, true)]
+  expect company.through(7) == "7 a start"
+}
+
+test "old use restarts a resource that was snoozed with its group, but never warned" {
+  var company = Company([server("a")])
+  _ = company.through(2)
+  company.feed.resources.push(server("b"))
+  company.feed.attachments.push(attached("a", "b"))
+  company.feed.replies = [snooze("a", "ann")]
+  expect company.through(3) == ""
+
+  // But for this, b would be warned on day 4.
+  company.feed.usage["b"] = [cpu_reading(-30, true)]
+  expect company.through(5) == "5 b warning ann"
+}
+
+test "being needed by something in use refills the allowance" {
+  var company = out_of_snoozes()
+  company.add_once_used("lab", needs: "a")
+  expect company.through(4) == "4 a withdrawal ann, 4 b withdrawal ann"
+  _ = company.through(5)
+  company.feed.replies = [snooze("b", "ann")]
+  expect company.through(6) == ""
+}

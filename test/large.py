@@ -2,7 +2,8 @@
 """Takes a large estate through every stage with the built program.
 
 It has 50,000 resources, or the number given. Half are one chain that a single busy server needs.
-The other half are one idle chain, whose owners have left, and each of which is snoozed.
+The other half are one idle chain, whose owners have left, and each of which is snoozed. Its first
+server was last used long ago, which only counts when a later day's use is reported at the end.
 """
 import json
 import os
@@ -15,7 +16,7 @@ HALF = COUNT // 2
 OWNERS = 2_000
 
 
-def run(day, **news):
+def run(day, old_use=None, at_stake=COUNT - HALF, **news):
     def reading(at):
         return {"date": f"2020-01-{day - 1:02}", "metrics": {"cpu": 50 if at == 0 else 0}}
 
@@ -30,6 +31,8 @@ def run(day, **news):
         "usage": {f"r{at}": [reading(at)] for at in range(COUNT)},
         **news,
     }
+    if old_use:
+        feed["usage"][f"r{HALF}"].append({"date": old_use, "metrics": {"cpu": 50}})
     with open("feed.json", "w") as file:
         json.dump(feed, file)
 
@@ -38,8 +41,8 @@ def run(day, **news):
     result = subprocess.run([os.environ["PROGRAM"], *arguments], check=True, stdout=subprocess.PIPE)
     print(f"day {day}: {time.monotonic() - started:.2f} s")
     report = json.loads(result.stdout)
-    assert report["monthly_cost"]["at_stake"] == 2 * (COUNT - HALF)
-    assert len(report["needed"]) == HALF - 1
+    assert report["monthly_cost"]["at_stake"] == 2 * at_stake
+    assert len(report["needed"]) == COUNT - at_stake - (1 if at_stake else 2)
     return report
 
 
@@ -56,7 +59,8 @@ changes = [{"type": "joined", "person": "boss"}]
 for at in range(OWNERS):
     changes.append({"type": "joined", "person": f"p{at}", "manager": "boss"})
     changes.append({"type": "left", "person": f"p{at}"})
-assert [notice["to"] for notice in run(2, staff_changes=changes)["notices"]] == ["boss"]
+report = run(2, old_use="2019-06-01", staff_changes=changes)
+assert [notice["to"] for notice in report["notices"]] == ["boss"]
 
 snoozes = [{"type": "snooze", "resource": f"r{at}", "from": "boss"} for at in range(HALF, COUNT)]
 report = run(3, replies=snoozes)
@@ -64,3 +68,8 @@ assert sum("refused" not in answer for answer in report["replies"]) == 1
 assert actions(report) == []
 assert actions(run(4)) == [("stop", COUNT - HALF)]
 assert actions(run(5)) == [("delete", COUNT - HALF)]
+
+report = run(6, old_use="2019-06-02", at_stake=0)
+assert [(notice["kind"], len(notice["resources"])) for notice in report["notices"]] == [
+    ("withdrawal", COUNT - HALF)
+]
