@@ -116,9 +116,6 @@ fn find_positions(resources: [Resource]) -> Map<ResourceId, Size> {
 
   var positions = Map<ResourceId, Size>()
   for at, resource in resources {
-    invariant every done in 0..at { positions.get(resources[done].id) == done }
-    invariant every id, position in positions { position < at and resources[position].id == id }
-
     if positions.has(resource.id) { fail InvalidFeed.listed_twice(resource.id) }
     positions[resource.id] = at
   }

@@ -66,16 +66,11 @@ pub fn find_needed(is_flagged: [Bool], links: [Link]) -> List<Bool> {
     if flagged { waiting.push(resource) }
   }
 
-  prove every at, flagged in is_flagged {
-    if flagged { is_needed_by_any(links, is_flagged, at) }
-  } by {
-    leads_to_itself(links, at)
-  }
-
   while waiting.pop() is some(resource) {
     // A link that's still to be followed starts at a waiting resource, so none is left at the end.
     invariant every link in links { is_followed(link, is_found, waiting) }
-    invariant every at in waiting { at < is_found.size and is_found[at] }
+
+    // Nothing is found without a chain of links from a flagged resource.
     invariant every at, found in is_found {
       if found { is_needed_by_any(links, is_flagged, at) }
     }
@@ -86,7 +81,6 @@ pub fn find_needed(is_flagged: [Bool], links: [Link]) -> List<Bool> {
       }
 
       invariant every earlier in needs[resource][..done] { is_found[earlier] }
-      invariant is_found[resource]
       invariant every at in waiting { at < is_found.size and is_found[at] }
       invariant every at, found in is_found {
         if found { is_needed_by_any(links, is_flagged, at) }
@@ -128,6 +122,7 @@ pub fn find_dependents(is_flagged: [Bool], links: [Link]) -> List<Bool> {
   prove every from in 0..is_flagged.size {
     every to in 0..is_flagged.size { leads_to(links, from, to) == leads_to(reversed, to, from) }
   } by {
+    // Each list of links is the reverse of the other.
     leads_back(links, reversed, from, to)
     leads_back(reversed, links, to, from)
   }

@@ -6,12 +6,6 @@ proof fn leads_in(links: [Link], from: Int, to: Int, steps: Steps) {
   claim leads_to(links, from, to)
 }
 
-proof fn leads_to_itself(links: [Link], at: Int) {
-  claim leads_to(links, at, at)
-
-  leads_in(links, at, at, Steps { count: 0 })
-}
-
 proof fn leads_further(links: [Link], from: Int, link: Link) {
   require links.has(link)
   claim if leads_to(links, from, link.dependent) { leads_to(links, from, link.needed) }
@@ -114,7 +108,6 @@ proof fn leads_back(links: [Link], reversed: [Link], from: Int, to: Int) {
   require reverses_all(reversed, links)
   claim if leads_to(links, from, to) { leads_to(reversed, to, from) }
 
-  leads_to_itself(reversed, to)
   prove every steps: Steps {
     if leads_within(links, from, to, steps.count) { leads_to(reversed, to, from) }
   } by {
