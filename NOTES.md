@@ -1,25 +1,28 @@
 # Notes
 
 ## Open questions about the spec
-- **When has an owner been given notice?** From the date of the report that holds the notice. The caller has to send it that day, since nothing confirms delivery.
-- **Does real use refill the snooze allowance?** Yes, since it "restarts the process". So does being needed by a resource that's in use. Nothing else does.
-- **What's full notice for a new owner?** Both waiting periods over again, even if the resource is already stopped. So a resource that keeps changing hands is never deleted. That was chosen as the smaller harm.
-- **What does a day without a usage reading mean?** That nothing is known. It isn't taken as idle, so even a stopped resource needs its daily reading before it can be deleted.
+None.
 
 ## Rules that must always hold
 1. Nothing that I'm using is stopped or deleted, and nor is anything that it needs, however indirectly.
 2. Nothing of mine is deleted until I, its owner today, have had a warning and a final notice, and both have run their full time.
-3. If I really use a resource, the process starts again from the beginning.
-4. Passing a resource to someone else, or regrouping it, never buys more snoozes.
+3. If I really use a resource, the process starts again from the beginning. Use that's reported late still withdraws the notices on the resource and on all that it needs.
+4. Passing a resource to someone else never buys more snoozes, and nor does regrouping alone.
 5. Each resource's cost is counted once.
 6. Resources that are attached to each other are stopped together and deleted together.
 7. Nobody who has left is held responsible for a resource.
+8. A resource is spared only for a cause: use within its idle period, late use that counts (see below), or being needed by something that's spared.
 
 ## Other rules
 - Dates are in UTC, and periods are calendar days. Days may be skipped, but a run takes a resource at most one stage further.
 - A day has one run. A different feed for the same day is refused, and so is an earlier day. `--today` can be in the future only in a dry run.
+- An owner has been given notice from the date of the report that holds it. The caller has to send it that day, since nothing confirms delivery.
+- Full notice for a new owner is both waiting periods over again, even if the resource is already stopped. So a resource that keeps changing hands is never deleted.
 - A usage figure that equals its threshold isn't use. A reading that lacks one of its kind's metrics, or is of today, can show use but not idleness.
-- Use that's reported late restarts the process, however old it is, unless the same or a later day's use is already known.
+- Use exactly `idle_days` ago is within the idle period. Use from before that doesn't make a resource in use, whichever feed brings it: it's idle or unmeasured, as its readings for the period say.
+- The one exception is late use on a resource that, before the run, had been warned or snoozed since it was last spared, or that needs such a resource however indirectly. Newly reported use of any age makes it in use for that run, and restarts the process. Use isn't new if the same or a later day's use was known, even if that use didn't count.
+- Real use refills the snooze allowance, and being needed by something in use counts as real use. Nothing else refills it.
+- A day without a reading means that nothing is known. It isn't taken as idle, so even a stopped resource needs its daily reading before it can be deleted.
 - Readings may be repeated. After a gap, the count of idle days starts again, unless the readings are sent again from the start of the idle period. Those for an unlisted resource are ignored.
 - A gap in the readings doesn't withdraw a notice or start a stopped resource. Nor does attaching a new resource, until that one shows use.
 - The whole feed is refused if an id is listed twice, a kind isn't in the policy, an attachment names an unlisted resource, a reading is dated after today, a number is negative, a field is unknown, or someone moves or leaves who never joined.
@@ -29,5 +32,5 @@
 - Only a resource's current owner can snooze it or hand it over, and a snooze needs an open notice. It counts against every member of the group, and is refused if any member has none left.
 - Snoozing a stopped group puts off its deletion, but doesn't start it.
 - A handover has to be to someone on the staff, and stands until the feed names a different owner. The former owner gets no notice of it.
-- A resource that drops out of the feed keeps its used snoozes and its deadline, and needs fresh notice if it comes back. So an id shouldn't be reused.
+- A resource that drops out of the feed keeps its used snoozes and its deadline, and needs fresh notice if it comes back. So an id shouldn't be reused. One that drops out with no deadline or handover is forgotten, along with its usage.
 - A state folder that doesn't exist yet is made, and starts with no history.

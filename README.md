@@ -13,7 +13,7 @@ Ann is warned about an idle server and its disk, and then leaves. Her manager ge
 In real use, run it once a day without `--today`, send the notices that same day, and carry out the actions. `--dry-run` remembers nothing. Repeating a day's run with the same files prints the same report. It exits with 1 for input that it refuses, 2 for a wrong option and 3 for a file or output error. Act on a report only if it exits with 0, and otherwise run it again.
 
 ## The stages
-1. A resource is **in use** if a metric was above its threshold in the last `idle_days`. It's spared, and so is everything that it **needs**, however indirectly. For a spared resource, the process restarts: its notice is withdrawn, and it's started if it was stopped.
+1. A resource is **in use** if a metric was above its threshold in the last `idle_days`. It's spared, and so is everything that it **needs**, however indirectly. For a spared resource, the process restarts: its notice is withdrawn, and it's started if it was stopped. Older use, as in a loaded history, counts only if it's newly reported and the resource, or something that it needs, has been warned or snoozed since it was last spared. Then the resource is in use for that run.
 2. The other resources form **groups** by their attachments. A group moves only when all its members are ready. It waits while one is **unmeasured** (it lacks a reading for one of the last `idle_days`) or **unowned**.
 3. Each owner is **warned**. After `warning_days` the group is **stopped**, and they get a final notice. After `final_notice_days` it's **deleting**: each report proposes that, until the feed no longer lists it.
 
@@ -41,7 +41,9 @@ Only src/main.stet uses files or the clock. With src/tracker.stet and src/report
 
 ## What's proved
 For any tracker, policy and feed, in a run that succeeds:
-- A resource with a reading in the feed that shows use within its idle period is spared, and so is whatever a spared resource needs. A spared resource is neither stopped nor deleted, and its notice, deadline and used snoozes are cleared.
+- A resource is in use exactly when it has use within its idle period, in the feed or as the tracker remembers it, or has newly reported use while it or something that it needs has been warned or snoozed since it was last spared.
+- What's in use is spared, along with all that it needs however indirectly, and nothing else is. A spared resource is neither stopped nor deleted, and its notice, deadline and used snoozes are cleared.
+- However old newly reported use is, it clears every earlier notice on the resource and on all that it needs.
 - Nothing is proposed for deletion unless everything that needs it is too. Attached resources that aren't spared have the same status.
 - A stop needs a warning to the current owner whose deadline has come, and a deletion needs such a final notice. A final notice only follows that person's warning. A notice only counts if it gave at least the policy's period, and every notice is in the report.
 - Unless a resource is spared, its deadline never moves earlier and its count of used snoozes never falls, even if it changes owner or group, or drops out of the feed. The count never rises past the limit.
@@ -51,7 +53,7 @@ For any tracker, policy and feed, in a run that succeeds:
 A run that fails leaves the tracker unchanged. The command saves only after it has printed the report, and never in a dry run.
 
 ## What's only tested
-- That the process does move on, that nothing is spared without cause, and that a restart brings its withdrawal and start.
+- That the process does move on, and that a restart brings its withdrawal and start.
 - Remembering usage from earlier feeds, and waiting on missing readings.
 - Applying staff changes, choosing who stands in for someone who left, and which replies are granted and what they change.
 - The costs shown on each notice, action and group, and the JSON.
