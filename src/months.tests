@@ -1,0 +1,203 @@
+// Runs random months in a small company through the library and through the model, and compares
+// the reports.
+import json
+import random
+import ./feed { Attachment, Feed, Money, Reply, Resource, ResourceId }
+import ./helpers { attached, day, hand_over, joined, left, snooze }
+import ./model { Model }
+import ./policy { Amount, Idleness, Policy }
+import ./report { Report }
+import ./staff { Change, Person }
+import ./tracker { Tracker }
+import ./usage { Reading }
+
+const resource_count = 5
+const person_count = 3  // Each reports to the next.
+
+// The higher it is, the less happens.
+type Calm = Int where 3 <= it <= 40
+
+fn id(resource: Int) -> ResourceId { ResourceId("r{resource}") }
+fn name(person: Int) -> Person { Person("p{person}") }
+
+// Makes up each day's policy and feed.
+data Company {
+  rng: random.Rng,
+  calm: Calm,
+  policy: Policy,
+  resources: List<Resource>,
+  attachments: List<Attachment> = [],
+  gone: Set<Int> = Set(),
+  today: Int = 0,
+}
+
+fn Company.new(seed: Int, calm: Calm) -> Company {
+  var rng = random.new(seed)
+  policy = invent_policy(edit rng)
+
+  // The costs are powers of two, so that a total shows just which resources are in it.
+  resources = List.filled_by(resource_count, at => {
+    Resource { id: id(at), kind: invent_kind(edit rng), monthly_cost: Money(1 << at), owner: "p0" }
+  })
+
+  Company { rng, calm, policy, resources }
+}
+
+fn invent_kind(edit rng: random.Rng) -> Text {
+  if rng.below(2) == 0 { "server" } else { "disk" }
+}
+
+fn invent_policy(edit rng: random.Rng) -> Policy {
+  var kinds = Map<Text, Idleness>()
+  kinds["server"] = invent_idleness(edit rng, ["cpu", "network"])
+  kinds["disk"] = invent_idleness(edit rng, ["reads"])
+  Policy {
+    kinds,
+    warning_days: 1 + rng.below(4),
+    final_notice_days: 1 + rng.below(4),
+    snooze_days: 1 + rng.below(5),
+    max_snoozes: rng.below(4),
+  }
+}
+
+fn invent_idleness(edit rng: random.Rng, metrics: [Text]) -> Idleness {
+  var thresholds = Map<Text, Amount>()
+  for metric in metrics { thresholds[metric] = F64(rng.below(3)) }
+  Idleness { idle_days: 1 + rng.below(4), thresholds }
+}
+
+fn Company.one_in(edit self, count: Int) -> Bool { @rng.below(count) == 0 }
+fn Company.any_id(edit self) -> ResourceId { id(@rng.below(resource_count)) }
+fn Company.anyone(edit self) -> Person { name(@rng.below(person_count)) }
+
+fn Company.next_feed(edit self) -> Feed {
+  staff_changes = @invent_staff_changes()
+  @today += 1
+  if @one_in(@calm) { @policy = invent_policy(edit @rng) }
+  for at in 0..resource_count {
+    if @one_in(@calm * 2) { @resources[at].owner = @anyone() }
+    if @one_in(@calm * 8) { @resources[at].kind = invent_kind(edit @rng) }
+  }
+
+  if @one_in(5) { @attachments.push(attached(@any_id(), @any_id())) }
+  @attachments.retain(_ => @rng.below(15) > 0)
+
+  var feed = Feed { resources: @resources, attachments: @attachments, staff_changes }
+  for resource in copy @resources {
+    readings = @invent_readings(resource.kind)
+    if not readings.is_empty() { feed.usage[resource.id] = readings }
+  }
+
+  while @one_in(3) { feed.replies.push(@invent_reply()) }
+  feed
+}
+
+fn Company.invent_staff_changes(edit self) -> List<Change> {
+  var changes = List<Change>()
+  for person in 0..person_count {
+    if @today == 0 or (@gone.has(person) and @one_in(5)) {
+      _ = @gone.swap_remove(person)
+      changes.push(joined(name(person), name(person + 1)))
+    } else if @one_in(@calm) {
+      @gone.add(person)
+      changes.push(left(name(person)))
+    }
+  }
+
+  changes
+}
+
+fn Company.invent_readings(edit self, kind: Str) -> List<Reading> {
+  var readings = List<Reading>()
+  if not @one_in(@calm * 2) {
+    readings.push(@invent_reading(kind, @today - 1, @one_in(@calm * 2)))
+  }
+
+  // Use of any age turns up late, and most often in the first feeds, as history is loaded.
+  while @one_in(min(@today + 1, @calm)) {
+    readings.push(@invent_reading(kind, @today - 1 - @rng.below(20), true))
+  }
+
+  readings
+}
+
+// A figure is often exactly its threshold, and the metrics of another kind are high.
+fn Company.invent_reading(edit self, kind: Str, on: Int, is_busy: Bool) -> Reading {
+  thresholds = copy @policy.kinds[kind].thresholds
+  var metrics = Map.of_pairs<Text, Amount>([("cpu", 9.0), ("network", 9.0), ("reads", 9.0)])
+  for metric, limit in thresholds {
+    metrics[metric] = if @one_in(2) { limit } else { 0.0 }
+  }
+
+  names = thresholds.keys()
+  busiest = names[@rng.below(names.size)]
+  if is_busy { metrics[busiest] = thresholds[busiest] + 0.5 }
+  if @one_in(@calm * 4) { _ = metrics.swap_remove(names[@rng.below(names.size)]) }
+  Reading { date: day(on), metrics }
+}
+
+fn Company.invent_reply(edit self) -> Reply {
+  if @one_in(4) { hand_over(@any_id(), @anyone(), @anyone()) } else { snooze(@any_id(), @anyone()) }
+}
+
+fn lines_of(report: Report) -> List<Text> {
+  var lines = List<Text>()
+  totals = report.monthly_cost
+  for (status, total) in [
+    ("in_use", totals.in_use),
+    ("needed", totals.needed),
+    ("unmeasured", totals.unmeasured),
+    ("unowned", totals.unowned),
+    ("warned", totals.warned),
+    ("stopped", totals.stopped),
+    ("deleting", totals.deleting),
+  ] {
+    for at in 0..resource_count {
+      if ((total.to_int(:down) >> at) & 1) == 1 { lines.push("r{at} is {status}") }
+    }
+  }
+
+  for notice in report.notices {
+    by = notice.deadline.map(date => " {date}") else ""
+    for resource in notice.resources { lines.push("{resource} {notice.kind.name} {notice.to}{by}") }
+  }
+
+  for due in report.actions {
+    for resource in due.resources { lines.push("{resource} {due.action.name}") }
+  }
+
+  for at, answer in report.replies {
+    lines.push("reply {at} {answer.refused?.name else "granted"}")
+  }
+
+  lines.sorted()
+}
+
+// Returns the lines of all the reports.
+fn compare_months(seed: Int, calm: Calm) -> List<Text> {
+  var company = Company(seed, calm), model = Model(), tracker = Tracker(), seen = List<Text>()
+  for _ in 0..60 {
+    feed = company.next_feed()
+    today = day(company.today)
+    report = Report(tracker.run(company.policy, feed, today), company.policy, today)
+    expect lines_of(report) == model.run(company.policy, feed, company.today)
+    expect report.groups.sum(group => group.monthly_cost)
+      == report.monthly_cost.at_stake + report.monthly_cost.unmeasured
+    seen.append(lines_of(report))
+    tracker = json.decode_strict<Tracker>(json.encode(tracker))
+  }
+
+  seen
+}
+
+test "the reports match the model's" (seed: u32, calm: Calm) { _ = compare_months(seed, calm) }
+
+test "random months reach every status, notice, action and answer" {
+  lines = [1, 2, 3, 4, 5, 6].flat_map(seed => compare_months(seed, 5 * seed))
+  for word in """
+    in_use needed unmeasured unowned warned stopped deleting warning final_notice withdrawal
+    start stop delete granted not_the_owner nothing_to_snooze no_snoozes_left recipient_not_on_staff
+    """.words() {
+    expect lines.any(line => line.words().has(word))
+  }
+}
