@@ -24,6 +24,7 @@ pub type Model {
   machines: Map<ResourceId, Machine> = Map(),
   present: Set<Person> = Set(),
   managers: Map<Person, Person?> = Map(),
+  successors: Map<Person, Person?> = Map(),
   policy: Policy = short_policy(),
   feed: Feed = Feed { resources: [], attachments: [] },
   today: Int = 0,
@@ -62,17 +63,26 @@ fn Model.take_change(edit self, change: Change) {
       @managers[position.person] = position.manager
     }
     :moved(position) => @managers[position.person] = position.manager
-    :left(departure) => _ = @present.swap_remove(departure.person)
+    :left(departure) => {
+      _ = @present.swap_remove(departure.person)
+      @successors[departure.person] = departure.successor
+    }
   }
 }
 
-fn Model.stand_in(self, candidate: Person?) -> Person? {
-  person = try candidate
-  if @present.has(person) { person } else { @stand_in(try @managers.get(person)) }
+// Everyone who could stand in for the candidate, best first.
+fn Model.stand_ins(self, candidate: Person?, passed: [Person] = []) -> List<Person> {
+  person = candidate else return []
+  if @present.has(person) { return [person] }
+  if passed.has(person) or not @managers.has(person) { return [] }
+
+  chain = passed + [person]
+  @stand_ins(@successors[person], chain) + @stand_ins(@managers[person], chain)
 }
 
 fn Model.owner(self, id: ResourceId) -> Person? {
-  @stand_in(@machines[id].handed_to else @machines[id].listed_owner)
+  named = @machines[id].handed_to else @machines[id].listed_owner
+  (@stand_ins(named) + @stand_ins(@policy.fallback_owner)).first()
 }
 
 fn Model.take_listing(edit self, resource: Resource) {

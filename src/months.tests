@@ -3,7 +3,7 @@
 import json
 import random
 import ./feed { Attachment, Feed, Money, Reply, Resource, ResourceId }
-import ./helpers { attached, day, hand_over, joined, left, snooze }
+import ./helpers { attached, day, hand_over, joined, left, moved, snooze }
 import ./model { Model }
 import ./policy { Amount, Idleness, Policy }
 import ./report { Report }
@@ -12,7 +12,7 @@ import ./tracker { Tracker }
 import ./usage { Reading }
 
 const resource_count = 5
-const person_count = 3  // Each reports to the next.
+const person_count = 4
 
 // The higher it is, the less happens.
 type Calm = Int where 3 <= it <= 40
@@ -47,6 +47,12 @@ fn invent_kind(edit rng: random.Rng) -> Text {
   if rng.below(2) == 0 { "server" } else { "disk" }
 }
 
+// It may be nobody, or someone who never joined.
+fn invent_person(edit rng: random.Rng) -> Person? {
+  person = rng.below(person_count + 2)
+  if person > person_count { none } else { name(person) }
+}
+
 fn invent_policy(edit rng: random.Rng) -> Policy {
   var kinds = Map<Text, Idleness>()
   kinds["server"] = invent_idleness(edit rng, ["cpu", "network"])
@@ -57,6 +63,7 @@ fn invent_policy(edit rng: random.Rng) -> Policy {
     final_notice_days: 1 + rng.below(4),
     snooze_days: 1 + rng.below(5),
     max_snoozes: rng.below(4),
+    fallback_owner: invent_person(edit rng),
   }
 }
 
@@ -68,14 +75,14 @@ fn invent_idleness(edit rng: random.Rng, metrics: [Text]) -> Idleness {
 
 fn Company.one_in(edit self, count: Int) -> Bool { @rng.below(count) == 0 }
 fn Company.any_id(edit self) -> ResourceId { id(@rng.below(resource_count)) }
-fn Company.anyone(edit self) -> Person { name(@rng.below(person_count)) }
+fn Company.anyone(edit self) -> Person { name(@rng.below(person_count + 1)) }
 
 fn Company.next_feed(edit self) -> Feed {
   staff_changes = @invent_staff_changes()
   @today += 1
   if @one_in(@calm) { @policy = invent_policy(edit @rng) }
   for at in 0..resource_count {
-    if @one_in(@calm * 2) { @resources[at].owner = @anyone() }
+    if @one_in(@calm * 2) { @resources[at].owner = invent_person(edit @rng) }
     if @one_in(@calm * 8) { @resources[at].kind = invent_kind(edit @rng) }
   }
 
@@ -92,16 +99,22 @@ fn Company.next_feed(edit self) -> Feed {
   feed
 }
 
+// Anyone can be anyone's manager or successor, so there are rings, and one person can have several
+// changes in a feed.
 fn Company.invent_staff_changes(edit self) -> List<Change> {
   var changes = List<Change>()
   for person in 0..person_count {
-    if @today == 0 or (@gone.has(person) and @one_in(5)) {
+    if @today == 0 or (@gone.has(person) and @one_in(8)) {
       _ = @gone.swap_remove(person)
-      changes.push(joined(name(person), name(person + 1)))
-    } else if @one_in(@calm) {
-      @gone.add(person)
-      changes.push(left(name(person)))
+      changes.push(joined(name(person), invent_person(edit @rng)))
     }
+
+    if @one_in(@calm) {
+      @gone.add(person)
+      changes.push(left(name(person), invent_person(edit @rng)))
+    }
+
+    if @one_in(@calm) { changes.push(moved(name(person), invent_person(edit @rng))) }
   }
 
   changes
@@ -137,7 +150,9 @@ fn Company.invent_reading(edit self, kind: Str, on: Int, is_busy: Bool) -> Readi
 }
 
 fn Company.invent_reply(edit self) -> Reply {
-  if @one_in(4) { hand_over(@any_id(), @anyone(), @anyone()) } else { snooze(@any_id(), @anyone()) }
+  Resource { id: resource, owner, .. } = copy @resources[@rng.below(resource_count)]
+  from = if @one_in(2) { owner else @anyone() } else { @anyone() }
+  if @one_in(4) { hand_over(resource, from, @anyone()) } else { snooze(resource, from) }
 }
 
 fn lines_of(report: Report) -> List<Text> {
