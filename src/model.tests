@@ -38,6 +38,7 @@ pub fn Model.run(edit self, policy: Policy, feed: Feed, today: Int) -> List<Text
   @feed = feed
   @today = today
   for change in feed.staff_changes { @take_change(change) }
+  @set_aside_unlisted()
   for resource in feed.resources { @take_listing(resource) }
   for resource in feed.resources { @take_readings(resource.id) }
   @forget_former_owners()
@@ -85,6 +86,17 @@ fn Model.owner(self, id: ResourceId) -> Person? {
   (@stand_ins(named) + @stand_ins(@policy.fallback_owner)).first()
 }
 
+fn Model.set_aside_unlisted(edit self) {
+  listed = @ids()
+  @machines.retain((id, machine) => {
+    listed.has(id) or machine.was_warned_or_snoozed or machine.handed_to is not none
+  })
+
+  for id, edit machine in @machines {
+    if not listed.has(id) { machine = Machine { ..machine, told: none, times_told: 0 } }
+  }
+}
+
 fn Model.take_listing(edit self, resource: Resource) {
   edit machine = @machines.get_or_insert(resource.id, Machine {})
   if machine.listed_owner != resource.owner { machine.handed_to = none }
@@ -104,7 +116,8 @@ fn Model.take_readings(edit self, id: ResourceId) {
       machine.busy_days.add(on)
     }
 
-    if thresholds.all((metric, _) => reading.metrics.has(metric)) { machine.measured_days.add(on) }
+    has_every_metric = thresholds.all((metric, _) => reading.metrics.has(metric))
+    if has_every_metric and on < @today { machine.measured_days.add(on) }
   }
 
   // What was measured before a gap has to be sent again.
@@ -173,6 +186,7 @@ fn Model.take_reply(edit self, reply: Reply) -> Text {
     :hand_over(HandOver { resource, from, .. }) => (resource, from)
   }
 
+  if not @ids().has(id) { return "unknown_resource" }
   if @owner(id) != from { return "not_the_owner" }
   if reply is :hand_over(HandOver { to, .. }) {
     if not @present.has(to) { return "recipient_not_on_staff" }

@@ -27,6 +27,7 @@ data Company {
   policy: Policy,
   resources: List<Resource>,
   attachments: List<Attachment> = [],
+  unlisted: Set<ResourceId> = Set(),
   gone: Set<Int> = Set(),
   today: Int = 0,
 }
@@ -79,24 +80,41 @@ fn Company.anyone(edit self) -> Person { name(@rng.below(person_count + 1)) }
 
 fn Company.next_feed(edit self) -> Feed {
   staff_changes = @invent_staff_changes()
-  @today += 1
+  days = if @one_in(8) { 2 + @rng.below(8) } else { 1 }
+  @today += days
   if @one_in(@calm) { @policy = invent_policy(edit @rng) }
-  for at in 0..resource_count {
-    if @one_in(@calm * 2) { @resources[at].owner = invent_person(edit @rng) }
-    if @one_in(@calm * 8) { @resources[at].kind = invent_kind(edit @rng) }
+  @change_resources()
+
+  var feed = Feed {
+    resources: @resources.filter(resource => not @unlisted.has(resource.id)),
+    attachments: @attachments.filter(link => {
+      not @unlisted.has(link.resource) and not @unlisted.has(link.needs)
+    }),
+    staff_changes,
   }
 
-  if @one_in(5) { @attachments.push(attached(@any_id(), @any_id())) }
-  @attachments.retain(_ => @rng.below(15) > 0)
-
-  var feed = Feed { resources: @resources, attachments: @attachments, staff_changes }
+  // A resource that isn't listed can still have readings and replies.
   for resource in copy @resources {
-    readings = @invent_readings(resource.kind)
+    readings = @invent_readings(resource.kind, days)
     if not readings.is_empty() { feed.usage[resource.id] = readings }
   }
 
   while @one_in(3) { feed.replies.push(@invent_reply()) }
   feed
+}
+
+fn Company.change_resources(edit self) {
+  for at in 0..resource_count {
+    if @one_in(@calm * 2) { @resources[at].owner = invent_person(edit @rng) }
+    if @one_in(@calm * 8) { @resources[at].kind = invent_kind(edit @rng) }
+  }
+
+  // No position in the feed stays with its resource.
+  @rng.shuffle(edit @resources)
+  @unlisted.retain(_ => @rng.below(2) > 0)
+  if @one_in(@calm / 2) { @unlisted.add(@any_id()) }
+  if @one_in(5) { @attachments.push(attached(@any_id(), @any_id())) }
+  @attachments.retain(_ => @rng.below(15) > 0)
 }
 
 // Anyone can be anyone's manager or successor, so there are rings, and one person can have several
@@ -120,10 +138,18 @@ fn Company.invent_staff_changes(edit self) -> List<Change> {
   changes
 }
 
-fn Company.invent_readings(edit self, kind: Str) -> List<Reading> {
+// `days` have passed since the last run.
+fn Company.invent_readings(edit self, kind: Str, days: Int) -> List<Reading> {
   var readings = List<Reading>()
-  if not @one_in(@calm * 2) {
-    readings.push(@invent_reading(kind, @today - 1, @one_in(@calm * 2)))
+  first = @today - days - if @one_in(@calm) { @rng.below(6) } else { 0 }
+  last = @today - if @one_in(@calm) { 0 } else { 1 }
+  for on in first..=last {
+    if not @one_in(@calm * 2) { readings.push(@invent_reading(kind, on, @one_in(@calm * 2))) }
+  }
+
+  // A quiet reading can fill a gap, or contradict a busy one.
+  while @one_in(4) {
+    readings.push(@invent_reading(kind, @today - 1 - @rng.below(6), false))
   }
 
   // Use of any age turns up late, and most often in the first feeds, as history is loaded.
@@ -131,6 +157,7 @@ fn Company.invent_readings(edit self, kind: Str) -> List<Reading> {
     readings.push(@invent_reading(kind, @today - 1 - @rng.below(20), true))
   }
 
+  @rng.shuffle(edit readings)
   readings
 }
 
@@ -211,7 +238,8 @@ test "random months reach every status, notice, action and answer" {
   lines = [1, 2, 3, 4, 5, 6].flat_map(seed => compare_months(seed, 5 * seed))
   for word in """
     in_use needed unmeasured unowned warned stopped deleting warning final_notice withdrawal
-    start stop delete granted not_the_owner nothing_to_snooze no_snoozes_left recipient_not_on_staff
+    start stop delete granted unknown_resource not_the_owner nothing_to_snooze no_snoozes_left
+    recipient_not_on_staff
     """.words() {
     expect lines.any(line => line.words().has(word))
   }
