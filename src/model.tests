@@ -1,7 +1,7 @@
 // A slow, plain model of the rules in README.md and NOTES.md, which months.tests compares with the
 // library. It shares only the types of the input with it, and knows days by number.
 import time
-import ./feed { Feed, HandOver, Reply, Resource, ResourceId, Snooze }
+import ./feed { Feed, HandOver, Money, Reply, Resource, ResourceId, Snooze }
 import ./helpers { day, short_policy }
 import ./policy { Idleness, Policy }
 import ./staff { Change, Person }
@@ -229,43 +229,95 @@ fn Model.status(self, id: ResourceId) -> Text {
   "warned"
 }
 
-fn Model.finish_day(edit self) -> List<Text> {
-  var lines = List<Text>()
-  for (id, status) in @ids().map(id => (id, @status(id))) {
-    owner = @owner(id)
-    edit machine = @machines[id]
-    lines.push("{id} is {status}")
-    if status == "in_use" or status == "needed" {
-      if machine.told is some(person) { lines.push("{id} withdrawal {person}") }
-      if machine.is_stopped { lines.push("{id} start") }
-      machine = Machine {
-        ..machine,
-        was_warned_or_snoozed: false,
-        told: none,
-        times_told: 0,
-        deadline: 0,
-        is_stopped: false,
-        snoozes: 0,
-      }
-    } else if status == "warned" and machine.times_told == 0 {
-      deadline = max(machine.deadline, @today + @policy.warning_days)
-      machine = Machine {
-        ..machine,
-        was_warned_or_snoozed: true,
-        told: owner,
-        times_told: 1,
-        deadline,
-      }
+// What one resource has to do with the report.
+data Entry { id: ResourceId, status: Text, notice: Text? = none, action: Text? = none }
 
-      lines.push("{id} warning {owner else "nobody"} {day(deadline)}")
-    } else if status == "stopped" and machine.times_told == 1 {
-      deadline = @today + @policy.final_notice_days
-      machine = Machine { ..machine, times_told: 2, deadline, is_stopped: true }
-      lines.extend(["{id} final_notice {owner else "nobody"} {day(deadline)}", "{id} stop"])
-    } else if status == "deleting" {
-      lines.push("{id} delete")
+fn Model.take_step(edit self, id: ResourceId, status: Text) -> Entry {
+  owner = @owner(id)
+  edit machine = @machines[id]
+  if status == "in_use" or status == "needed" {
+    notice = machine.told.map(person => "withdrawal {person}")
+    action: Text? = if machine.is_stopped { "start" } else { none }
+    machine = Machine {
+      listed_owner: machine.listed_owner,
+      handed_to: machine.handed_to,
+      busy_days: machine.busy_days,
+      measured_days: machine.measured_days,
+    }
+
+    return Entry { id, status, notice, action }
+  }
+
+  if status == "warned" and machine.times_told == 0 {
+    deadline = max(machine.deadline, @today + @policy.warning_days)
+    machine = Machine {
+      ..machine,
+      was_warned_or_snoozed: true,
+      told: owner,
+      times_told: 1,
+      deadline,
+    }
+
+    return Entry { id, status, notice: "warning {owner else "nobody"} {day(deadline)}" }
+  }
+
+  if status == "stopped" and machine.times_told == 1 {
+    deadline = @today + @policy.final_notice_days
+    machine = Machine { ..machine, times_told: 2, deadline, is_stopped: true }
+    notice = "final_notice {owner else "nobody"} {day(deadline)}"
+    return Entry { id, status, notice, action: "stop" }
+  }
+
+  Entry { id, status, action: if status == "deleting" { "delete" } else { none } }
+}
+
+fn Model.cost(self, entries: [Entry]) -> Money {
+  entries.sum(entry => @resource(entry.id).monthly_cost)
+}
+
+fn Model.describe(self, entries: [Entry]) -> Text {
+  "{entries.map(entry => entry.id)} {@cost(entries)}"
+}
+
+fn Model.describe_group(self, members: [Entry]) -> Text {
+  status = members[0].status
+  machines = members.map(member => @machines[member.id])
+  owners = Set.of(members.filter_map(member => @owner(member.id))).keys()
+  awaited = machines.filter(m => status == "stopped" or (status == "warned" and m.times_told == 1))
+  next = awaited.map(m => m.deadline).max().map(on => "{day(on)}") else "never"
+  var snoozes_left = 0
+  while machines.all(m => m.snoozes + snoozes_left < @policy.max_snoozes) { snoozes_left += 1 }
+  "group {status} {owners} {next} {snoozes_left} {@describe(members)}"
+}
+
+fn Model.finish_day(edit self) -> List<Text> {
+  groups = Set.of(@ids().map(id => @group(id)))
+  statuses = @ids().map(id => (id, @status(id)))
+  entries = statuses.map(((id, status)) => @take_step(id, status))
+
+  var lines = List<Text>()
+  for notice in Set.of(entries.filter_map(entry => entry.notice)) {
+    lines.push("{notice} {@describe(entries.filter(entry => entry.notice == notice))}")
+  }
+
+  for group in groups {
+    members = entries.filter(entry => group.has(entry.id))
+    for action in Set.of(members.filter_map(member => member.action)) {
+      lines.push("{action} {@describe(members.filter(member => member.action == action))}")
+    }
+
+    match members[0].status {
+      "in_use" => {}
+      "needed" => lines.push("needed {members[0].id}")
+      else => lines.push(@describe_group(members))
     }
   }
 
+  for status in "in_use needed unmeasured unowned warned stopped deleting".words() {
+    lines.push("total:{status} {@cost(entries.filter(entry => entry.status == status))}")
+  }
+
+  at_stake = entries.filter(entry => "unowned warned stopped deleting".words().has(entry.status))
+  lines.push("total:at_stake {@cost(at_stake)}")
   lines
 }

@@ -6,7 +6,7 @@ import ./feed { Attachment, Feed, Money, Reply, Resource, ResourceId }
 import ./helpers { attached, day, hand_over, joined, left, moved, snooze }
 import ./model { Model }
 import ./policy { Amount, Idleness, Policy }
-import ./report { Report }
+import ./report { Group, Report }
 import ./staff { Change, Person }
 import ./tracker { Tracker }
 import ./usage { Reading }
@@ -183,7 +183,7 @@ fn Company.invent_reply(edit self) -> Reply {
 }
 
 fn lines_of(report: Report) -> List<Text> {
-  var lines = List<Text>()
+  var lines = report.needed.map(resource => "needed {resource}")
   totals = report.monthly_cost
   for (status, total) in [
     ("in_use", totals.in_use),
@@ -193,19 +193,30 @@ fn lines_of(report: Report) -> List<Text> {
     ("warned", totals.warned),
     ("stopped", totals.stopped),
     ("deleting", totals.deleting),
+    ("at_stake", totals.at_stake),
   ] {
-    for at in 0..resource_count {
-      if ((total.to_int(:down) >> at) & 1) == 1 { lines.push("r{at} is {status}") }
-    }
+    lines.push("total:{status} {total}")
   }
 
-  for notice in report.notices {
-    by = notice.deadline.map(date => " {date}") else ""
-    for resource in notice.resources { lines.push("{resource} {notice.kind.name} {notice.to}{by}") }
+  for due in report.notices {
+    by = due.deadline.map(date => " {date}") else ""
+    lines.push("{due.kind.name} {due.to}{by} {due.resources} {due.monthly_cost}")
   }
 
   for due in report.actions {
-    for resource in due.resources { lines.push("{resource} {due.action.name}") }
+    lines.push("{due.action.name} {due.resources} {due.monthly_cost}")
+  }
+
+  for Group {
+    status,
+    resources,
+    owners,
+    next_stage_on,
+    snoozes_left,
+    monthly_cost,
+  } in report.groups {
+    next = next_stage_on.map(date => "{date}") else "never"
+    lines.push("group {status.name} {owners} {next} {snoozes_left} {resources} {monthly_cost}")
   }
 
   for at, answer in report.replies {
@@ -236,8 +247,9 @@ test "the reports match the model's" (seed: u32, calm: Calm) { _ = compare_month
 
 test "random months reach every status, notice, action and answer" {
   lines = [1, 2, 3, 4, 5, 6].flat_map(seed => compare_months(seed, 5 * seed))
+  expect lines.any(line => line.starts_with("total:in_use") and not line.ends_with(" 0.00"))
   for word in """
-    in_use needed unmeasured unowned warned stopped deleting warning final_notice withdrawal
+    needed unmeasured unowned warned stopped deleting warning final_notice withdrawal
     start stop delete granted unknown_resource not_the_owner nothing_to_snooze no_snoozes_left
     recipient_not_on_staff
     """.words() {
