@@ -1,6 +1,8 @@
 // Who works here, and who answers for the resources of those who no longer do.
 import json { Json }
 
+part proofs/staff
+
 pub type Person = distinct Text
 
 pub type Change = joined(Position) | moved(Position) | left(Departure)
@@ -29,7 +31,42 @@ pub fn Staff.is_present(self, person: Person) -> Bool {
   @employees.get(person) is some(employee) and not employee.has_left
 }
 
-pub fn Staff.apply(edit self, change: Change) {
+// What's known of a person after the changes, taken in order.
+spec fn employee_after(was: Employee?, person: Person, changes: [Change]) -> Employee? {
+  last = changes.last() else return was
+  before = employee_after(was, person, changes[..changes.size - 1])
+  match last {
+    :joined(position) if position.person == person => Employee { manager: position.manager }
+    :moved(position) if position.person == person => {
+      Employee { ..try before, manager: position.manager }
+    }
+    :left(departure) if departure.person == person => {
+      Employee { ..try before, has_left: true, successor: departure.successor }
+    }
+    else => before
+  }
+}
+
+pub spec fn Staff.follows(self, was: Staff, changes: [Change]) -> Bool {
+  every person: Person {
+    @employees.get(person) == employee_after(was.employees.get(person), person, changes)
+  }
+}
+
+pub fn Staff.after(self, changes: [Change]) -> Staff {
+  claim if succeeds { result.follows(self, changes) }
+
+  var staff = self
+  for at, change in changes {
+    invariant staff.follows(self, changes[..at])
+
+    staff.apply(change)
+  }
+
+  staff
+}
+
+fn Staff.apply(edit self, change: Change) {
   claim if succeeds and change is :left(departure) { not @is_present(departure.person) }
 
   match change {
@@ -46,16 +83,41 @@ pub fn Staff.apply(edit self, change: Change) {
   }
 }
 
+// The candidate if they still work here, and otherwise whoever stands in for their successor, or
+// else for their manager. No chain passes through anyone twice.
+spec fn stand_in(employees: SpecMap<Person, Employee>, candidate: Person?) -> Person? {
+  decreases employees.size()
+
+  person = try candidate
+  employee = try employees.get(person)
+  if not employee.has_left { return person }
+
+  others = employees.without(person)
+  stand_in(others, employee.successor) else stand_in(others, employee.manager)
+}
+
+pub spec fn Staff.responsible_for(self, owner: Person?, fallback: Person?) -> Person? {
+  stand_in(SpecMap.of(@employees), owner) else stand_in(SpecMap.of(@employees), fallback)
+}
+
 // Returns the owner if they still work here. Otherwise it looks in the same way at their successor,
 // then at their manager, and last at the fallback.
 pub fn Staff.find_responsible(self, owner: Person?, fallback: Person?) -> Person? {
+  claim result == @responsible_for(owner, fallback)
   claim if result is some(person) { @is_present(person) }
   claim if owner is some(person) and @is_present(person) { result == person }
   claim if fallback is some(person) and @is_present(person) { result is not none }
 
   // The last one is tried first.
   var candidates: List<Person?> = [fallback, owner], tried = Set<Person>()
+  spec var untried = SpecMap.of(@employees)
   while candidates.pop() is some(candidate) {
+    invariant first_stand_in(untried, candidates) == @responsible_for(owner, fallback)
+    invariant every other in tried { not @is_present(other) }
+    invariant every other: Person {
+      untried.get(other) == if tried.has(other) { none } else { @employees.get(other) }
+    }
+
     invariant if owner is some(named) and @is_present(named) { candidates.last() == some(owner) }
     invariant if fallback is some(named) and @is_present(named) {
       candidates.first() == some(fallback)
@@ -66,6 +128,8 @@ pub fn Staff.find_responsible(self, owner: Person?, fallback: Person?) -> Person
     if not employee.has_left { return person }
     if tried.has(person) { continue }
 
+    proof pass_over(untried, candidates, person, employee)
+    spec untried = untried.without(person)
     tried.add(person)
     candidates.push(employee.manager)
     candidates.push(employee.successor)

@@ -2,10 +2,8 @@ import ./helpers { joined, left, moved }
 
 // Ann and Bob report to Meg, who reports to Vic. Fay is in finance.
 fn company(changes: [Change]) -> Staff {
-  var staff = Staff {}
   start = [joined("ann", "meg"), joined("bob", "meg"), joined("meg", "vic"), joined("vic")]
-  for change in start[..] + [joined("fay")] + changes { staff.apply(change) }
-  staff
+  Staff().after(start[..] + [joined("fay")] + changes)
 }
 
 fn answers_for_ann(changes: [Change]) -> Person? { company(changes).find_responsible("ann", "fay") }

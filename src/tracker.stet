@@ -172,6 +172,8 @@ pub fn Tracker.run(edit self, policy: Policy, feed: Feed, today: Date) -> Decisi
     }
   }
 
+  claim if succeeds { @staff.follows(old @staff, feed.staff_changes) }
+
   // Owners work here, and no notice is sent to anyone else or kept for them.
   claim if succeeds {
     every outcome in result.outcomes {
@@ -183,9 +185,7 @@ pub fn Tracker.run(edit self, policy: Policy, feed: Feed, today: Date) -> Decisi
   if @last_run is some(last_run) and today <= last_run { fail NotAfterLastRun { last_run } }
 
   inventory = feed.index(policy, today)
-  var staff = @staff
-  for change in feed.staff_changes { staff.apply(change) }
-
+  staff = @staff.after(feed.staff_changes)
   has_begun =
     feed.resources.map(resource => @records.get(resource.id)?.progress.has_begun() else false)
   is_at_risk = links.find_dependents(has_begun, inventory.links)
