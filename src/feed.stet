@@ -65,6 +65,8 @@ pub spec fn Feed.attaches(self, dependent: ResourceId, needed: ResourceId) -> Bo
   }
 }
 
+pub spec fn Feed.readings_of(self, id: ResourceId) -> [Reading] { @usage.get(id) else [] }
+
 // The attachments, with each resource given by its position.
 pub spec fn Feed.links(self) -> [Link] {
   @attachments.map(attachment => {

@@ -11,6 +11,8 @@ import ./staff { Staff }
 import ./stages { Progress }
 import ./usage { History }
 
+part laws
+
 pub type Tracker {
   pub readonly last_run: Date? = none,
   staff: Staff,
@@ -66,6 +68,23 @@ spec fn Tracker.is_at_risk(self, feed: Feed, user: Int) -> Bool {
   }
 }
 
+spec fn Tracker.remembers_use(
+  self,
+  now: History,
+  feed: Feed,
+  resource: Resource,
+  policy: Policy,
+) -> Bool {
+  policy.kinds.get(resource.kind) is some(idleness)
+    and now.remembers_use(@history_of(resource.id), feed.readings_of(resource.id), idleness)
+}
+
+// A resource that isn't listed is forgotten, unless it has a process under way or was handed over.
+spec fn Tracker.history_while_unlisted(self, id: ResourceId) -> History {
+  record = @records.get(id) else return History()
+  if record.progress == Progress() and record.transfer is none { History() } else { record.history }
+}
+
 spec fn is_set_aside(was: Progress, now: Progress) -> Bool {
   stages.keeps_promises(was, now) and now.notice is none
 }
@@ -112,6 +131,13 @@ pub fn Tracker.run(edit self, policy: Policy, feed: Feed, today: Date) -> Decisi
           or (old self).knows_recent_use(outcome.resource, policy, today)
           or ((old self).learns_of_use(feed, outcome.resource, policy)
             and (old self).is_at_risk(feed, at)))
+    }
+  }
+
+  // The next run knows of all the use that this one did.
+  claim if succeeds {
+    every resource in feed.resources {
+      (old self).remembers_use(@history_of(resource.id), feed, resource, policy)
     }
   }
 
@@ -168,6 +194,7 @@ pub fn Tracker.run(edit self, policy: Policy, feed: Feed, today: Date) -> Decisi
     every id: ResourceId {
       if not feed.resources.any(resource => resource.id == id) {
         is_set_aside((old self).progress_of(id), @progress_of(id))
+          and @history_of(id) == (old self).history_while_unlisted(id)
       }
     }
   }
@@ -219,6 +246,7 @@ fn Tracker.open_case(
       or @knows_recent_use(resource, policy, today)
       or (is_at_risk and @learns_of_use(feed, resource, policy)))
 
+  claim @remembers_use(result.record.history, feed, resource, policy)
   claim if result.owner is some(person) { staff.is_present(person) }
 
   var record = @records.get(resource.id) else Record { history: History(), progress: Progress() }
@@ -243,7 +271,7 @@ fn Tracker.records_after(self, listed: [Case], outcomes: [Outcome]) -> Map<Resou
   }
 
   claim every at, case in listed {
-    result.get(case.resource.id)?.progress == outcomes[at].progress
+    result.get(case.resource.id) == Record { ..case.record, progress: outcomes[at].progress }
   }
 
   claim every id: ResourceId {
@@ -251,10 +279,16 @@ fn Tracker.records_after(self, listed: [Case], outcomes: [Outcome]) -> Map<Resou
       or is_set_aside(@progress_of(id), result.get(id)?.progress else Progress())
   }
 
+  claim every id: ResourceId {
+    listed.any(case => case.resource.id == id)
+      or (result.get(id)?.history else History()) == @history_while_unlisted(id)
+  }
+
   var records = Map<ResourceId, Record>()
   for at, case in listed {
     invariant every done in 0..at {
-      records.get(listed[done].resource.id)?.progress == outcomes[done].progress
+      records.get(listed[done].resource.id)
+        == Record { ..listed[done].record, progress: outcomes[done].progress }
     }
 
     invariant every id, _ in records { listed.any(other => other.resource.id == id) }

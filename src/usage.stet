@@ -30,7 +30,7 @@ fn Reading.is_full(self, idleness: Idleness, today: Date) -> Bool {
   @date < today and idleness.thresholds.all((metric, _) => @metrics.has(metric))
 }
 
-spec fn is_use(reading: Reading, idleness: Idleness) -> Bool {
+pub spec fn is_use(reading: Reading, idleness: Idleness) -> Bool {
   any metric, threshold in idleness.thresholds {
     reading.metrics.get(metric) is some(amount) and amount > threshold
   }
@@ -50,7 +50,24 @@ pub spec fn History.has_recent_use(self, idleness: Idleness, today: Date) -> Boo
 
 // Use isn't new if the same or a later day's use is known.
 pub spec fn History.is_new_use(self, reading: Reading, idleness: Idleness) -> Bool {
-  is_use(reading, idleness) and not (@last_used is some(known) and known >= reading.date)
+  is_use(reading, idleness) and not @knows_use_since(reading.date)
+}
+
+pub spec fn History.knows_use_since(self, date: Date) -> Bool {
+  @last_used is some(known) and known >= date
+}
+
+// No use is forgotten, whether it's old or among the readings, and none is made up.
+pub spec fn History.remembers_use(
+  self,
+  was: History,
+  readings: [Reading],
+  idleness: Idleness,
+) -> Bool {
+  (if was.last_used is some(date) { @knows_use_since(date) })
+    and readings.all(reading => not is_use(reading, idleness) or @knows_use_since(reading.date))
+    and (@last_used == was.last_used
+      or any reading in readings { is_use(reading, idleness) and @last_used == reading.date })
 }
 
 // Adds a resource's readings, which may be late, repeated or in any order, and judges it. Use from
@@ -67,6 +84,8 @@ pub fn History.observe(
     == (readings.any(reading => is_recent_use(reading, idleness, today))
       or (old self).has_recent_use(idleness, today)
       or (is_at_risk and readings.any(reading => (old self).is_new_use(reading, idleness))))
+
+  claim @remembers_use(old self, readings, idleness)
 
   var has_new_use = false
   for at, reading in readings {

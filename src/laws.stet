@@ -1,0 +1,52 @@
+// Rules that span several runs. Each function makes real runs so that a claim can be about them,
+// and nothing calls it.
+part of tracker
+
+pub data Day { policy: Policy, feed: Feed, today: Date }
+
+spec fn Day.lists(self, id: ResourceId) -> Bool {
+  any resource in @feed.resources { resource.id == id }
+}
+
+spec fn Day.reports_use(self, id: ResourceId, used_on: Date) -> Bool {
+  any resource in @feed.resources {
+    resource.id == id
+      and @policy.kinds.get(resource.kind) is some(idleness)
+      and any reading in @feed.readings_of(id) {
+        reading.date == used_on and usage.is_use(reading, idleness)
+      }
+  }
+}
+
+// Use that one feed reports keeps a resource in use for its whole idle period, whatever later feeds
+// say, as long as they list it.
+pub fn use_outlasts_later_runs(
+  take tracker: Tracker,
+  first: Day,
+  between: [Day],
+  last: Day,
+  id: ResourceId,
+  used_on: Date,
+) -> Decisions {
+  proved require first.reports_use(id, used_on), every day in between { day.lists(id) }
+  claim if succeeds {
+    every outcome in result.outcomes {
+      if outcome.resource.id == id
+          and last.policy.kinds.get(outcome.resource.kind) is some(idleness)
+          and time.days_between(used_on, last.today) <= idleness.idle_days {
+        outcome.status is :in_use
+          and outcome.step.action != :stop
+          and outcome.step.action != :delete
+      }
+    }
+  }
+
+  _ = tracker.run(first.policy, first.feed, first.today)
+  for day in between {
+    invariant tracker.history_of(id).knows_use_since(used_on)
+
+    _ = tracker.run(day.policy, day.feed, day.today)
+  }
+
+  tracker.run(last.policy, last.feed, last.today)
+}
