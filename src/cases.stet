@@ -77,6 +77,7 @@ spec fn follows_from(
     and outcome.progress.snoozes_used <= case.record.progress.snoozes_used
     and is_fair(case.record.progress, outcome, policy, today)
     and (not is_addressed(case) or concerns_only_owner(outcome))
+    and (not stages.escalates(outcome.step) or case.activity is :idle)
 }
 
 // Restarts the process for what's spared, and moves each other group on if all of it is ready.
@@ -93,6 +94,7 @@ pub fn escalate(cases: [Case], grouping: Grouping, policy: Policy, today: Date) 
         and outcome.progress.snoozes_used <= cases[at].record.progress.snoozes_used
         and is_fair(cases[at].record.progress, outcome, policy, today)
         and (not is_addressed(cases[at]) or concerns_only_owner(outcome))
+        and (not stages.escalates(outcome.step) or cases[at].activity is :idle)
     }
   }
 

@@ -98,6 +98,15 @@ test "a damaged state is refused, and left as it is" with scenarios {
   })
 }
 
+test "a state whose measured days run backward is damaged" with scenarios {
+  with_tool(() => {
+    _ = report_of(on_day(2))
+    state = read_file("state/state.json") else panic("it was saved")
+    write_file("state/state.json", state.replace(`"first":"2020`, `"first":"2021`))
+    expect run_command(on_day(3)).stderr.starts_with("idle-escalation: the state is damaged")
+  })
+}
+
 test "two runs at once act as if one ran after the other" with scenarios {
   with_tool(() => check_concurrent(on_day(2), on_day(each(2, 3))))
 }

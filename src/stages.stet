@@ -94,6 +94,12 @@ pub spec fn acts_after_notice(was: Progress, step: Step, owner: Person?, today: 
     and (step.action != :delete or has_run_out(was, true, owner, today))
 }
 
+// The step gives a warning or a final notice, or stops or deletes the resource.
+pub spec fn escalates(step: Step) -> Bool {
+  (step.message is some(message) and message.kind is not :withdrawal)
+    or (step.action is some(action) and action is not :start)
+}
+
 // Whether the resource has been warned or snoozed since it was last spared. It may hold no notice,
 // as after a change of owner.
 pub fn Progress.has_begun(self) -> Bool { self != Progress {} }

@@ -68,15 +68,29 @@ spec fn Tracker.is_at_risk(self, feed: Feed, user: Int) -> Bool {
   }
 }
 
-spec fn Tracker.remembers_use(
+spec fn Tracker.remembers_readings(
   self,
   now: History,
   feed: Feed,
   resource: Resource,
   policy: Policy,
+  today: Date,
+) -> Bool {
+  idleness = policy.kinds.get(resource.kind) else return false
+  was = @history_of(resource.id)
+  readings = feed.readings_of(resource.id)
+  now.remembers_use(was, readings, idleness) and now.measures_only(was, readings, idleness, today)
+}
+
+spec fn Tracker.is_measured(
+  self,
+  feed: Feed,
+  resource: Resource,
+  policy: Policy,
+  today: Date,
 ) -> Bool {
   policy.kinds.get(resource.kind) is some(idleness)
-    and now.remembers_use(@history_of(resource.id), feed.readings_of(resource.id), idleness)
+    and @history_of(resource.id).is_measured_with(feed.readings_of(resource.id), idleness, today)
 }
 
 // A resource that isn't listed is forgotten, unless it has a process under way or was handed over.
@@ -134,10 +148,19 @@ pub fn Tracker.run(edit self, policy: Policy, feed: Feed, today: Date) -> Decisi
     }
   }
 
-  // The next run knows of all the use that this one did.
+  // The next run knows of all the use that this one did, and of no day that wasn't measured.
   claim if succeeds {
     every resource in feed.resources {
-      (old self).remembers_use(@history_of(resource.id), feed, resource, policy)
+      (old self).remembers_readings(@history_of(resource.id), feed, resource, policy, today)
+    }
+  }
+
+  // A warning, a stop and a deletion all need every day of the idle period to be measured.
+  claim if succeeds {
+    every outcome in result.outcomes {
+      if stages.escalates(outcome.step) {
+        (old self).is_measured(feed, outcome.resource, policy, today)
+      }
     }
   }
 
@@ -246,7 +269,10 @@ fn Tracker.open_case(
       or @knows_recent_use(resource, policy, today)
       or (is_at_risk and @learns_of_use(feed, resource, policy)))
 
-  claim @remembers_use(result.record.history, feed, resource, policy)
+  claim (result.activity is :idle)
+    == (result.activity is not :active and @is_measured(feed, resource, policy, today))
+
+  claim @remembers_readings(result.record.history, feed, resource, policy, today)
   claim if result.owner is some(person) { staff.is_present(person) }
 
   var record = @records.get(resource.id) else Record { history: History(), progress: Progress() }

@@ -8,7 +8,10 @@ pub data Reading { date: Date, metrics: Map<Text, Amount> }
 pub type Activity = active | idle | unmeasured
 
 // Consecutive days, including both ends.
-data Span { first: Date, last: Date }
+type Span { first: Date, last: Date }
+  claim @first <= @last
+
+pub Span is Json
 
 pub type History {
   last_used: Date? = none,
@@ -70,6 +73,51 @@ pub spec fn History.remembers_use(
       or any reading in readings { is_use(reading, idleness) and @last_used == reading.date })
 }
 
+// Here a day is its `day_number`.
+spec fn covers(span: Span?, day: Int) -> Bool {
+  span is some(days) and days.first.day_number() <= day <= days.last.day_number()
+}
+
+spec fn ends_before(span: Span?, today: Date) -> Bool {
+  if span is some(days) { days.last < today }
+}
+
+spec fn has_full_reading(readings: [Reading], day: Int, idleness: Idleness, today: Date) -> Bool {
+  day < today.day_number() and any reading in readings {
+    reading.date.day_number() == day
+      and every metric, _ in idleness.thresholds { reading.metrics.has(metric) }
+  }
+}
+
+// No day becomes measured without a full reading.
+pub spec fn History.measures_only(
+  self,
+  was: History,
+  readings: [Reading],
+  idleness: Idleness,
+  today: Date,
+) -> Bool {
+  every day: Int {
+    if covers(@measured, day) {
+      covers(was.measured, day) or has_full_reading(readings, day, idleness, today)
+    }
+  }
+}
+
+// Each day of the idle period was measured before, or has a full reading now. Only a damaged
+// history has measured today or a later day.
+pub spec fn History.is_measured_with(
+  self,
+  readings: [Reading],
+  idleness: Idleness,
+  today: Date,
+) -> Bool {
+  ends_before(@measured, today)
+    and every day in today.day_number() - idleness.idle_days..today.day_number() {
+      covers(@measured, day) or has_full_reading(readings, day, idleness, today)
+    }
+}
+
 // Adds a resource's readings, which may be late, repeated or in any order, and judges it. Use from
 // before the idle period only counts if it's new and `is_at_risk`, which says that the resource, or
 // one that it needs, has a process to restart.
@@ -86,6 +134,9 @@ pub fn History.observe(
       or (is_at_risk and readings.any(reading => (old self).is_new_use(reading, idleness))))
 
   claim @remembers_use(old self, readings, idleness)
+  claim @measures_only(old self, readings, idleness, today)
+  claim (result is :idle)
+    == (result is not :active and (old self).is_measured_with(readings, idleness, today))
 
   var has_new_use = false
   for at, reading in readings {
@@ -108,11 +159,45 @@ pub fn History.observe(
     }
   }
 
-  full = readings.filter(reading => reading.is_full(idleness, today))
-  @measured = extended(@measured, full.map(reading => reading.date).sorted())
-
+  @measure(readings, idleness, today)
   if (has_new_use and is_at_risk) or @was_used_within(idleness.idle_days, today) { return :active }
   if @was_measured_for(idleness.idle_days, today) { :idle } else { :unmeasured }
+}
+
+fn History.measure(edit self, readings: [Reading], idleness: Idleness, today: Date) {
+  claim @last_used == old @last_used and @measures_only(old self, readings, idleness, today)
+  claim @was_measured_for(idleness.idle_days, today)
+    == (old self).is_measured_with(readings, idleness, today)
+
+  dates = fully_measured_days(readings, idleness, today)
+  spec known = @measured
+  prove every day: Int {
+    is_among(day, known, dates)
+      == (covers(known, day) or has_full_reading(readings, day, idleness, today))
+  }
+
+  @measured = extended(@measured, dates)
+  prove if (old self).is_measured_with(readings, idleness, today) {
+    is_among(today.day_number() - 1, known, dates)
+  }
+
+  prove if (old self).is_measured_with(readings, idleness, today) {
+    @measured is some(span) and time.days_between(span.last, today) == 1
+  }
+
+  prove if @measured is some(span) {
+    not covers(known, span.first.day_number() - 1)
+      and not has_full_reading(readings, span.first.day_number() - 1, idleness, today)
+  }
+}
+
+fn fully_measured_days(readings: [Reading], idleness: Idleness, today: Date) -> List<Date> {
+  claim result.is_sorted() and every date in result { date < today }
+  claim every day: Int {
+    result.any(date => date.day_number() == day) == has_full_reading(readings, day, idleness, today)
+  }
+
+  readings.filter(reading => reading.is_full(idleness, today)).map(reading => reading.date).sorted()
 }
 
 fn History.was_used_within(self, days: Days, today: Date) -> Bool {
@@ -125,16 +210,67 @@ fn History.was_measured_for(self, days: Days, today: Date) -> Bool {
     and time.days_between(span.first, today) >= days
 }
 
+spec fn is_among(day: Int, known: Span?, dates: [Date]) -> Bool {
+  covers(known, day) or any date in dates { date.day_number() == day }
+}
+
+spec fn begins_run(date: Date, known: Span?, dates: [Date]) -> Bool {
+  not is_among(date.day_number() - 1, known, dates)
+}
+
 // Returns the latest unbroken run among the days of `known` and the ascending `dates`.
 fn extended(known: Span?, dates: [Date]) -> Span? {
-  earliest = dates.first() else return known
-  var span = known else Span { first: earliest, last: earliest }
-  for date in dates {
-    if time.days_between(span.last, date) > 1 { span.first = date }
-    if date > span.last { span.last = date }
+  proved require dates.is_sorted()
+  claim every day: Int {
+    if covers(result, day) { is_among(day, known, dates) }
   }
 
-  for date in reverse dates {
+  claim if result is some(run) {
+    begins_run(run.first, known, dates)
+      and (every date in dates { date <= run.last })
+      and (if known is some(was) { was.last <= run.last })
+      and (dates.has(run.last) or known?.last == run.last)
+  } else {
+    known is none and dates.is_empty()
+  }
+
+  prove every b in 0..dates.size {
+    every a in 0..b { dates[a].day_number() <= dates[b].day_number() }
+  }
+
+  earliest = dates.first() else return known
+  var span = known else Span { first: earliest, last: earliest }
+  for at, date in dates {
+    invariant every day: Int {
+      if covers(span, day) { is_among(day, known, dates) }
+    }
+
+    invariant if known is some(was) {
+      span.first <= was.first or (was.last < span.first and begins_run(span.first, known, dates))
+    }
+
+    invariant every done in 0..at { dates[done] <= span.last }
+    invariant if known is some(was) { was.last <= span.last }
+    invariant dates.has(span.last) or known?.last == span.last
+
+    if time.days_between(span.last, date) > 1 {
+      span = Span { first: date, last: date }
+    } else if date > span.last {
+      span.last = date
+    }
+  }
+
+  for at, date in reverse dates {
+    invariant every day: Int {
+      if covers(span, day) { is_among(day, known, dates) }
+    }
+
+    invariant if known is some(was) {
+      span.first <= was.first or (was.last < span.first and begins_run(span.first, known, dates))
+    }
+
+    invariant every done in at..dates.size { time.days_between(dates[done], span.first) != 1 }
+
     if time.days_between(date, span.first) == 1 { span.first = date }
   }
 
