@@ -88,6 +88,7 @@ pub fn escalate(cases: [Case], grouping: Grouping, policy: Policy, today: Date) 
     every at, outcome in result {
       outcome.resource == cases[at].resource
         and outcome.owner == cases[at].owner
+        and outcome.group == grouping.groups[at]
         and is_spared(outcome) == grouping.is_spared[at]
         and (outcome.status is :in_use)
           == (grouping.is_spared[at] and cases[at].activity is :active)
@@ -113,6 +114,7 @@ pub fn escalate(cases: [Case], grouping: Grouping, policy: Policy, today: Date) 
   var outcomes = List<Outcome>()
   for at, case in cases {
     invariant outcomes.size == at
+    invariant every done in 0..at { outcomes[done].group == grouping.groups[done] }
     invariant every done in 0..at {
       follows_from(
         cases[done],
@@ -167,6 +169,7 @@ fn Case.spare(self, group: Size) -> Outcome {
 fn Case.advance(self, group: Size, readiness: Readiness, policy: Policy, today: Date) -> Outcome {
   proved require Int(readiness) <= Int(@readiness(today))
   claim if succeeds { follows_from(self, false, readiness, result, policy, today) }
+  claim if succeeds { result.group == group }
 
   var progress = @record.progress
   step = progress.advance(readiness, @owner, policy, today)

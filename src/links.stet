@@ -130,6 +130,15 @@ pub fn find_dependents(is_flagged: [Bool], links: [Link]) -> List<Bool> {
   find_needed(is_flagged, reversed)
 }
 
+// The links between resources that aren't spared, in both directions.
+pub spec fn ties(links: [Link], is_spared: [Bool]) -> [Link] {
+  kept = links.filter(link => {
+    is_spared.get(link.dependent) == false and is_spared.get(link.needed) == false
+  })
+
+  kept + kept.map(link => Link { dependent: link.needed, needed: link.dependent })
+}
+
 // Gives each resource the position of the first one in its group. Links in either direction make a
 // group, but a spared resource stands alone, so that sharing one doesn't tie idle servers together.
 pub fn find_groups(is_spared: [Bool], links: [Link]) -> List<Size> {
@@ -141,6 +150,13 @@ pub fn find_groups(is_spared: [Bool], links: [Link]) -> List<Size> {
       or result[link.dependent] == result[link.needed]
   }
 
+  claim every a in 0..result.size {
+    every b in 0..result.size {
+      (result[a] == result[b]) == leads_to(ties(links, is_spared), a, b)
+    }
+  }
+
+  spec tied = ties(links, is_spared)
   var groups = graph.UnionFind.new()
   for at, link in links {
     invariant every done in links[..at] {
@@ -149,10 +165,24 @@ pub fn find_groups(is_spared: [Bool], links: [Link]) -> List<Size> {
         or groups.smallest_in_set(done.dependent) == groups.smallest_in_set(done.needed)
     }
 
+    invariant joins_only_chains(groups, tied)
+
     if not is_spared[link.dependent] and not is_spared[link.needed] {
+      spec before = groups
       _ = groups.union(link.dependent, link.needed)
+      proof ties_both_ways(links, is_spared, link)
+      proof union_follows_link(before, groups, tied, link)
     }
   }
 
-  groups.labels(is_spared.size)
+  labels = groups.labels(is_spared.size)
+  prove every a in 0..labels.size {
+    every b in 0..labels.size {
+      if leads_to(tied, a, b) { labels[a] == labels[b] }
+    }
+  } by {
+    chain_keeps_label(tied, labels, a, b)
+  }
+
+  labels
 }

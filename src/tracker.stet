@@ -186,6 +186,17 @@ pub fn Tracker.run(edit self, policy: Policy, feed: Feed, today: Date) -> Decisi
     }
   }
 
+  // Two resources are in one group exactly when attachments join them, in either direction and
+  // through nothing that's spared.
+  claim if succeeds {
+    every a, one in result.outcomes {
+      every b, other in result.outcomes {
+        (one.group == other.group)
+          == links.leads_to(links.ties(feed.links(), result.outcomes.map(cases.is_spared)), a, b)
+      }
+    }
+  }
+
   // Nothing is deleted from under a resource that stays.
   claim if succeeds {
     every dependent in result.outcomes {
@@ -246,6 +257,7 @@ pub fn Tracker.run(edit self, policy: Policy, feed: Feed, today: Date) -> Decisi
   grouping = cases.group(listed, inventory.links)
   answers = replies.answer(edit listed, feed.replies, inventory, grouping, staff, policy, today)
   outcomes = cases.escalate(listed, grouping, policy, today)
+  prove outcomes.map(cases.is_spared) == grouping.is_spared
 
   self = Tracker { last_run: today, staff, records: @records_after(listed, outcomes) }
   Decisions { outcomes, answers }

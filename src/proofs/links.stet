@@ -114,3 +114,89 @@ proof fn leads_back(links: [Link], reversed: [Link], from: Int, to: Int) {
     chain_leads_back(links, reversed, from, to, to, steps.count)
   }
 }
+
+proof fn chain_leads_on(links: [Link], from: Int, middle: Int, to: Int, steps: Int) {
+  require leads_to(links, from, middle)
+  claim if leads_within(links, middle, to, steps) { leads_to(links, from, to) }
+  decreases steps
+
+  if steps > 0 {
+    prove every link in links {
+      if leads_within(links, middle, link.dependent, steps - 1) {
+        leads_to(links, from, link.needed)
+      }
+    } by {
+      chain_leads_on(links, from, middle, link.dependent, steps - 1)
+      leads_further(links, from, link)
+    }
+  }
+}
+
+proof fn leads_across(links: [Link], from: Int, link: Link, to: Int) {
+  require links.has(link)
+  claim if leads_to(links, from, link.dependent) and leads_to(links, link.needed, to) {
+    leads_to(links, from, to)
+  }
+
+  leads_further(links, from, link)
+  prove every steps: Steps {
+    if leads_to(links, from, link.needed) and leads_within(links, link.needed, to, steps.count) {
+      leads_to(links, from, to)
+    }
+  } by {
+    chain_leads_on(links, from, link.needed, to, steps.count)
+  }
+}
+
+proof fn ties_both_ways(links: [Link], is_spared: [Bool], link: Link) {
+  require links.has(link)
+  require is_spared.get(link.dependent) == false, is_spared.get(link.needed) == false
+  claim ties(links, is_spared).has(link)
+  claim ties(links, is_spared).has(Link { dependent: link.needed, needed: link.dependent })
+}
+
+spec fn joins_only_chains(groups: graph.UnionFind, links: [Link]) -> Bool {
+  every a: Size {
+    every b: Size {
+      if groups.smallest_in_set(a) == groups.smallest_in_set(b) { leads_to(links, a, b) }
+    }
+  }
+}
+
+proof fn union_follows_link(was: graph.UnionFind, now: graph.UnionFind, links: [Link], link: Link) {
+  require joins_only_chains(was, links)
+  require links.has(link), links.has(Link { dependent: link.needed, needed: link.dependent })
+  require every k: Size {
+    now.smallest_in_set(k)
+      == if was.smallest_in_set(k) == was.smallest_in_set(link.dependent)
+          or was.smallest_in_set(k) == was.smallest_in_set(link.needed) {
+            min(was.smallest_in_set(link.dependent), was.smallest_in_set(link.needed))
+          } else {
+            was.smallest_in_set(k)
+          }
+  }
+
+  claim joins_only_chains(now, links)
+
+  prove every a: Size {
+    every b: Size {
+      if now.smallest_in_set(a) == now.smallest_in_set(b) { leads_to(links, a, b) }
+    }
+  } by {
+    leads_across(links, a, link, b)
+    leads_across(links, a, Link { dependent: link.needed, needed: link.dependent }, b)
+  }
+}
+
+proof fn chain_keeps_label(links: [Link], labels: [Size], from: Int, to: Int) {
+  require every link in links { labels.get(link.dependent) == labels.get(link.needed) }
+  require 0 <= from < labels.size
+  claim if leads_to(links, from, to) { labels.get(to) == labels[from] }
+
+  is_same = labels.map(label => label == labels[from])
+  prove every steps: Steps {
+    if leads_within(links, from, to, steps.count) { is_same.get(to) == true }
+  } by {
+    closed_holds_chain(links, is_same, from, to, steps.count)
+  }
+}
