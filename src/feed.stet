@@ -80,6 +80,11 @@ spec fn Feed.position_of(self, id: ResourceId) -> Size {
 
 pub fn Feed.index(self, policy: Policy, today: Date) -> Inventory {
   claim if succeeds { @has_distinct_ids() }
+  claim if succeeds {
+    (every at, resource in @resources { result.positions.get(resource.id) == at })
+      and every id, at in result.positions { at < @resources.size and @resources[at].id == id }
+  }
+
   claim if succeeds { result.links == @links() }
   claim if succeeds { links.are_within(result.links, @resources.size) }
   claim if succeeds {

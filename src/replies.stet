@@ -5,6 +5,9 @@ import ./feed { HandOver, Inventory, Reply, ResourceId, Snooze }
 import ./policy { Policy }
 import ./staff { Person, Staff }
 import ./stages
+import ./standings
+
+part proofs/replies
 
 pub type Refusal =
   | unknown_resource
@@ -23,11 +26,20 @@ pub spec fn is_allowed(was: Case, now: Case, staff: Staff, policy: Policy) -> Bo
 
 pub spec fn is_within_allowance(was: Case, now: Case, policy: Policy) -> Bool {
   now.resource == was.resource
+    and now.record.history == was.record.history
     and now.activity == was.activity
     and stages.is_no_sooner(was.record.progress, now.record.progress)
     and now.record.progress.snoozes_used
       <= max(was.record.progress.snoozes_used, policy.max_snoozes)
     and (not is_addressed(was) or is_addressed(now))
+}
+
+// The inventory and the grouping are those of these cases.
+spec fn are_indexed(cases: [Case], inventory: Inventory, grouping: Grouping) -> Bool {
+  grouping.groups.size == cases.size
+    and grouping.is_spared.size == cases.size
+    and (every at, case in cases { inventory.positions.get(case.resource.id) == at })
+    and every id, at in inventory.positions { at < cases.size and cases[at].resource.id == id }
 }
 
 // Acts on the replies in order.
@@ -40,37 +52,94 @@ pub fn answer(
   policy: Policy,
   today: Date,
 ) -> List<Answer> {
+  proved require are_indexed(cases, inventory, grouping)
+  spec start = standings.of_cases(old cases, grouping)
   claim if succeeds {
     every at, case in cases { is_allowed((old cases)[at], case, staff, policy) }
   }
 
+  claim if succeeds {
+    result.map(answer => answer.reply) == replies
+      and standings.are_right(result, start, staff, policy, today)
+      and standings.of_cases(cases, grouping)
+        == standings.after_answers(start, result, policy, today)
+  }
+
   members = members_of_groups(grouping.groups)
   var answers = List<Answer>()
-  for reply in replies {
+  for done, reply in replies {
     invariant every at, case in cases { is_allowed((old cases)[at], case, staff, policy) }
+    invariant are_indexed(cases, inventory, grouping)
+    invariant answers.map(answer => answer.reply) == replies[..done]
+    invariant standings.are_right(answers, start, staff, policy, today)
+    invariant standings.of_cases(cases, grouping)
+      == standings.after_answers(start, answers, policy, today)
 
-    var refused: Refusal? = none
-    {
-      match reply {
-        :snooze(Snooze { resource, from }) => {
-          at = find_owned(cases, inventory, resource, from)
-          has_notice = cases[at].record.progress.notice is not none
-          if grouping.is_spared[at] or not has_notice { fail Refusal.nothing_to_snooze }
-          snooze_group(edit cases, members[grouping.groups[at]], policy, today)
-        }
-        :hand_over(HandOver { resource, from, to }) => {
-          at = find_owned(cases, inventory, resource, from)
-          hand_over(edit cases[at], to, staff)
-        }
-      }
-    } catch Refusal(reason) {
-      refused = reason
-    }
-
-    answers.push(Answer { reply, refused })
+    answers.push(answer_one(edit cases, reply, inventory, grouping, members, staff, policy, today))
   }
 
   answers
+}
+
+fn answer_one(
+  edit cases: [Case],
+  reply: Reply,
+  inventory: Inventory,
+  grouping: Grouping,
+  members: [List<Size>],
+  staff: Staff,
+  policy: Policy,
+  today: Date,
+) -> Answer {
+  proved require are_indexed(cases, inventory, grouping), lists_members(members, grouping.groups)
+  spec before = standings.of_cases(old cases, grouping)
+  claim if succeeds {
+    every at, case in cases { is_allowed((old cases)[at], case, staff, policy) }
+  }
+
+  claim if succeeds {
+    result.reply == reply and result.refused == standings.refusal(before, reply, staff, policy)
+  }
+
+  claim if succeeds {
+    standings.of_cases(cases, grouping) == standings.after_answer(before, result, policy, today)
+  }
+
+  claim if succeeds and result.refused is not none { identical(cases, old cases) }
+
+  var refused: Refusal? = none
+  {
+    match reply {
+      :snooze(Snooze { resource, from }) => {
+        proof finds_position(cases, inventory, grouping, resource)
+        at = find_owned(cases, inventory, resource, from)
+        has_notice = cases[at].record.progress.notice is not none
+        if grouping.is_spared[at] or not has_notice { fail Refusal.nothing_to_snooze }
+        prove every other in 0..cases.size {
+          members[grouping.groups[at]].has(other) == (grouping.groups[other] == grouping.groups[at])
+        }
+
+        snooze_group(edit cases, members[grouping.groups[at]], policy, today)
+        prove every other, standing in standings.of_cases(cases, grouping) {
+          standing
+            == if before[other].group == before[at].group {
+              before[other].snoozed(policy, today)
+            } else {
+              before[other]
+            }
+        }
+      }
+      :hand_over(HandOver { resource, from, to }) => {
+        proof finds_position(cases, inventory, grouping, resource)
+        at = find_owned(cases, inventory, resource, from)
+        hand_over(edit cases[at], to, staff)
+      }
+    }
+  } catch Refusal(reason) {
+    refused = reason
+  }
+
+  Answer { reply, refused }
 }
 
 spec fn is_ascending(positions: [Size]) -> Bool {
@@ -79,13 +148,24 @@ spec fn is_ascending(positions: [Size]) -> Bool {
   }
 }
 
+spec fn lists_members(members: [List<Size>], groups: [Size]) -> Bool {
+  (every at, group in groups { group < members.size and members[group].has(at) })
+    and every group, list in members {
+      is_ascending(list) and every member in list { groups.get(member) == group }
+    }
+}
+
 fn members_of_groups(groups: [Size]) -> List<List<Size>> {
-  claim every list in result { is_ascending(list) }
+  claim lists_members(result, groups)
 
   var members = List.filled(groups.size, List<Size>())
   for at, group in groups {
-    invariant every list in members {
-      is_ascending(list) and every member in list { member < at }
+    invariant every done in 0..at {
+      groups[done] < members.size and members[groups[done]].has(done)
+    }
+
+    invariant every number, list in members {
+      is_ascending(list) and every member in list { member < at and groups[member] == number }
     }
 
     members[group].push(at)
@@ -100,12 +180,33 @@ fn find_owned(cases: [Case], inventory: Inventory, id: ResourceId, from: Person)
   at
 }
 
+spec fn is_snoozed(was: Case, now: Case, policy: Policy, today: Date) -> Bool {
+  standings.of_case(now, 0, false) == standings.of_case(was, 0, false).snoozed(policy, today)
+}
+
 // Every member gains the time, so every member pays for it. Then neither splitting a group nor
 // adding a fresh resource to it earns a snooze.
 fn snooze_group(edit cases: [Case], members: [Size], policy: Policy, today: Date) {
   proved require is_ascending(members)
   claim every at, case in cases { is_within_allowance((old cases)[at], case, policy) }
   claim every at, case in cases { case.owner == (old cases)[at].owner }
+  claim (fails Refusal.no_snoozes_left) == members.any(
+    at => (old cases).get(at) is some(case)
+      and case.record.progress.snoozes_used >= policy.max_snoozes
+  )
+  claim if fails Refusal(_) {
+    fails Refusal.no_snoozes_left and identical(cases, old cases)
+  }
+
+  claim if succeeds {
+    every at, case in cases {
+      if members.has(at) {
+        is_snoozed((old cases)[at], case, policy, today)
+      } else {
+        identical(case, (old cases)[at])
+      }
+    }
+  }
 
   if members.any(at => cases[at].record.progress.snoozes_used >= policy.max_snoozes) {
     fail Refusal.no_snoozes_left
@@ -115,6 +216,14 @@ fn snooze_group(edit cases: [Case], members: [Size], policy: Policy, today: Date
     invariant every later in done..members.size {
       members[later] < cases.size
         and cases[members[later]].record.progress.snoozes_used < policy.max_snoozes
+    }
+
+    invariant every at, case in cases {
+      if members[..done].has(at) {
+        is_snoozed((old cases)[at], case, policy, today)
+      } else {
+        identical(case, (old cases)[at])
+      }
     }
 
     cases[member].record.progress.snooze(policy, today)

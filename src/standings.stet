@@ -1,0 +1,141 @@
+// Where a resource stands partway through a run, and how replies change that. Only claims use this.
+// They can work it out from what goes into a run and what comes out, which they can't for a Case.
+import time { Date }
+import ./cases { Case, Grouping, Transfer }
+import ./feed { HandOver, Reply, Resource, ResourceId, Snooze }
+import ./policy { Policy }
+import ./replies { Answer, Refusal }
+import ./staff { Person, Staff }
+import ./stages { Notice }
+
+pub spec data Standing {
+  resource: Resource,
+  group: Size,
+  is_spared: Bool,
+  is_idle: Bool,
+  owner: Person?,
+  transfer: Transfer?,
+  notice: Notice?,
+  deadline: Int?,  // as a day number
+  is_stopped: Bool,
+  snoozes_used: Int,
+}
+
+pub spec fn day_of(date: Date?) -> Int? { (try date).day_number() }
+
+pub spec fn of_case(case: Case, group: Size, is_spared: Bool) -> Standing {
+  Standing {
+    resource: case.resource,
+    group,
+    is_spared,
+    is_idle: case.activity is :idle,
+    owner: case.owner,
+    transfer: case.record.transfer,
+    notice: case.record.progress.notice,
+    deadline: day_of(case.record.progress.deadline),
+    is_stopped: case.record.progress.is_stopped,
+    snoozes_used: case.record.progress.snoozes_used,
+  }
+}
+
+pub spec fn of_cases(listed: [Case], grouping: Grouping) -> [Standing] {
+  range_list(0, listed.size).map(at => {
+    of_case(listed[at], grouping.groups.get(at) else 0, grouping.is_spared.get(at) else false)
+  })
+}
+
+// The later of a day and the deadline that has been promised.
+pub spec fn Standing.no_sooner_than(self, day: Int) -> Int { max(@deadline else day, day) }
+
+pub spec fn Standing.snoozed(self, policy: Policy, today: Date) -> Standing {
+  still_to_come: Int = if @notice is none { policy.warning_days } else { 0 }
+  Standing {
+    ..self,
+    deadline: @no_sooner_than(today.day_number() + still_to_come) + policy.snooze_days,
+    snoozes_used: @snoozes_used + 1,
+  }
+}
+
+pub spec fn Standing.handed_over(self, to: Person) -> Standing {
+  Standing {
+    ..self,
+    owner: to,
+    transfer: Transfer { listed_owner: @resource.owner, to },
+    notice: if @notice?.to == to { @notice } else { none },
+  }
+}
+
+pub spec fn find(all: [Standing], id: ResourceId) -> Standing? {
+  opaque
+
+  all[try all.find_where(standing => standing.resource.id == id)]
+}
+
+// Why the reply has to be refused, if it does.
+pub spec fn refusal(all: [Standing], reply: Reply, staff: Staff, policy: Policy) -> Refusal? {
+  match reply {
+    :snooze(Snooze { resource, from }) => {
+      own = find(all, resource) else return :unknown_resource
+      if own.owner != from { return :not_the_owner }
+      if own.is_spared or own.notice is none { return :nothing_to_snooze }
+      if all.any(other => other.group == own.group and other.snoozes_used >= policy.max_snoozes) {
+        return :no_snoozes_left
+      }
+    }
+    :hand_over(HandOver { resource, from, to }) => {
+      own = find(all, resource) else return :unknown_resource
+      if own.owner != from { return :not_the_owner }
+      if not staff.is_present(to) { return :recipient_not_on_staff }
+    }
+  }
+
+  none
+}
+
+// A snooze is for a whole group, and a handover for one resource. A refused reply changes nothing.
+pub spec fn after_answer(
+  all: [Standing],
+  answer: Answer,
+  policy: Policy,
+  today: Date,
+) -> [Standing] {
+  if answer.refused is not none { return all }
+
+  all.map(own => match answer.reply {
+    :snooze(snooze) if find(all, snooze.resource)?.group == own.group => own.snoozed(policy, today)
+    :hand_over(handover) if handover.resource == own.resource.id => own.handed_over(handover.to)
+    else => own
+  })
+}
+
+pub spec fn after_answers(
+  start: [Standing],
+  answers: [Answer],
+  policy: Policy,
+  today: Date,
+) -> [Standing] {
+  claim result.size == start.size
+
+  last = answers.last() else return start
+  after_answer(
+    after_answers(start, answers[..answers.size - 1], policy, today),
+    last,
+    policy,
+    today,
+  )
+}
+
+// Each reply is granted or refused by how things stood after the ones before it.
+pub spec fn are_right(
+  answers: [Answer],
+  start: [Standing],
+  staff: Staff,
+  policy: Policy,
+  today: Date,
+) -> Bool {
+  last = answers.last() else return true
+  earlier = answers[..answers.size - 1]
+  are_right(earlier, start, staff, policy, today)
+    and last.refused
+      == refusal(after_answers(start, earlier, policy, today), last.reply, staff, policy)
+}
