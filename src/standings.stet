@@ -139,3 +139,36 @@ pub spec fn are_right(
     and last.refused
       == refusal(after_answers(start, earlier, policy, today), last.reply, staff, policy)
 }
+
+// Who was given the resource by the last handover that was granted.
+pub spec fn last_recipient(answers: [Answer], id: ResourceId) -> Person? {
+  last = try answers.last()
+  if last.refused is none and last.reply is :hand_over(handover) and handover.resource == id {
+    handover.to
+  } else {
+    last_recipient(answers[..answers.size - 1], id)
+  }
+}
+
+pub proof fn follows_handovers(
+  start: [Standing],
+  answers: [Answer],
+  policy: Policy,
+  today: Date,
+  at: Int,
+) {
+  require 0 <= at < start.size
+
+  spec was = start[at]
+  spec now = after_answers(start, answers, policy, today)[at]
+  claim now.resource == was.resource
+  claim if last_recipient(answers, was.resource.id) is some(to) {
+    now.owner == to and now.transfer == Transfer { listed_owner: was.resource.owner, to }
+  } else {
+    now.owner == was.owner and now.transfer == was.transfer and now.notice == was.notice
+  }
+
+  if answers.size > 0 {
+    follows_handovers(start, answers[..answers.size - 1], policy, today, at)
+  }
+}

@@ -68,3 +68,55 @@ spec fn Tracker.history_while_unlisted(self, id: ResourceId) -> History {
 spec fn is_set_aside(was: Progress, now: Progress) -> Bool {
   stages.keeps_promises(was, now) and now.notice is none
 }
+
+spec fn Tracker.transfer_of(self, id: ResourceId) -> Transfer? { (try @records.get(id)).transfer }
+
+// A handover stands until the feed names a different owner.
+spec fn Tracker.standing_transfer(self, resource: Resource) -> Transfer? {
+  transfer = try @transfer_of(resource.id)
+  if transfer.listed_owner == resource.owner { transfer } else { none }
+}
+
+// Who's responsible before today's replies.
+spec fn Tracker.owner_of(self, resource: Resource, staff: Staff, policy: Policy) -> Person? {
+  named = @standing_transfer(resource)?.to else resource.owner
+  staff.responsible_for(named, policy.fallback_owner)
+}
+
+// Where a resource stands before today's replies. Other claims settle all that this takes from the
+// outcome: its resource, its group, and whether it's spared or in use.
+spec fn Tracker.opening(
+  self,
+  outcome: Outcome,
+  staff: Staff,
+  policy: Policy,
+  feed: Feed,
+  today: Date,
+) -> Standing {
+  resource = outcome.resource
+  progress = @progress_of(resource.id)
+  owner = @owner_of(resource, staff, policy)
+  Standing {
+    resource,
+    group: outcome.group,
+    is_spared: cases.is_spared(outcome),
+    is_idle: outcome.status is not :in_use and @is_measured(feed, resource, policy, today),
+    owner,
+    transfer: @standing_transfer(resource),
+    notice: if progress.notice?.to == owner { progress.notice } else { none },
+    deadline: standings.day_of(progress.deadline),
+    is_stopped: progress.is_stopped,
+    snoozes_used: progress.snoozes_used,
+  }
+}
+
+spec fn Tracker.openings(
+  self,
+  decisions: Decisions,
+  staff: Staff,
+  policy: Policy,
+  feed: Feed,
+  today: Date,
+) -> [Standing] {
+  decisions.outcomes.map(outcome => @opening(outcome, staff, policy, feed, today))
+}

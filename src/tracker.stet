@@ -2,13 +2,14 @@
 // and no clock, so its caller decides where it's kept and what day it is.
 import json { Json }
 import time { Date }
-import ./cases { Case, Outcome, Record }
+import ./cases { Case, Outcome, Record, Transfer }
 import ./feed { Feed, Resource, ResourceId }
 import ./links
 import ./policy { Policy }
 import ./replies { Answer }
-import ./staff { Staff }
+import ./staff { Person, Staff }
 import ./stages { Progress }
+import ./standings { Standing }
 import ./usage { History }
 
 part laws, terms
@@ -161,11 +162,51 @@ pub fn Tracker.run(edit self, policy: Policy, feed: Feed, today: Date) -> Decisi
       if not feed.resources.any(resource => resource.id == id) {
         is_set_aside((old self).progress_of(id), @progress_of(id))
           and @history_of(id) == (old self).history_while_unlisted(id)
+          and @transfer_of(id) == (old self).transfer_of(id)
       }
     }
   }
 
   claim if succeeds { @staff.follows(old @staff, feed.staff_changes) }
+
+  // Every reply is answered, and is refused only for its stated cause.
+  claim if succeeds {
+    result.answers.map(answer => answer.reply) == feed.replies
+      and standings.are_right(
+        result.answers,
+        (old self).openings(result, @staff, policy, feed, today),
+        @staff,
+        policy,
+        today,
+      )
+  }
+
+  // The owner is whoever was last handed the resource today, or else whoever stands in for the
+  // person who's named. The next run knows of the handover.
+  claim if succeeds {
+    every outcome in result.outcomes {
+      if standings.last_recipient(result.answers, outcome.resource.id) is some(to) {
+        outcome.owner == to
+          and @transfer_of(outcome.resource.id)
+            == Transfer { listed_owner: outcome.resource.owner, to }
+      } else {
+        outcome.owner == (old self).owner_of(outcome.resource, @staff, policy)
+          and @transfer_of(outcome.resource.id) == (old self).standing_transfer(outcome.resource)
+      }
+    }
+  }
+
+  // Nobody else is told in place of an owner that the feed names and who's still here, unless the
+  // resource has been handed over.
+  claim if succeeds {
+    every outcome in result.outcomes {
+      if outcome.resource.owner is some(named)
+          and @staff.is_present(named)
+          and @transfer_of(outcome.resource.id) is none {
+        outcome.owner == named and if outcome.step.message is some(message) { message.to == named }
+      }
+    }
+  }
 
   // Owners work here, and no notice is sent to anyone else or kept for them.
   claim if succeeds {
@@ -187,9 +228,23 @@ pub fn Tracker.run(edit self, policy: Policy, feed: Feed, today: Date) -> Decisi
   })
 
   grouping = cases.group(listed, inventory.links)
+  spec opened = listed
   answers = replies.answer(edit listed, feed.replies, inventory, grouping, staff, policy, today)
   outcomes = cases.escalate(listed, grouping, policy, today)
   prove outcomes.map(cases.is_spared) == grouping.is_spared
+
+  spec start = standings.of_cases(opened, grouping)
+  prove outcomes.map(outcome => @opening(outcome, staff, policy, feed, today)) == start
+  prove every at, case in listed {
+    if standings.last_recipient(answers, case.resource.id) is some(to) {
+      case.owner == to
+        and case.record.transfer == Transfer { listed_owner: case.resource.owner, to }
+    } else {
+      case.owner == opened[at].owner and case.record.transfer == opened[at].record.transfer
+    }
+  } by {
+    standings.follows_handovers(start, answers, policy, today, at)
+  }
 
   self = Tracker { last_run: today, staff, records: @records_after(listed, outcomes) }
   Decisions { outcomes, answers }
@@ -217,6 +272,17 @@ fn Tracker.open_case(
     == (result.activity is not :active and @is_measured(feed, resource, policy, today))
 
   claim @remembers_readings(result.record.history, feed, resource, policy, today)
+  claim result.owner == @owner_of(resource, staff, policy)
+  claim result.record.transfer == @standing_transfer(resource)
+  claim result.record.progress.notice
+    == if @progress_of(resource.id).notice?.to == result.owner {
+      @progress_of(resource.id).notice
+    } else {
+      none
+    }
+
+  claim result.record.progress.deadline == @progress_of(resource.id).deadline
+  claim result.record.progress.is_stopped == @progress_of(resource.id).is_stopped
   claim if result.owner is some(person) { staff.is_present(person) }
 
   var record = @records.get(resource.id) else Record { history: History(), progress: Progress() }
@@ -252,6 +318,10 @@ fn Tracker.records_after(self, listed: [Case], outcomes: [Outcome]) -> Map<Resou
   claim every id: ResourceId {
     listed.any(case => case.resource.id == id)
       or (result.get(id)?.history else History()) == @history_while_unlisted(id)
+  }
+
+  claim every id: ResourceId {
+    listed.any(case => case.resource.id == id) or result.get(id)?.transfer == @transfer_of(id)
   }
 
   var records = Map<ResourceId, Record>()
