@@ -5,7 +5,10 @@ import ./links { Link }
 import ./policy { Policy }
 import ./staff { Person }
 import ./stages { Progress, Readiness, Step }
+import ./standings
 import ./usage { Activity, History }
+
+part proofs/cases
 
 // What's remembered about a resource from one run to the next.
 pub data Record { history: History, progress: Progress, transfer: Transfer? = none }
@@ -110,11 +113,30 @@ pub fn escalate(cases: [Case], grouping: Grouping, policy: Policy, today: Date) 
     }
   }
 
+  claim if succeeds {
+    standings.are_decided(standings.of_cases(cases, grouping), result, policy, today)
+  }
+
   readiness = readiness_of_groups(cases, grouping.groups, today)
+  spec all = standings.of_cases(cases, grouping)
+  prove every at in 0..cases.size {
+    status_after(readiness[grouping.groups[at]])
+      == standings.status_of_group(all, grouping.groups[at], today)
+  } by {
+    least_readiness_is_status(
+      cases,
+      grouping,
+      readiness[grouping.groups[at]],
+      grouping.groups[at],
+      today,
+    )
+  }
+
   var outcomes = List<Outcome>()
   for at, case in cases {
     invariant outcomes.size == at
     invariant every done in 0..at { outcomes[done].group == grouping.groups[done] }
+    invariant every done in 0..at { all[done].takes_due_step(outcomes[done], policy, today) }
     invariant every done in 0..at {
       follows_from(
         cases[done],
@@ -146,8 +168,19 @@ fn readiness_of_groups(cases: [Case], groups: [Size], today: Date) -> List<Readi
     groups[at] < cases.size and Int(result[groups[at]]) <= Int(case.readiness(today))
   }
 
+  claim every group, least in result {
+    least is :delete
+      or any at, case in cases { groups[at] == group and case.readiness(today) == least }
+  }
+
   var least = List.filled(cases.size, Readiness.delete)
   for at, case in cases {
+    invariant every group, found in least {
+      found is :delete or any done in 0..at {
+        groups[done] == group and cases[done].readiness(today) == found
+      }
+    }
+
     own = case.readiness(today)
     if Int(own) < Int(least[groups[at]]) { least[groups[at]] = own }
   }
@@ -170,6 +203,9 @@ fn Case.advance(self, group: Size, readiness: Readiness, policy: Policy, today: 
   proved require Int(readiness) <= Int(@readiness(today))
   claim if succeeds { follows_from(self, false, readiness, result, policy, today) }
   claim if succeeds { result.group == group }
+  claim if succeeds {
+    standings.of_case(self, group, false).takes_due_step(result, policy, today)
+  }
 
   var progress = @record.progress
   step = progress.advance(readiness, @owner, policy, today)

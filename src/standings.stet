@@ -1,12 +1,12 @@
-// Where a resource stands partway through a run, and how replies change that. Only claims use this.
-// They can work it out from what goes into a run and what comes out, which they can't for a Case.
+// Where a resource stands partway through a run, how replies change that, and what's then due. Only
+// claims use this. They can work it out from a run's input and output, as they can't a Case.
 import time { Date }
-import ./cases { Case, Grouping, Transfer }
+import ./cases { Case, Grouping, Outcome, Status, Transfer }
 import ./feed { HandOver, Reply, Resource, ResourceId, Snooze }
 import ./policy { Policy }
 import ./replies { Answer, Refusal }
 import ./staff { Person, Staff }
-import ./stages { Notice }
+import ./stages { Message, Notice, NoticeKind }
 
 pub spec data Standing {
   resource: Resource,
@@ -170,5 +170,81 @@ pub proof fn follows_handovers(
 
   if answers.size > 0 {
     follows_handovers(start, answers[..answers.size - 1], policy, today, at)
+  }
+}
+
+// The owner holds a notice of this kind.
+spec fn Standing.holds(self, is_final: Bool) -> Bool {
+  @notice is some(notice) and @owner == notice.to and notice.is_final == is_final
+}
+
+spec fn Standing.is_due(self, today: Date) -> Bool {
+  @deadline is some(deadline) and deadline <= today.day_number()
+}
+
+pub spec fn Standing.may_be_stopped(self, today: Date) -> Bool {
+  @holds(is_final: true) or (@holds(is_final: false) and @is_due(today))
+}
+
+pub spec fn Standing.may_be_deleted(self, today: Date) -> Bool {
+  @holds(is_final: true) and @is_due(today)
+}
+
+// A group goes as far as all its members may, whatever happens in other groups.
+pub spec fn status_of_group(all: [Standing], group: Size, today: Date) -> Status {
+  if all.any(one => one.group == group and not one.is_idle) { return :unmeasured }
+  if all.any(one => one.group == group and one.owner is none) { return :unowned }
+  if all.any(one => one.group == group and not one.may_be_stopped(today)) { return :warned }
+  if all.any(one => one.group == group and not one.may_be_deleted(today)) { return :stopped }
+  :deleting
+}
+
+// The owner is sent a notice and then holds it. Its deadline is the earliest that's allowed.
+spec fn Standing.is_notified(
+  self,
+  outcome: Outcome,
+  kind: NoticeKind,
+  days: Int,
+  today: Date,
+) -> Bool {
+  outcome.step.message is some(message)
+    and @owner == message.to
+    and message.kind == kind
+    and day_of(message.deadline) == @no_sooner_than(today.day_number() + days)
+    and outcome.progress.deadline == message.deadline
+    and outcome.progress.notice == Notice { to: message.to, is_final: kind is :final_notice }
+}
+
+// The outcome has just the notice and the action that its status calls for.
+pub spec fn Standing.takes_due_step(self, outcome: Outcome, policy: Policy, today: Date) -> Bool {
+  Outcome { status, step, progress, .. } = outcome
+  if status is :in_use | :needed {
+    return step.message == @notice.map(notice => Message { to: notice.to, kind: :withdrawal })
+      and step.action == if @is_stopped { :start } else { none }
+  }
+
+  if progress.snoozes_used != @snoozes_used { return false }
+
+  if status is :warned and @notice is none {
+    @is_notified(outcome, :warning, policy.warning_days, today)
+      and step.action is none
+      and progress.is_stopped == @is_stopped
+  } else if status is :stopped and @holds(is_final: false) {
+    @is_notified(outcome, :final_notice, policy.final_notice_days, today)
+      and step.action == :stop
+      and progress.is_stopped
+  } else {
+    step.message is none
+      and step.action == (if status is :deleting { :delete } else { none })
+      and progress.notice == @notice
+      and day_of(progress.deadline) == @deadline
+      and progress.is_stopped == @is_stopped
+  }
+}
+
+pub spec fn are_decided(all: [Standing], outcomes: [Outcome], policy: Policy, today: Date) -> Bool {
+  outcomes.size == all.size and every at, own in all {
+    own.takes_due_step(outcomes[at], policy, today)
+      and (own.is_spared or outcomes[at].status == status_of_group(all, own.group, today))
   }
 }

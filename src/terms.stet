@@ -120,3 +120,16 @@ spec fn Tracker.openings(
 ) -> [Standing] {
   decisions.outcomes.map(outcome => @opening(outcome, staff, policy, feed, today))
 }
+
+// Where the resources stand after today's replies.
+spec fn Tracker.settled(
+  self,
+  decisions: Decisions,
+  staff: Staff,
+  policy: Policy,
+  feed: Feed,
+  today: Date,
+) -> [Standing] {
+  openings = @openings(decisions, staff, policy, feed, today)
+  standings.after_answers(openings, decisions.answers, policy, today)
+}

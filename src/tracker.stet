@@ -181,6 +181,17 @@ pub fn Tracker.run(edit self, policy: Policy, feed: Feed, today: Date) -> Decisi
       )
   }
 
+  // After the replies, a group that's ready moves on, and one that isn't waits. Each resource gets
+  // just the notice and the action that are due, which for a restart are a withdrawal and a start.
+  claim if succeeds {
+    standings.are_decided(
+      (old self).settled(result, @staff, policy, feed, today),
+      result.outcomes,
+      policy,
+      today,
+    )
+  }
+
   // The owner is whoever was last handed the resource today, or else whoever stands in for the
   // person who's named. The next run knows of the handover.
   claim if succeeds {
