@@ -8,6 +8,8 @@ import ./replies { Answer, Refusal }
 import ./staff { Person, Staff }
 import ./stages { Message, Notice, NoticeKind }
 
+part proofs/standings
+
 pub spec data Standing {
   resource: Resource,
   group: Size,
@@ -150,27 +152,12 @@ pub spec fn last_recipient(answers: [Answer], id: ResourceId) -> Person? {
   }
 }
 
-pub proof fn follows_handovers(
-  start: [Standing],
-  answers: [Answer],
-  policy: Policy,
-  today: Date,
-  at: Int,
-) {
-  require 0 <= at < start.size
-
-  spec was = start[at]
-  spec now = after_answers(start, answers, policy, today)[at]
-  claim now.resource == was.resource
-  claim if last_recipient(answers, was.resource.id) is some(to) {
-    now.owner == to and now.transfer == Transfer { listed_owner: was.resource.owner, to }
-  } else {
-    now.owner == was.owner and now.transfer == was.transfer and now.notice == was.notice
-  }
-
-  if answers.size > 0 {
-    follows_handovers(start, answers[..answers.size - 1], policy, today, at)
-  }
+pub spec fn snoozes_granted(all: [Standing], answers: [Answer], group: Size) -> Int {
+  answers.count(answer => {
+    answer.refused is none
+      and answer.reply is :snooze(snooze)
+      and find(all, snooze.resource)?.group == group
+  })
 }
 
 // The owner holds a notice of this kind.

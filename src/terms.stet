@@ -133,3 +133,22 @@ spec fn Tracker.settled(
   openings = @openings(decisions, staff, policy, feed, today)
   standings.after_answers(openings, decisions.answers, policy, today)
 }
+
+// Each of the `granted` snoozes is counted and adds its days, and nothing is done in the meantime.
+// With none, the deadline only moves by a new notice.
+spec fn is_snoozed(
+  was: Progress,
+  outcome: Outcome,
+  granted: Int,
+  policy: Policy,
+  today: Date,
+) -> Bool {
+  if outcome.progress.snoozes_used != was.snoozes_used + granted { return false }
+  if granted == 0 {
+    return outcome.step.message is not none or outcome.progress.deadline == was.deadline
+  }
+
+  deadline = outcome.progress.deadline else return false
+  due = max(standings.day_of(was.deadline) else today.day_number(), today.day_number())
+  deadline.day_number() >= due + granted * policy.snooze_days and outcome.step.action is none
+}

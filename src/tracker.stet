@@ -192,6 +192,19 @@ pub fn Tracker.run(edit self, policy: Policy, feed: Feed, today: Date) -> Decisi
     )
   }
 
+  // A snooze that's granted counts for every member of the group, and a refused one for none.
+  claim if succeeds {
+    every outcome in result.outcomes {
+      granted = standings.snoozes_granted(
+        (old self).openings(result, @staff, policy, feed, today),
+        result.answers,
+        outcome.group,
+      )
+      cases.is_spared(outcome)
+        or is_snoozed((old self).progress_of(outcome.resource.id), outcome, granted, policy, today)
+    }
+  }
+
   // The owner is whoever was last handed the resource today, or else whoever stands in for the
   // person who's named. The next run knows of the handover.
   claim if succeeds {
@@ -255,6 +268,19 @@ pub fn Tracker.run(edit self, policy: Policy, feed: Feed, today: Date) -> Decisi
     }
   } by {
     standings.follows_handovers(start, answers, policy, today, at)
+  }
+
+  prove every at, outcome in outcomes {
+    cases.is_spared(outcome)
+      or is_snoozed(
+        @progress_of(outcome.resource.id),
+        outcome,
+        standings.snoozes_granted(start, answers, outcome.group),
+        policy,
+        today,
+      )
+  } by {
+    standings.counts_snoozes(start, answers, policy, today, at)
   }
 
   self = Tracker { last_run: today, staff, records: @records_after(listed, outcomes) }
