@@ -98,11 +98,12 @@ test "a damaged state is refused, and left as it is" with scenarios {
   })
 }
 
-test "a state whose measured days run backward is damaged" with scenarios {
+test "a state that no run could have written is damaged" with scenarios {
   with_tool(() => {
     _ = report_of(on_day(2))
     state = read_file("state/state.json") else panic("it was saved")
-    write_file("state/state.json", state.replace(`"first":"2020`, `"first":"2021`))
+    (was, now) = each((`"first":"2020`, `"first":"2021`), (`"is_final":false`, `"is_final":true`))
+    write_file("state/state.json", state.replace(was, now))
     expect run_command(on_day(3)).stderr.starts_with("idle-escalation: the state is damaged")
   })
 }

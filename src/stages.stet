@@ -34,6 +34,7 @@ pub type Progress {
   pub readonly snoozes_used: Size = 0,
 }
   claim @notice is none or @deadline is not none
+  claim @notice?.is_final != true or @is_stopped
 
 pub Progress is Json
 

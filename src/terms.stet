@@ -66,7 +66,10 @@ spec fn Tracker.history_while_unlisted(self, id: ResourceId) -> History {
 }
 
 spec fn is_set_aside(was: Progress, now: Progress) -> Bool {
-  stages.keeps_promises(was, now) and now.notice is none
+  now.notice is none
+    and now.deadline == was.deadline
+    and now.is_stopped == was.is_stopped
+    and now.snoozes_used == was.snoozes_used
 }
 
 spec fn Tracker.transfer_of(self, id: ResourceId) -> Transfer? { (try @records.get(id)).transfer }

@@ -8,7 +8,7 @@ import ./links
 import ./policy { Policy }
 import ./replies { Answer }
 import ./staff { Person, Staff }
-import ./stages { Progress }
+import ./stages { Message, Progress }
 import ./standings { Standing }
 import ./usage { History }
 
@@ -192,6 +192,30 @@ pub fn Tracker.run(edit self, policy: Policy, feed: Feed, today: Date) -> Decisi
     )
   }
 
+  // Every member of a stopped group has had its stop, and stays stopped until it's spared. Then
+  // it's started.
+  claim if succeeds {
+    every outcome in result.outcomes {
+      was_stopped = (old self).progress_of(outcome.resource.id).is_stopped
+      (outcome.status is not :stopped | :deleting or outcome.progress.is_stopped)
+        and outcome.progress.is_stopped
+          == (outcome.step.action == :stop or (was_stopped and not cases.is_spared(outcome)))
+        and (outcome.step.action == :start) == (was_stopped and cases.is_spared(outcome))
+    }
+  }
+
+  // An owner who holds a notice on a resource that they keep is told when it's spared.
+  claim if succeeds {
+    every outcome in result.outcomes {
+      if cases.is_spared(outcome)
+          and (old self).progress_of(outcome.resource.id).notice is some(notice)
+          and outcome.owner == notice.to
+          and standings.last_recipient(result.answers, outcome.resource.id) is none {
+        outcome.step.message == Message { to: notice.to, kind: :withdrawal }
+      }
+    }
+  }
+
   // A snooze that's granted counts for every member of the group, and a refused one for none.
   claim if succeeds {
     every outcome in result.outcomes {
@@ -259,12 +283,15 @@ pub fn Tracker.run(edit self, policy: Policy, feed: Feed, today: Date) -> Decisi
 
   spec start = standings.of_cases(opened, grouping)
   prove outcomes.map(outcome => @opening(outcome, staff, policy, feed, today)) == start
+  proof standings.keeps_resources(start, answers, policy, today)
   prove every at, case in listed {
     if standings.last_recipient(answers, case.resource.id) is some(to) {
       case.owner == to
         and case.record.transfer == Transfer { listed_owner: case.resource.owner, to }
     } else {
-      case.owner == opened[at].owner and case.record.transfer == opened[at].record.transfer
+      case.owner == opened[at].owner
+        and case.record.transfer == opened[at].record.transfer
+        and case.record.progress.notice == opened[at].record.progress.notice
     }
   } by {
     standings.follows_handovers(start, answers, policy, today, at)
