@@ -74,6 +74,57 @@ spec fn is_conveyed(outcome: Outcome, notices: [NoticeDue]) -> Bool {
   }
 }
 
+spec fn is_planned(outcome: Outcome, actions: [ActionDue]) -> Bool {
+  action = outcome.step.action else return true
+  any due in actions {
+    due.action == action and due.resources.has(outcome.resource.id)
+  }
+}
+
+// The entry names just the batch's resources, of which there's at least one, and has their cost.
+spec fn stands_for(resources: [ResourceId], monthly_cost: Money, batch: [Outcome]) -> Bool {
+  opaque
+
+  batch.size > 0
+    and resources == batch.map(outcome => outcome.resource.id)
+    and monthly_cost == batch.sum(outcome => outcome.resource.monthly_cost)
+}
+
+spec fn with_message(outcomes: [Outcome], message: Message?) -> [Outcome] {
+  outcomes.filter(outcome => outcome.step.message == message)
+}
+
+spec fn with_action(outcomes: [Outcome], group: Size, action: Action?) -> [Outcome] {
+  outcomes.filter(outcome => (outcome.group, outcome.step.action) == (group, action))
+}
+
+spec fn is_whole_notice(due: NoticeDue, outcomes: [Outcome]) -> Bool {
+  message = Message { to: due.to, kind: due.kind, deadline: due.deadline }
+  stands_for(due.resources, due.monthly_cost, with_message(outcomes, message))
+}
+
+spec fn is_whole_action(due: ActionDue, outcomes: [Outcome]) -> Bool {
+  any group: Size {
+    stands_for(due.resources, due.monthly_cost, with_action(outcomes, group, due.action))
+  }
+}
+
+spec fn cost_of_notices(outcomes: [Outcome]) -> Money {
+  outcomes.sum(outcome => if outcome.step.message is none {
+    0
+  } else {
+    outcome.resource.monthly_cost
+  })
+}
+
+spec fn cost_of_actions(outcomes: [Outcome]) -> Money {
+  outcomes.sum(outcome => if outcome.step.action is none {
+    0
+  } else {
+    outcome.resource.monthly_cost
+  })
+}
+
 pub fn Report.new(decisions: Decisions, policy: Policy, today: Date) -> Report {
   // Each resource's cost is counted once.
   claim result.monthly_cost.at_stake == decisions.outcomes.sum(outcome => {
@@ -90,9 +141,16 @@ pub fn Report.new(decisions: Decisions, policy: Policy, today: Date) -> Report {
       + result.monthly_cost.at_stake
     == decisions.outcomes.sum(outcome => outcome.resource.monthly_cost)
 
-  // No action is reported unless it was decided, and no notice is left out.
+  // The report has every notice and action that was decided, and no other.
   claim every due in result.actions { was_decided(due, decisions.outcomes) }
   claim every outcome in decisions.outcomes { is_conveyed(outcome, result.notices) }
+  claim every outcome in decisions.outcomes { is_planned(outcome, result.actions) }
+
+  // Each shows the cost of just its own resources, and none of those is counted twice.
+  claim every due in result.notices { is_whole_notice(due, decisions.outcomes) }
+  claim every due in result.actions { is_whole_action(due, decisions.outcomes) }
+  claim result.notices.sum(due => due.monthly_cost) == cost_of_notices(decisions.outcomes)
+  claim result.actions.sum(due => due.monthly_cost) == cost_of_actions(decisions.outcomes)
 
   outcomes = decisions.outcomes
   Report {
@@ -108,6 +166,8 @@ pub fn Report.new(decisions: Decisions, policy: Policy, today: Date) -> Report {
 
 fn notices_due(outcomes: [Outcome]) -> List<NoticeDue> {
   claim every outcome in outcomes { is_conveyed(outcome, result) }
+  claim every notice in result { is_whole_notice(notice, outcomes) }
+  claim result.sum(notice => notice.monthly_cost) == cost_of_notices(outcomes)
 
   var due = List<NoticeDue>()
   batches = outcomes.group_by(outcome => outcome.step.message)
@@ -116,8 +176,21 @@ fn notices_due(outcomes: [Outcome]) -> List<NoticeDue> {
       _rest.has(outcome.step.message) or is_conveyed(outcome, due)
     }
 
+    invariant every earlier in due { is_whole_notice(earlier, outcomes) }
+    invariant due.sum(earlier => earlier.monthly_cost) == outcomes.sum(outcome => {
+      if outcome.step.message is none or _rest.has(outcome.step.message) {
+        0
+      } else {
+        outcome.resource.monthly_cost
+      }
+    })
+
     Message { to, kind, deadline } = message else continue
-    due.push(NoticeDue { to, kind, deadline, resources: ids(batch), monthly_cost: cost(batch) })
+    prove identical(batch, with_message(outcomes, Message { to, kind, deadline }))
+    notice = NoticeDue { to, kind, deadline, resources: ids(batch), monthly_cost: cost(batch) }
+    prove stands_for(notice.resources, notice.monthly_cost, batch)
+    prove is_whole_notice(notice, outcomes)
+    due.push(notice)
   }
 
   due
@@ -125,11 +198,32 @@ fn notices_due(outcomes: [Outcome]) -> List<NoticeDue> {
 
 fn actions_due(outcomes: [Outcome]) -> List<ActionDue> {
   claim every planned in result { was_decided(planned, outcomes) }
+  claim every outcome in outcomes { is_planned(outcome, result) }
+  claim every planned in result { is_whole_action(planned, outcomes) }
+  claim result.sum(planned => planned.monthly_cost) == cost_of_actions(outcomes)
 
   var due = List<ActionDue>()
-  for (_, planned), batch in outcomes.group_by(outcome => (outcome.group, outcome.step.action)) {
+  batches = outcomes.group_by(outcome => (outcome.group, outcome.step.action))
+  for (group, planned), batch in batches {
+    invariant every outcome in outcomes {
+      _rest.has((outcome.group, outcome.step.action)) or is_planned(outcome, due)
+    }
+
+    invariant every earlier in due { is_whole_action(earlier, outcomes) }
+    invariant due.sum(earlier => earlier.monthly_cost) == outcomes.sum(outcome => {
+      if outcome.step.action is none or _rest.has((outcome.group, outcome.step.action)) {
+        0
+      } else {
+        outcome.resource.monthly_cost
+      }
+    })
+
+    prove identical(batch, with_action(outcomes, group, planned))
     action = planned else continue
-    due.push(ActionDue { action, resources: ids(batch), monthly_cost: cost(batch) })
+    next = ActionDue { action, resources: ids(batch), monthly_cost: cost(batch) }
+    prove stands_for(next.resources, next.monthly_cost, with_action(outcomes, group, next.action))
+    prove is_whole_action(next, outcomes)
+    due.push(next)
   }
 
   due
