@@ -125,6 +125,42 @@ spec fn cost_of_actions(outcomes: [Outcome]) -> Money {
   })
 }
 
+spec fn unspared_of(outcomes: [Outcome]) -> [Outcome] {
+  outcomes.filter(outcome => outcome.status is not :in_use | :needed)
+}
+
+spec fn in_group(outcomes: [Outcome], number: Size) -> [Outcome] {
+  outcomes.filter(outcome => outcome.group == number)
+}
+
+spec fn is_whole_group(group: Group, outcomes: [Outcome]) -> Bool {
+  any number: Size { describes(group, in_group(unspared_of(outcomes), number)) }
+}
+
+spec fn describes(group: Group, members: [Outcome]) -> Bool {
+  opaque
+
+  stands_for(group.resources, group.monthly_cost, members)
+    and members.first()?.status == group.status
+}
+
+spec fn is_grouped(outcome: Outcome, groups: [Group]) -> Bool {
+  outcome.status is :in_use | :needed
+    or any group in groups { group.resources.has(outcome.resource.id) }
+}
+
+spec fn Totals.of_status(self, status: Status) -> Money {
+  match status {
+    :in_use => @in_use
+    :needed => @needed
+    :unmeasured => @unmeasured
+    :unowned => @unowned
+    :warned => @warned
+    :stopped => @stopped
+    :deleting => @deleting
+  }
+}
+
 pub fn Report.new(decisions: Decisions, policy: Policy, today: Date) -> Report {
   // Each resource's cost is counted once.
   claim result.monthly_cost.at_stake == decisions.outcomes.sum(outcome => {
@@ -140,6 +176,23 @@ pub fn Report.new(decisions: Decisions, policy: Policy, today: Date) -> Report {
       + result.monthly_cost.unmeasured
       + result.monthly_cost.at_stake
     == decisions.outcomes.sum(outcome => outcome.resource.monthly_cost)
+
+  claim every status: Status {
+    result.monthly_cost.of_status(status) == decisions.outcomes.sum(outcome => {
+      if outcome.status == status { outcome.resource.monthly_cost } else { 0 }
+    })
+  }
+
+  // All that isn't spared is shown with its whole group, and is in the cost of just that one.
+  claim every outcome in decisions.outcomes { is_grouped(outcome, result.groups) }
+  claim every group in result.groups { is_whole_group(group, decisions.outcomes) }
+  claim result.groups.sum(group => group.monthly_cost)
+    == result.monthly_cost.at_stake + result.monthly_cost.unmeasured
+
+  claim result.date == today and result.replies == decisions.answers
+  claim result.needed == decisions.outcomes
+    .filter(outcome => outcome.status is :needed)
+    .map(outcome => outcome.resource.id)
 
   // The report has every notice and action that was decided, and no other.
   claim every due in result.actions { was_decided(due, decisions.outcomes) }
@@ -230,11 +283,42 @@ fn actions_due(outcomes: [Outcome]) -> List<ActionDue> {
 }
 
 fn describe_groups(outcomes: [Outcome], policy: Policy) -> List<Group> {
+  claim every outcome in outcomes { is_grouped(outcome, result) }
+  claim every group in result { is_whole_group(group, outcomes) }
+  claim result.sum(group => group.monthly_cost) == outcomes.sum(outcome => {
+    if outcome.status is :in_use | :needed { 0 } else { outcome.resource.monthly_cost }
+  })
+
   unspared = outcomes.filter(outcome => outcome.status is not :in_use | :needed)
-  unspared.group_by(outcome => outcome.group).map((_, members) => describe_group(members, policy))
+  prove identical(unspared, unspared_of(outcomes))
+  prove unspared.sum(outcome => outcome.resource.monthly_cost) == outcomes.sum(outcome => {
+    if outcome.status is :in_use | :needed { 0 } else { outcome.resource.monthly_cost }
+  })
+
+  batches = unspared.group_by(outcome => outcome.group)
+  groups = batches.map((_, members) => describe_group(members, policy))
+  proof sum_by_groups(
+    unspared,
+    outcome => outcome.group,
+    batches,
+    outcome => outcome.resource.monthly_cost.units,
+  )
+  prove groups.size == batches.size and every at, entry in batches.entry_list() {
+    identical(entry.value, in_group(unspared, entry.key))
+      and describes(groups[at], in_group(unspared_of(outcomes), entry.key))
+      and groups[at].monthly_cost == entry.value.sum(outcome => outcome.resource.monthly_cost)
+  }
+
+  prove groups.sum(group => group.monthly_cost)
+    == unspared.sum(outcome => outcome.resource.monthly_cost)
+  groups
 }
 
 fn describe_group(members: [Outcome], policy: Policy) -> Group {
+  claim describes(result, members)
+    and result.monthly_cost == members.sum(member => member.resource.monthly_cost)
+  claim every member in members { result.resources.has(member.resource.id) }
+
   most_used =
     members.map(member => member.progress.snoozes_used).max() else panic("a group has a member")
   Group {
