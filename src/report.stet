@@ -9,6 +9,8 @@ import ./staff { Person }
 import ./stages { Action, Message, NoticeKind }
 import ./tracker { Decisions }
 
+part report_terms
+
 pub data Report {
   date: Date,
   notices: List<NoticeDue>,
@@ -54,111 +56,6 @@ pub data Totals {
   stopped: Money,
   deleting: Money,
   at_stake: Money,
-}
-
-spec fn was_decided(due: ActionDue, outcomes: [Outcome]) -> Bool {
-  every id in due.resources {
-    any outcome in outcomes {
-      outcome.resource.id == id and outcome.step.action == due.action
-    }
-  }
-}
-
-spec fn is_conveyed(outcome: Outcome, notices: [NoticeDue]) -> Bool {
-  message = outcome.step.message else return true
-  any due in notices {
-    due.to == message.to
-      and due.kind == message.kind
-      and due.deadline == message.deadline
-      and due.resources.has(outcome.resource.id)
-  }
-}
-
-spec fn is_planned(outcome: Outcome, actions: [ActionDue]) -> Bool {
-  action = outcome.step.action else return true
-  any due in actions {
-    due.action == action and due.resources.has(outcome.resource.id)
-  }
-}
-
-// The entry names just the batch's resources, of which there's at least one, and has their cost.
-spec fn stands_for(resources: [ResourceId], monthly_cost: Money, batch: [Outcome]) -> Bool {
-  opaque
-
-  batch.size > 0
-    and resources == batch.map(outcome => outcome.resource.id)
-    and monthly_cost == batch.sum(outcome => outcome.resource.monthly_cost)
-}
-
-spec fn with_message(outcomes: [Outcome], message: Message?) -> [Outcome] {
-  outcomes.filter(outcome => outcome.step.message == message)
-}
-
-spec fn with_action(outcomes: [Outcome], group: Size, action: Action?) -> [Outcome] {
-  outcomes.filter(outcome => (outcome.group, outcome.step.action) == (group, action))
-}
-
-spec fn is_whole_notice(due: NoticeDue, outcomes: [Outcome]) -> Bool {
-  message = Message { to: due.to, kind: due.kind, deadline: due.deadline }
-  stands_for(due.resources, due.monthly_cost, with_message(outcomes, message))
-}
-
-spec fn is_whole_action(due: ActionDue, outcomes: [Outcome]) -> Bool {
-  any group: Size {
-    stands_for(due.resources, due.monthly_cost, with_action(outcomes, group, due.action))
-  }
-}
-
-spec fn cost_of_notices(outcomes: [Outcome]) -> Money {
-  outcomes.sum(outcome => if outcome.step.message is none {
-    0
-  } else {
-    outcome.resource.monthly_cost
-  })
-}
-
-spec fn cost_of_actions(outcomes: [Outcome]) -> Money {
-  outcomes.sum(outcome => if outcome.step.action is none {
-    0
-  } else {
-    outcome.resource.monthly_cost
-  })
-}
-
-spec fn unspared_of(outcomes: [Outcome]) -> [Outcome] {
-  outcomes.filter(outcome => outcome.status is not :in_use | :needed)
-}
-
-spec fn in_group(outcomes: [Outcome], number: Size) -> [Outcome] {
-  outcomes.filter(outcome => outcome.group == number)
-}
-
-spec fn is_whole_group(group: Group, outcomes: [Outcome]) -> Bool {
-  any number: Size { describes(group, in_group(unspared_of(outcomes), number)) }
-}
-
-spec fn describes(group: Group, members: [Outcome]) -> Bool {
-  opaque
-
-  stands_for(group.resources, group.monthly_cost, members)
-    and members.first()?.status == group.status
-}
-
-spec fn is_grouped(outcome: Outcome, groups: [Group]) -> Bool {
-  outcome.status is :in_use | :needed
-    or any group in groups { group.resources.has(outcome.resource.id) }
-}
-
-spec fn Totals.of_status(self, status: Status) -> Money {
-  match status {
-    :in_use => @in_use
-    :needed => @needed
-    :unmeasured => @unmeasured
-    :unowned => @unowned
-    :warned => @warned
-    :stopped => @stopped
-    :deleting => @deleting
-  }
 }
 
 pub fn Report.new(decisions: Decisions, policy: Policy, today: Date) -> Report {

@@ -12,7 +12,7 @@ import ./stages { Message, Progress }
 import ./standings { Standing }
 import ./usage { History }
 
-part laws, terms
+part laws, tracker_terms
 
 pub type Tracker {
   pub readonly last_run: Date? = none,
