@@ -78,7 +78,28 @@ spec fn Feed.position_of(self, id: ResourceId) -> Size {
   @resources.find_where(resource => resource.id == id) else @resources.size
 }
 
+pub spec fn Feed.lists(self, id: ResourceId) -> Bool {
+  any resource in @resources { resource.id == id }
+}
+
+pub spec fn Feed.is_valid(self, policy: Policy, today: Date) -> Bool {
+  @has_distinct_ids()
+    and @has_usable_kinds_and_costs(policy)
+    and (every attachment in @attachments {
+      @lists(attachment.resource) and @lists(attachment.needs)
+    })
+    and every _, readings in @usage {
+      every reading in readings { reading.date <= today }
+    }
+}
+
+spec fn Feed.has_usable_kinds_and_costs(self, policy: Policy) -> Bool {
+  @resources.all(resource => policy.kinds.has(resource.kind))
+    and @resources.sum(resource => resource.monthly_cost.units) <= Int.max_value()
+}
+
 pub fn Feed.index(self, policy: Policy, today: Date) -> Inventory {
+  claim succeeds == @is_valid(policy, today)
   claim if succeeds { @has_distinct_ids() }
   claim if succeeds {
     (every at, resource in @resources { result.positions.get(resource.id) == at })
@@ -105,14 +126,24 @@ pub fn Feed.index(self, policy: Policy, today: Date) -> Inventory {
 }
 
 fn Feed.check_kinds_and_costs(self, policy: Policy) {
+  claim succeeds == @has_usable_kinds_and_costs(policy)
+
   var total: Money = 0
-  for resource in @resources {
+  for at, resource in @resources {
+    invariant total.units == @resources[..at].sum(earlier => earlier.monthly_cost.units)
+
     if not policy.kinds.has(resource.kind) { fail InvalidFeed.unknown_kind(resource.id) }
     total = total.checked_add(resource.monthly_cost) else fail InvalidFeed.total_cost_too_large
   }
 }
 
 fn find_positions(resources: [Resource]) -> Map<ResourceId, Size> {
+  claim if fails {
+    any b in 0..resources.size {
+      any a in 0..b { resources[a].id == resources[b].id }
+    }
+  }
+
   claim if succeeds {
     every at, resource in resources { result.get(resource.id) == at }
   }
@@ -123,6 +154,12 @@ fn find_positions(resources: [Resource]) -> Map<ResourceId, Size> {
 
   var positions = Map<ResourceId, Size>()
   for at, resource in resources {
+    invariant every id, earlier in positions { earlier < at and resources[earlier].id == id }
+
+    prove if positions.get(resource.id) is some(earlier) {
+      earlier < at and resources[earlier].id == resources[at].id
+    }
+
     if positions.has(resource.id) { fail InvalidFeed.listed_twice(resource.id) }
     positions[resource.id] = at
   }
@@ -132,6 +169,12 @@ fn find_positions(resources: [Resource]) -> Map<ResourceId, Size> {
 
 // An attachment to something unlisted isn't skipped, because that something may be in use.
 fn find_links(attachments: [Attachment], positions: Map<ResourceId, Size>) -> List<Link> {
+  claim if fails {
+    any attachment in attachments {
+      not positions.has(attachment.resource) or not positions.has(attachment.needs)
+    }
+  }
+
   claim if succeeds {
     result.size == attachments.size and every at, link in result {
       positions.get(attachments[at].resource) == link.dependent

@@ -4,10 +4,6 @@ part of tracker
 
 pub data Day { policy: Policy, feed: Feed, today: Date }
 
-spec fn Day.lists(self, id: ResourceId) -> Bool {
-  any resource in @feed.resources { resource.id == id }
-}
-
 spec fn Day.reports_use(self, id: ResourceId, used_on: Date) -> Bool {
   any resource in @feed.resources {
     resource.id == id
@@ -28,7 +24,7 @@ pub fn use_outlasts_later_runs(
   id: ResourceId,
   used_on: Date,
 ) -> Decisions {
-  proved require first.reports_use(id, used_on), every day in between { day.lists(id) }
+  proved require first.reports_use(id, used_on), every day in between { day.feed.lists(id) }
   claim if succeeds {
     every outcome in result.outcomes {
       if outcome.resource.id == id

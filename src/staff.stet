@@ -53,12 +53,29 @@ pub spec fn Staff.follows(self, was: Staff, changes: [Change]) -> Bool {
   }
 }
 
+// Nobody moves or leaves without having joined.
+pub spec fn Staff.accepts(self, changes: [Change]) -> Bool {
+  every at, change in changes { @accepts_next(changes[..at], change) }
+}
+
+spec fn Staff.accepts_next(self, earlier: [Change], change: Change) -> Bool {
+  person = match change {
+    :joined(_) => return true
+    :moved(position) => position.person
+    :left(departure) => departure.person
+  }
+
+  employee_after(@employees.get(person), person, earlier) is not none
+}
+
 pub fn Staff.after(self, changes: [Change]) -> Staff {
+  claim succeeds == @accepts(changes)
   claim if succeeds { result.follows(self, changes) }
 
   var staff = self
   for at, change in changes {
     invariant staff.follows(self, changes[..at])
+    invariant every done in 0..at { @accepts_next(changes[..done], changes[done]) }
 
     staff.apply(change)
   }

@@ -8,7 +8,7 @@ import ./links
 import ./policy { Policy }
 import ./replies { Answer }
 import ./staff { Person, Staff }
-import ./stages { Message, Progress }
+import ./stages { DeadlinePastCalendar, Message, Progress }
 import ./standings { Standing }
 import ./usage { History }
 
@@ -40,6 +40,14 @@ pub fn Tracker.new() -> Tracker { Tracker { staff: Staff() } }
 // day on which the notices are really sent. A run that fails changes nothing.
 pub fn Tracker.run(edit self, policy: Policy, feed: Feed, today: Date) -> Decisions {
   claim if fails { identical(self, old self) }
+
+  // Bad input is refused, and good input only if a deadline would fall after the year 9999.
+  claim (succeeds or fails DeadlinePastCalendar {})
+    == ((if old @last_run is some(last_run) { last_run < today })
+      and feed.is_valid(policy, today)
+      and (old @staff).accepts(feed.staff_changes))
+
+  claim if succeeds { @last_run == today }
 
   // Each resource has exactly one outcome, and the next run goes on from it.
   claim if succeeds {
