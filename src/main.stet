@@ -32,6 +32,9 @@ data Printed { input_digest: Text, text: Text }
 
 Saved is Json { is_saved = true }
 
+// Saving loses nothing that the next run needs.
+claim every saved: Saved { json.decode_saved<Saved>(json.encode(saved)) == saved }
+
 type Failure = refused(Text)
 
 fn parse<T: Json + Owned>(what: Str, source: [u8]) -> T {
