@@ -136,7 +136,6 @@ pub fn escalate(cases: [Case], grouping: Grouping, policy: Policy, today: Date) 
   for at, case in cases {
     invariant outcomes.size == at
     invariant every done in 0..at { outcomes[done].group == grouping.groups[done] }
-    invariant every done in 0..at { all[done].takes_due_step(outcomes[done], policy, today) }
     invariant every done in 0..at {
       follows_from(
         cases[done],
@@ -175,12 +174,6 @@ fn readiness_of_groups(cases: [Case], groups: [Size], today: Date) -> List<Readi
 
   var least = List.filled(cases.size, Readiness.delete)
   for at, case in cases {
-    invariant every group, found in least {
-      found is :delete or any done in 0..at {
-        groups[done] == group and cases[done].readiness(today) == found
-      }
-    }
-
     own = case.readiness(today)
     if Int(own) < Int(least[groups[at]]) { least[groups[at]] = own }
   }

@@ -156,10 +156,6 @@ fn find_positions(resources: [Resource]) -> Map<ResourceId, Size> {
   for at, resource in resources {
     invariant every id, earlier in positions { earlier < at and resources[earlier].id == id }
 
-    prove if positions.get(resource.id) is some(earlier) {
-      earlier < at and resources[earlier].id == resources[at].id
-    }
-
     if positions.has(resource.id) { fail InvalidFeed.listed_twice(resource.id) }
     positions[resource.id] = at
   }

@@ -82,9 +82,6 @@ pub fn find_needed(is_flagged: [Bool], links: [Link]) -> List<Bool> {
 
       invariant every earlier in needs[resource][..done] { is_found[earlier] }
       invariant every at in waiting { at < is_found.size and is_found[at] }
-      invariant every at, found in is_found {
-        if found { is_needed_by_any(links, is_flagged, at) }
-      }
 
       proof follow_link(links, is_flagged, Link { dependent: resource, needed })
 
@@ -170,7 +167,6 @@ pub fn find_groups(is_spared: [Bool], links: [Link]) -> List<Size> {
     if not is_spared[link.dependent] and not is_spared[link.needed] {
       spec before = groups
       _ = groups.union(link.dependent, link.needed)
-      proof ties_both_ways(links, is_spared, link)
       proof union_follows_link(before, groups, tied, link)
     }
   }

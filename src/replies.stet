@@ -68,10 +68,7 @@ pub fn answer(
   members = members_of_groups(grouping.groups)
   var answers = List<Answer>()
   for done, reply in replies {
-    invariant every at, case in cases { is_allowed((old cases)[at], case, staff, policy) }
-    invariant are_indexed(cases, inventory, grouping)
     invariant answers.map(answer => answer.reply) == replies[..done]
-    invariant standings.are_right(answers, start, staff, policy, today)
     invariant standings.of_cases(cases, grouping)
       == standings.after_answers(start, answers, policy, today)
 
@@ -159,17 +156,7 @@ fn members_of_groups(groups: [Size]) -> List<List<Size>> {
   claim lists_members(result, groups)
 
   var members = List.filled(groups.size, List<Size>())
-  for at, group in groups {
-    invariant every done in 0..at {
-      groups[done] < members.size and members[groups[done]].has(done)
-    }
-
-    invariant every number, list in members {
-      is_ascending(list) and every member in list { member < at and groups[member] == number }
-    }
-
-    members[group].push(at)
-  }
+  for at, group in groups { members[group].push(at) }
 
   members
 }

@@ -140,10 +140,6 @@ pub fn History.observe(
 
   var has_new_use = false
   for at, reading in readings {
-    invariant every seen in readings[..at] {
-      if seen.shows_use(idleness) { @last_used is some(date) and date >= seen.date }
-    }
-
     invariant if has_new_use {
       any seen in readings[..at] {
         (old self).is_new_use(seen, idleness) and @last_used == seen.date
@@ -171,23 +167,9 @@ fn History.measure(edit self, readings: [Reading], idleness: Idleness, today: Da
 
   dates = fully_measured_days(readings, idleness, today)
   spec known = @measured
-  prove every day: Int {
-    is_among(day, known, dates)
-      == (covers(known, day) or has_full_reading(readings, day, idleness, today))
-  }
-
   @measured = extended(@measured, dates)
   prove if (old self).is_measured_with(readings, idleness, today) {
     is_among(today.day_number() - 1, known, dates)
-  }
-
-  prove if (old self).is_measured_with(readings, idleness, today) {
-    @measured is some(span) and time.days_between(span.last, today) == 1
-  }
-
-  prove if @measured is some(span) {
-    not covers(known, span.first.day_number() - 1)
-      and not has_full_reading(readings, span.first.day_number() - 1, idleness, today)
   }
 }
 
@@ -241,17 +223,13 @@ fn extended(known: Span?, dates: [Date]) -> Span? {
   earliest = dates.first() else return known
   var span = known else Span { first: earliest, last: earliest }
   for at, date in dates {
-    invariant every day: Int {
-      if covers(span, day) { is_among(day, known, dates) }
-    }
-
+    // The run takes in all of `known`, or else it begins after a gap.
     invariant if known is some(was) {
       span.first <= was.first or (was.last < span.first and begins_run(span.first, known, dates))
     }
 
     invariant every done in 0..at { dates[done] <= span.last }
     invariant if known is some(was) { was.last <= span.last }
-    invariant dates.has(span.last) or known?.last == span.last
 
     if time.days_between(span.last, date) > 1 {
       span = Span { first: date, last: date }
@@ -261,10 +239,6 @@ fn extended(known: Span?, dates: [Date]) -> Span? {
   }
 
   for at, date in reverse dates {
-    invariant every day: Int {
-      if covers(span, day) { is_among(day, known, dates) }
-    }
-
     invariant if known is some(was) {
       span.first <= was.first or (was.last < span.first and begins_run(span.first, known, dates))
     }

@@ -20,6 +20,7 @@ proof fn least_readiness_is_status(
   spec all = standings.of_cases(cases, grouping)
   claim status_after(least) == standings.status_of_group(all, group, today)
 
+  // What each readiness says about a standing.
   prove every at, case in cases {
     all[at].group == grouping.groups[at] and match case.readiness(today) {
       :unmeasured => not all[at].is_idle

@@ -148,13 +148,6 @@ proof fn leads_across(links: [Link], from: Int, link: Link, to: Int) {
   }
 }
 
-proof fn ties_both_ways(links: [Link], is_spared: [Bool], link: Link) {
-  require links.has(link)
-  require is_spared.get(link.dependent) == false, is_spared.get(link.needed) == false
-  claim ties(links, is_spared).has(link)
-  claim ties(links, is_spared).has(Link { dependent: link.needed, needed: link.dependent })
-}
-
 spec fn joins_only_chains(groups: graph.UnionFind, links: [Link]) -> Bool {
   every a: Size {
     every b: Size {
@@ -183,6 +176,7 @@ proof fn union_follows_link(was: graph.UnionFind, now: graph.UnionFind, links: [
       if now.smallest_in_set(a) == now.smallest_in_set(b) { leads_to(links, a, b) }
     }
   } by {
+    // A new chain crosses the link, one way or the other.
     leads_across(links, a, link, b)
     leads_across(links, a, Link { dependent: link.needed, needed: link.dependent }, b)
   }

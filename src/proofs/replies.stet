@@ -12,9 +12,4 @@ proof fn finds_position(cases: [Case], inventory: Inventory, grouping: Grouping,
   }
 
   prove every at, standing in all { standing.resource.id == cases[at].resource.id }
-  if all.find_where(standing => standing.resource.id == id) is some(at) {
-    prove inventory.positions.get(cases[at].resource.id) == at
-  } else if inventory.positions.get(id) is some(at) {
-    prove all[at].resource.id != id
-  }
 }

@@ -44,8 +44,6 @@ pub proof fn keeps_resources(start: [Standing], answers: [Answer], policy: Polic
 proof fn finds_same_group(was: [Standing], now: [Standing], id: ResourceId) {
   require now.size == was.size, every at, one in now { is_same_resource(was[at], one) }
   claim find(now, id)?.group == find(was, id)?.group
-
-  prove now.find_where(one => one.resource.id == id) == was.find_where(one => one.resource.id == id)
 }
 
 pub proof fn counts_snoozes(
