@@ -169,6 +169,14 @@ fn actions_due(outcomes: [Outcome]) -> List<ActionDue> {
     })
 
     prove identical(batch, with_action(outcomes, group, planned))
+    prove batch.sum(outcome => outcome.resource.monthly_cost) == outcomes.sum(outcome => {
+      if (outcome.group, outcome.step.action) == (group, planned) {
+        outcome.resource.monthly_cost
+      } else {
+        0
+      }
+    })
+
     action = planned else continue
     next = ActionDue { action, resources: ids(batch), monthly_cost: cost(batch) }
     prove stands_for(next.resources, next.monthly_cost, with_action(outcomes, group, next.action))

@@ -12,7 +12,7 @@ import ./stages { DeadlinePastCalendar, Message, Progress }
 import ./standings { Standing }
 import ./usage { History }
 
-part laws, tracker_terms
+part laws, tracker_terms, proofs/tracker
 
 pub type Tracker {
   pub readonly last_run: Date? = none,
@@ -287,10 +287,12 @@ pub fn Tracker.run(edit self, policy: Policy, feed: Feed, today: Date) -> Decisi
   spec opened = listed
   answers = replies.answer(edit listed, feed.replies, inventory, grouping, staff, policy, today)
   outcomes = cases.escalate(listed, grouping, policy, today)
-  prove outcomes.map(cases.is_spared) == grouping.is_spared
 
   spec start = standings.of_cases(opened, grouping)
+  prove outcomes.map(cases.is_spared) == grouping.is_spared
   prove outcomes.map(outcome => @opening(outcome, staff, policy, feed, today)) == start
+  proof spares_what_is_needed(outcomes, feed.links(), opened.map(case => case.activity is :active))
+  proof snoozes_take_effect(self, start, answers, outcomes, policy, today)
   proof standings.keeps_resources(start, answers, policy, today)
   prove every at, case in listed {
     if standings.last_recipient(answers, case.resource.id) is some(to) {
@@ -303,19 +305,6 @@ pub fn Tracker.run(edit self, policy: Policy, feed: Feed, today: Date) -> Decisi
     }
   } by {
     standings.follows_handovers(start, answers, policy, today, at)
-  }
-
-  prove every at, outcome in outcomes {
-    cases.is_spared(outcome)
-      or is_snoozed(
-        @progress_of(outcome.resource.id),
-        outcome,
-        standings.snoozes_granted(start, answers, outcome.group),
-        policy,
-        today,
-      )
-  } by {
-    standings.counts_snoozes(start, answers, policy, today, at)
   }
 
   self = Tracker { last_run: today, staff, records: @records_after(listed, outcomes) }
@@ -411,6 +400,15 @@ fn Tracker.records_after(self, listed: [Case], outcomes: [Outcome]) -> Map<Resou
   // A resource can drop out of the feed for a while, as when it moves between accounts. It mustn't
   // come back with fresh snoozes, and since nobody was watching it, it needs fresh notice.
   for id, record in @records {
+    invariant every other: ResourceId {
+      listed.any(case => case.resource.id == other)
+        or if _rest.has(other) {
+          not records.has(other)
+        } else {
+          is_set_aside(@progress_of(other), records.get(other)?.progress else Progress())
+        }
+    }
+
     if records.has(id) or (record.progress == Progress() and record.transfer is none) { continue }
     var unlisted = record
     unlisted.progress.follow_owner(none)
