@@ -89,7 +89,8 @@ pub fn Tracker.run(edit self, policy: Policy, feed: Feed, today: Date) -> Decisi
     }
   }
 
-  // The next run knows of all the use that this one did, and of no day that wasn't measured.
+  // The next run knows of all the use that this one did, and of just the days that were measured
+  // since the last gap.
   claim if succeeds {
     every resource in feed.resources {
       (old self).remembers_readings(@history_of(resource.id), feed, resource, policy, today)

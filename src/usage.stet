@@ -104,6 +104,21 @@ pub spec fn History.measures_only(
   }
 }
 
+// Measured days are forgotten only if they come before a gap.
+pub spec fn History.keeps_latest_run(
+  self,
+  was: History,
+  readings: [Reading],
+  idleness: Idleness,
+  today: Date,
+) -> Bool {
+  every day: Int {
+    if covers(was.measured, day) or has_full_reading(readings, day, idleness, today) {
+      @measured is some(span) and (covers(span, day) or day < span.first.day_number() - 1)
+    }
+  }
+}
+
 // Each day of the idle period was measured before, or has a full reading now. Only a damaged
 // history has measured today or a later day.
 pub spec fn History.is_measured_with(
@@ -135,6 +150,7 @@ pub fn History.observe(
 
   claim @remembers_use(old self, readings, idleness)
   claim @measures_only(old self, readings, idleness, today)
+  claim @keeps_latest_run(old self, readings, idleness, today)
   claim (result is :idle)
     == (result is not :active and (old self).is_measured_with(readings, idleness, today))
 
@@ -162,6 +178,7 @@ pub fn History.observe(
 
 fn History.measure(edit self, readings: [Reading], idleness: Idleness, today: Date) {
   claim @last_used == old @last_used and @measures_only(old self, readings, idleness, today)
+  claim @keeps_latest_run(old self, readings, idleness, today)
   claim @was_measured_for(idleness.idle_days, today)
     == (old self).is_measured_with(readings, idleness, today)
 
