@@ -26,6 +26,10 @@ pub fn use_outlasts_later_runs(
 ) -> Decisions {
   proved require first.reports_use(id, used_on), every day in between { day.feed.lists(id) }
   claim if succeeds {
+    result.outcomes.map(outcome => outcome.resource) == last.feed.resources
+  }
+
+  claim if succeeds {
     every outcome in result.outcomes {
       if outcome.resource.id == id
           and last.policy.kinds.get(outcome.resource.kind) is some(idleness)

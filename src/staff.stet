@@ -28,6 +28,8 @@ pub Staff is Json
 pub fn Staff.new() -> Staff { Staff {} }
 
 pub fn Staff.is_present(self, person: Person) -> Bool {
+  claim result == (@employees.get(person)?.has_left == false)
+
   @employees.get(person) is some(employee) and not employee.has_left
 }
 

@@ -38,7 +38,12 @@ pub type Progress {
 
 pub Progress is Json
 
-pub fn Progress.new() -> Progress { Progress {} }
+pub fn Progress.new() -> Progress {
+  claim result.notice is none and result.deadline is none
+  claim not result.is_stopped and result.snoozes_used == 0
+
+  Progress {}
+}
 
 // The owner holds a notice of this kind, and its deadline has come.
 pub spec fn has_run_out(progress: Progress, is_final: Bool, owner: Person?, today: Date) -> Bool {

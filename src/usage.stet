@@ -20,7 +20,11 @@ pub type History {
 
 pub History is Json
 
-pub fn History.new() -> History { History {} }
+pub fn History.new() -> History {
+  claim result.last_used is none and result.measured is none
+
+  History {}
+}
 
 fn Reading.shows_use(self, idleness: Idleness) -> Bool {
   idleness.thresholds.any((metric, threshold) => {
