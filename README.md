@@ -40,23 +40,44 @@ Only src/main.stet uses files or the clock. With src/tracker.stet and src/report
     report = Report(decisions, policy, today)
 
 ## What's proved
-For any tracker, policy and feed, in a run that succeeds:
-- A resource is in use exactly when it has use within its idle period, in the feed or as the tracker remembers it, or has newly reported use while it or something that it needs has been warned or snoozed since it was last spared.
-- What's in use is spared, along with all that it needs however indirectly, and nothing else is. A spared resource is neither stopped nor deleted, and its notice, deadline and used snoozes are cleared.
-- However old newly reported use is, it clears every earlier notice on the resource and on all that it needs.
-- Nothing is proposed for deletion unless everything that needs it is too. Attached resources that aren't spared have the same status.
-- A stop needs a warning to the current owner whose deadline has come, and a deletion needs such a final notice. A final notice only follows that person's warning. A notice only counts if it gave at least the policy's period, and every notice is in the report.
-- Unless a resource is spared, its deadline never moves earlier and its count of used snoozes never falls, even if it changes owner or group, or drops out of the feed. The count never rises past the limit.
-- Notices only go to the current owner, who is on the staff as the tracker knows it.
-- Each resource has one outcome, and the totals by status add up to the cost of them all. The report has no action that wasn't decided.
+These hold for any tracker, policy and feed, in a run that succeeds.
 
-A run that fails leaves the tracker unchanged. The command saves only after it has printed the report, and never in a dry run.
+**Use**
+- A resource is in use exactly when it has use within its idle period, in the feed or as the tracker remembers it, or has newly reported use while it or something that it needs has been warned or snoozed since it was last spared.
+- The tracker remembers a listed resource's latest use, and makes none up. So however many runs follow, use keeps a resource in use for its whole idle period, as long as every feed lists it.
+- What's in use is spared, along with all that it needs however indirectly, and nothing else is. A spared resource is neither stopped nor deleted, and its notice, deadline and used snoozes are cleared. It's started if it was stopped, and an owner who still holds a notice gets a withdrawal.
+- However old newly reported use is, it clears every earlier notice on the resource and on all that it needs.
+- A warning, a final notice, a stop and a deletion each need every day of the idle period to be measured. A day only becomes measured by a reading that has all its kind's metrics and arrives after that day. While a resource is listed, its measured days are only forgotten if a gap follows them.
+
+**Groups and stages**
+- Two resources are in one group exactly when attachments join them through nothing that's spared. Nothing is proposed for deletion unless everything that needs it is too.
+- A group goes as far as all its own members are ready to, and no other group holds it up. Each member gets just the notice and action that are due, with the earliest deadline that's allowed.
+- A stop needs a warning to the current owner whose deadline has come, and a deletion needs such a final notice. A final notice only follows that person's warning. A notice only counts if it gave at least the policy's period.
+- Every member of a stopped or deleting group has been given a stop, and no start since.
+
+**Owners and replies**
+- Staff changes take effect in order. The owner is the person that the feed or a standing handover names, or if they aren't on the staff, the one who stands in for them as described above. Notices only go to that owner, who is on the staff.
+- Every reply is answered in order, and is refused exactly when one of the five reasons applies. A refused reply changes nothing.
+- A granted snooze is counted against each member of the group and adds at least `snooze_days` to its deadline, and none is stopped or deleted in that run.
+- Unless a resource is spared, its deadline never moves earlier and its count of used snoozes never falls, even if it changes owner or group, or drops out of the feed. The count never rises past the limit.
+
+**The report**
+- It has every notice and action that was decided and no other, every answer, and the group of each resource that isn't spared.
+- Each notice, action, group and total by status shows the cost of just its own resources. Within each of those lists, no resource's cost is counted twice. The totals add up to the cost of all the resources.
+
+A run refuses a day that isn't after the last, an invalid feed, and a move or departure of someone who never joined. It fails for nothing else but a deadline past the year 9999, and a run that fails leaves the tracker unchanged. The command saves only after it has printed the report, and never in a dry run. The JSON that it saves reads back as the same state.
+
+## Where the proofs stop
+- They take the feed's word for usage, attachments and staff, and assume that notices are sent and actions carried out.
+- A resource that drops out of the feed with no deadline or handover is forgotten, along with its use. If it returns, its idle period has to be measured afresh, but its earlier use only counts if it's sent again.
+- They cover runs that return. That a run ends without a panic is only tested. Indexes and arithmetic that the compiler couldn't prove safe are checked at run time.
+- A saved state is checked for damage as it's read, but one that's been edited into another possible state is believed.
 
 ## What's only tested
-- That the process does move on, and that a restart brings its withdrawal and start.
-- Remembering usage from earlier feeds, and waiting on missing readings.
-- Applying staff changes, choosing who stands in for someone who left, and which replies are granted and what they change.
-- The costs shown on each notice, action and group, and the JSON.
+- That a run fails for a deadline only if it really is past the year 9999.
+- A group's `owners`, `next_stage_on` and `snoozes_left`, and that a person's resources with the same news make just one notice.
+- Reading the policy and the feed from JSON, and writing the report.
+- The rest of the command: that it passes the right files and day to the library, repeats a day's report, and gives the right exit code.
 - That the saved state survives crashes, power cuts and two runs at once.
 
-Besides examples, the tests compare random months with a plain model, and take 50,000 resources through every stage. A day for that many took about 0.15 s and 120 MB, and for a million, 4 s and 2 GB. Indexes and arithmetic that the compiler couldn't prove safe are checked at run time.
+Besides examples, the tests compare whole reports with a plain model's over random months. Those have changing policies, two kinds, successors and fallback owners, skipped days, late and partial readings, and resources that drop out. The tests also take 50,000 resources through every stage. A day for that many took about 0.15 s and 120 MB, and for a million, 4 s and 2 GB.
