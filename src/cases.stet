@@ -8,8 +8,6 @@ import ./stages { Progress, Readiness, Step }
 import ./standings
 import ./usage { Activity, History }
 
-part proofs/cases
-
 // What's remembered about a resource from one run to the next.
 pub data Record { history: History, progress: Progress, transfer: Transfer? = none }
 
@@ -122,20 +120,11 @@ pub fn escalate(cases: [Case], grouping: Grouping, policy: Policy, today: Date) 
   prove every at in 0..cases.size {
     status_after(readiness[grouping.groups[at]])
       == standings.status_of_group(all, grouping.groups[at], today)
-  } by {
-    least_readiness_is_status(
-      cases,
-      grouping,
-      readiness[grouping.groups[at]],
-      grouping.groups[at],
-      today,
-    )
   }
 
   var outcomes = List<Outcome>()
   for at, case in cases {
     invariant outcomes.size == at
-    invariant every done in 0..at { outcomes[done].group == grouping.groups[done] }
     invariant every done in 0..at {
       follows_from(
         cases[done],

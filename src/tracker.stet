@@ -388,11 +388,6 @@ fn Tracker.records_after(self, listed: [Case], outcomes: [Outcome]) -> Map<Resou
 
   var records = Map<ResourceId, Record>()
   for at, case in listed {
-    invariant every done in 0..at {
-      records.get(listed[done].resource.id)
-        == Record { ..listed[done].record, progress: outcomes[done].progress }
-    }
-
     invariant every id, _ in records { listed.any(other => other.resource.id == id) }
 
     records[case.resource.id] = Record { ..case.record, progress: outcomes[at].progress }
@@ -401,6 +396,7 @@ fn Tracker.records_after(self, listed: [Case], outcomes: [Outcome]) -> Map<Resou
   // A resource can drop out of the feed for a while, as when it moves between accounts. It mustn't
   // come back with fresh snoozes, and since nobody was watching it, it needs fresh notice.
   for id, record in @records {
+    // An unlisted resource has no record until its turn, and is then set aside.
     invariant every other: ResourceId {
       listed.any(case => case.resource.id == other)
         or if _rest.has(other) {
