@@ -293,6 +293,7 @@ pub fn Tracker.run(edit self, policy: Policy, feed: Feed, today: Date) -> Decisi
   prove outcomes.map(cases.is_spared) == grouping.is_spared
   prove outcomes.map(outcome => @opening(outcome, staff, policy, feed, today)) == start
   proof spares_what_is_needed(outcomes, feed.links(), opened.map(case => case.activity is :active))
+  proof attached_move_together(outcomes, feed, inventory.links)
   proof snoozes_take_effect(self, start, answers, outcomes, policy, today)
   proof standings.keeps_resources(start, answers, policy, today)
   prove every at, case in listed {

@@ -15,6 +15,34 @@ proof fn spares_what_is_needed(outcomes: [Outcome], attached: [links.Link], is_a
   }
 }
 
+spec fn moves_with(dependent: Outcome, needed: Outcome) -> Bool {
+  cases.is_spared(needed) or (not cases.is_spared(dependent) and dependent.status == needed.status)
+}
+
+proof fn attached_move_together(outcomes: [Outcome], feed: Feed, attached: [links.Link]) {
+  require outcomes.size == feed.resources.size
+  require every at, outcome in outcomes { outcome.resource.id == feed.resources[at].id }
+  require every a, dependent in feed.resources {
+    every b, needed in feed.resources {
+      if feed.attaches(dependent.id, needed.id) {
+        attached.has(links.Link { dependent: a, needed: b })
+      }
+    }
+  }
+
+  require every link in attached {
+    link.dependent < outcomes.size
+      and link.needed < outcomes.size
+      and moves_with(outcomes[link.dependent], outcomes[link.needed])
+  }
+
+  claim every dependent in outcomes {
+    every needed in outcomes {
+      if feed.attaches(dependent.resource.id, needed.resource.id) { moves_with(dependent, needed) }
+    }
+  }
+}
+
 // `tracker` is as it was before the run.
 proof fn snoozes_take_effect(
   tracker: Tracker,
