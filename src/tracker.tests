@@ -201,6 +201,17 @@ test "a handover stands until the feed names another owner" {
   expect company.through(14) == "14 a warning ann"
 }
 
+test "a handover outlasts feeds that name no owner" {
+  var company = Company([server("a")])
+  _ = company.through(2)
+  company.feed.replies = [hand_over("a", "ann", "bob")]
+  expect company.through(3) == "3 a warning bob"
+  company.feed.resources[0].owner = none
+  expect company.through(6) == "6 a final_notice bob, 6 a stop"
+  company.feed.resources[0].owner = "ann"
+  expect company.through(10) == "10 a delete"
+}
+
 test "only the owner can hand a resource over, and only to someone on the staff" {
   var company = Company([server("a")])
   _ = company.through(2)
