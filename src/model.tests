@@ -9,6 +9,7 @@ import ./staff { Change, Person }
 data Machine {
   listed_owner: Person? = none,
   handed_to: Person? = none,
+  listed_at_handover: Person? = none,
   busy_days: Set<Int> = Set(),
   measured_days: Set<Int> = Set(),
   has_late_use_that_counts: Bool = false,  // in today's run
@@ -99,7 +100,10 @@ fn Model.set_aside_unlisted(edit self) {
 
 fn Model.take_listing(edit self, resource: Resource) {
   edit machine = @machines.get_or_insert(resource.id, Machine {})
-  if machine.listed_owner != resource.owner { machine.handed_to = none }
+  if resource.owner is some(named) and machine.listed_at_handover != named {
+    machine.handed_to = none
+  }
+
   machine.listed_owner = resource.owner
   machine.has_late_use_that_counts = false
 }
@@ -191,6 +195,7 @@ fn Model.take_reply(edit self, reply: Reply) -> Text {
   if reply is :hand_over(HandOver { to, .. }) {
     if not @present.has(to) { return "recipient_not_on_staff" }
     @machines[id].handed_to = to
+    @machines[id].listed_at_handover = @resource(id).owner
     @forget_former_owners()
     return "granted"
   }
@@ -241,6 +246,7 @@ fn Model.take_step(edit self, id: ResourceId, status: Text) -> Entry {
     machine = Machine {
       listed_owner: machine.listed_owner,
       handed_to: machine.handed_to,
+      listed_at_handover: machine.listed_at_handover,
       busy_days: machine.busy_days,
       measured_days: machine.measured_days,
     }

@@ -265,6 +265,19 @@ pub fn Tracker.run(edit self, policy: Policy, feed: Feed, today: Date) -> Decisi
     }
   }
 
+  // Someone who was handed a resource, and is still here, only loses it to a person that a reply or
+  // the feed has newly named.
+  claim if succeeds {
+    every outcome in result.outcomes {
+      if (old self).transfer_of(outcome.resource.id) is some(transfer)
+          and @staff.is_present(transfer.to)
+          and outcome.owner != transfer.to {
+        standings.last_recipient(result.answers, outcome.resource.id) is not none
+          or (outcome.resource.owner is some(named) and transfer.listed_owner != named)
+      }
+    }
+  }
+
   // Owners work here, and no notice is sent to anyone else or kept for them.
   claim if succeeds {
     every outcome in result.outcomes {
