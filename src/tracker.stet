@@ -366,7 +366,9 @@ fn Tracker.open_case(
   readings = feed.usage.get(resource.id) else []
   activity = record.history.observe(readings, idleness, today, is_at_risk)
 
-  if record.transfer is some(transfer) and transfer.listed_owner != resource.owner {
+  if record.transfer is some(transfer)
+      and resource.owner is some(listed)
+      and transfer.listed_owner != listed {
     record.transfer = none
   }
 

@@ -79,7 +79,7 @@ spec fn Tracker.transfer_of(self, id: ResourceId) -> Transfer? { (try @records.g
 // A handover stands until the feed names a different owner.
 spec fn Tracker.standing_transfer(self, resource: Resource) -> Transfer? {
   transfer = try @transfer_of(resource.id)
-  if transfer.listed_owner == resource.owner { transfer } else { none }
+  if resource.owner is none or transfer.listed_owner == resource.owner { transfer } else { none }
 }
 
 // Who's responsible before today's replies.
