@@ -108,3 +108,35 @@ test "old use counts if the resource needs one that has been warned" {
     "in use 300.00, needed 40.00, at stake 5.00",
   ]
 }
+
+test "use is still known after a day out of the feed, whatever later readings say" {
+  var estate = Estate {}
+  estate.measure("lab", 300, used(61))
+  expect estate.run(61) == ["in use 300.00, needed 0.00, at stake 0.00"]
+
+  estate.feed.resources.clear()
+  _ = estate.run(62)
+
+  // Over the whole of day 61, the morning's use averages out below the threshold.
+  estate.measure("lab", 300, quiet([60, 61, 62]))
+  expect estate.run(63) == ["in use 300.00, needed 0.00, at stake 0.00"]
+}
+
+test "old use isn't new again after a day out of the feed" {
+  var estate = Estate {}
+  estate.measure("lab", 300, used(15))
+  _ = estate.run(60)
+
+  estate.feed.resources.clear()
+  estate.measure("lab-disk", 40, quiet([58, 59, 60]))
+  _ = estate.run(61)
+
+  estate.measure("lab", 300, used(15) + quiet([59, 60, 61]))
+  estate.measure("lab-disk", 40, quiet([61]))
+  estate.feed.attachments = [attached("lab", "lab-disk")]
+  expect estate.run(62) == [
+    "warning to ann by 2027-03-10: lab",
+    "warned, 2 snoozes: lab-disk lab",
+    "in use 0.00, needed 0.00, at stake 340.00",
+  ]
+}
