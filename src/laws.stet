@@ -15,7 +15,7 @@ spec fn Day.reports_use(self, id: ResourceId, used_on: Date) -> Bool {
 }
 
 // Use that one feed reports keeps a resource in use for its whole idle period, whatever later feeds
-// say, as long as they list it.
+// say, and even if some of them leave it out.
 pub fn use_outlasts_later_runs(
   take tracker: Tracker,
   first: Day,
@@ -24,7 +24,7 @@ pub fn use_outlasts_later_runs(
   id: ResourceId,
   used_on: Date,
 ) -> Decisions {
-  proved require first.reports_use(id, used_on), every day in between { day.feed.lists(id) }
+  proved require first.reports_use(id, used_on)
   claim if succeeds {
     result.outcomes.map(outcome => outcome.resource) == last.feed.resources
   }

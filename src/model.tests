@@ -89,10 +89,6 @@ fn Model.owner(self, id: ResourceId) -> Person? {
 
 fn Model.set_aside_unlisted(edit self) {
   listed = @ids()
-  @machines.retain((id, machine) => {
-    listed.has(id) or machine.was_warned_or_snoozed or machine.handed_to is not none
-  })
-
   for id, edit machine in @machines {
     if not listed.has(id) { machine = Machine { ..machine, told: none, times_told: 0 } }
   }

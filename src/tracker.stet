@@ -97,6 +97,13 @@ pub fn Tracker.run(edit self, policy: Policy, feed: Feed, today: Date) -> Decisi
     }
   }
 
+  // No use is ever forgotten, whether or not the feed lists the resource.
+  claim every id: ResourceId {
+    every date: Date {
+      if (old self).history_of(id).knows_use_since(date) { @history_of(id).knows_use_since(date) }
+    }
+  }
+
   // A warning, a stop and a deletion all need every day of the idle period to be measured.
   claim if succeeds {
     every outcome in result.outcomes {
