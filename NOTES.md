@@ -32,7 +32,7 @@ None.
 - Only a resource's current owner can snooze it or hand it over, and a snooze needs an open notice. It counts against every member of the group, and is refused if any member has none left.
 - Snoozing a stopped group puts off its deletion, but doesn't start it.
 - A handover has to be to someone on the staff, and stands until the feed names a different owner than it did on that day. A feed that names no owner doesn't end it. The former owner gets no notice of it.
-- A resource that drops out of the feed keeps its used snoozes and its deadline, and needs fresh notice if it comes back. So an id shouldn't be reused. One that drops out with no deadline or handover is forgotten, along with its usage.
+- A resource that drops out of the feed keeps its usage, its handover, its used snoozes and its deadline, and needs fresh notice if it comes back. So an id shouldn't be reused.
 - A group's `next_stage_on` is the latest deadline of the warnings that it waits for, or if it's stopped, of its final notices. Its `snoozes_left` is that of the member with the fewest.
 - Looking for a stand-in tries all of a successor's own successors and managers before the leaver's manager. A fallback owner who has left has a stand-in too.
 - A state folder that doesn't exist yet is made, and starts with no history.

@@ -44,10 +44,10 @@ These hold for any tracker, policy and feed, in a run that succeeds.
 
 **Use**
 - A resource is in use exactly when it has use within its idle period, in the feed or as the tracker remembers it, or has newly reported use while it or something that it needs has been warned or snoozed since it was last spared.
-- The tracker remembers a listed resource's latest use, and makes none up. So however many runs follow, use keeps a resource in use for its whole idle period, as long as every feed lists it.
+- The tracker takes in a listed resource's latest use, never forgets it, and makes none up. So however many runs follow, use keeps a resource in use for its whole idle period, even if some feeds in between leave it out.
 - What's in use is spared, along with all that it needs however indirectly, and nothing else is. A spared resource is neither stopped nor deleted, and its notice, deadline and used snoozes are cleared. It's started if it was stopped, and an owner who still holds a notice gets a withdrawal.
 - However old newly reported use is, it clears every earlier notice on the resource and on all that it needs.
-- A warning, a final notice, a stop and a deletion each need every day of the idle period to be measured. A day only becomes measured by a reading that has all its kind's metrics and arrives after that day. While a resource is listed, its measured days are only forgotten if a gap follows them.
+- A warning, a final notice, a stop and a deletion each need every day of the idle period to be measured. A day only becomes measured by a reading that has all its kind's metrics and arrives after that day. A resource's measured days are only forgotten if a gap follows them.
 
 **Groups and stages**
 - Two resources are in one group exactly when attachments join them through nothing that's spared. Nothing is proposed for deletion unless everything that needs it is too.
@@ -69,7 +69,7 @@ A run refuses a day that isn't after the last, an invalid feed, and a move or de
 
 ## Where the proofs stop
 - They take the feed's word for usage, attachments and staff, and assume that notices are sent and actions carried out.
-- A resource that drops out of the feed with no deadline or handover is forgotten, along with its use. If it returns, its idle period has to be measured afresh, but its earlier use only counts if it's sent again.
+- Readings are ignored in a feed that doesn't list their resource. If it returns, that use only counts if it's sent again.
 - They cover runs that return. That a run ends without a panic is only tested. Indexes and arithmetic that the compiler couldn't prove safe are checked at run time.
 - A saved state is checked for damage as it's read, but one that's been edited into another possible state is believed.
 

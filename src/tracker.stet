@@ -177,7 +177,7 @@ pub fn Tracker.run(edit self, policy: Policy, feed: Feed, today: Date) -> Decisi
     every id: ResourceId {
       if not feed.resources.any(resource => resource.id == id) {
         is_set_aside((old self).progress_of(id), @progress_of(id))
-          and @history_of(id) == (old self).history_while_unlisted(id)
+          and @history_of(id) == (old self).history_of(id)
           and @transfer_of(id) == (old self).transfer_of(id)
       }
     }
@@ -402,7 +402,7 @@ fn Tracker.records_after(self, listed: [Case], outcomes: [Outcome]) -> Map<Resou
 
   claim every id: ResourceId {
     listed.any(case => case.resource.id == id)
-      or (result.get(id)?.history else History()) == @history_while_unlisted(id)
+      or (result.get(id)?.history else History()) == @history_of(id)
   }
 
   claim every id: ResourceId {
@@ -417,7 +417,8 @@ fn Tracker.records_after(self, listed: [Case], outcomes: [Outcome]) -> Map<Resou
   }
 
   // A resource can drop out of the feed for a while, as when it moves between accounts. It mustn't
-  // come back with fresh snoozes, and since nobody was watching it, it needs fresh notice.
+  // come back with fresh snoozes or without its use, and since nobody was watching it, it needs
+  // fresh notice.
   for id, record in @records {
     // An unlisted resource has no record until its turn, and is then set aside.
     invariant every other: ResourceId {
@@ -429,7 +430,7 @@ fn Tracker.records_after(self, listed: [Case], outcomes: [Outcome]) -> Map<Resou
         }
     }
 
-    if records.has(id) or (record.progress == Progress() and record.transfer is none) { continue }
+    if records.has(id) { continue }
     var unlisted = record
     unlisted.progress.follow_owner(none)
     records[id] = unlisted

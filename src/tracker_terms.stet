@@ -61,12 +61,6 @@ spec fn Tracker.is_measured(
     and @history_of(resource.id).is_measured_with(feed.readings_of(resource.id), idleness, today)
 }
 
-// A resource that isn't listed is forgotten, unless it has a process under way or was handed over.
-spec fn Tracker.history_while_unlisted(self, id: ResourceId) -> History {
-  record = @records.get(id) else return History()
-  if record.progress == Progress() and record.transfer is none { History() } else { record.history }
-}
-
 spec fn is_set_aside(was: Progress, now: Progress) -> Bool {
   now.notice is none
     and now.deadline == was.deadline
