@@ -33,7 +33,9 @@ All are JSON. demo/policy.json shows every field of a policy, though real period
 The report has `notices` (`warning`, `final_notice` or `withdrawal`), `actions` (`stop`, `delete` or `start`), `replies` (with a reason for each one that's `refused`), `groups`, the `needed` resources, and the `monthly_cost` of each status. `at_stake` is the cost of the groups that are unowned, warned, stopped or deleting.
 
 ## As a library
-Only src/main.stet uses files or the clock. With src/tracker.stet and src/report.stet imported, a day is:
+Only src/main.stet uses files or the clock. Another Stet project adds this folder with `stet add DIR SCOPE/idle_escalation`, under a scope of its choice, and gets the types in idle_escalation.stet. A day is:
+
+    import finance/idle_escalation { Report, Tracker }
 
     var tracker = Tracker()  // Keep it between runs. It can be saved as JSON.
     decisions = tracker.run(policy, feed, today)

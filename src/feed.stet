@@ -53,22 +53,22 @@ pub InvalidFeed is Shown {
 // The resources of a feed that passed its checks, by their positions in it.
 pub data Inventory { positions: Map<ResourceId, Size>, links: List<Link> }
 
-pub spec fn Feed.has_distinct_ids(self) -> Bool {
+internal spec fn Feed.has_distinct_ids(self) -> Bool {
   every b in 0..@resources.size {
     every a in 0..b { @resources[a].id != @resources[b].id }
   }
 }
 
-pub spec fn Feed.attaches(self, dependent: ResourceId, needed: ResourceId) -> Bool {
+internal spec fn Feed.attaches(self, dependent: ResourceId, needed: ResourceId) -> Bool {
   any attachment in @attachments {
     attachment.resource == dependent and attachment.needs == needed
   }
 }
 
-pub spec fn Feed.readings_of(self, id: ResourceId) -> [Reading] { @usage.get(id) else [] }
+internal spec fn Feed.readings_of(self, id: ResourceId) -> [Reading] { @usage.get(id) else [] }
 
 // The attachments, with each resource given by its position.
-pub spec fn Feed.links(self) -> [Link] {
+internal spec fn Feed.links(self) -> [Link] {
   @attachments.map(attachment => {
     Link { dependent: @position_of(attachment.resource), needed: @position_of(attachment.needs) }
   })
@@ -78,11 +78,11 @@ spec fn Feed.position_of(self, id: ResourceId) -> Size {
   @resources.find_where(resource => resource.id == id) else @resources.size
 }
 
-pub spec fn Feed.lists(self, id: ResourceId) -> Bool {
+internal spec fn Feed.lists(self, id: ResourceId) -> Bool {
   any resource in @resources { resource.id == id }
 }
 
-pub spec fn Feed.is_valid(self, policy: Policy, today: Date) -> Bool {
+internal spec fn Feed.is_valid(self, policy: Policy, today: Date) -> Bool {
   @has_distinct_ids()
     and @has_usable_kinds_and_costs(policy)
     and (every attachment in @attachments {
@@ -98,7 +98,7 @@ spec fn Feed.has_usable_kinds_and_costs(self, policy: Policy) -> Bool {
     and @resources.sum(resource => resource.monthly_cost.units) <= Int.max_value()
 }
 
-pub fn Feed.index(self, policy: Policy, today: Date) -> Inventory {
+internal fn Feed.index(self, policy: Policy, today: Date) -> Inventory {
   claim succeeds == @is_valid(policy, today)
   claim if succeeds { @has_distinct_ids() }
   claim if succeeds {

@@ -38,7 +38,7 @@ pub type Progress {
 
 pub Progress is Json
 
-pub fn Progress.new() -> Progress {
+internal fn Progress.new() -> Progress {
   claim result.notice is none and result.deadline is none
   claim not result.is_stopped and result.snoozes_used == 0
 
@@ -108,15 +108,15 @@ pub spec fn escalates(step: Step) -> Bool {
 
 // Whether the resource has been warned or snoozed since it was last spared. It may hold no notice,
 // as after a change of owner.
-pub fn Progress.has_begun(self) -> Bool { self != Progress {} }
+internal fn Progress.has_begun(self) -> Bool { self != Progress {} }
 
 // A notice only counts for the person that it was sent to.
-pub fn Progress.follow_owner(edit self, owner: Person?) {
+internal fn Progress.follow_owner(edit self, owner: Person?) {
   if @notice is some(notice) and owner != notice.to { @notice = none }
 }
 
 // For a resource that's in use, or needed by one that is.
-pub fn Progress.restart(edit self) -> Step {
+internal fn Progress.restart(edit self) -> Step {
   claim self == Progress() and result.action != :stop and result.action != :delete
 
   step = Step {
@@ -128,7 +128,7 @@ pub fn Progress.restart(edit self) -> Step {
   step
 }
 
-pub fn Progress.readiness(self, is_idle: Bool, owner: Person?, today: Date) -> Readiness {
+internal fn Progress.readiness(self, is_idle: Bool, owner: Person?, today: Date) -> Readiness {
   if not is_idle { return :unmeasured }
   person = owner else return :unowned
   notice = @notice else return :wait
@@ -143,7 +143,7 @@ pub fn Progress.readiness(self, is_idle: Bool, owner: Person?, today: Date) -> R
 }
 
 // Takes at most one step, and only as far as the resource's whole group is ready to go.
-pub fn Progress.advance(
+internal fn Progress.advance(
   edit self,
   group: Readiness,
   owner: Person?,
@@ -177,7 +177,7 @@ pub fn Progress.advance(
 
 // Puts off the next stage. A member of the group that's still to be warned gets the time on top of
 // its warning, or else the group would pay for a snooze and gain nothing.
-pub fn Progress.snooze(edit self, policy: Policy, today: Date) {
+internal fn Progress.snooze(edit self, policy: Policy, today: Date) {
   claim is_no_sooner(old self, self) and @snoozes_used <= old @snoozes_used + 1
   claim if succeeds { @snoozes_used == old @snoozes_used + 1 }
 

@@ -3,11 +3,11 @@
 import json { Json }
 import time { Date }
 import ./cases { Case, Outcome, Record, Transfer }
-import ./feed { Feed, Resource, ResourceId }
+import ./feed { Feed, InvalidFeed, Resource, ResourceId }
 import ./links
 import ./policy { Policy }
 import ./replies { Answer }
-import ./staff { Person, Staff }
+import ./staff { NeverJoined, Person, Staff }
 import ./stages { DeadlinePastCalendar, Message, Progress }
 import ./standings { Standing }
 import ./usage { History }
@@ -38,7 +38,8 @@ pub fn Tracker.new() -> Tracker { Tracker { staff: Staff() } }
 
 // Takes in a feed and decides what's due. Notice periods count from `today`, so it has to be the
 // day on which the notices are really sent. A run that fails changes nothing.
-pub fn Tracker.run(edit self, policy: Policy, feed: Feed, today: Date) -> Decisions {
+pub fn Tracker.run(edit self, policy: Policy, feed: Feed, today: Date) -> Decisions
+    fails NotAfterLastRun | InvalidFeed | NeverJoined | DeadlinePastCalendar {
   claim if fails { identical(self, old self) }
 
   // Bad input is refused, and good input only if a deadline would fall after the year 9999.
