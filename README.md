@@ -67,7 +67,7 @@ These hold for any tracker, policy and feed, in a run that succeeds.
 - It has every notice and action that was decided and no other, every answer, and the group of each resource that isn't spared.
 - Each notice, action, group and total by status shows the cost of just its own resources. Within each of those lists, no resource's cost is counted twice. The totals add up to the cost of all the resources.
 
-A run refuses a day that isn't after the last, an invalid feed, and a move or departure of someone who never joined. It fails for nothing else but a deadline past the year 9999, and a run that fails leaves the tracker unchanged. The command saves only after it has printed the report, and never in a dry run. The JSON that it saves reads back as the same state.
+A run refuses a day that isn't after the last, an invalid feed, and a move or departure of someone who never joined. It accepts all other input, as long as each deadline, old or new, could be put off by a snooze for every reply without passing the year 9999. A run that fails leaves the tracker unchanged. The command saves only after it has printed the report, and never in a dry run. The JSON that it saves reads back as the same state.
 
 ## Where the proofs stop
 - They take the feed's word for usage, attachments and staff, and assume that notices are sent and actions carried out.
@@ -76,7 +76,7 @@ A run refuses a day that isn't after the last, an invalid feed, and a move or de
 - A saved state is checked for damage as it's read, but one that's been edited into another possible state is believed.
 
 ## What's only tested
-- That a run fails for a deadline only if it really is past the year 9999.
+- Closer to the end of the calendar than that, that a run fails only for a deadline that really is past the year 9999.
 - A group's `owners`, `next_stage_on` and `snoozes_left`, and that a person's resources with the same news make just one notice.
 - Reading the policy and the feed from JSON, and writing the report.
 - The rest of the command: that it passes the right files and day to the library, repeats a day's report, and gives the right exit code.

@@ -84,6 +84,10 @@ spec fn follows_from(
 // Restarts the process for what's spared, and moves each other group on if all of it is ready.
 pub fn escalate(cases: [Case], grouping: Grouping, policy: Policy, today: Date) -> List<Outcome> {
   proved require grouping.is_spared.size == cases.size, grouping.groups.size == cases.size
+  claim if cases.is_empty() or stages.is_in_calendar(stages.end_of_notice(policy, today)) {
+    succeeds
+  }
+
   claim if succeeds { result.size == cases.size }
   claim if succeeds {
     every at, outcome in result {
@@ -183,6 +187,7 @@ fn Case.spare(self, group: Size) -> Outcome {
 
 fn Case.advance(self, group: Size, readiness: Readiness, policy: Policy, today: Date) -> Outcome {
   proved require Int(readiness) <= Int(@readiness(today))
+  claim if stages.is_in_calendar(stages.end_of_notice(policy, today)) { succeeds }
   claim if succeeds { follows_from(self, false, readiness, result, policy, today) }
   claim if succeeds { result.group == group }
   claim if succeeds {

@@ -42,6 +42,20 @@ spec fn are_indexed(cases: [Case], inventory: Inventory, grouping: Grouping) -> 
     and every id, at in inventory.positions { at < cases.size and cases[at].resource.id == id }
 }
 
+// Every deadline could be put off by `days`.
+spec fn have_room(cases: [Case], days: Int, policy: Policy, today: Date) -> Bool {
+  every case in cases {
+    stages.is_in_calendar(stages.latest_deadline(case.record.progress, policy, today) + days)
+  }
+}
+
+spec fn gain_at_most(was: [Case], now: [Case], days: Int, policy: Policy, today: Date) -> Bool {
+  was.size == now.size and every at, case in now {
+    stages.latest_deadline(case.record.progress, policy, today)
+      <= stages.latest_deadline(was[at].record.progress, policy, today) + days
+  }
+}
+
 // Acts on the replies in order.
 pub fn answer(
   edit cases: [Case],
@@ -54,6 +68,7 @@ pub fn answer(
 ) -> List<Answer> {
   proved require are_indexed(cases, inventory, grouping)
   spec start = standings.of_cases(old cases, grouping)
+  claim if have_room(old cases, replies.size * policy.snooze_days, policy, today) { succeeds }
   claim if succeeds {
     every at, case in cases { is_allowed((old cases)[at], case, staff, policy) }
   }
@@ -68,6 +83,7 @@ pub fn answer(
   members = members_of_groups(grouping.groups)
   var answers = List<Answer>()
   for done, reply in replies {
+    invariant gain_at_most(old cases, cases, done * policy.snooze_days, policy, today)
     invariant answers.map(answer => answer.reply) == replies[..done]
     invariant standings.of_cases(cases, grouping)
       == standings.after_answers(start, answers, policy, today)
@@ -90,6 +106,11 @@ fn answer_one(
 ) -> Answer {
   proved require are_indexed(cases, inventory, grouping), lists_members(members, grouping.groups)
   spec before = standings.of_cases(old cases, grouping)
+  claim if have_room(old cases, policy.snooze_days, policy, today) { succeeds }
+  claim if succeeds {
+    gain_at_most(old cases, cases, policy.snooze_days, policy, today)
+  }
+
   claim if succeeds {
     every at, case in cases { is_allowed((old cases)[at], case, staff, policy) }
   }
@@ -181,6 +202,10 @@ fn snooze_group(edit cases: [Case], members: [Size], policy: Policy, today: Date
     at => (old cases).get(at) is some(case)
       and case.record.progress.snoozes_used >= policy.max_snoozes
   )
+  claim if fails stages.DeadlinePastCalendar {} {
+    not have_room(old cases, policy.snooze_days, policy, today)
+  }
+
   claim if fails Refusal(_) {
     fails Refusal.no_snoozes_left and identical(cases, old cases)
   }

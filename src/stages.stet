@@ -106,6 +106,20 @@ pub spec fn escalates(step: Step) -> Bool {
     or (step.action is some(action) and action is not :start)
 }
 
+pub spec fn is_in_calendar(day: Int) -> Bool {
+  day <= Date { year: 9999, month: 12, day: 31 }.day_number()
+}
+
+// The day number on which the longer of the two notices would run out, if it were sent today.
+pub spec fn end_of_notice(policy: Policy, today: Date) -> Int {
+  today.day_number() + max(policy.warning_days, policy.final_notice_days)
+}
+
+// Only a snooze can take the deadline past this day number in today's run.
+pub spec fn latest_deadline(progress: Progress, policy: Policy, today: Date) -> Int {
+  max((progress.deadline else today).day_number(), end_of_notice(policy, today))
+}
+
 // Whether the resource has been warned or snoozed since it was last spared. It may hold no notice,
 // as after a change of owner.
 internal fn Progress.has_begun(self) -> Bool { self != Progress {} }
@@ -155,6 +169,7 @@ internal fn Progress.advance(
   claim if succeeds { gives_full_notice(old self, self, result, policy, today) }
   claim keeps_promises(old self, self) and @snoozes_used == old @snoozes_used
   claim if succeeds { (result.action == :delete) == (group is :delete) }
+  claim if is_in_calendar(end_of_notice(policy, today)) { succeeds }
 
   if group is :unmeasured | :unowned { return Step {} }
 
@@ -201,6 +216,7 @@ fn later_of(promised: Date?, date: Date) -> Date {
 }
 
 fn add_days(date: Date, days: Days) -> Date {
+  claim succeeds == is_in_calendar(date.day_number() + days)
   claim if succeeds {
     result.day_number() == date.day_number() + days and result > date
   }

@@ -48,6 +48,14 @@ pub fn Tracker.run(edit self, policy: Policy, feed: Feed, today: Date) -> Decisi
       and feed.is_valid(policy, today)
       and (old @staff).accepts(feed.staff_changes))
 
+  // That takes a resource whose deadline, or a new one, wouldn't fit if every reply snoozed it.
+  claim if fails DeadlinePastCalendar {} {
+    any resource in feed.resources {
+      latest = stages.latest_deadline((old self).progress_of(resource.id), policy, today)
+      not stages.is_in_calendar(latest + feed.replies.size * policy.snooze_days)
+    }
+  }
+
   claim if succeeds { @last_run == today }
 
   // Each resource has exactly one outcome, and the next run goes on from it.

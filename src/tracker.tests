@@ -120,6 +120,22 @@ test "a run that's refused changes nothing" {
   expect company.tracker == was
 }
 
+test "a deadline can be the calendar's last day, and only a granted snooze takes it past that" {
+  var company = Company([server("a")])
+  _ = company.through(1)
+  last_day = Date { year: 9999, month: 12, day: 31 }
+  patient = Policy { ..short_policy(), warning_days: time.days_between(day(2), last_day) }
+  company.feed.usage["a"] = [cpu_reading(1, false)]
+  expect company.tracker.run(patient, company.feed, day(2)).outcomes[0].progress.deadline
+    == last_day
+
+  company.today = 2
+  company.feed.replies = [snooze("a", "bob")]
+  expect company.through(3) == "3 refused not_the_owner"
+  company.feed.replies = [snooze("a", "ann")]
+  expect company.next() fails DeadlinePastCalendar {}
+}
+
 test "a snooze puts off the next stage for the whole group" {
   var company = Company([server("a"), server("b", "bob")], [attached("a", "b")])
   _ = company.through(2)
