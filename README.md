@@ -67,7 +67,7 @@ These hold for any tracker, policy and feed, in a run that succeeds.
 - It has every notice and action that was decided and no other, every answer, and the group of each resource that isn't spared.
 - Each notice, action, group and total by status shows the cost of just its own resources. Within each of those lists, no resource's cost is counted twice. The totals add up to the cost of all the resources.
 
-A run refuses a day that isn't after the last, an invalid feed, and a move or departure of someone who never joined. It accepts all other input, as long as each deadline, old or new, could be put off by a snooze for every reply without passing the year 9999. A run that fails leaves the tracker unchanged. The command saves only after it has printed the report, and never in a dry run. The JSON that it saves reads back as the same state.
+A run refuses a day that isn't after the last, an invalid feed, and a move or departure of someone who never joined. It accepts all other input, as long as each deadline, old or new, could be put off by a snooze for every reply without passing the year 9999. A run that fails leaves the tracker unchanged. The command saves in every real run that succeeds, only after it has printed the report, and never in a dry run. The JSON that it saves reads back as the same state.
 
 ## Where the proofs stop
 - They take the feed's word for usage, attachments and staff, and assume that notices are sent and actions carried out.
@@ -79,7 +79,7 @@ A run refuses a day that isn't after the last, an invalid feed, and a move or de
 - Closer to the end of the calendar than that, that a run fails only for a deadline that really is past the year 9999.
 - A group's `owners`, `next_stage_on` and `snoozes_left`, and that a person's resources with the same news make just one notice.
 - Reading the policy and the feed from JSON, and writing the report.
-- The rest of the command: that it passes the right files and day to the library, repeats a day's report, and gives the right exit code.
+- The rest of the command: that it passes the right files and day to the library, saves the new state where it will look for it, repeats a day's report, and gives the right exit code.
 - That the saved state survives crashes, power cuts and two runs at once.
 
 Besides examples, the tests compare whole reports with a plain model's over random months. Those have changing policies, two kinds, successors and fallback owners, skipped days, late and partial readings, and resources that drop out. The tests also take 50,000 resources through every stage. A day for that many took about 0.15 s and 120 MB, and for a million, 4 s and 2 GB.

@@ -81,7 +81,14 @@ fn Saved.report_for(edit self, policy_json: [u8], feed_json: [u8], today: Date) 
 fn run(options: Options) {
   // A notice that nobody saw never counts as given.
   claim before io.save(_, _) { io.write_stdout returned _ }
+  claim before io.write_stdout(printed) {
+    last Saved.report_for returned text and text.bytes == printed
+  }
+
+  // A real run that succeeds is remembered, and a dry run isn't.
+  claim if succeeds and not options.dry_run { io.save returned _ }
   claim if options.dry_run { io.save never called }
+  claim never uses files except [io.read, io.make_folders, io.lock, io.save]
 
   policy_json = io.read(options.policy.path())
   feed_json = io.read(options.feed.path())
