@@ -50,6 +50,43 @@ test "a resource goes through the stages over several runs" with scenarios {
   })
 }
 
+test "every field of a policy and a feed is read" with scenarios {
+  with_tool(() => {
+    write_file("policy", policy_json.replace(`"max_`, `"fallback_owner": "fay", "max_`))
+    write_file(
+      "feed2",
+      """
+        \{"resources": [
+           \{"id": "a", "kind": "server", "owner": "ann", "monthly_cost": 1},
+           \{"id": "b", "kind": "server", "owner": "bob", "monthly_cost": 2.25},
+           \{"id": "c", "kind": "server", "monthly_cost": 4}],
+         "attachments": [\{"resource": "a", "needs": "b"}],
+         "usage": \{
+           "a": [\{"date": "2020-01-01", "metrics": \{"cpu": 0}}],
+           "b": [\{"date": "2020-01-01", "metrics": \{"cpu": 1.5}}],
+           "c": [\{"date": "2020-01-01", "metrics": \{"cpu": 2}}]},
+         "staff_changes": [
+           \{"type": "joined", "person": "fay"},
+           \{"type": "joined", "person": "meg"},
+           \{"type": "joined", "person": "sue"},
+           \{"type": "joined", "person": "ann", "manager": "fay"},
+           \{"type": "joined", "person": "bob", "manager": "fay"},
+           \{"type": "moved", "person": "ann", "manager": "meg"},
+           \{"type": "left", "person": "ann"},
+           \{"type": "left", "person": "bob", "successor": "sue"}],
+         "replies": [
+           \{"type": "hand_over", "resource": "c", "from": "fay", "to": "meg"},
+           \{"type": "snooze", "resource": "c", "from": "meg"}]}
+        """,
+    )
+
+    printed = report_of(on_day(2))
+    expect printed.notices.map(due => "{due.to} {due.monthly_cost}") == ["meg 5.00", "sue 2.25"]
+    expect printed.groups.map(group => group.monthly_cost) == [3.25, 4]
+    expect printed.replies.map(answer => answer.refused) == [none, :nothing_to_snooze]
+  })
+}
+
 test "a dry run prints the same report, and its warnings don't count" with scenarios {
   with_tool(() => {
     preview = report_of("{on_day(2)} --dry-run")
