@@ -1,7 +1,13 @@
 # Notes
 
 ## Open questions about the spec
-None.
+Each says what the program does today, and then the alternative.
+- **May a run that's dated in the past give notice?** It does, since notice counts from the report's date. So replaying missed days with `--today` can warn, stop and propose deletion in one sitting, before anyone has read a word. A real run could refuse a past day unless it's asked to replay.
+- **Should one late reading mend a gap?** It doesn't, once a later day's reading has arrived, because the days before the gap are forgotten. A resource whose readings cross like that once in every idle period stays unmeasured, and isn't in `at_stake`. Remembering every measured day would change the saved state, and would delete sooner.
+- **Do quiet days still count when a resource's thresholds change,** by a new policy or a new kind? They do. So a stopped server can be deleted the day after the policy gains a metric that would have shown its use, unless its readings are sent again. Its idle period could be measured afresh instead.
+- **Does a reply count if the same feed says that its sender left?** No, since staff changes come first. So a handover on someone's last day is refused, and their stand-in gets the resource. It could be accepted from the owner of the run before.
+- **Is a withdrawal due for a notice that has lapsed?** No. An owner whose resource was missing from a feed, or briefly wasn't theirs, isn't told if it then shows use, though it's started. The tracker could remember who was told.
+- **How long is a resource that's gone remembered?** For good, at about 165 bytes each, so that its use is never lost or taken as new. An estate with millions of short-lived ids would need a limit in the policy.
 
 ## Rules that must always hold
 1. Nothing that I'm using is stopped or deleted, and nor is anything that it needs, however indirectly.
@@ -9,7 +15,7 @@ None.
 3. If I really use a resource, the process starts again from the beginning. Use that's reported late still withdraws the notices on the resource and on all that it needs.
 4. Passing a resource to someone else never buys more snoozes, and nor does regrouping alone.
 5. Each resource's cost is counted once.
-6. Resources that are attached to each other are stopped together and deleted together.
+6. Resources that are attached to each other are stopped together and deleted together, unless one of them is spared.
 7. Nobody who has left is held responsible for a resource.
 8. A resource is spared only for a cause: use within its idle period, late use that counts (see below), or being needed by something that's spared.
 
@@ -34,5 +40,6 @@ None.
 - A handover has to be to someone on the staff, and stands until the feed names a different owner than it did on that day. A feed that names no owner doesn't end it. The former owner gets no notice of it.
 - A resource that drops out of the feed keeps its usage, its handover, its used snoozes and its deadline, and needs fresh notice if it comes back. So an id shouldn't be reused.
 - A group's `next_stage_on` is the latest deadline of the warnings that it waits for, or if it's stopped, of its final notices. Its `snoozes_left` is that of the member with the fewest.
+- A repeated staff change replaces the earlier one. So a second `left` with no successor clears the successor, and `joined` brings back someone who has left.
 - Looking for a stand-in tries all of a successor's own successors and managers before the leaver's manager. A fallback owner who has left has a stand-in too.
 - A state folder that doesn't exist yet is made, and starts with no history.

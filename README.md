@@ -10,11 +10,11 @@ A library, and a small command that drives it, that moves unused cloud resources
 
 Ann is warned about an idle server and its disk, and then leaves. Her manager gets a warning of her own before they're stopped and proposed for deletion. Bob snoozes his lab server, and the idle archive is spared because the shop needs it. Remove tmp/demo to start again.
 
-In real use, run it once a day without `--today`, send the notices that same day, and carry out the actions. `--dry-run` remembers nothing. Repeating a day's run with the same files prints the same report. It exits with 1 for input that it refuses, 2 for a wrong option and 3 for a file or output error. Act on a report only if it exits with 0, and otherwise run it again.
+In real use, run it once a day without `--today`, send the notices that same day, and carry out the actions. `--dry-run` remembers nothing. Repeating a day's run with the same files prints the same report. It exits with 1 for input that it refuses, 2 for a wrong option and 3 for a file or output error. Act on a report only if it exits with 0, and otherwise run it again that day. After missed days, give one feed all their news. Don't replay them with `--today`, since their notices would count from those dates.
 
 ## The stages
 1. A resource is **in use** if a metric was above its threshold in the last `idle_days`. It's spared, and so is everything that it **needs**, however indirectly. For a spared resource, the process restarts: its notice is withdrawn, and it's started if it was stopped. Older use, as in a loaded history, counts only if it's newly reported and the resource, or something that it needs, has been warned or snoozed since it was last spared. Then the resource is in use for that run.
-2. The other resources form **groups** by their attachments. A group moves only when all its members are ready. It waits while one is **unmeasured** (it lacks a reading for one of the last `idle_days`) or **unowned**.
+2. The other resources form **groups** by their attachments. A group moves only when all its members are ready. It waits while one is **unmeasured** (the readings sent since its last gap don't cover the last `idle_days`) or **unowned**.
 3. Each owner is **warned**. After `warning_days` the group is **stopped**, and they get a final notice. After `final_notice_days` it's **deleting**: each report proposes that, until the feed no longer lists it.
 
 If an owner has left, their successor is responsible, or else their manager, looking further in the same way if those have left too. The last resort is `fallback_owner`. A new owner gets both notices in full. A snooze puts off a group's next stage by `snooze_days`, up to `max_snoozes` times.
@@ -30,7 +30,7 @@ All are JSON. demo/policy.json shows every field of a policy, though real period
 | `staff_changes` | In order, each with a `type` and a `person`: `joined` or `moved` with an optional `manager`, or `left` with an optional `successor`. In the first feed, everyone joins |
 | `replies` | In order, each with a `type`, a `resource` and who it's `from`: `snooze`, or `hand_over` with `to`. Give each reply only once |
 
-The report has `notices` (`warning`, `final_notice` or `withdrawal`), `actions` (`stop`, `delete` or `start`), `replies` (with a reason for each one that's `refused`), `groups`, the `needed` resources, and the `monthly_cost` of each status. `at_stake` is the cost of the groups that are unowned, warned, stopped or deleting.
+The report has `notices` (`warning`, `final_notice` or `withdrawal`), `actions` (`stop`, `delete` or `start`), `replies` (with a reason for each one that's `refused`), `groups`, the `needed` resources, and the `monthly_cost` of each status. The reasons are `unknown_resource`, `not_the_owner`, `nothing_to_snooze`, `no_snoozes_left` and `recipient_not_on_staff`. `at_stake` is the cost of the groups that are unowned, warned, stopped or deleting.
 
 ## As a library
 Only src/main.stet uses files or the clock. Another Stet project adds this folder with `stet add DIR SCOPE/idle_escalation`, under a scope of its choice, and gets the types in idle_escalation.stet. A day is:
@@ -49,7 +49,7 @@ These hold for any tracker, policy and feed, in a run that succeeds.
 - The tracker takes in a listed resource's latest use, never forgets it, and makes none up. So however many runs follow, use keeps a resource in use for its whole idle period, even if some feeds in between leave it out.
 - What's in use is spared, along with all that it needs however indirectly, and nothing else is. A spared resource is neither stopped nor deleted, and its notice, deadline and used snoozes are cleared. It's started if it was stopped, and an owner who still holds a notice gets a withdrawal.
 - However old newly reported use is, it clears every earlier notice on the resource and on all that it needs.
-- A warning, a final notice, a stop and a deletion each need every day of the idle period to be measured. A day only becomes measured by a reading that has all its kind's metrics and arrives after that day. A resource's measured days are only forgotten if a gap follows them.
+- A warning, a final notice, a stop and a deletion each need every day of the idle period to be measured. A day only becomes measured by a reading that arrives after that day, and has all the metrics that its kind has then. It stays measured if the policy or the kind changes later. A resource's measured days are only forgotten if a gap follows them.
 
 **Groups and stages**
 - Two resources are in one group exactly when attachments join them through nothing that's spared. Nothing is proposed for deletion unless everything that needs it is too.
@@ -59,6 +59,7 @@ These hold for any tracker, policy and feed, in a run that succeeds.
 
 **Owners and replies**
 - Staff changes take effect in order. The owner is the person that the feed or a standing handover names, or if they aren't on the staff, the one who stands in for them as described above. Notices only go to that owner, who is on the staff.
+- Someone who was handed a resource, and is still on the staff, only loses it by another handover or when the feed names a different owner.
 - Every reply is answered in order, and is refused exactly when one of the five reasons applies. A refused reply changes nothing.
 - A granted snooze is counted against each member of the group and adds at least `snooze_days` to its deadline, and none is stopped or deleted in that run.
 - Unless a resource is spared, its deadline never moves earlier and its count of used snoozes never falls, even if it changes owner or group, or drops out of the feed. The count never rises past the limit.
@@ -82,4 +83,4 @@ A run refuses a day that isn't after the last, an invalid feed, and a move or de
 - The rest of the command: that it passes the right files and day to the library, saves the new state where it will look for it, repeats a day's report, and gives the right exit code.
 - That the saved state survives crashes, power cuts and two runs at once.
 
-Besides examples, the tests compare whole reports with a plain model's over random months. Those have changing policies, two kinds, successors and fallback owners, skipped days, late and partial readings, and resources that drop out. The tests also take 50,000 resources through every stage. A day for that many took about 0.15 s and 120 MB, and for a million, 4 s and 2 GB.
+Besides examples, the tests compare whole reports with a plain model's over random months. Those have changing policies, two kinds, successors and fallback owners, skipped days, late and partial readings, and resources that drop out. The tests also take 50,000 resources through every stage. A day for that many took about 0.15 s and 120 MB, and for a million, 4 s and 2 GB. Two odd shapes are slower. Each snooze may look at its whole group, so 50,000 of them for one group of 50,000 took 8 s. Each resource looks for its own stand-in, so 50,000 behind a chain of 2,000 leavers took 5 s.
