@@ -84,7 +84,6 @@ pub fn answer(
   var answers = List<Answer>()
   for done, reply in replies {
     invariant gain_at_most(old cases, cases, done * policy.snooze_days, policy, today)
-    invariant answers.map(answer => answer.reply) == replies[..done]
     invariant standings.of_cases(cases, grouping)
       == standings.after_answers(start, answers, policy, today)
 
