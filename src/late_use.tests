@@ -1,51 +1,6 @@
 // Use from before the idle period, which is 3 days here. Day 61 is 2 March.
-import ./feed { Feed, Money, ResourceId }
-import ./helpers { attached, cpu_reading, day, joined, server, short_policy }
-import ./policy { Idleness, Policy }
-import ./report { Report }
-import ./tracker { Tracker }
-import ./usage { Reading }
-
-fn weekly_policy() -> Policy {
-  idleness = Idleness { idle_days: 3, thresholds: Map.of_pairs([("cpu", 2.0)]) }
-  Policy { ..short_policy(), kinds: Map.of_pairs([("server", idleness)]), warning_days: 7 }
-}
-
-fn quiet(days: [Int]) -> List<Reading> { days.map(on => cpu_reading(on, false)) }
-fn used(on: Int) -> List<Reading> { [cpu_reading(on, true)] }
-
-data Estate { tracker: Tracker = Tracker(), feed: Feed = Feed { resources: [], attachments: [] } }
-
-// Gives the next feed a resource's readings, and lists the resource from now on.
-fn Estate.measure(edit self, id: ResourceId, cost: Int, readings: List<Reading>) {
-  @feed.resources.push_unique(server(id, "ann", Money(cost)))
-  @feed.usage[id] = readings
-}
-
-// Describes the day's notices, actions and groups, and then the costs.
-fn Estate.run(edit self, today: Int) -> List<Text> {
-  @feed.staff_changes.insert(0, joined("ann"))
-  decisions = @tracker.run(weekly_policy(), @feed, day(today))
-  report = Report(decisions, weekly_policy(), day(today))
-  @feed = Feed { resources: @feed.resources, attachments: @feed.attachments }
-
-  var lines = List<Text>()
-  for notice in report.notices {
-    by = notice.deadline.map(date => " by {date}") else ""
-    lines.push("{notice.kind.name} to {notice.to}{by}: {names(notice.resources)}")
-  }
-
-  for due in report.actions { lines.push("{due.action.name}: {names(due.resources)}") }
-  for group in report.groups {
-    lines.push("{group.status.name}, {group.snoozes_left} snoozes: {names(group.resources)}")
-  }
-
-  cost = report.monthly_cost
-  lines.push("in use {cost.in_use}, needed {cost.needed}, at stake {cost.at_stake}")
-  lines
-}
-
-fn names(ids: [ResourceId]) -> Text { ids.map(id => "{id}").join(" ") }
+import ./estates { Estate, quiet, used }
+import ./helpers { attached }
 
 test "a server that was last used weeks ago is idle, and so is the disk that it needs" {
   var estate = Estate {}
