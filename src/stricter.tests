@@ -1,0 +1,147 @@
+// Thresholds that change between runs. The idle period is 3 days, and day 61 is 2 March.
+import ./estates { Estate, quiet, used }
+import ./helpers { attached, day, hand_over, joined, short_policy, snooze }
+import ./policy { Amount, Idleness, Policy }
+import ./usage { Reading }
+
+fn limits(cpu: Amount, net: Amount? = none) -> Idleness {
+  var thresholds = Map.of_pairs<Text, Amount>([("cpu", cpu)])
+  if net is some(amount) { thresholds["net"] = amount }
+  Idleness { idle_days: 3, thresholds }
+}
+
+fn readings(days: [Int], cpu: Amount = 0.0, net: Amount = 0.0) -> List<Reading> {
+  days.map(on => Reading { date: day(on), metrics: Map.of_pairs([("cpu", cpu), ("net", net)]) })
+}
+
+// Each stage takes a day.
+fn new_estate() -> Estate {
+  kinds = Map.of_pairs<Text, Idleness>([
+    ("server", limits(10.0)),
+    ("proxy", limits(10.0)),
+    ("batch", limits(10.0, net: 5.0)),
+    ("database", limits(2.0)),
+  ])
+  Estate { policy: Policy { ..short_policy(), kinds, warning_days: 1, final_notice_days: 1 } }
+}
+
+// The server reached 8 on day 61, and is due for deletion on day 63.
+fn stopped_lab() -> Estate {
+  var estate = new_estate()
+  estate.measure("lab", 300, quiet([58, 59, 60]))
+  _ = estate.run(61)
+  estate.measure("lab", 300, readings([61], cpu: 8.0))
+  expect estate.run(62).has("stop: lab")
+  estate
+}
+
+test "a lower figure, a new metric or a stricter kind holds a deletion until it's measured again" {
+  var estate = new_estate()
+  estate.measure("lowered", 10, readings([58, 59]) + readings([60], cpu: 8.0))
+  estate.measure("new-metric", 20, readings([58, 59]) + readings([60], net: 900.0))
+  estate.measure("loosened", 40, readings([58, 59, 60]))
+  estate.measure("new-kind", 80, readings([58, 59]) + readings([60], cpu: 8.0))
+  estate.measure("resent-quiet", 160, readings([58, 59, 60]))
+  estate.measure("resent-busy", 320, readings([58, 59]) + readings([60], cpu: 8.0))
+  estate.feed.resources[1].kind = "proxy"
+  estate.feed.resources[2].kind = "batch"
+  estate.feed.resources[3].kind = "batch"
+  all = "lowered new-metric loosened new-kind resent-quiet resent-busy"
+  expect estate.run(61)[0] == "warning to ann by 2027-03-03: {all}"
+
+  for resource in estate.feed.resources { estate.feed.usage[resource.id] = readings([61]) }
+  expect estate.run(62)[0] == "final_notice to ann by 2027-03-04: {all}"
+
+  estate.policy.kinds["server"] = limits(2.0)
+  estate.policy.kinds["proxy"] = limits(20.0, net: 5.0)
+  estate.policy.kinds["batch"] = limits(20.0)
+  estate.feed.resources[3].kind = "database"
+  for resource in estate.feed.resources { estate.feed.usage[resource.id] = readings([62]) }
+  estate.feed.usage["resent-quiet"] = readings([60, 61, 62])
+  estate.feed.usage["resent-busy"] = readings([60], cpu: 8.0) + readings([61, 62])
+  expect estate.run(63) == [
+    "withdrawal to ann: resent-busy",
+    "delete: loosened",
+    "delete: resent-quiet",
+    "start: resent-busy",
+    "unmeasured, 2 snoozes: lowered",
+    "unmeasured, 2 snoozes: new-metric",
+    "deleting, 2 snoozes: loosened",
+    "unmeasured, 2 snoozes: new-kind",
+    "deleting, 2 snoozes: resent-quiet",
+    "in use 320.00, needed 0.00, at stake 200.00",
+  ]
+
+  estate.feed.resources.retain(left => left.id != "loosened" and left.id != "resent-quiet")
+  for resource in estate.feed.resources { estate.feed.usage[resource.id] = readings([63, 64]) }
+  expect estate.run(65) == [
+    "warning to ann by 2027-03-07: resent-busy",
+    "delete: lowered",
+    "delete: new-metric",
+    "delete: new-kind",
+    "deleting, 2 snoozes: lowered",
+    "deleting, 2 snoozes: new-metric",
+    "deleting, 2 snoozes: new-kind",
+    "warned, 2 snoozes: resent-busy",
+    "in use 0.00, needed 0.00, at stake 430.00",
+  ]
+}
+
+test "thresholds are compared with those of the last run that listed the resource" {
+  (on_return, status) = each((2.0, "unmeasured"), (10.0, "warned"))
+  var estate = stopped_lab()
+  estate.feed.resources.clear()
+  estate.policy.kinds["server"] = limits(2.0)
+  _ = estate.run(63)
+
+  estate.policy.kinds["server"] = limits(on_return)
+  estate.measure("lab", 300, quiet([62, 63]))
+  expect estate.run(64).has("{status}, 2 snoozes: lab")
+}
+
+test "a threshold that's raised and then put back is stricter" {
+  var estate = stopped_lab()
+  estate.policy.kinds["server"] = limits(20.0)
+  estate.measure("lab", 300, readings([62], cpu: 15.0))
+  expect estate.run(63).has("delete: lab")
+
+  estate.policy.kinds["server"] = limits(10.0)
+  estate.measure("lab", 300, quiet([63]))
+  expect estate.run(64) == ["unmeasured, 2 snoozes: lab", "in use 0.00, needed 0.00, at stake 0.00"]
+}
+
+test "another idle period, or a kind that's no stricter, forgets nothing" {
+  var estate = stopped_lab()
+  estate.measure("lab", 300, quiet([62]))
+  kind = each("server", "proxy")
+  estate.feed.resources[0].kind = kind
+  estate.policy.kinds[kind].idle_days = each(2, 3, 5)
+  expect estate.run(63).has("delete: lab")
+}
+
+test "stricter thresholds leave a notice, its deadline, a used snooze and a handover standing" {
+  var estate = stopped_lab()
+  estate.measure("lab", 300, quiet([62]))
+  estate.feed.staff_changes = [joined("bob")]
+  estate.feed.replies = [snooze("lab", "ann"), hand_over("lab", "ann", "bob")]
+  expect estate.run(63)[0] == "warning to bob by 2027-03-09: lab"
+
+  estate.policy.kinds["server"] = limits(2.0)
+  estate.measure("lab", 300, quiet([63]))
+  expect estate.run(64) == ["unmeasured, 1 snoozes: lab", "in use 0.00, needed 0.00, at stake 0.00"]
+
+  estate.measure("lab", 300, quiet([64, 65, 66]))
+  expect estate.run(67) == ["warned, 1 snoozes: lab", "in use 0.00, needed 0.00, at stake 300.00"]
+  estate.measure("lab", 300, quiet([67]))
+  expect estate.run(68)[0] == "final_notice to bob by 2027-03-10: lab"
+}
+
+test "under stricter thresholds, known use still spares a resource and what it needs" {
+  var estate = new_estate()
+  estate.measure("lab", 300, used(60))
+  estate.measure("lab-disk", 40, quiet([58, 59, 60]))
+  estate.feed.attachments = [attached("lab", "lab-disk")]
+  _ = estate.run(61)
+  estate.policy.kinds["server"] = limits(2.0)
+  expect estate.run(62) == ["in use 300.00, needed 40.00, at stake 0.00"]
+}
