@@ -50,3 +50,36 @@ pub fn use_outlasts_later_runs(
 
   tracker.run(last.policy, last.feed, last.today)
 }
+
+spec fn Day.reports_quiet(self, id: ResourceId, on: Date, thresholds: Thresholds) -> Bool {
+  any reading in @feed.readings_of(id) {
+    reading.date == on and usage.is_quiet(reading, thresholds)
+  }
+}
+
+// Nothing is warned, stopped or deleted unless each day of its idle period has had a reading that's
+// quiet by today's thresholds, whatever the policies and the resource's kinds have been.
+pub fn looser_thresholds_never_escalate(
+  earlier: [Day],
+  last: Day,
+  id: ResourceId,
+  idleness: Idleness,
+  on: Date,
+) -> Decisions {
+  proved require every day in earlier { not day.reports_quiet(id, on, idleness.thresholds) }
+  proved require not last.reports_quiet(id, on, idleness.thresholds)
+  proved require 1 <= time.days_between(on, last.today) <= idleness.idle_days
+  claim if succeeds {
+    every outcome in result.outcomes {
+      if outcome.resource.id == id
+          and last.policy.kinds.get(outcome.resource.kind) is some(current)
+          and identical(current, idleness) {
+        not stages.escalates(outcome.step)
+      }
+    }
+  }
+
+  var tracker = Tracker()
+  for day in earlier { _ = tracker.run(day.policy, day.feed, day.today) }
+  tracker.run(last.policy, last.feed, last.today)
+}

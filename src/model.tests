@@ -3,7 +3,7 @@
 import time
 import ./feed { Feed, HandOver, Money, Reply, Resource, ResourceId, Snooze }
 import ./helpers { day, short_policy }
-import ./policy { Idleness, Policy }
+import ./policy { Amount, Idleness, Policy }
 import ./staff { Change, Person }
 
 data Machine {
@@ -12,6 +12,7 @@ data Machine {
   listed_at_handover: Person? = none,
   busy_days: Set<Int> = Set(),
   measured_days: Set<Int> = Set(),
+  thresholds: Map<Text, Amount> = Map(),   // when it was last listed
   has_late_use_that_counts: Bool = false,  // in today's run
   was_warned_or_snoozed: Bool = false,     // since it was last spared
   told: Person? = none,
@@ -108,6 +109,13 @@ fn Model.take_readings(edit self, id: ResourceId) {
   thresholds = @idleness(id).thresholds
   is_at_risk = @is_at_risk(id, @feed.resources.size)
   edit machine = @machines[id]
+  for metric, limit in thresholds {
+    if not machine.thresholds.has(metric) or limit < machine.thresholds[metric] {
+      machine.measured_days.clear()
+    }
+  }
+
+  machine.thresholds = thresholds
   for reading in @feed.usage.get(id) else [] {
     on = time.days_between(day(0), reading.date)
     if thresholds.any((metric, limit) => (reading.metrics.get(metric) else 0.0) > limit) {
@@ -245,6 +253,7 @@ fn Model.take_step(edit self, id: ResourceId, status: Text) -> Entry {
       listed_at_handover: machine.listed_at_handover,
       busy_days: machine.busy_days,
       measured_days: machine.measured_days,
+      thresholds: machine.thresholds,
     }
 
     return Entry { id, status, notice, action }

@@ -71,6 +71,13 @@ fn invent_policy(edit rng: random.Rng) -> Policy {
 fn invent_idleness(edit rng: random.Rng, metrics: [Text]) -> Idleness {
   var thresholds = Map<Text, Amount>()
   for metric in metrics { thresholds[metric] = F64(rng.below(3)) }
+
+  // Metrics come and go, and the kinds can share one, so a change of kind isn't always stricter.
+  if rng.below(3) == 0 { thresholds["cpu"] = F64(rng.below(3)) }
+  if thresholds.size > 1 and rng.below(3) == 0 {
+    _ = thresholds.swap_remove(metrics[rng.below(metrics.size)])
+  }
+
   Idleness { idle_days: 1 + rng.below(4), thresholds }
 }
 

@@ -5,7 +5,7 @@ import time { Date }
 import ./cases { Case, Outcome, Record, Transfer }
 import ./feed { Feed, InvalidFeed, Resource, ResourceId }
 import ./links
-import ./policy { Policy }
+import ./policy { Idleness, Policy, Thresholds }
 import ./replies { Answer }
 import ./staff { NeverJoined, Person, Staff }
 import ./stages { DeadlinePastCalendar, Message, Progress }

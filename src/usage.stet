@@ -1,7 +1,7 @@
 // Decides from daily readings whether a resource is in use, idle, or not measured enough to tell.
 import json { Json }
 import time { Date }
-import ./policy { Amount, Days, Idleness }
+import ./policy { Amount, Days, Idleness, Thresholds }
 
 pub data Reading { date: Date, metrics: Map<Text, Amount> }
 
@@ -40,6 +40,12 @@ fn Reading.is_full(self, idleness: Idleness, today: Date) -> Bool {
 pub spec fn is_use(reading: Reading, idleness: Idleness) -> Bool {
   any metric, threshold in idleness.thresholds {
     reading.metrics.get(metric) is some(amount) and amount > threshold
+  }
+}
+
+pub spec fn is_quiet(reading: Reading, thresholds: Thresholds) -> Bool {
+  every metric, threshold in thresholds {
+    reading.metrics.get(metric) is some(amount) and amount <= threshold
   }
 }
 
