@@ -4,7 +4,6 @@
 Each says what the program does today, and then the alternative.
 - **May a run that's dated in the past give notice?** It does, since notice counts from the report's date. So replaying missed days with `--today` can warn, stop and propose deletion in one sitting, before anyone has read a word. A real run could refuse a past day unless it's asked to replay.
 - **Should one late reading mend a gap?** It doesn't, once a later day's reading has arrived, because the days before the gap are forgotten. A resource whose readings cross like that once in every idle period stays unmeasured, and isn't in `at_stake`. Remembering every measured day would change the saved state, and would delete sooner.
-- **Do quiet days still count when a resource's thresholds change,** by a new policy or a new kind? They do. So a stopped server can be deleted the day after the policy gains a metric that would have shown its use, unless its readings are sent again. Its idle period could be measured afresh instead.
 - **Does a reply count if the same feed says that its sender left?** No, since staff changes come first. So a handover on someone's last day is refused, and their stand-in gets the resource. It could be accepted from the owner of the run before.
 - **Is a withdrawal due for a notice that has lapsed?** No. An owner whose resource was missing from a feed, or briefly wasn't theirs, isn't told if it then shows use, though it's started. The tracker could remember who was told.
 - **How long is a resource that's gone remembered?** For good, at about 165 bytes each, so that its use is never lost or taken as new. An estate with millions of short-lived ids would need a limit in the policy.
@@ -18,6 +17,7 @@ Each says what the program does today, and then the alternative.
 6. Resources that are attached to each other are stopped together and deleted together, unless one of them is spared.
 7. Nobody who has left is held responsible for a resource.
 8. A resource is spared only for a cause: use within its idle period, late use that counts (see below), or being needed by something that's spared.
+9. Nothing of mine is warned, stopped or deleted on the strength of a day that was judged quiet only by looser thresholds than today's. README.md gives the limit for a state from an older build.
 
 ## Other rules
 - Dates are in UTC, and periods are calendar days. Days may be skipped, but a run takes a resource at most one stage further.
@@ -34,6 +34,7 @@ Each says what the program does today, and then the alternative.
 - The whole feed is refused if an id is listed twice, a kind isn't in the policy, an attachment names an unlisted resource, a reading is dated after today, a number is negative, a field is unknown, or someone moves or leaves who never joined.
 - Ids and people's names are compared exactly. An owner who never joined is treated as no owner.
 - A changed policy applies to later notices and readings. Deadlines that were already given stand.
+- Thresholds are only compared with those of the last run that listed the resource. So one that's raised and then put back is stricter, and one that's lowered and put back while the resource is unlisted isn't. One new or lower metric is enough, even if another is raised.
 - Actions are assumed to be carried out. Every final notice comes with a stop, even for a resource that's already stopped. What stopping means for a disk is up to the caller.
 - Only a resource's current owner can snooze it or hand it over, and a snooze needs an open notice. It counts against every member of the group, and is refused if any member has none left.
 - Snoozing a stopped group puts off its deletion, but doesn't start it.

@@ -19,6 +19,10 @@ In real use, run it once a day without `--today`, send the notices that same day
 
 If an owner has left, their successor is responsible, or else their manager, looking further in the same way if those have left too. The last resort is `fallback_owner`. A new owner gets both notices in full. A snooze puts off a group's next stage by `snooze_days`, up to `max_snoozes` times.
 
+A resource's thresholds are **stricter** if a changed policy or kind gives it a new metric, or a lower figure for one, than in the last run that listed it. Its measured days are then forgotten, so unless it's spared, its group is unmeasured until new or resent readings cover the idle period. Known use, notices, deadlines, used snoozes and handovers stand, and nothing is started.
+
+A state from an older build doesn't say which thresholds were used, so each resource's days count as measured by those of the next run that lists it. Thresholds that became stricter before or in that run go unnoticed. If yours did, send the idle period's readings again in that run.
+
 ## Input and output
 All are JSON. demo/policy.json shows every field of a policy, though real periods would be longer. A feed has:
 
@@ -49,7 +53,8 @@ These hold for any tracker, policy and feed, in a run that succeeds.
 - The tracker takes in a listed resource's latest use, never forgets it, and makes none up. So however many runs follow, use keeps a resource in use for its whole idle period, even if some feeds in between leave it out.
 - What's in use is spared, along with all that it needs however indirectly, and nothing else is. A spared resource is neither stopped nor deleted, and its notice, deadline and used snoozes are cleared. It's started if it was stopped, and an owner who still holds a notice gets a withdrawal.
 - However old newly reported use is, it clears every earlier notice on the resource and on all that it needs.
-- A warning, a final notice, a stop and a deletion each need every day of the idle period to be measured. A day only becomes measured by a reading that arrives after that day, and has all the metrics that its kind has then. It stays measured if the policy or the kind changes later. A resource's measured days are only forgotten if a gap follows them.
+- A warning, a final notice, a stop and a deletion each need every day of the idle period to be measured. A day only becomes measured by a reading that arrives after that day, and has all the metrics that its kind has then. A resource's measured days are forgotten when its thresholds become stricter, and otherwise only if a gap follows them.
+- Over any series of runs from a new tracker, a resource is only warned, stopped or deleted if each day of its idle period has had a reading that's quiet by today's thresholds.
 
 **Groups and stages**
 - Two resources are in one group exactly when attachments join them through nothing that's spared. Nothing is proposed for deletion unless everything that needs it is too.
@@ -83,4 +88,4 @@ A run refuses a day that isn't after the last, an invalid feed, and a move or de
 - The rest of the command: that it passes the right files and day to the library, saves the new state where it will look for it, repeats a day's report, and gives the right exit code.
 - That the saved state survives crashes, power cuts and two runs at once.
 
-Besides examples, the tests compare whole reports with a plain model's over random months. Those have changing policies, two kinds, successors and fallback owners, skipped days, late and partial readings, and resources that drop out. The tests also take 50,000 resources through every stage. A day for that many took about 0.15 s and 120 MB, and for a million, 4 s and 2 GB. Two odd shapes are slower. Each snooze may look at its whole group, so 50,000 of them for one group of 50,000 took 8 s. Each resource looks for its own stand-in, so 50,000 behind a chain of 2,000 leavers took 5 s.
+Besides examples, the tests compare whole reports with a plain model's over random months. Those have changing policies and metrics, two kinds, successors and fallback owners, skipped days, late and partial readings, and resources that drop out. The tests also take 50,000 resources through every stage. A day for that many took about 0.15 s and 120 MB, and for a million, 4 s and 2 GB. Two odd shapes are slower. Each snooze may look at its whole group, so 50,000 of them for one group of 50,000 took 8 s. Each resource looks for its own stand-in, so 50,000 behind a chain of 2,000 leavers took 5 s.

@@ -51,10 +51,8 @@ pub fn use_outlasts_later_runs(
   tracker.run(last.policy, last.feed, last.today)
 }
 
-spec fn Day.reports_quiet(self, id: ResourceId, on: Date, thresholds: Thresholds) -> Bool {
-  any reading in @feed.readings_of(id) {
-    reading.date == on and usage.is_quiet(reading, thresholds)
-  }
+spec fn Day.reports_quiet(self, id: ResourceId, on: Date, idleness: Idleness) -> Bool {
+  usage.has_quiet_reading(@feed.readings_of(id), on, idleness)
 }
 
 // Nothing is warned, stopped or deleted unless each day of its idle period has had a reading that's
@@ -66,8 +64,8 @@ pub fn looser_thresholds_never_escalate(
   idleness: Idleness,
   on: Date,
 ) -> Decisions {
-  proved require every day in earlier { not day.reports_quiet(id, on, idleness.thresholds) }
-  proved require not last.reports_quiet(id, on, idleness.thresholds)
+  proved require every day in earlier { not day.reports_quiet(id, on, idleness) }
+  proved require not last.reports_quiet(id, on, idleness)
   proved require 1 <= time.days_between(on, last.today) <= idleness.idle_days
   claim if succeeds {
     every outcome in result.outcomes {
@@ -80,6 +78,20 @@ pub fn looser_thresholds_never_escalate(
   }
 
   var tracker = Tracker()
-  for day in earlier { _ = tracker.run(day.policy, day.feed, day.today) }
+  for day in earlier {
+    invariant not tracker.history_of(id).takes_as_quiet(on, idleness)
+
+    spec was = tracker
+    _ = tracker.run(day.policy, day.feed, day.today)
+    proof quiet_needs_a_report(was, tracker.history_of(id), day, id, on, idleness)
+  }
+
+  proof usage.idle_days_are_quiet(
+    tracker.history_of(id),
+    last.feed.readings_of(id),
+    last.today,
+    on,
+    idleness,
+  )
   tracker.run(last.policy, last.feed, last.today)
 }

@@ -145,6 +145,33 @@ test "a state that no run could have written is damaged" with scenarios {
   })
 }
 
+test "a state without thresholds takes each resource's from the next run that lists it"
+    with scenarios {
+  with_tool(() => {
+    write_file(
+      "state/state.json",
+      """
+        \{"tracker":\{"last_run":"2020-01-01","staff":\{"employees":\{}},"records":\{"a":\{
+          "history":\{"measured":\{"first":"2019-12-31","last":"2019-12-31"}},
+          "progress":\{"is_stopped":false,"snoozes_used":0}}}}}
+        """,
+    )
+
+    three_days = policy_json.replace(`"idle_days": 1`, `"idle_days": 3`)
+    write_file("policy", three_days.replace(`"cpu": 2`, `"cpu": 3`))
+    write_file("feed2", `{"resources": [], "attachments": []}`)
+    _ = report_of(on_day(2))
+
+    write_file("policy", three_days)
+    missed = `{"date": "2020-01-01", "metrics": {"cpu": 0}}`
+    write_file("feed3", feed_json(3).replace(`"a": [`, `"a": [` + missed + ", "))
+    expect report_of(on_day(3)).groups[0].status == :warned
+
+    write_file("policy", three_days.replace(`"cpu": 2`, `"cpu": 1`))
+    expect report_of(on_day(4)).groups[0].status == :unmeasured
+  })
+}
+
 test "two runs at once act as if one ran after the other" with scenarios {
   with_tool(() => check_concurrent(on_day(2), on_day(each(2, 3))))
 }

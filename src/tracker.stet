@@ -5,7 +5,7 @@ import time { Date }
 import ./cases { Case, Outcome, Record, Transfer }
 import ./feed { Feed, InvalidFeed, Resource, ResourceId }
 import ./links
-import ./policy { Idleness, Policy, Thresholds }
+import ./policy { Idleness, Policy }
 import ./replies { Answer }
 import ./staff { NeverJoined, Person, Staff }
 import ./stages { DeadlinePastCalendar, Message, Progress }
@@ -186,7 +186,7 @@ pub fn Tracker.run(edit self, policy: Policy, feed: Feed, today: Date) -> Decisi
     every id: ResourceId {
       if not feed.resources.any(resource => resource.id == id) {
         is_set_aside((old self).progress_of(id), @progress_of(id))
-          and @history_of(id) == (old self).history_of(id)
+          and identical(@history_of(id), (old self).history_of(id))
           and @transfer_of(id) == (old self).transfer_of(id)
       }
     }
@@ -401,7 +401,10 @@ fn Tracker.records_after(self, listed: [Case], outcomes: [Outcome]) -> Map<Resou
   }
 
   claim every at, case in listed {
-    result.get(case.resource.id) == Record { ..case.record, progress: outcomes[at].progress }
+    identical(
+      result.get(case.resource.id),
+      some(Record { ..case.record, progress: outcomes[at].progress }),
+    )
   }
 
   claim every id: ResourceId {
@@ -411,7 +414,7 @@ fn Tracker.records_after(self, listed: [Case], outcomes: [Outcome]) -> Map<Resou
 
   claim every id: ResourceId {
     listed.any(case => case.resource.id == id)
-      or (result.get(id)?.history else History()) == @history_of(id)
+      or identical(result.get(id)?.history else History(), @history_of(id))
   }
 
   claim every id: ResourceId {

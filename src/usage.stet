@@ -3,6 +3,8 @@ import json { Json }
 import time { Date }
 import ./policy { Amount, Days, Idleness, Thresholds }
 
+part proofs/usage
+
 pub data Reading { date: Date, metrics: Map<Text, Amount> }
 
 pub type Activity = active | idle | unmeasured
@@ -16,12 +18,16 @@ pub Span is Json
 pub type History {
   last_used: Date? = none,
   measured: Span? = none,  // The latest unbroken run of days that have a full reading.
+
+  // Those of the last run that listed the resource. A state from an older build has none, and its
+  // days count as measured by the next run's.
+  thresholds: Thresholds? = none,
 }
 
 pub History is Json
 
 pub fn History.new() -> History {
-  claim result.last_used is none and result.measured is none
+  claim result.last_used is none and result.measured is none and result.thresholds is none
 
   History {}
 }
@@ -43,9 +49,11 @@ pub spec fn is_use(reading: Reading, idleness: Idleness) -> Bool {
   }
 }
 
-pub spec fn is_quiet(reading: Reading, thresholds: Thresholds) -> Bool {
-  every metric, threshold in thresholds {
-    reading.metrics.get(metric) is some(amount) and amount <= threshold
+pub spec fn has_quiet_reading(readings: [Reading], on: Date, idleness: Idleness) -> Bool {
+  any reading in readings {
+    reading.date == on and every metric, threshold in idleness.thresholds {
+      reading.metrics.get(metric) is some(amount) and amount <= threshold
+    }
   }
 }
 
@@ -99,7 +107,16 @@ spec fn has_full_reading(readings: [Reading], day: Int, idleness: Idleness, toda
   }
 }
 
-// No day becomes measured without a full reading.
+spec fn is_stricter(now: Thresholds, was: Thresholds) -> Bool {
+  any metric, threshold in now { not was.has(metric) or threshold < was[metric] }
+}
+
+// The measured days that still count, which is none of them under stricter thresholds.
+spec fn History.measured_under(self, idleness: Idleness) -> Span? {
+  if @thresholds is some(was) and is_stricter(idleness.thresholds, was) { none } else { @measured }
+}
+
+// No day becomes measured without a full reading, and the next run knows by which thresholds.
 pub spec fn History.measures_only(
   self,
   was: History,
@@ -107,14 +124,14 @@ pub spec fn History.measures_only(
   idleness: Idleness,
   today: Date,
 ) -> Bool {
-  every day: Int {
+  identical(@thresholds, some(idleness.thresholds)) and every day: Int {
     if covers(@measured, day) {
-      covers(was.measured, day) or has_full_reading(readings, day, idleness, today)
+      covers(was.measured_under(idleness), day) or has_full_reading(readings, day, idleness, today)
     }
   }
 }
 
-// Measured days are forgotten only if they come before a gap.
+// Measured days that still count are forgotten only if they come before a gap.
 pub spec fn History.keeps_latest_run(
   self,
   was: History,
@@ -123,7 +140,8 @@ pub spec fn History.keeps_latest_run(
   today: Date,
 ) -> Bool {
   every day: Int {
-    if covers(was.measured, day) or has_full_reading(readings, day, idleness, today) {
+    if covers(was.measured_under(idleness), day)
+        or has_full_reading(readings, day, idleness, today) {
       @measured is some(span) and (covers(span, day) or day < span.first.day_number() - 1)
     }
   }
@@ -137,10 +155,15 @@ pub spec fn History.is_measured_with(
   idleness: Idleness,
   today: Date,
 ) -> Bool {
-  ends_before(@measured, today)
+  ends_before(@measured_under(idleness), today)
     and every day in today.day_number() - idleness.idle_days..today.day_number() {
-      covers(@measured, day) or has_full_reading(readings, day, idleness, today)
+      covers(@measured_under(idleness), day) or has_full_reading(readings, day, idleness, today)
     }
+}
+
+// The day is measured, has no known use since, and would still count under these thresholds.
+pub spec fn History.takes_as_quiet(self, date: Date, idleness: Idleness) -> Bool {
+  covers(@measured_under(idleness), date.day_number()) and not @knows_use_since(date)
 }
 
 // Adds a resource's readings, which may be late, repeated or in any order, and judges it. Use from
@@ -192,12 +215,25 @@ fn History.measure(edit self, readings: [Reading], idleness: Idleness, today: Da
   claim @was_measured_for(idleness.idle_days, today)
     == (old self).is_measured_with(readings, idleness, today)
 
+  @adopt_thresholds(idleness)
   dates = fully_measured_days(readings, idleness, today)
   spec known = @measured
   @measured = extended(@measured, dates)
   prove if (old self).is_measured_with(readings, idleness, today) {
     is_among(today.day_number() - 1, known, dates)
   }
+}
+
+// A day that was quiet by looser thresholds may have been busy by these, so it's forgotten.
+fn History.adopt_thresholds(edit self, idleness: Idleness) {
+  claim @measured == (old self).measured_under(idleness)
+
+  if @thresholds is some(was)
+      and idleness.thresholds.any((metric, now) => not was.has(metric) or now < was[metric]) {
+    @measured = none
+  }
+
+  @thresholds = idleness.thresholds
 }
 
 fn fully_measured_days(readings: [Reading], idleness: Idleness, today: Date) -> List<Date> {

@@ -1,4 +1,5 @@
-// Lemmas for `Tracker.run`, whose own proof has too much in view to find these quickly.
+// Lemmas for `Tracker.run` and its laws, whose own proofs have too much in view to find these
+// quickly.
 part of tracker
 
 proof fn spares_what_is_needed(outcomes: [Outcome], attached: [links.Link], is_active: [Bool]) {
@@ -76,5 +77,41 @@ proof fn snoozes_take_effect(
       or is_snoozed(tracker.progress_of(outcome.resource.id), outcome, granted, policy, today)
   } by {
     standings.counts_snoozes(start, answers, policy, today, at)
+  }
+}
+
+// `tracker` is as it was before the day's run, and `now` is the resource's history after it.
+proof fn quiet_needs_a_report(
+  tracker: Tracker,
+  now: History,
+  day: Day,
+  id: ResourceId,
+  on: Date,
+  idleness: Idleness,
+) {
+  spec was = tracker.history_of(id)
+
+  require day.feed.resources.any(resource => resource.id == id) or identical(now, was)
+  require every resource in day.feed.resources {
+    if resource.id == id {
+      tracker.remembers_readings(now, day.feed, resource, day.policy, day.today)
+    }
+  }
+
+  claim if now.takes_as_quiet(on, idleness) {
+    was.takes_as_quiet(on, idleness) or day.reports_quiet(id, on, idleness)
+  }
+
+  if day.feed.resources.first_where(resource => resource.id == id) is some(listed)
+      and day.policy.kinds.get(listed.kind) is some(applied) {
+    usage.quiet_needs_a_reading(
+      was,
+      now,
+      day.feed.readings_of(id),
+      applied,
+      day.today,
+      on,
+      idleness,
+    )
   }
 }
