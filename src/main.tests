@@ -30,6 +30,11 @@ fn on_day(day: Int) -> Text {
   "feed{day} --policy policy --state state --today 2020-01-0{day}"
 }
 
+fn set_clock(to: Str) {
+  moment = time.parse(to) else panic("it's a valid time")
+  scenarios.move_clock(moment - Moment.from_ms(scenarios.checkpoint().at))
+}
+
 fn report_of(command: Str) -> Report {
   result = run_command(command)
   expect result.exit_code == 0 and result.stderr == ""
@@ -38,6 +43,13 @@ fn report_of(command: Str) -> Report {
 
 fn error(exit_code: u8, message: Str) -> CommandResult {
   CommandResult { exit_code, stderr: "idle-escalation: {message}\n" }
+}
+
+fn backdated(day: Int) -> CommandResult {
+  error(
+    1,
+    "2020-01-0{day} is in the past, so notices would be backdated. For a demo or a simulation, add --replay",
+  )
 }
 
 test "a resource goes through the stages over several runs" with scenarios {
@@ -123,6 +135,26 @@ test "bad input is refused with its reason" with scenarios {
     expect run_command(on_day(4))
       == error(1, `the policy is invalid: "warning_days": must be 1 to 3652425`)
     expect run_command("feed4").exit_code == 2
+  })
+}
+
+test "missed days can't be run in turn, and one run for them all only warns" with scenarios {
+  with_tool(() => {
+    set_clock("2020-01-04T12:00:00Z")
+    for day in 2..=3 { expect run_command(on_day(day)) == backdated(day) }
+    expect read_file("state/state.json") is none
+    expect report_of(on_day(4)).notices.map(notice => notice.kind) == [:warning]
+  })
+}
+
+test "yesterday's report isn't repeated" with scenarios {
+  with_tool(() => {
+    set_clock("2020-01-02T12:00:00Z")
+    _ = report_of(on_day(2))
+    state = read_file("state/state.json")
+    set_clock("2020-01-03T00:00:00Z")
+    expect run_command(on_day(2)) == backdated(2)
+    expect read_file("state/state.json") == state
   })
 }
 
