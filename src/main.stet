@@ -19,6 +19,7 @@ data Options {
   state: cli.File,   // the folder that keeps what's remembered between runs
   today: Date?,      // the day on which the notices are sent, if it isn't today in UTC
   dry_run: Bool,     // print the report, but remember nothing
+  replay: Bool,      // allow a past --today, which backdates notices: for demos and simulations
 }
 
 Options is cli.Cli {
@@ -63,6 +64,8 @@ fn choose_day(options: Options) -> Date {
 }
 
 fn Saved.report_for(edit self, policy_json: [u8], feed_json: [u8], today: Date) -> Text {
+  claim before Tracker.run(_, _, _, day) { day == today }
+
   input_digest = codec.hex(sha256.sha256(policy_json)) + codec.hex(sha256.sha256(feed_json))
   if @tracker.last_run == today
       and @last_report is some(last)
@@ -84,6 +87,16 @@ fn run(options: Options) {
   claim before io.write_stdout(printed) {
     last Saved.report_for returned text and text.bytes == printed
   }
+
+  // What's remembered is dated by the clock, or earlier in a replay. The day is chosen after any
+  // wait for another run, which could last past midnight.
+  claim before Saved.report_for(_, _, _, today) {
+    options.dry_run
+      or (last Clock.now returned now
+        and (today == time.date(now) or (options.replay and today < time.date(now))))
+  }
+
+  claim before choose_day(_) { options.dry_run or io.lock returned _ }
 
   // A real run that succeeds is remembered, and a dry run isn't.
   claim if succeeds and not options.dry_run { io.save returned _ }
