@@ -2,7 +2,6 @@
 
 ## Open questions about the spec
 Each says what the program does today, and then the alternative.
-- **May a run that's dated in the past give notice?** It does, since notice counts from the report's date. So replaying missed days with `--today` can warn, stop and propose deletion in one sitting, before anyone has read a word. A real run could refuse a past day unless it's asked to replay.
 - **Should one late reading mend a gap?** It doesn't, once a later day's reading has arrived, because the days before the gap are forgotten. A resource whose readings cross like that once in every idle period stays unmeasured, and isn't in `at_stake`. Remembering every measured day would change the saved state, and would delete sooner.
 - **Does a reply count if the same feed says that its sender left?** No, since staff changes come first. So a handover on someone's last day is refused, and their stand-in gets the resource. It could be accepted from the owner of the run before.
 - **Is a withdrawal due for a notice that has lapsed?** No. An owner whose resource was missing from a feed, or briefly wasn't theirs, isn't told if it then shows use, though it's started. The tracker could remember who was told.
@@ -18,10 +17,12 @@ Each says what the program does today, and then the alternative.
 7. Nobody who has left is held responsible for a resource.
 8. A resource is spared only for a cause: use within its idle period, late use that counts (see below), or being needed by something that's spared.
 9. Nothing of mine is warned, stopped or deleted on the strength of a day that was judged quiet only by looser thresholds than today's. README.md gives the limit for a state from an older build.
+10. Unless I ask for a replay, the command never remembers a notice as given before the day on which it really ran.
 
 ## Other rules
 - Dates are in UTC, and periods are calendar days. Days may be skipped, but a run takes a resource at most one stage further.
-- A day has one run. A different feed for the same day is refused, and so is an earlier day. `--today` can be in the future only in a dry run.
+- A day has one run. A different feed or policy for the same day is refused, and so is an earlier day.
+- The command reads the clock once, after it has read its files and waited for any other run. If midnight passes after that, the run keeps its date.
 - An owner has been given notice from the date of the report that holds it. The caller has to send it that day, since nothing confirms delivery.
 - Full notice for a new owner is both waiting periods over again, even if the resource is already stopped. So a resource that keeps changing hands is never deleted.
 - A usage figure that equals its threshold isn't use. A reading that lacks one of its kind's metrics, or is of today, can show use but not idleness.

@@ -5,12 +5,14 @@ A library, and a small command that drives it, that moves unused cloud resources
 ## Try it
     stet build
     for day in 2026-03-02 2026-03-03 2026-03-04 2026-03-05; do
-      tmp/main demo/$day.json --policy demo/policy.json --state tmp/demo --today $day
+      tmp/main demo/$day.json --policy demo/policy.json --state tmp/demo --today $day --replay
     done
 
 Ann is warned about an idle server and its disk, and then leaves. Her manager gets a warning of her own before they're stopped and proposed for deletion. Bob snoozes his lab server, and the idle archive is spared because the shop needs it. Remove tmp/demo to start again.
 
-In real use, run it once a day without `--today`, send the notices that same day, and carry out the actions. `--dry-run` remembers nothing. Repeating a day's run with the same files prints the same report. It exits with 1 for input that it refuses, 2 for a wrong option and 3 for a file or output error. Act on a report only if it exits with 0, and otherwise run it again that day. After missed days, give one feed all their news. Don't replay them with `--today`, since their notices would count from those dates.
+In real use, run it once a day without `--today`, send the notices that same day, and carry out the actions. `--dry-run` remembers nothing. Repeating a day's run with the same files prints the same report. It exits with 1 for input that it refuses, 2 for a wrong option and 3 for a file or output error. Act on a report only if it exits with 0, and otherwise run it again that day.
+
+After missed days, give one feed all their news. A `--today` before today in UTC would backdate notices, so it's refused, even for a repeated run, unless you add `--dry-run` or `--replay`. `--replay` is for demos and simulations: its notices count from the past date, though nobody has read them. A future day is only allowed in a dry run.
 
 ## The stages
 1. A resource is **in use** if a metric was above its threshold in the last `idle_days`. It's spared, and so is everything that it **needs**, however indirectly. For a spared resource, the process restarts: its notice is withdrawn, and it's started if it was stopped. Older use, as in a loaded history, counts only if it's newly reported and the resource, or something that it needs, has been warned or snoozed since it was last spared. Then the resource is in use for that run.
@@ -45,6 +47,8 @@ Only src/main.stet uses files or the clock. Another Stet project adds this folde
     decisions = tracker.run(policy, feed, today)
     report = Report(decisions, policy, today)
 
+The library trusts its caller's date, so `today` has to be the day on which the notices are really sent.
+
 ## What's proved
 These hold for any tracker, policy and feed, in a run that succeeds.
 
@@ -73,7 +77,7 @@ These hold for any tracker, policy and feed, in a run that succeeds.
 - It has every notice and action that was decided and no other, every answer, and the group of each resource that isn't spared.
 - Each notice, action, group and total by status shows the cost of just its own resources. Within each of those lists, no resource's cost is counted twice. The totals add up to the cost of all the resources.
 
-A run refuses a day that isn't after the last, an invalid feed, and a move or departure of someone who never joined. It accepts all other input, as long as each deadline, old or new, could be put off by a snooze for every reply without passing the year 9999. A run that fails leaves the tracker unchanged. The command saves in every real run that succeeds, only after it has printed the report, and never in a dry run. The JSON that it saves reads back as the same state.
+A run refuses a day that isn't after the last, an invalid feed, and a move or departure of someone who never joined. It accepts all other input, as long as each deadline, old or new, could be put off by a snooze for every reply without passing the year 9999. A run that fails leaves the tracker unchanged. The command saves in every real run that succeeds, only after it has printed the report, and never in a dry run. A real run gives the library the clock's date in UTC, or with `--replay`, one that's no later. The JSON that it saves reads back as the same state.
 
 ## Where the proofs stop
 - They take the feed's word for usage, attachments and staff, and assume that notices are sent and actions carried out.
@@ -85,7 +89,7 @@ A run refuses a day that isn't after the last, an invalid feed, and a move or de
 - Closer to the end of the calendar than that, that a run fails only for a deadline that really is past the year 9999.
 - A group's `owners`, `next_stage_on` and `snoozes_left`, and that a person's resources with the same news make just one notice.
 - Reading the policy and the feed from JSON, and writing the report.
-- The rest of the command: that it passes the right files and day to the library, saves the new state where it will look for it, repeats a day's report, and gives the right exit code.
+- The rest of the command: that it passes the right files to the library, takes any `--today` that's allowed, saves the new state where it will look for it, repeats a day's report, and gives the right exit code.
 - That the saved state survives crashes, power cuts and two runs at once.
 
 Besides examples, the tests compare whole reports with a plain model's over random months. Those have changing policies and metrics, two kinds, successors and fallback owners, skipped days, late and partial readings, and resources that drop out. The tests also take 50,000 resources through every stage. A day for that many took about 0.15 s and 120 MB, and for a million, 4 s and 2 GB. Two odd shapes are slower. Each snooze may look at its whole group, so 50,000 of them for one group of 50,000 took 8 s. Each resource looks for its own stand-in, so 50,000 behind a chain of 2,000 leavers took 5 s.

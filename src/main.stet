@@ -53,11 +53,19 @@ fn load(file: Path) -> Saved {
 }
 
 // Days only go forward, so a run that was saved with a mistyped year would block all later ones.
+// Notice counts from the run's day, so an earlier one would cut it short.
 fn choose_day(options: Options) -> Date {
   now = time.date(Clock.now())
   today = options.today else now
   if today > now and not options.dry_run {
     fail Failure.refused("{today} is in the future, which only --dry-run allows")
+  }
+
+  if today < now and not options.dry_run and not options.replay {
+    fail Failure.refused(
+      "{today} is in the past, so notices would be backdated. "
+        + "For a demo or a simulation, add --replay"
+    )
   }
 
   today

@@ -26,9 +26,11 @@ fn with_tool(scene: fn()) {
   })
 }
 
-fn on_day(day: Int) -> Text {
+fn dated(day: Int) -> Text {
   "feed{day} --policy policy --state state --today 2020-01-0{day}"
 }
+
+fn on_day(day: Int) -> Text { "{dated(day)} --replay" }
 
 fn set_clock(to: Str) {
   moment = time.parse(to) else panic("it's a valid time")
@@ -141,20 +143,21 @@ test "bad input is refused with its reason" with scenarios {
 test "missed days can't be run in turn, and one run for them all only warns" with scenarios {
   with_tool(() => {
     set_clock("2020-01-04T12:00:00Z")
-    for day in 2..=3 { expect run_command(on_day(day)) == backdated(day) }
+    for day in 2..=3 { expect run_command(dated(day)) == backdated(day) }
     expect read_file("state/state.json") is none
-    expect report_of(on_day(4)).notices.map(notice => notice.kind) == [:warning]
+    expect report_of(dated(4)).notices.map(notice => notice.kind) == [:warning]
   })
 }
 
-test "yesterday's report isn't repeated" with scenarios {
+test "yesterday's report is only repeated in a dry run or a replay" with scenarios {
   with_tool(() => {
     set_clock("2020-01-02T12:00:00Z")
-    _ = report_of(on_day(2))
+    first = report_of(dated(2))
     state = read_file("state/state.json")
     set_clock("2020-01-03T00:00:00Z")
-    expect run_command(on_day(2)) == backdated(2)
+    expect run_command(dated(2)) == backdated(2)
     expect read_file("state/state.json") == state
+    expect report_of("{dated(2)} {each("--dry-run", "--replay")}") == first
   })
 }
 

@@ -5,7 +5,8 @@ set -eu
 demo=$(dirname "$0")/../demo
 
 expect_on() {
-  "$PROGRAM" "$demo/$1.json" --policy "$demo/policy.json" --state state --today "$1" > report.json
+  "$PROGRAM" "$demo/$1.json" --policy "$demo/policy.json" --state state --today "$1" --replay \
+    > report.json
   tr -d ' \n' < report.json | grep -qF -- "$2" || { echo "$1: expected $2"; cat report.json; exit 1; }
 }
 

@@ -37,8 +37,9 @@ def run(day, old_use=None, at_stake=COUNT - HALF, **news):
         json.dump(feed, file)
 
     started = time.monotonic()
-    arguments = f"feed.json --policy policy.json --state state --today 2020-01-{day:02}".split()
-    result = subprocess.run([os.environ["PROGRAM"], *arguments], check=True, stdout=subprocess.PIPE)
+    arguments = f"feed.json --policy policy.json --state state --today 2020-01-{day:02} --replay"
+    command = [os.environ["PROGRAM"], *arguments.split()]
+    result = subprocess.run(command, check=True, stdout=subprocess.PIPE)
     print(f"day {day}: {time.monotonic() - started:.2f} s")
     report = json.loads(result.stdout)
     assert report["monthly_cost"]["at_stake"] == 2 * at_stake

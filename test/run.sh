@@ -13,7 +13,7 @@ cat > feed.json <<END
  "staff_changes": [{"type": "joined", "person": "ann"}]}
 END
 
-"$PROGRAM" feed.json --policy policy.json --state state --today 2020-01-02 > report.json
+"$PROGRAM" feed.json --policy policy.json --state state --today 2020-01-02 --replay > report.json
 grep -qF '"deadline": "2020-01-09"' report.json
 grep -qF '"at_stake": 3.20' report.json
 
@@ -23,6 +23,7 @@ grep -qF '"actions": []' report.json
 grep -qF '"unmeasured": 3.20' report.json
 
 code=0
-"$PROGRAM" feed.json --policy policy.json --state state --today 2020-01-03 2> err || code=$?
+"$PROGRAM" feed.json --policy policy.json --state state --today 2020-01-03 --replay 2> err ||
+  code=$?
 test "$code" = 1
 grep -qF 'has to be on a later day' err
