@@ -140,6 +140,28 @@ test "bad input is refused with its reason" with scenarios {
   })
 }
 
+test "from a day's first second to its last, yesterday is past and tomorrow is future"
+    with scenarios {
+  with_tool(() => {
+    set_clock(each("2020-01-03T00:00:00Z", "2020-01-03T23:59:59Z"))
+    flags = each("", " --replay", " --dry-run", " --replay --dry-run")
+    is_real = not flags.contains("--dry-run")
+    day = each(2, 3, 4)
+    command = "{dated(day)}{flags}"
+    if day == 2 and flags == "" {
+      expect run_command(command) == backdated(2)
+      expect read_file("state/state.json") is none
+    } else if day == 4 and is_real {
+      expect run_command(command)
+        == error(1, "2020-01-04 is in the future, which only --dry-run allows")
+      expect read_file("state/state.json") is none
+    } else {
+      expect report_of(command).date == Date { year: 2020, month: 1, day }
+      expect (read_file("state/state.json") is not none) == is_real
+    }
+  })
+}
+
 test "missed days can't be run in turn, and one run for them all only warns" with scenarios {
   with_tool(() => {
     set_clock("2020-01-04T12:00:00Z")
@@ -211,14 +233,20 @@ test "two runs at once act as if one ran after the other" with scenarios {
   with_tool(() => check_concurrent(on_day(2), on_day(each(2, 3))))
 }
 
-test "a repeated run prints the same report, but a second feed for the day is refused"
+test "a repeated run prints the same report, but another feed or policy that day is refused"
     with scenarios {
   with_tool(() => {
     first = report_of(on_day(2))
     expect first.notices.size == 1 and report_of(on_day(2)) == first
-    write_file("feed2", feed_json(2).replace("12.5", "13"))
+    state = read_file("state/state.json")
+    (file, changed) = each(
+      ("feed2", feed_json(2).replace("12.5", "13")),
+      ("policy", policy_json.replace(`"cpu": 2`, `"cpu": 10`)),
+    )
+    write_file(file, changed)
     expect run_command(on_day(2))
       == error(1, "the last run was on 2020-01-02, so the next has to be on a later day")
+    expect read_file("state/state.json") == state
   })
 }
 
