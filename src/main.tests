@@ -140,6 +140,18 @@ test "bad input is refused with its reason" with scenarios {
   })
 }
 
+test "a negative figure is refused with its resource's id" with scenarios {
+  with_tool(() => {
+    bad = `"d-new-kind": [{"date": "2020-01-01", "metrics": {"cpu": -1, "net": 0}}], `
+    write_file("feed2", feed_json(2).replace(`"a": [`, `"c": [], ` + bad + `"a": [`))
+    expect run_command(on_day(2)) == error(
+      1,
+      `the feed is invalid: "usage.*[0].metrics.*, line 3": can't be negative `
+        + `("d-new-kind" has an invalid usage reading)`,
+    )
+  })
+}
+
 test "from a day's first second to its last, yesterday is past and tomorrow is future"
     with scenarios {
   with_tool(() => {
