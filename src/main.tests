@@ -152,6 +152,51 @@ test "a negative figure is refused with its resource's id" with scenarios {
   })
 }
 
+const good_reading = `{"date": "2020-01-01", "metrics": {"cpu": 7}}`
+
+// Each spoils a good reading, by replacing the first text with the second.
+const spoilers: List<(Text, Text)> = [
+  ("7", "-1"),
+  ("7", "null"),
+  ("7", "1e999"),
+  ("7", `"Infinity"`),
+  ("7", "[".repeat(200) + "]".repeat(200)),
+  ("7", `7, "cpu": 8`),
+  ("cpu", `\ud83d`),
+  ("01-01", "02-30"),
+  (`"2020-01-01"`, "null"),
+  (`"date": "2020-01-01", `, ""),
+  (`, "metrics": {"cpu": 7}`, ""),
+  (`"metrics"`, `"note": 1, "metrics"`),
+  (good_reading, "null"),
+]
+
+test "any invalid reading is refused with the whole id of its resource" (
+  earlier: Set<Text>,
+  ending: Text,
+  later: Set<Text>,
+  is_long: Bool,
+  has_bom: Bool,
+) {
+  // Cloud ids are often long paths that differ only at the end.
+  id = if is_long { "/resource.groups[0]".repeat(100) + ending } else { ending }
+  ids = Set.of(earlier.keys() + [id] + later.keys()).keys()
+  for (good, bad) in spoilers {
+    entries = ids.map(other => {
+      second = if other == id { good_reading.replace(good, bad) } else { good_reading }
+      "{json.quote(other)}: [{good_reading}, {second}]"
+    })
+
+    var source = `{"resources": [], "attachments": [], "usage": {` + entries.join(",\n") + "}}"
+    if has_bom { source.insert(0, "\u{feff}\n") }
+    var saved = Saved { tracker: Tracker() }
+    today = Date { year: 2020, month: 1, day: 2 }
+    said = saved.report_for(policy_json, source, today) catch :refused(message) { message }
+    expect said.starts_with("the feed is invalid: ")
+    expect said.ends_with(" ({json.quote(id)} has an invalid usage reading)")
+  }
+}
+
 test "from a day's first second to its last, yesterday is past and tomorrow is future"
     with scenarios {
   with_tool(() => {
