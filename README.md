@@ -36,6 +36,8 @@ All are JSON. demo/policy.json shows every field of a policy, though real period
 | `staff_changes` | In order, each with a `type` and a `person`: `joined` or `moved` with an optional `manager`, or `left` with an optional `successor`. In the first feed, everyone joins |
 | `replies` | In order, each with a `type`, a `resource` and who it's `from`: `snooze`, or `hand_over` with `to`. Give each reply only once |
 
+One invalid reading refuses the whole feed, and the message gives its resource's id.
+
 The report has `notices` (`warning`, `final_notice` or `withdrawal`), `actions` (`stop`, `delete` or `start`), `replies` (with a reason for each one that's `refused`), `groups`, the `needed` resources, and the `monthly_cost` of each status. The reasons are `unknown_resource`, `not_the_owner`, `nothing_to_snooze`, `no_snoozes_left` and `recipient_not_on_staff`. `at_stake` is the cost of the groups that are unowned, warned, stopped or deleting.
 
 ## As a library
@@ -88,7 +90,7 @@ A run refuses a day that isn't after the last, an invalid feed, and a move or de
 ## What's only tested
 - Closer to the end of the calendar than that, that a run fails only for a deadline that really is past the year 9999.
 - A group's `owners`, `next_stage_on` and `snoozes_left`, and that a person's resources with the same news make just one notice.
-- Reading the policy and the feed from JSON, and writing the report.
+- Reading the policy and the feed from JSON, naming the resource that has an invalid reading, and writing the report.
 - The rest of the command: that it passes the right files to the library, takes any `--today` that's allowed, saves the new state where it will look for it, repeats a day's report, and gives the right exit code.
 - That the saved state survives crashes, power cuts and two runs at once.
 

@@ -11,6 +11,7 @@ import ./feed { Feed }
 import ./policy { Policy }
 import ./report { Report }
 import ./tracker { Tracker }
+import ./usage { Reading }
 
 // Prints the notices and actions that are due today for idle cloud resources.
 data Options {
@@ -38,10 +39,38 @@ claim every saved: Saved { json.decode_saved<Saved>(json.encode(saved)) == saved
 
 type Failure = refused(Text)
 
-fn parse<T: Json + Owned>(what: Str, source: [u8]) -> T {
-  json.decode_strict<T>(source, accepts_non_finite: false) catch e {
-    fail Failure.refused("the {what} is invalid: {e}")
+fn decode<T: Json + Owned>(source: [u8]) -> T {
+  json.decode_strict<T>(source, accepts_non_finite: false)
+}
+
+fn parse_policy(source: [u8]) -> Policy {
+  decode<Policy>(source) catch e { fail Failure.refused("the policy is invalid: {e}") }
+}
+
+fn parse_feed(source: [u8]) -> Feed {
+  decode<Feed>(source) catch e {
+    var message = "the feed is invalid: {e}"
+    if e.cause is not :not_json and find_id_with_bad_reading(source) is some(id) {
+      message.add(" ({json.quote(id)} has an invalid usage reading)")
+    }
+
+    fail Failure.refused(message)
   }
+}
+
+// An error's own path won't do, since it cuts an id at 100 bytes, and cloud ids can be longer.
+fn find_id_with_bad_reading(feed_json: [u8]) -> Text? {
+  text = try feed_json.utf8()
+  var fields = json.Parts.of(text.trim_prefix("\u{feff}"))
+  while fields.next_member() is some((name, value)) {
+    if name != "usage" { continue }
+    var usage = json.Parts.of(value)
+    while usage.next_member() is some((id, readings)) {
+      _ = decode<List<Reading>>(readings) catch _ { return id }
+    }
+  }
+
+  none
 }
 
 fn load(file: Path) -> Saved {
@@ -81,8 +110,8 @@ fn Saved.report_for(edit self, policy_json: [u8], feed_json: [u8], today: Date) 
     return last.text
   }
 
-  policy = parse<Policy>("policy", policy_json)
-  feed = parse<Feed>("feed", feed_json)
+  policy = parse_policy(policy_json)
+  feed = parse_feed(feed_json)
   decisions = @tracker.run(policy, feed, today) catch e { fail Failure.refused("{e}") }
   text = json.pretty(json.encode(Report(decisions, policy, today))) + "\n"
   @last_report = Printed { input_digest, text }

@@ -130,6 +130,8 @@ test "bad input is refused with its reason" with scenarios {
     expect run_command(on_day(5)) == error(3, `"feed5": no such file or folder`)
     write_file("feed4", feed_json(4).replace("server", "queue"))
     expect run_command(on_day(4)) == error(1, `"a" is of a kind that the policy doesn't have`)
+    write_file("feed4", feed_json(6))
+    expect run_command(on_day(4)) == error(1, `"a" has a usage reading that's dated after today`)
     write_file("feed4", feed_json(4).replace("usage", "useage"))
     expect run_command(on_day(4))
       == error(1, `the feed is invalid: line 3: useage isn't allowed here. Did you mean usage?`)
@@ -195,6 +197,17 @@ test "any invalid reading is refused with the whole id of its resource" (
     expect said.starts_with("the feed is invalid: ")
     expect said.ends_with(" ({json.quote(id)} has an invalid usage reading)")
   }
+}
+
+test "no resource is named for a fault that isn't in a reading" {
+  usage = each("null", `["a", 1]`, `"a"`, `{"a": [], "a": []}`, `{"a": [3]`, `{}, "usage": {}`)
+  source = `{"resources": [], "attachments": [], "usage": ` + usage + "}"
+  _ = decode<Feed>(source) catch e {
+    expect parse_feed(source) fails Failure.refused("the feed is invalid: {e}")
+    return
+  }
+
+  panic("the feed is invalid")
 }
 
 test "from a day's first second to its last, yesterday is past and tomorrow is future"

@@ -7,6 +7,8 @@ part proofs/usage
 
 pub data Reading { date: Date, metrics: Map<Text, Amount> }
 
+pub Reading is Json
+
 pub type Activity = active | idle | unmeasured
 
 // Consecutive days, including both ends.

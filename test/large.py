@@ -74,3 +74,14 @@ report = run(6, old_use="2019-06-02", at_stake=0)
 assert [(notice["kind"], len(notice["resources"])) for notice in report["notices"]] == [
     ("withdrawal", COUNT - HALF)
 ]
+
+# One bad figure among them all is found.
+with open("feed.json") as file:
+    feed = json.load(file)
+feed["usage"][f"r{COUNT - 1}"][0]["metrics"]["cpu"] = -1
+with open("bad.json", "w") as file:
+    json.dump(feed, file)
+command = [os.environ["PROGRAM"], *"bad.json --policy policy.json --state state".split()]
+result = subprocess.run(command, capture_output=True, text=True)
+assert (result.returncode, result.stdout) == (1, "")
+assert f'("r{COUNT - 1}" has an invalid usage reading)' in result.stderr
