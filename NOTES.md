@@ -1,11 +1,7 @@
 # Notes
 
 ## Open questions about the spec
-Each says what the program does today, and then the alternative.
-- **Should one late reading mend a gap?** It doesn't, once a later day's reading has arrived, because the days before the gap are forgotten. A resource whose readings cross like that once in every idle period stays unmeasured, and isn't in `at_stake`. Remembering every measured day would change the saved state, and would delete sooner.
-- **Does a reply count if the same feed says that its sender left?** No, since staff changes come first. So a handover on someone's last day is refused, and their stand-in gets the resource. It could be accepted from the owner of the run before.
-- **Is a withdrawal due for a notice that has lapsed?** No. An owner whose resource was missing from a feed, or briefly wasn't theirs, isn't told if it then shows use, though it's started. The tracker could remember who was told.
-- **How long is a resource that's gone remembered?** For good, at about 165 bytes each, so that its use is never lost or taken as new. An estate with millions of short-lived ids would need a limit in the policy.
+None.
 
 ## Rules that must always hold
 1. Nothing that I'm using is stopped or deleted, and nor is anything that it needs, however indirectly.
@@ -31,16 +27,20 @@ Each says what the program does today, and then the alternative.
 - Real use refills the snooze allowance, and being needed by something in use counts as real use. Nothing else refills it.
 - A day without a reading means that nothing is known. It isn't taken as idle, so even a stopped resource needs its daily reading before it can be deleted.
 - Readings may be repeated. After a gap, the count of idle days starts again, unless the readings are sent again from the start of the idle period. Those for an unlisted resource are ignored.
+- One late reading doesn't mend a gap once a later day's reading has arrived, because the days before the gap are forgotten.
 - A gap in the readings doesn't withdraw a notice or start a stopped resource. Nor does attaching a new resource, until that one shows use.
 - The whole feed is refused if an id is listed twice, a kind isn't in the policy, an attachment names an unlisted resource, a reading is dated after today, a number is negative, a field is unknown, or someone moves or leaves who never joined.
 - Ids and people's names are compared exactly. An owner who never joined is treated as no owner.
 - A changed policy applies to later notices and readings. Deadlines that were already given stand.
 - Thresholds are only compared with those of the last run that listed the resource. So one that's raised and then put back is stricter, and one that's lowered and put back while the resource is unlisted isn't. One new or lower metric is enough, even if another is raised.
 - Actions are assumed to be carried out. Every final notice comes with a stop, even for a resource that's already stopped. What stopping means for a disk is up to the caller.
+- Staff changes come before replies. So a reply is refused if the same feed says that its sender left.
 - Only a resource's current owner can snooze it or hand it over, and a snooze needs an open notice. It counts against every member of the group, and is refused if any member has none left.
 - Snoozing a stopped group puts off its deletion, but doesn't start it.
 - A handover has to be to someone on the staff, and stands until the feed names a different owner than it did on that day. A feed that names no owner doesn't end it. The former owner gets no notice of it.
 - A resource that drops out of the feed keeps its usage, its handover, its used snoozes and its deadline, and needs fresh notice if it comes back. So an id shouldn't be reused.
+- A resource that's gone is remembered for good.
+- A notice that has lapsed gets no withdrawal. An owner whose resource was missing from a feed, or briefly wasn't theirs, isn't told if it then shows use, though it's started.
 - A group's `next_stage_on` is the latest deadline of the warnings that it waits for, or if it's stopped, of its final notices. Its `snoozes_left` is that of the member with the fewest.
 - A repeated staff change replaces the earlier one. So a second `left` with no successor clears the successor, and `joined` brings back someone who has left.
 - Looking for a stand-in tries all of a successor's own successors and managers before the leaver's manager. A fallback owner who has left has a stand-in too.
