@@ -11,9 +11,11 @@ None.
 5. Each resource's cost is counted once.
 6. Resources that are attached to each other are stopped together and deleted together, unless one of them is spared.
 7. Nobody who has left is held responsible for a resource.
-8. A resource is spared only for a cause: use within its idle period, late use that counts (see below), or being needed by something that's spared.
-9. Nothing of mine is warned, stopped or deleted on the strength of a day that was judged quiet only by looser thresholds than today's. README.md gives the limit for a state from an older build.
+8. A resource is spared only for a cause: use on or after the first day of its idle period, late use that counts (see below), or being needed by something that's spared.
+9. Nothing of mine is warned, stopped or deleted on the strength of a day that was judged quiet only by looser thresholds than today's. Such a day is missing, like one that had no reading. README.md gives the limit for a state from an older build.
 10. Unless I ask for a replay, the command never remembers a notice as given before the day on which it really ran.
+11. If I use a resource after getting a notice and before its deadline, and the reading comes within its kind's delay, that notice never leads to its stop or deletion.
+12. Nothing is warned, stopped or deleted with more missing days than its kind allows, or with the last day of its idle period missing.
 
 ## Other rules
 - Dates are in UTC, and periods are calendar days. Days may be skipped, but a run takes a resource at most one stage further.
@@ -22,16 +24,18 @@ None.
 - An owner has been given notice from the date of the report that holds it. The caller has to send it that day, since nothing confirms delivery.
 - Full notice for a new owner is both waiting periods over again, even if the resource is already stopped. So a resource that keeps changing hands is never deleted.
 - A usage figure that equals its threshold isn't use. A reading that lacks one of its kind's metrics, or is of today, can show use but not idleness.
-- Use exactly `idle_days` ago is within the idle period. Use from before that doesn't make a resource in use, whichever feed brings it: it's idle or unmeasured, as its readings for the period say.
+- The idle period begins `idle_days` plus `reading_delay_days` before today. Use from before that doesn't make a resource in use, whichever feed brings it: it's idle or unmeasured, as its missing days say.
 - The one exception is late use on a resource that, before the run, had been warned or snoozed since it was last spared, or that needs such a resource however indirectly. Newly reported use of any age makes it in use for that run, and restarts the process. Use isn't new if the same or a later day's use was known, even if that use didn't count.
 - Real use refills the snooze allowance, and being needed by something in use counts as real use. Nothing else refills it.
-- A day without a reading means that nothing is known. It isn't taken as idle, so even a stopped resource needs its daily reading before it can be deleted.
-- Readings may be repeated. After a gap, the count of idle days starts again, unless the readings are sent again from the start of the idle period. Those for an unlisted resource are ignored.
-- One late reading doesn't mend a gap once a later day's reading has arrived, because the days before the gap are forgotten.
+- A day without a reading means that nothing is known. It isn't taken as idle, so even a resource that we stopped needs readings or an `off_since` before it can be deleted.
+- Readings may be repeated, and come in any order. Those for an unlisted resource are ignored.
+- A measured day is kept however old it is, so it counts if the idle period is made longer. Only stricter thresholds forget it, so correcting a wrong `off_since` doesn't.
+- A day of the idle period from before the calendar begins (0000-01-01) is missing, though it isn't listed. A group with no other missing day has an empty `missing`.
+- A resource that we stopped is started when it's spared, whether or not it has an `off_since`.
 - A gap in the readings doesn't withdraw a notice or start a stopped resource. Nor does attaching a new resource, until that one shows use.
 - The whole feed is refused if an id is listed twice, a kind isn't in the policy, an attachment names an unlisted resource, a reading is dated after today, a number is negative, a field is unknown, or someone moves or leaves who never joined.
 - Ids and people's names are compared exactly. An owner who never joined is treated as no owner.
-- A changed policy applies to later notices and readings. Deadlines that were already given stand.
+- A changed policy applies to later notices and readings. Deadlines that were already given stand, but the wait after one is today's delay of the resource's kind today, even if that's shorter than it was.
 - Thresholds are only compared with those of the last run that listed the resource. So one that's raised and then put back is stricter, and one that's lowered and put back while the resource is unlisted isn't. One new or lower metric is enough, even if another is raised.
 - Actions are assumed to be carried out. Every final notice comes with a stop, even for a resource that's already stopped. What stopping means for a disk is up to the caller.
 - Staff changes come before replies. So a reply is refused if the same feed says that its sender left.
@@ -41,7 +45,7 @@ None.
 - A resource that drops out of the feed keeps its usage, its handover, its used snoozes and its deadline, and needs fresh notice if it comes back. So an id shouldn't be reused.
 - A resource that's gone is remembered for good.
 - A notice that has lapsed gets no withdrawal. An owner whose resource was missing from a feed, or briefly wasn't theirs, isn't told if it then shows use, though it's started.
-- A group's `next_stage_on` is the latest deadline of the warnings that it waits for, or if it's stopped, of its final notices. Its `snoozes_left` is that of the member with the fewest.
+- A group's `next_stage_on` is the latest deadline of the warnings that it waits for, or if it's stopped, of its final notices, each with its own resource's delay added. It's left out if that's after the year 9999. Its `snoozes_left` is that of the member with the fewest.
 - A repeated staff change replaces the earlier one. So a second `left` with no successor clears the successor, and `joined` brings back someone who has left.
 - Looking for a stand-in tries all of a successor's own successors and managers before the leaver's manager. A fallback owner who has left has a stand-in too.
 - A state folder that doesn't exist yet is made, and starts with no history.
