@@ -33,3 +33,12 @@ test "another project can run a day, report it and save the tracker" {
   tracker = json.decode_strict<Tracker>(json.encode(tracker))
   expect tracker.run(policy, feed, march(2)) fails NotAfterLastRun { last_run: march(2) }
 }
+
+test "a tracker that an older build saved keeps its measured days" {
+  saved = """
+    \{"last_run":"2027-03-03","staff":\{"employees":\{}},"records":\{"d":\{"history":
+    \{"measured":\{"first":"2027-03-01","last":"2027-03-02"},"thresholds":\{"reads":0.5}},
+    "progress":\{"is_stopped":false,"snoozes_used":0}}}}
+    """
+  expect json.encode(json.decode_strict<Tracker>(saved)) == saved.replace("\n", "")
+}

@@ -127,11 +127,6 @@ fn Model.take_readings(edit self, id: ResourceId) {
     has_every_metric = thresholds.all((metric, _) => reading.metrics.has(metric))
     if has_every_metric and on < @today { machine.measured_days.add(on) }
   }
-
-  // What was measured before a gap has to be sent again.
-  var gap = machine.measured_days.keys().max() else return
-  while machine.measured_days.has(gap) { gap -= 1 }
-  machine.measured_days.retain(on => on > gap)
 }
 
 fn Model.is_active(self, id: ResourceId) -> Bool {

@@ -99,7 +99,7 @@ pub fn Tracker.run(edit self, policy: Policy, feed: Feed, today: Date) -> Decisi
   }
 
   // The next run knows of all the use that this one did, and of just the days that were measured
-  // since the last gap.
+  // since the thresholds last became stricter.
   claim if succeeds {
     every resource in feed.resources {
       (old self).remembers_readings(@history_of(resource.id), feed, resource, policy, today)

@@ -45,9 +45,7 @@ spec fn Tracker.remembers_readings(
   idleness = policy.kinds.get(resource.kind) else return false
   was = @history_of(resource.id)
   readings = feed.readings_of(resource.id)
-  now.remembers_use(was, readings, idleness)
-    and now.measures_only(was, readings, idleness, today)
-    and now.keeps_latest_run(was, readings, idleness, today)
+  now.remembers_use(was, readings, idleness) and now.remembers_days(was, readings, idleness, today)
 }
 
 spec fn Tracker.is_measured(

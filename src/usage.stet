@@ -2,6 +2,7 @@
 import json { Json }
 import time { Date }
 import ./policy { Amount, Days, Idleness, Thresholds }
+import ./spans { Span }
 
 part proofs/usage
 
@@ -11,25 +12,24 @@ pub Reading is Json
 
 pub type Activity = active | idle | unmeasured
 
-// Consecutive days, including both ends.
-type Span { first: Date, last: Date }
-  claim @first <= @last
-
-pub Span is Json
-
 pub type History {
   last_used: Date? = none,
-  measured: Span? = none,  // The latest unbroken run of days that have a full reading.
+
+  // The latest unbroken run of measured days, and the runs before it. They aren't one list because
+  // older builds saved only the latest, and a caller's own JSON of a Tracker can't be upgraded.
+  measured: Span? = none,
+  measured_earlier: List<Span> = [],
 
   // Those of the last run that listed the resource. A state from an older build has none, and its
   // days count as measured by the next run's.
   thresholds: Thresholds? = none,
 }
 
-pub History is Json
+pub History is Json { omits_defaults = true }
 
 pub fn History.new() -> History {
   claim result.last_used is none and result.measured is none and result.thresholds is none
+  claim result.measured_earlier.is_empty()
 
   History {}
 }
@@ -94,14 +94,6 @@ pub spec fn History.remembers_use(
 }
 
 // Here a day is its `day_number`.
-spec fn covers(span: Span?, day: Int) -> Bool {
-  span is some(days) and days.first.day_number() <= day <= days.last.day_number()
-}
-
-spec fn ends_before(span: Span?, today: Date) -> Bool {
-  if span is some(days) { days.last < today }
-}
-
 spec fn has_full_reading(readings: [Reading], day: Int, idleness: Idleness, today: Date) -> Bool {
   day < today.day_number() and any reading in readings {
     reading.date.day_number() == day
@@ -113,13 +105,18 @@ spec fn is_stricter(now: Thresholds, was: Thresholds) -> Bool {
   any metric, threshold in now { not was.has(metric) or threshold < was[metric] }
 }
 
-// The measured days that still count, which is none of them under stricter thresholds.
-spec fn History.measured_under(self, idleness: Idleness) -> Span? {
-  if @thresholds is some(was) and is_stricter(idleness.thresholds, was) { none } else { @measured }
+spec fn History.has_measured(self, day: Int) -> Bool {
+  spans.covers(@measured_earlier, day) or (@measured is some(latest) and latest.has(day))
 }
 
-// No day becomes measured without a full reading, and the next run knows by which thresholds.
-pub spec fn History.measures_only(
+// The day is measured and still counts, as none does under stricter thresholds.
+spec fn History.has_measured_under(self, day: Int, idleness: Idleness) -> Bool {
+  @has_measured(day) and not (@thresholds is some(was) and is_stricter(idleness.thresholds, was))
+}
+
+// The measured days are just those that still count and those with a full reading, and the next run
+// knows by which thresholds.
+pub spec fn History.remembers_days(
   self,
   was: History,
   readings: [Reading],
@@ -127,45 +124,26 @@ pub spec fn History.measures_only(
   today: Date,
 ) -> Bool {
   identical(@thresholds, some(idleness.thresholds)) and every day: Int {
-    if covers(@measured, day) {
-      covers(was.measured_under(idleness), day) or has_full_reading(readings, day, idleness, today)
-    }
+    @has_measured(day)
+      == (was.has_measured_under(day, idleness) or has_full_reading(readings, day, idleness, today))
   }
 }
 
-// Measured days that still count are forgotten only if they come before a gap.
-pub spec fn History.keeps_latest_run(
-  self,
-  was: History,
-  readings: [Reading],
-  idleness: Idleness,
-  today: Date,
-) -> Bool {
-  every day: Int {
-    if covers(was.measured_under(idleness), day)
-        or has_full_reading(readings, day, idleness, today) {
-      @measured is some(span) and (covers(span, day) or day < span.first.day_number() - 1)
-    }
-  }
-}
-
-// Each day of the idle period was measured before, or has a full reading now. Only a damaged
-// history has measured today or a later day.
+// Each day of the idle period was measured before, or has a full reading now.
 pub spec fn History.is_measured_with(
   self,
   readings: [Reading],
   idleness: Idleness,
   today: Date,
 ) -> Bool {
-  ends_before(@measured_under(idleness), today)
-    and every day in today.day_number() - idleness.idle_days..today.day_number() {
-      covers(@measured_under(idleness), day) or has_full_reading(readings, day, idleness, today)
-    }
+  every day in today.day_number() - idleness.idle_days..today.day_number() {
+    @has_measured_under(day, idleness) or has_full_reading(readings, day, idleness, today)
+  }
 }
 
 // The day is measured, has no known use since, and would still count under these thresholds.
 pub spec fn History.takes_as_quiet(self, date: Date, idleness: Idleness) -> Bool {
-  covers(@measured_under(idleness), date.day_number()) and not @knows_use_since(date)
+  @has_measured_under(date.day_number(), idleness) and not @knows_use_since(date)
 }
 
 // Adds a resource's readings, which may be late, repeated or in any order, and judges it. Use from
@@ -184,8 +162,7 @@ pub fn History.observe(
       or (is_at_risk and readings.any(reading => (old self).is_new_use(reading, idleness))))
 
   claim @remembers_use(old self, readings, idleness)
-  claim @measures_only(old self, readings, idleness, today)
-  claim @keeps_latest_run(old self, readings, idleness, today)
+  claim @remembers_days(old self, readings, idleness, today)
   claim (result is :idle)
     == (result is not :active and (old self).is_measured_with(readings, idleness, today))
 
@@ -212,39 +189,41 @@ pub fn History.observe(
 }
 
 fn History.measure(edit self, readings: [Reading], idleness: Idleness, today: Date) {
-  claim @last_used == old @last_used and @measures_only(old self, readings, idleness, today)
-  claim @keeps_latest_run(old self, readings, idleness, today)
+  claim @last_used == old @last_used and @remembers_days(old self, readings, idleness, today)
   claim @was_measured_for(idleness.idle_days, today)
     == (old self).is_measured_with(readings, idleness, today)
 
   @adopt_thresholds(idleness)
-  dates = fully_measured_days(readings, idleness, today)
-  spec known = @measured
-  @measured = extended(@measured, dates)
-  prove if (old self).is_measured_with(readings, idleness, today) {
-    is_among(today.day_number() - 1, known, dates)
-  }
+  var measured = @measured_earlier
+  if @measured is some(latest) { measured.push(latest) }
+  measured.append(fully_measured_days(readings, idleness, today))
+  @measured_earlier = spans.into_runs(measured)
+  @measured = @measured_earlier.pop()
 }
 
 // A day that was quiet by looser thresholds may have been busy by these, so it's forgotten.
 fn History.adopt_thresholds(edit self, idleness: Idleness) {
-  claim @measured == (old self).measured_under(idleness)
+  claim every day: Int {
+    @has_measured(day) == (old self).has_measured_under(day, idleness)
+  }
 
   if @thresholds is some(was)
       and idleness.thresholds.any((metric, now) => not was.has(metric) or now < was[metric]) {
     @measured = none
+    @measured_earlier = []
   }
 
   @thresholds = idleness.thresholds
 }
 
-fn fully_measured_days(readings: [Reading], idleness: Idleness, today: Date) -> List<Date> {
-  claim result.is_sorted() and every date in result { date < today }
+fn fully_measured_days(readings: [Reading], idleness: Idleness, today: Date) -> List<Span> {
   claim every day: Int {
-    result.any(date => date.day_number() == day) == has_full_reading(readings, day, idleness, today)
+    spans.covers(result, day) == has_full_reading(readings, day, idleness, today)
   }
 
-  readings.filter(reading => reading.is_full(idleness, today)).map(reading => reading.date).sorted()
+  readings.filter_map(reading => {
+    if reading.is_full(idleness, today) { Span(reading.date, reading.date) } else { none }
+  })
 }
 
 fn History.was_used_within(self, days: Days, today: Date) -> Bool {
@@ -255,63 +234,4 @@ fn History.was_measured_for(self, days: Days, today: Date) -> Bool {
   @measured is some(span)
     and time.days_between(span.last, today) == 1
     and time.days_between(span.first, today) >= days
-}
-
-spec fn is_among(day: Int, known: Span?, dates: [Date]) -> Bool {
-  covers(known, day) or any date in dates { date.day_number() == day }
-}
-
-spec fn begins_run(date: Date, known: Span?, dates: [Date]) -> Bool {
-  not is_among(date.day_number() - 1, known, dates)
-}
-
-// Returns the latest unbroken run among the days of `known` and the ascending `dates`.
-fn extended(known: Span?, dates: [Date]) -> Span? {
-  proved require dates.is_sorted()
-  claim every day: Int {
-    if covers(result, day) { is_among(day, known, dates) }
-  }
-
-  claim if result is some(run) {
-    begins_run(run.first, known, dates)
-      and (every date in dates { date <= run.last })
-      and (if known is some(was) { was.last <= run.last })
-      and (dates.has(run.last) or known?.last == run.last)
-  } else {
-    known is none and dates.is_empty()
-  }
-
-  prove every b in 0..dates.size {
-    every a in 0..b { dates[a].day_number() <= dates[b].day_number() }
-  }
-
-  earliest = dates.first() else return known
-  var span = known else Span { first: earliest, last: earliest }
-  for at, date in dates {
-    // The run takes in all of `known`, or else it begins after a gap.
-    invariant if known is some(was) {
-      span.first <= was.first or (was.last < span.first and begins_run(span.first, known, dates))
-    }
-
-    invariant every done in 0..at { dates[done] <= span.last }
-    invariant if known is some(was) { was.last <= span.last }
-
-    if time.days_between(span.last, date) > 1 {
-      span = Span { first: date, last: date }
-    } else if date > span.last {
-      span.last = date
-    }
-  }
-
-  for at, date in reverse dates {
-    invariant if known is some(was) {
-      span.first <= was.first or (was.last < span.first and begins_run(span.first, known, dates))
-    }
-
-    invariant every done in at..dates.size { time.days_between(dates[done], span.first) != 1 }
-
-    if time.days_between(date, span.first) == 1 { span.first = date }
-  }
-
-  span
 }

@@ -75,3 +75,27 @@ test "a gap is mended by sending the missing days" {
   expect history.add(quiet([1, 4]), 5) == :unmeasured
   expect history.add(quiet([3, 5]), 6) == :idle
 }
+
+test "one late reading mends a gap, whatever has come since" {
+  var history = History {}
+  expect history.add(quiet([1]), 2) == :unmeasured
+  expect history.add(quiet([3]), 4) == :unmeasured
+  expect history.add(quiet([5]), 6) == :unmeasured
+  six_days = Idleness { ..three_days(), idle_days: 6 }
+  expect history.observe(quiet([2, 4, 6]), six_days, day(7), false) == :idle
+}
+
+test "stricter thresholds forget the days before a gap too" {
+  var history = History {}
+  _ = history.add(quiet([1, 3]), 4)
+  stricter = Idleness { idle_days: 4, thresholds: Map.of_pairs([("cpu", 1.0)]) }
+  expect history.observe(quiet([2, 3, 4]), stricter, day(5), false) == :unmeasured
+}
+
+test "years of unbroken readings are saved in as many bytes as one day's" {
+  var history = History {}
+  _ = history.add(quiet([1]), 2)
+  size = json.encode(history).size
+  for on in 2..1000 { _ = history.add(quiet([on]), on + 1) }
+  expect json.encode(history).size == size
+}

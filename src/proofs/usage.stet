@@ -12,7 +12,7 @@ pub proof fn quiet_needs_a_reading(
   idleness: Idleness,
 ) {
   require now.remembers_use(was, readings, applied)
-  require now.measures_only(was, readings, applied, today)
+  require now.remembers_days(was, readings, applied, today)
   claim if now.takes_as_quiet(on, idleness) {
     was.takes_as_quiet(on, idleness) or has_quiet_reading(readings, on, idleness)
   }
