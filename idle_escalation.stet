@@ -10,6 +10,7 @@ import ./src/feed
 import ./src/policy
 import ./src/replies
 import ./src/report
+import ./src/spans
 import ./src/staff
 import ./src/stages
 import ./src/tracker
@@ -50,6 +51,8 @@ pub type NoticeKind = stages.NoticeKind
 pub type Action = stages.Action
 pub type Progress = stages.Progress
 pub type Notice = stages.Notice
+pub type Gaps = spans.Gaps
+pub type Span = spans.Span
 pub type Answer = replies.Answer
 pub type Refusal = replies.Refusal
 
@@ -64,4 +67,5 @@ pub type Report = report.Report
 pub type NoticeDue = report.NoticeDue
 pub type ActionDue = report.ActionDue
 pub type Group = report.Group
+pub type MissingDays = report.MissingDays
 pub type Totals = report.Totals

@@ -3,6 +3,7 @@ import time { Date }
 import ./feed { Resource }
 import ./links { Link }
 import ./policy { Policy }
+import ./spans { Gaps }
 import ./staff { Person }
 import ./stages { Progress, Readiness, Step }
 import ./standings
@@ -15,7 +16,13 @@ pub data Record { history: History, progress: Progress, transfer: Transfer? = no
 pub data Transfer { listed_owner: Person?, to: Person }
 
 // `owner` is the person who's responsible today, who may not be the one that the feed names.
-pub data Case { resource: Resource, record: Record, activity: Activity, owner: Person? }
+pub data Case {
+  resource: Resource,
+  record: Record,
+  activity: Activity,
+  missing: Gaps,
+  owner: Person?,
+}
 
 pub type Status = in_use | needed | unmeasured | unowned | warned | stopped | deleting
 
@@ -27,6 +34,7 @@ pub data Outcome {
   status: Status,
   step: Step,
   progress: Progress,
+  missing: Gaps,  // the days of its idle period that aren't measured
 }
 
 // Both lists have an item for each case.
@@ -72,6 +80,7 @@ spec fn follows_from(
 ) -> Bool {
   outcome.resource == case.resource
     and outcome.owner == case.owner
+    and outcome.missing == case.missing
     and is_spared(outcome) == spared
     and (outcome.status is :in_use) == (spared and case.activity is :active)
     and (spared or outcome.status == status_after(readiness))
@@ -93,6 +102,7 @@ pub fn escalate(cases: [Case], grouping: Grouping, policy: Policy, today: Date) 
     every at, outcome in result {
       outcome.resource == cases[at].resource
         and outcome.owner == cases[at].owner
+        and outcome.missing == cases[at].missing
         and outcome.group == grouping.groups[at]
         and is_spared(outcome) == grouping.is_spared[at]
         and (outcome.status is :in_use)
@@ -182,7 +192,7 @@ fn Case.spare(self, group: Size) -> Outcome {
   var progress = @record.progress
   step = progress.restart()
   status: Status = if @activity is :active { :in_use } else { :needed }
-  Outcome { resource: @resource, owner: @owner, group, status, step, progress }
+  Outcome { resource: @resource, owner: @owner, group, status, step, progress, missing: @missing }
 }
 
 fn Case.advance(self, group: Size, readiness: Readiness, policy: Policy, today: Date) -> Outcome {
@@ -197,7 +207,7 @@ fn Case.advance(self, group: Size, readiness: Readiness, policy: Policy, today: 
   var progress = @record.progress
   step = progress.advance(readiness, @owner, policy, today)
   status = status_after(readiness)
-  Outcome { resource: @resource, owner: @owner, group, status, step, progress }
+  Outcome { resource: @resource, owner: @owner, group, status, step, progress, missing: @missing }
 }
 
 table status_after(readiness: Readiness) -> Status {

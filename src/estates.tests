@@ -42,6 +42,9 @@ pub fn Estate.run(edit self, today: Int) -> List<Text> {
   for due in report.actions { lines.push("{due.action.name}: {names(due.resources)}") }
   for group in report.groups {
     lines.push("{group.status.name}, {group.snoozes_left} snoozes: {names(group.resources)}")
+    for days in group.missing else [] {
+      lines.push("missing {days.first} to {days.last}: {days.resource}")
+    }
   }
 
   cost = report.monthly_cost

@@ -23,6 +23,7 @@ test "use on the idle period's first day counts, and before it the period's read
     "warning to ann by 2027-03-09: four-days",
     "warned, 2 snoozes: four-days",
     "unmeasured, 2 snoozes: gap",
+    "missing 2027-02-28 to 2027-02-28: gap",
     "in use 1.00, needed 0.00, at stake 20.00",
   ]
 }
@@ -30,7 +31,11 @@ test "use on the idle period's first day counts, and before it the period's read
 test "old use in a later feed counts only once the resource has been warned" {
   var estate = Estate {}
   estate.measure("lab", 300, quiet([59]))
-  expect estate.run(60) == ["unmeasured, 2 snoozes: lab", "in use 0.00, needed 0.00, at stake 0.00"]
+  expect estate.run(60) == [
+    "unmeasured, 2 snoozes: lab",
+    "missing 2027-02-26 to 2027-02-27: lab",
+    "in use 0.00, needed 0.00, at stake 0.00",
+  ]
 
   estate.measure("lab", 300, used(15) + quiet([58, 59, 60]))
   expect estate.run(61) == [

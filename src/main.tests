@@ -101,6 +101,21 @@ test "every field of a policy and a feed is read" with scenarios {
   })
 }
 
+test "missing days are a group's last field, which other groups don't have" with scenarios {
+  with_tool(() => {
+    first = run_command(on_day(2)).stdout
+    expect first.contains(`"status": "warned"`) and not first.contains("missing")
+    write_file("policy", policy_json.replace(`"idle_days": 1`, `"idle_days": 3`))
+    expect run_command(on_day(4)).stdout
+      .words()
+      .list()
+      .join("")
+      .contains(
+        `"monthly_cost":12.50,"missing":[{"resource":"a","first":"2020-01-02","last":"2020-01-02"}]}`
+      )
+  })
+}
+
 test "a dry run prints the same report, and its warnings don't count" with scenarios {
   with_tool(() => {
     preview = report_of("{on_day(2)} --dry-run")

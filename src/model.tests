@@ -130,8 +130,8 @@ fn Model.take_readings(edit self, id: ResourceId) {
 }
 
 fn Model.is_active(self, id: ResourceId) -> Bool {
-  @machines[id].has_late_use_that_counts
-    or @machines[id].busy_days.any(on => on >= @today - @idleness(id).idle_days)
+  first_day = @idle_period(id)[0]
+  @machines[id].has_late_use_that_counts or @machines[id].busy_days.any(on => on >= first_day)
 }
 
 // Whether the resource, or anything that it needs, has been warned or snoozed.
@@ -141,13 +141,15 @@ fn Model.is_at_risk(self, id: ResourceId, depth: Int) -> Bool {
       and @feed.attachments.any(link => link.resource == id and @is_at_risk(link.needs, depth - 1)))
 }
 
-fn Model.is_measured(self, id: ResourceId) -> Bool {
-  for ago in 1..=@idleness(id).idle_days {
-    if not @machines[id].measured_days.has(@today - ago) { return false }
-  }
-
-  true
+fn Model.idle_period(self, id: ResourceId) -> List<Int> {
+  List.filled_by(@idleness(id).idle_days, ago => @today - 1 - ago).reversed()
 }
+
+fn Model.missing_days(self, id: ResourceId) -> List<Int> {
+  @idle_period(id).filter(on => not @machines[id].measured_days.has(on))
+}
+
+fn Model.is_measured(self, id: ResourceId) -> Bool { @missing_days(id).is_empty() }
 
 fn Model.spared(self) -> Set<ResourceId> {
   var spared = Set.of(@ids().filter(id => @is_active(id)))
@@ -285,6 +287,13 @@ fn Model.describe(self, entries: [Entry]) -> Text {
   "{entries.map(entry => entry.id)} {@cost(entries)}"
 }
 
+fn Model.describe_missing(self, id: ResourceId) -> List<Text> {
+  missing = @missing_days(id)
+  firsts = missing.filter(on => not missing.has(on - 1))
+  lasts = missing.filter(on => not missing.has(on + 1))
+  List.filled_by(firsts.size, at => "{id} {day(firsts[at])} {day(lasts[at])}")
+}
+
 fn Model.describe_group(self, members: [Entry]) -> Text {
   status = members[0].status
   machines = members.map(member => @machines[member.id])
@@ -293,7 +302,9 @@ fn Model.describe_group(self, members: [Entry]) -> Text {
   next = awaited.map(m => m.deadline).max().map(on => "{day(on)}") else "never"
   var snoozes_left = 0
   while machines.all(m => m.snoozes + snoozes_left < @policy.max_snoozes) { snoozes_left += 1 }
-  "group {status} {owners} {next} {snoozes_left} {@describe(members)}"
+  runs = members.flat_map(member => @describe_missing(member.id))
+  missing = if runs.is_empty() { "" } else { " missing {runs}" }
+  "group {status} {owners} {next} {snoozes_left} {@describe(members)}{missing}"
 }
 
 fn Model.finish_day(edit self) -> List<Text> {

@@ -189,6 +189,14 @@ fn Company.invent_reply(edit self) -> Reply {
   if @one_in(4) { hand_over(resource, from, @anyone()) } else { snooze(resource, from) }
 }
 
+fn line_of(group: Group) -> Text {
+  Group { status, resources, owners, next_stage_on, snoozes_left, monthly_cost, missing } = group
+  next = next_stage_on.map(date => "{date}") else "never"
+  line = "group {status.name} {owners} {next} {snoozes_left} {resources} {monthly_cost}"
+  runs = missing else return line
+  "{line} missing {runs.map(run => "{run.resource} {run.first} {run.last}")}"
+}
+
 fn lines_of(report: Report) -> List<Text> {
   var lines = report.needed.map(resource => "needed {resource}")
   totals = report.monthly_cost
@@ -214,18 +222,7 @@ fn lines_of(report: Report) -> List<Text> {
     lines.push("{due.action.name} {due.resources} {due.monthly_cost}")
   }
 
-  for Group {
-    status,
-    resources,
-    owners,
-    next_stage_on,
-    snoozes_left,
-    monthly_cost,
-  } in report.groups {
-    next = next_stage_on.map(date => "{date}") else "never"
-    lines.push("group {status.name} {owners} {next} {snoozes_left} {resources} {monthly_cost}")
-  }
-
+  for group in report.groups { lines.push(line_of(group)) }
   for at, answer in report.replies {
     lines.push("reply {at} {answer.refused?.name else "granted"}")
   }
@@ -258,7 +255,7 @@ test "random months reach every status, notice, action and answer" {
   for word in """
     needed unmeasured unowned warned stopped deleting warning final_notice withdrawal
     start stop delete granted unknown_resource not_the_owner nothing_to_snooze no_snoozes_left
-    recipient_not_on_staff
+    recipient_not_on_staff missing
     """.words() {
     expect lines.any(line => line.words().has(word))
   }

@@ -28,6 +28,7 @@ pub spec fn is_within_allowance(was: Case, now: Case, policy: Policy) -> Bool {
   now.resource == was.resource
     and now.record.history == was.record.history
     and now.activity == was.activity
+    and now.missing == was.missing
     and stages.is_no_sooner(was.record.progress, now.record.progress)
     and now.record.progress.snoozes_used
       <= max(was.record.progress.snoozes_used, policy.max_snoozes)

@@ -44,7 +44,11 @@ pub data Group {
   next_stage_on: Date?,
   snoozes_left: Size,
   monthly_cost: Money,
+  missing: List<MissingDays>? = none,
 }
+
+// An unbroken run of days of a resource's idle period that aren't measured.
+pub data MissingDays { resource: ResourceId, first: Date, last: Date }
 
 // Each resource is in exactly one of the first seven. `at_stake` adds up the four that are idle.
 pub data Totals {
@@ -233,7 +237,16 @@ fn describe_group(members: [Outcome], policy: Policy) -> Group {
     next_stage_on: members.filter_map(member => deadline_for_next_stage(member)).max(),
     snoozes_left: max(policy.max_snoozes - most_used, 0),  // The limit may have been lowered.
     monthly_cost: cost(members),
+    missing: missing_days(members),
   }
+}
+
+fn missing_days(members: [Outcome]) -> List<MissingDays>? {
+  if members.all(member => member.missing.count == 0) { return none }
+
+  members.flat_map(member => member.missing.runs.map(run => {
+    MissingDays { resource: member.resource.id, first: run.first, last: run.last }
+  }))
 }
 
 // A member that's further along than its group doesn't hold up the group's next stage.

@@ -1,6 +1,7 @@
 import ./feed { Feed }
 import ./helpers { attached, cpu_reading, day, joined, server, short_policy, snooze }
 import ./tracker { Tracker }
+import ./usage { Reading }
 
 // Two idle servers share a disk, and "web" is in use and needs "data". "new" has no readings.
 fn office() -> Feed {
@@ -83,4 +84,21 @@ test "a group shows when its next stage is due, and the snoozes that are left" {
   grown.attachments.push(attached("new", "disk"))
   group = report_on(edit tracker, grown, 7).groups[0]
   expect group.status == :warned and group.next_stage_on == day(10) and group.snoozes_left == 1
+}
+
+test "days before the calendar begins are missing, but aren't listed" {
+  start = Date { year: 0, month: 1, day: 1 }
+  today = each(start, start.with_day(2))
+  var feed = Feed { resources: [server("read"), server("unread")], attachments: [] }
+  feed.usage["read"] = [Reading { ..cpu_reading(1, false), date: start }]
+  var tracker = Tracker()
+  groups = Report(tracker.run(short_policy(), feed, today), short_policy(), today).groups
+  expect groups.map(group => group.status) == [:unmeasured, :unmeasured]
+  expect groups[0].missing == []
+  expect groups[1].missing
+    == if today == start {
+      []
+    } else {
+      [MissingDays { resource: "unread", first: start, last: start }]
+    }
 }

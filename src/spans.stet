@@ -1,7 +1,7 @@
 // Sets of days, kept as unbroken runs so that a long run costs no more than a short one. A day
 // that's an Int is a `day_number`.
 import json { Json }
-import time { Date }
+import time { Date, DayNumber }
 
 // Consecutive days, including both ends.
 pub type Span { pub readonly first: Date, pub readonly last: Date }
@@ -46,4 +46,39 @@ pub fn into_runs(take spans: List<Span>) -> List<Span> {
   }
 
   runs
+}
+
+// The days of a period that aren't covered. Those before the calendar begins have no date, so
+// they're in `count` but not in `runs`.
+pub data Gaps { count: Int, runs: List<Span> }
+
+pub spec fn first_day_of_calendar() -> Int { Date { year: 0, month: 1, day: 1 }.day_number() }
+
+// The period is from `first` to `last`, and may begin or end before the calendar does.
+pub fn find_gaps(runs: [Span], first: Int, last: Int) -> Gaps {
+  proved require are_runs(runs), first <= last
+  claim result.count == range_list(first, last + 1).count(day => not covers(runs, day))
+  claim are_runs(result.runs) and every day: Int {
+    covers(result.runs, day)
+      == (max(first, first_day_of_calendar()) <= day <= last and not covers(runs, day))
+  }
+
+  var count = last + 1 - first, gaps = List<Span>()
+  var next = max(first, Date { year: 0, month: 1, day: 1 }.day_number())
+  for run in runs {
+    from = max(run.first.day_number(), first)
+    to = min(run.last.day_number(), last)
+    if from > to { continue }
+
+    if next < from { gaps.push(numbered(next, from - 1)) }
+    count -= to + 1 - from
+    next = to + 1
+  }
+
+  if next <= last { gaps.push(numbered(next, last)) }
+  Gaps { count, runs: gaps }
+}
+
+fn numbered(first: DayNumber, last: DayNumber) -> Span {
+  Span(Date.from_day_number(first), Date.from_day_number(last))
 }

@@ -65,9 +65,12 @@ test "a lower figure, a new metric or a stricter kind holds a deletion until it'
     "delete: resent-quiet",
     "start: resent-busy",
     "unmeasured, 2 snoozes: lowered",
+    "missing 2027-03-01 to 2027-03-02: lowered",
     "unmeasured, 2 snoozes: new-metric",
+    "missing 2027-03-01 to 2027-03-02: new-metric",
     "deleting, 2 snoozes: loosened",
     "unmeasured, 2 snoozes: new-kind",
+    "missing 2027-03-01 to 2027-03-02: new-kind",
     "deleting, 2 snoozes: resent-quiet",
     "in use 320.00, needed 0.00, at stake 200.00",
   ]
@@ -107,7 +110,11 @@ test "a threshold that's raised and then put back is stricter" {
 
   estate.policy.kinds["server"] = limits(10.0)
   estate.measure("lab", 300, quiet([63]))
-  expect estate.run(64) == ["unmeasured, 2 snoozes: lab", "in use 0.00, needed 0.00, at stake 0.00"]
+  expect estate.run(64) == [
+    "unmeasured, 2 snoozes: lab",
+    "missing 2027-03-02 to 2027-03-03: lab",
+    "in use 0.00, needed 0.00, at stake 0.00",
+  ]
 }
 
 test "another idle period, or a kind that's no stricter, forgets nothing" {
@@ -128,7 +135,11 @@ test "stricter thresholds leave a notice, its deadline, a used snooze and a hand
 
   estate.policy.kinds["server"] = limits(2.0)
   estate.measure("lab", 300, quiet([63]))
-  expect estate.run(64) == ["unmeasured, 1 snoozes: lab", "in use 0.00, needed 0.00, at stake 0.00"]
+  expect estate.run(64) == [
+    "unmeasured, 1 snoozes: lab",
+    "missing 2027-03-02 to 2027-03-03: lab",
+    "in use 0.00, needed 0.00, at stake 0.00",
+  ]
 
   estate.measure("lab", 300, quiet([64, 65, 66]))
   expect estate.run(67) == ["warned, 1 snoozes: lab", "in use 0.00, needed 0.00, at stake 300.00"]

@@ -7,10 +7,11 @@ import ./feed { Feed, InvalidFeed, Resource, ResourceId }
 import ./links
 import ./policy { Idleness, Policy }
 import ./replies { Answer }
+import ./spans { Gaps }
 import ./staff { NeverJoined, Person, Staff }
 import ./stages { DeadlinePastCalendar, Message, Progress }
 import ./standings { Standing }
-import ./usage { History }
+import ./usage { Finding, History }
 
 part laws, tracker_terms, proofs/tracker
 
@@ -119,6 +120,13 @@ pub fn Tracker.run(edit self, policy: Policy, feed: Feed, today: Date) -> Decisi
       if stages.escalates(outcome.step) {
         (old self).is_measured(feed, outcome.resource, policy, today)
       }
+    }
+  }
+
+  // An outcome's missing days are just those of its idle period that aren't measured.
+  claim if succeeds {
+    every outcome in result.outcomes {
+      (old self).is_missing_just(outcome.missing, feed, outcome.resource, policy, today)
     }
   }
 
@@ -364,6 +372,7 @@ fn Tracker.open_case(
     == (result.activity is not :active and @is_measured(feed, resource, policy, today))
 
   claim @remembers_readings(result.record.history, feed, resource, policy, today)
+  claim @is_missing_just(result.missing, feed, resource, policy, today)
   claim result.owner == @owner_of(resource, staff, policy)
   claim result.record.transfer == @standing_transfer(resource)
   claim result.record.progress.notice
@@ -380,7 +389,7 @@ fn Tracker.open_case(
   var record = @records.get(resource.id) else Record { history: History(), progress: Progress() }
   idleness = policy.kinds.get(resource.kind) else panic("the feed's kinds were checked")
   readings = feed.usage.get(resource.id) else []
-  activity = record.history.observe(readings, idleness, today, is_at_risk)
+  Finding { activity, missing } = record.history.observe(readings, idleness, today, is_at_risk)
 
   if record.transfer is some(transfer)
       and resource.owner is some(listed)
@@ -391,7 +400,7 @@ fn Tracker.open_case(
   named = record.transfer?.to else resource.owner
   owner = staff.find_responsible(named, policy.fallback_owner)
   record.progress.follow_owner(owner)
-  Case { resource, record, activity, owner }
+  Case { resource, record, activity, missing, owner }
 }
 
 fn Tracker.records_after(self, listed: [Case], outcomes: [Outcome]) -> Map<ResourceId, Record> {

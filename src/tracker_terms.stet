@@ -59,6 +59,18 @@ spec fn Tracker.is_measured(
     and @history_of(resource.id).is_measured_with(feed.readings_of(resource.id), idleness, today)
 }
 
+spec fn Tracker.is_missing_just(
+  self,
+  missing: Gaps,
+  feed: Feed,
+  resource: Resource,
+  policy: Policy,
+  today: Date,
+) -> Bool {
+  idleness = policy.kinds.get(resource.kind) else return false
+  @history_of(resource.id).is_missing_just(missing, feed.readings_of(resource.id), idleness, today)
+}
+
 spec fn is_set_aside(was: Progress, now: Progress) -> Bool {
   now.notice is none
     and now.deadline == was.deadline

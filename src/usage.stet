@@ -2,7 +2,7 @@
 import json { Json }
 import time { Date }
 import ./policy { Amount, Days, Idleness, Thresholds }
-import ./spans { Span }
+import ./spans { Gaps, Span }
 
 part proofs/usage
 
@@ -11,6 +11,9 @@ pub data Reading { date: Date, metrics: Map<Text, Amount> }
 pub Reading is Json
 
 pub type Activity = active | idle | unmeasured
+
+// `missing` has the days of the idle period that aren't measured.
+pub data Finding { activity: Activity, missing: Gaps }
 
 pub type History {
   last_used: Date? = none,
@@ -59,8 +62,19 @@ pub spec fn has_quiet_reading(readings: [Reading], on: Date, idleness: Idleness)
   }
 }
 
+// A day that's an Int is a `day_number`.
+pub spec fn last_idle_day(_idleness: Idleness, today: Date) -> Int { today.day_number() - 1 }
+
+pub spec fn first_idle_day(idleness: Idleness, today: Date) -> Int {
+  last_idle_day(idleness, today) - idleness.idle_days + 1
+}
+
+pub spec fn idle_period(idleness: Idleness, today: Date) -> [Int] {
+  range_list(first_idle_day(idleness, today), last_idle_day(idleness, today) + 1)
+}
+
 spec fn is_recent(date: Date, idleness: Idleness, today: Date) -> Bool {
-  today.day_number() - date.day_number() <= idleness.idle_days
+  date.day_number() >= first_idle_day(idleness, today)
 }
 
 pub spec fn is_recent_use(reading: Reading, idleness: Idleness, today: Date) -> Bool {
@@ -93,7 +107,6 @@ pub spec fn History.remembers_use(
       or any reading in readings { is_use(reading, idleness) and @last_used == reading.date })
 }
 
-// Here a day is its `day_number`.
 spec fn has_full_reading(readings: [Reading], day: Int, idleness: Idleness, today: Date) -> Bool {
   day < today.day_number() and any reading in readings {
     reading.date.day_number() == day
@@ -114,8 +127,18 @@ spec fn History.has_measured_under(self, day: Int, idleness: Idleness) -> Bool {
   @has_measured(day) and not (@thresholds is some(was) and is_stricter(idleness.thresholds, was))
 }
 
-// The measured days are just those that still count and those with a full reading, and the next run
-// knows by which thresholds.
+// The day was measured before and still counts, or has a full reading now.
+spec fn History.measures(
+  self,
+  day: Int,
+  readings: [Reading],
+  idleness: Idleness,
+  today: Date,
+) -> Bool {
+  @has_measured_under(day, idleness) or has_full_reading(readings, day, idleness, today)
+}
+
+// The next run knows just which days are measured, and by which thresholds.
 pub spec fn History.remembers_days(
   self,
   was: History,
@@ -124,21 +147,39 @@ pub spec fn History.remembers_days(
   today: Date,
 ) -> Bool {
   identical(@thresholds, some(idleness.thresholds)) and every day: Int {
-    @has_measured(day)
-      == (was.has_measured_under(day, idleness) or has_full_reading(readings, day, idleness, today))
+    @has_measured(day) == was.measures(day, readings, idleness, today)
   }
 }
 
-// Each day of the idle period was measured before, or has a full reading now.
+spec fn History.count_missing(self, readings: [Reading], idleness: Idleness, today: Date) -> Int {
+  idle_period(idleness, today).count(day => not @measures(day, readings, idleness, today))
+}
+
+// All the missing days are counted, and each unbroken run of those that have dates is listed.
+pub spec fn History.is_missing_just(
+  self,
+  missing: Gaps,
+  readings: [Reading],
+  idleness: Idleness,
+  today: Date,
+) -> Bool {
+  first = max(first_idle_day(idleness, today), spans.first_day_of_calendar())
+  missing.count == @count_missing(readings, idleness, today)
+    and spans.are_runs(missing.runs)
+    and every day: Int {
+      spans.covers(missing.runs, day)
+        == (first <= day <= last_idle_day(idleness, today)
+          and not @measures(day, readings, idleness, today))
+    }
+}
+
 pub spec fn History.is_measured_with(
   self,
   readings: [Reading],
   idleness: Idleness,
   today: Date,
 ) -> Bool {
-  every day in today.day_number() - idleness.idle_days..today.day_number() {
-    @has_measured_under(day, idleness) or has_full_reading(readings, day, idleness, today)
-  }
+  @count_missing(readings, idleness, today) == 0
 }
 
 // The day is measured, has no known use since, and would still count under these thresholds.
@@ -155,16 +196,17 @@ pub fn History.observe(
   idleness: Idleness,
   today: Date,
   is_at_risk: Bool,
-) -> Activity {
-  claim (result is :active)
+) -> Finding {
+  claim (result.activity is :active)
     == (readings.any(reading => is_recent_use(reading, idleness, today))
       or (old self).has_recent_use(idleness, today)
       or (is_at_risk and readings.any(reading => (old self).is_new_use(reading, idleness))))
 
   claim @remembers_use(old self, readings, idleness)
   claim @remembers_days(old self, readings, idleness, today)
-  claim (result is :idle)
-    == (result is not :active and (old self).is_measured_with(readings, idleness, today))
+  claim (old self).is_missing_just(result.missing, readings, idleness, today)
+  claim (result.activity is :idle)
+    == (result.activity is not :active and (old self).is_measured_with(readings, idleness, today))
 
   var has_new_use = false
   for at, reading in readings {
@@ -183,22 +225,34 @@ pub fn History.observe(
     }
   }
 
-  @measure(readings, idleness, today)
-  if (has_new_use and is_at_risk) or @was_used_within(idleness.idle_days, today) { return :active }
-  if @was_measured_for(idleness.idle_days, today) { :idle } else { :unmeasured }
+  measured = @measure(readings, idleness, today)
+  last_day = today.day_number() - 1
+  first_day = last_day + 1 - idleness.idle_days
+  missing = spans.find_gaps(measured, first_day, last_day)
+  has_recent_use = @last_used is some(date) and date.day_number() >= first_day
+  if has_recent_use or (has_new_use and is_at_risk) {
+    return Finding { activity: :active, missing }
+  }
+
+  Finding { activity: if missing.count == 0 { :idle } else { :unmeasured }, missing }
 }
 
-fn History.measure(edit self, readings: [Reading], idleness: Idleness, today: Date) {
+// Returns all the days that are now measured.
+fn History.measure(edit self, readings: [Reading], idleness: Idleness, today: Date) -> List<Span> {
   claim @last_used == old @last_used and @remembers_days(old self, readings, idleness, today)
-  claim @was_measured_for(idleness.idle_days, today)
-    == (old self).is_measured_with(readings, idleness, today)
+  claim spans.are_runs(result)
+    and every day: Int { spans.covers(result, day) == @has_measured(day) }
 
   @adopt_thresholds(idleness)
-  var measured = @measured_earlier
-  if @measured is some(latest) { measured.push(latest) }
-  measured.append(fully_measured_days(readings, idleness, today))
-  @measured_earlier = spans.into_runs(measured)
-  @measured = @measured_earlier.pop()
+  var known = @measured_earlier
+  if @measured is some(latest) { known.push(latest) }
+  runs = spans.into_runs(known + fully_measured_days(readings, idleness, today))
+  if runs.last() is some(latest) {
+    @measured = latest
+    @measured_earlier = runs[..runs.size - 1]
+  }
+
+  runs
 }
 
 // A day that was quiet by looser thresholds may have been busy by these, so it's forgotten.
@@ -224,14 +278,4 @@ fn fully_measured_days(readings: [Reading], idleness: Idleness, today: Date) -> 
   readings.filter_map(reading => {
     if reading.is_full(idleness, today) { Span(reading.date, reading.date) } else { none }
   })
-}
-
-fn History.was_used_within(self, days: Days, today: Date) -> Bool {
-  @last_used is some(date) and time.days_between(date, today) <= days
-}
-
-fn History.was_measured_for(self, days: Days, today: Date) -> Bool {
-  @measured is some(span)
-    and time.days_between(span.last, today) == 1
-    and time.days_between(span.first, today) >= days
 }
