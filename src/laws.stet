@@ -51,47 +51,59 @@ pub fn use_outlasts_later_runs(
   tracker.run(last.policy, last.feed, last.today)
 }
 
-spec fn Day.reports_quiet(self, id: ResourceId, on: Date, idleness: Idleness) -> Bool {
+spec fn Day.reports_quiet(self, id: ResourceId, on: Int, idleness: Idleness) -> Bool {
   usage.has_quiet_reading(@feed.readings_of(id), on, idleness)
 }
 
-// Nothing is warned, stopped or deleted unless each day of its idle period has had a reading that's
-// quiet by today's thresholds, whatever the policies and the resource's kinds have been.
+spec fn was_reported_quiet(days: [Day], id: ResourceId, on: Int, idleness: Idleness) -> Bool {
+  any day in days { day.reports_quiet(id, on, idleness) }
+}
+
+spec fn has_enough_quiet_days(
+  days: [Day],
+  id: ResourceId,
+  idleness: Idleness,
+  today: Date,
+) -> Bool {
+  unknown =
+    usage.idle_period(idleness, today).count(on => not was_reported_quiet(days, id, on, idleness))
+  unknown <= idleness.max_missing_days
+    and was_reported_quiet(days, id, usage.last_idle_day(idleness, today), idleness)
+}
+
+// Nothing is warned, stopped or deleted unless the last day of its idle period, and all the others
+// but those that its kind may miss, were quiet by today's thresholds in some feed. That holds
+// whatever the policies and the resource's kinds have been.
 pub fn looser_thresholds_never_escalate(
   earlier: [Day],
   last: Day,
   id: ResourceId,
   idleness: Idleness,
-  on: Date,
 ) -> Decisions {
-  proved require every day in earlier { not day.reports_quiet(id, on, idleness) }
-  proved require not last.reports_quiet(id, on, idleness)
-  proved require 1 <= time.days_between(on, last.today) <= idleness.idle_days
   claim if succeeds {
     every outcome in result.outcomes {
       if outcome.resource.id == id
           and last.policy.kinds.get(outcome.resource.kind) is some(current)
-          and identical(current, idleness) {
-        not stages.escalates(outcome.step)
+          and identical(current, idleness)
+          and stages.escalates(outcome.step) {
+        has_enough_quiet_days(earlier + [last], id, idleness, last.today)
       }
     }
   }
 
   var tracker = Tracker()
   for day in earlier {
-    invariant not tracker.history_of(id).takes_as_quiet(on, idleness)
+    invariant every on: Int {
+      if tracker.history_of(id).takes_as_quiet(on, idleness) {
+        was_reported_quiet(earlier, id, on, idleness)
+      }
+    }
 
     spec was = tracker
     _ = tracker.run(day.policy, day.feed, day.today)
-    proof quiet_needs_a_report(was, tracker.history_of(id), day, id, on, idleness)
+    proof quiet_needs_a_report(was, tracker.history_of(id), day, id, idleness)
   }
 
-  proof usage.idle_days_are_quiet(
-    tracker.history_of(id),
-    last.feed.readings_of(id),
-    last.today,
-    on,
-    idleness,
-  )
+  proof idle_needs_reports(tracker.history_of(id), earlier, last, id, idleness)
   tracker.run(last.policy, last.feed, last.today)
 }

@@ -157,6 +157,29 @@ test "bad input is refused with its reason" with scenarios {
   })
 }
 
+// A policy of 3 idle days, whose kind also has the given field.
+fn policy_with(field: Str, value: Str) -> Text {
+  policy_json.replace(`"idle_days": 1`, `"idle_days": 3, ` + "{json.quote(field)}: {value}")
+}
+
+fn expect_refused_by_name(field: Str, value: Str) {
+  write_file("policy", policy_with(field, value))
+  result = run_command(on_day(2))
+  expect result.exit_code == 1 and result.stdout == "" and result.stderr.contains(field)
+}
+
+test "max_missing_days is a whole number from 0 to one less than idle_days" with scenarios {
+  with_tool(() => {
+    for value in "-1 3 4 1.5 null 99999999999999999999".words() {
+      expect_refused_by_name("max_missing_days", value)
+    }
+
+    allowed = each(0, 1, 2)
+    write_file("policy", policy_with("max_missing_days", "{allowed}"))
+    expect report_of(on_day(2)).groups[0].status == if allowed == 2 { :warned } else { :unmeasured }
+  })
+}
+
 test "a negative figure is refused with its resource's id" with scenarios {
   with_tool(() => {
     bad = `"d-new-kind": [{"date": "2020-01-01", "metrics": {"cpu": -1, "net": 0}}], `

@@ -149,7 +149,10 @@ fn Model.missing_days(self, id: ResourceId) -> List<Int> {
   @idle_period(id).filter(on => not @machines[id].measured_days.has(on))
 }
 
-fn Model.is_measured(self, id: ResourceId) -> Bool { @missing_days(id).is_empty() }
+fn Model.is_measured(self, id: ResourceId) -> Bool {
+  missing = @missing_days(id)
+  missing.size <= @idleness(id).max_missing_days and missing.last() != @idle_period(id).last()
+}
 
 fn Model.spared(self) -> Set<ResourceId> {
   var spared = Set.of(@ids().filter(id => @is_active(id)))

@@ -78,7 +78,8 @@ fn invent_idleness(edit rng: random.Rng, metrics: [Text]) -> Idleness {
     _ = thresholds.swap_remove(metrics[rng.below(metrics.size)])
   }
 
-  Idleness { idle_days: 1 + rng.below(4), thresholds }
+  idle_days = 1 + rng.below(4)
+  Idleness { idle_days, thresholds, max_missing_days: rng.below(idle_days) }
 }
 
 fn Company.one_in(edit self, count: Int) -> Bool { @rng.below(count) == 0 }

@@ -13,7 +13,11 @@ pub type Amount = F64 where it >= 0.0, "can't be negative"
 pub type Thresholds = Map<Text, Amount> where not it.is_empty(), "needs at least one metric"
 
 // A resource is idle when no metric has been above its threshold for `idle_days` in a row.
-pub data Idleness { idle_days: Days, thresholds: Thresholds }
+pub data Idleness {
+  idle_days: Days,
+  thresholds: Thresholds,
+  max_missing_days: Int = 0,  // how many of those days, other than the last, needn't be measured
+} where 0 <= max_missing_days < idle_days, "max_missing_days must be 0 to one less than idle_days"
 
 pub data Policy {
   kinds: Map<Text, Idleness>,

@@ -23,6 +23,12 @@ pub spec fn covers(spans: [Span], day: Int) -> Bool {
   any span in spans { span.has(day) }
 }
 
+pub fn contain(spans: [Span], day: Int) -> Bool {
+  claim result == covers(spans, day)
+
+  spans.any(span => span.first.day_number() <= day <= span.last.day_number())
+}
+
 // They're in order, with at least a day between any two.
 pub spec fn are_runs(spans: [Span]) -> Bool {
   every b in 0..spans.size {

@@ -1,4 +1,5 @@
 // Decides from daily readings whether a resource is in use, idle, or not measured enough to tell.
+// A day that's an Int is a `day_number`.
 import json { Json }
 import time { Date }
 import ./policy { Amount, Days, Idleness, Thresholds }
@@ -54,15 +55,14 @@ pub spec fn is_use(reading: Reading, idleness: Idleness) -> Bool {
   }
 }
 
-pub spec fn has_quiet_reading(readings: [Reading], on: Date, idleness: Idleness) -> Bool {
+pub spec fn has_quiet_reading(readings: [Reading], on: Int, idleness: Idleness) -> Bool {
   any reading in readings {
-    reading.date == on and every metric, threshold in idleness.thresholds {
+    reading.date.day_number() == on and every metric, threshold in idleness.thresholds {
       reading.metrics.get(metric) is some(amount) and amount <= threshold
     }
   }
 }
 
-// A day that's an Int is a `day_number`.
 pub spec fn last_idle_day(_idleness: Idleness, today: Date) -> Int { today.day_number() - 1 }
 
 pub spec fn first_idle_day(idleness: Idleness, today: Date) -> Int {
@@ -173,18 +173,20 @@ pub spec fn History.is_missing_just(
     }
 }
 
+// No more days are missing than the kind allows, and the idle period's last isn't one of them.
 pub spec fn History.is_measured_with(
   self,
   readings: [Reading],
   idleness: Idleness,
   today: Date,
 ) -> Bool {
-  @count_missing(readings, idleness, today) == 0
+  @count_missing(readings, idleness, today) <= idleness.max_missing_days
+    and @measures(last_idle_day(idleness, today), readings, idleness, today)
 }
 
 // The day is measured, has no known use since, and would still count under these thresholds.
-pub spec fn History.takes_as_quiet(self, date: Date, idleness: Idleness) -> Bool {
-  @has_measured_under(date.day_number(), idleness) and not @knows_use_since(date)
+pub spec fn History.takes_as_quiet(self, day: Int, idleness: Idleness) -> Bool {
+  @has_measured_under(day, idleness) and not (@last_used is some(date) and date.day_number() >= day)
 }
 
 // Adds a resource's readings, which may be late, repeated or in any order, and judges it. Use from
@@ -234,7 +236,8 @@ pub fn History.observe(
     return Finding { activity: :active, missing }
   }
 
-  Finding { activity: if missing.count == 0 { :idle } else { :unmeasured }, missing }
+  is_measured = missing.count <= idleness.max_missing_days and spans.contain(measured, last_day)
+  Finding { activity: if is_measured { :idle } else { :unmeasured }, missing }
 }
 
 // Returns all the days that are now measured.

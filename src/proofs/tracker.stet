@@ -86,7 +86,6 @@ proof fn quiet_needs_a_report(
   now: History,
   day: Day,
   id: ResourceId,
-  on: Date,
   idleness: Idleness,
 ) {
   spec was = tracker.history_of(id)
@@ -98,20 +97,35 @@ proof fn quiet_needs_a_report(
     }
   }
 
-  claim if now.takes_as_quiet(on, idleness) {
-    was.takes_as_quiet(on, idleness) or day.reports_quiet(id, on, idleness)
+  claim every on: Int {
+    if now.takes_as_quiet(on, idleness) {
+      was.takes_as_quiet(on, idleness) or day.reports_quiet(id, on, idleness)
+    }
   }
 
   if day.feed.resources.first_where(resource => resource.id == id) is some(listed)
       and day.policy.kinds.get(listed.kind) is some(applied) {
-    usage.quiet_needs_a_reading(
-      was,
-      now,
-      day.feed.readings_of(id),
-      applied,
-      day.today,
-      on,
-      idleness,
-    )
+    usage.quiet_needs_a_reading(was, now, day.feed.readings_of(id), applied, day.today, idleness)
+  }
+}
+
+// `was` is the resource's history after the `earlier` runs.
+proof fn idle_needs_reports(
+  was: History,
+  earlier: [Day],
+  last: Day,
+  id: ResourceId,
+  idleness: Idleness,
+) {
+  spec readings = last.feed.readings_of(id)
+
+  require every on: Int {
+    if was.takes_as_quiet(on, idleness) { was_reported_quiet(earlier, id, on, idleness) }
+  }
+
+  claim if was.is_measured_with(readings, idleness, last.today)
+      and not was.has_recent_use(idleness, last.today)
+      and not readings.any(reading => usage.is_recent_use(reading, idleness, last.today)) {
+    has_enough_quiet_days(earlier + [last], id, idleness, last.today)
   }
 }
