@@ -24,6 +24,7 @@ pub type Idleness = policy.Idleness
 pub type Thresholds = policy.Thresholds
 pub type Amount = policy.Amount
 pub type Days = policy.Days
+pub type Delay = policy.Delay
 
 // A day's feed.
 pub type Feed = feed.Feed

@@ -2,7 +2,7 @@
 import time { Date }
 import ./feed { Resource }
 import ./links { Link }
-import ./policy { Policy }
+import ./policy { Delay, Policy }
 import ./spans { Gaps }
 import ./staff { Person }
 import ./stages { Progress, Readiness, Step }
@@ -18,6 +18,7 @@ pub data Transfer { listed_owner: Person?, to: Person }
 // `owner` is the person who's responsible today, who may not be the one that the feed names.
 pub data Case {
   resource: Resource,
+  delay: Delay,  // its kind's
   record: Record,
   activity: Activity,
   missing: Gaps,
@@ -59,8 +60,14 @@ pub spec fn concerns_only_owner(outcome: Outcome) -> Bool {
 }
 
 // What has to hold of a resource's outcome, given its progress before the run.
-pub spec fn is_fair(was: Progress, outcome: Outcome, policy: Policy, today: Date) -> Bool {
-  stages.acts_after_notice(was, outcome.step, outcome.owner, today)
+pub spec fn is_fair(
+  was: Progress,
+  outcome: Outcome,
+  delay: Int,
+  policy: Policy,
+  today: Date,
+) -> Bool {
+  stages.acts_after_notice(was, outcome.step, outcome.owner, delay, today)
     and stages.gives_full_notice(was, outcome.progress, outcome.step, policy, today)
     and (outcome.step.action == :delete) == (outcome.status is :deleting)
     and if is_spared(outcome) {
@@ -85,7 +92,7 @@ spec fn follows_from(
     and (outcome.status is :in_use) == (spared and case.activity is :active)
     and (spared or outcome.status == status_after(readiness))
     and outcome.progress.snoozes_used <= case.record.progress.snoozes_used
-    and is_fair(case.record.progress, outcome, policy, today)
+    and is_fair(case.record.progress, outcome, case.delay, policy, today)
     and (not is_addressed(case) or concerns_only_owner(outcome))
     and (not stages.escalates(outcome.step) or case.activity is :idle)
 }
@@ -108,7 +115,7 @@ pub fn escalate(cases: [Case], grouping: Grouping, policy: Policy, today: Date) 
         and (outcome.status is :in_use)
           == (grouping.is_spared[at] and cases[at].activity is :active)
         and outcome.progress.snoozes_used <= cases[at].record.progress.snoozes_used
-        and is_fair(cases[at].record.progress, outcome, policy, today)
+        and is_fair(cases[at].record.progress, outcome, cases[at].delay, policy, today)
         and (not is_addressed(cases[at]) or concerns_only_owner(outcome))
         and (not stages.escalates(outcome.step) or cases[at].activity is :idle)
     }
@@ -185,7 +192,7 @@ fn readiness_of_groups(cases: [Case], groups: [Size], today: Date) -> List<Readi
 }
 
 fn Case.readiness(self, today: Date) -> Readiness {
-  @record.progress.readiness(@activity is :idle, @owner, today)
+  @record.progress.readiness(@activity is :idle, @owner, @delay, today)
 }
 
 fn Case.spare(self, group: Size) -> Outcome {
@@ -205,7 +212,7 @@ fn Case.advance(self, group: Size, readiness: Readiness, policy: Policy, today: 
   }
 
   var progress = @record.progress
-  step = progress.advance(readiness, @owner, policy, today)
+  step = progress.advance(readiness, @owner, @delay, policy, today)
   status = status_after(readiness)
   Outcome { resource: @resource, owner: @owner, group, status, step, progress, missing: @missing }
 }

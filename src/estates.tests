@@ -1,4 +1,5 @@
 // Ann's resources, for tests that choose each reading and look at whole reports.
+import time { Date }
 import ./feed { Feed, Money, ResourceId }
 import ./helpers { attached, cpu_reading, day, joined, server, short_policy }
 import ./policy { Idleness, Policy }
@@ -18,6 +19,7 @@ pub data Estate {
   tracker: Tracker = Tracker(),
   policy: Policy = weekly_policy(),
   feed: Feed = Feed { resources: [], attachments: [] },
+  next_stages: List<Date?> = [],  // of each group in the last report
 }
 
 // Gives the next feed a resource's readings, and lists the resource from now on.
@@ -32,6 +34,7 @@ pub fn Estate.run(edit self, today: Int) -> List<Text> {
   decisions = @tracker.run(@policy, @feed, day(today))
   report = Report(decisions, @policy, day(today))
   @feed = Feed { resources: @feed.resources, attachments: @feed.attachments }
+  @next_stages = report.groups.map(group => group.next_stage_on)
 
   var lines = List<Text>()
   for notice in report.notices {

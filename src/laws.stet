@@ -33,7 +33,8 @@ pub fn use_outlasts_later_runs(
     every outcome in result.outcomes {
       if outcome.resource.id == id
           and last.policy.kinds.get(outcome.resource.kind) is some(idleness)
-          and time.days_between(used_on, last.today) <= idleness.idle_days {
+          and time.days_between(used_on, last.today)
+            <= idleness.idle_days + idleness.reading_delay_days {
         outcome.status is :in_use
           and outcome.step.action != :stop
           and outcome.step.action != :delete

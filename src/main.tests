@@ -180,6 +180,19 @@ test "max_missing_days is a whole number from 0 to one less than idle_days" with
   })
 }
 
+test "reading_delay_days is a whole number from 0 to 30" with scenarios {
+  with_tool(() => {
+    for value in "-1 31 1.5 null 99999999999999999999".words() {
+      expect_refused_by_name("reading_delay_days", value)
+    }
+
+    (delay, first_missing) = each(("0", "2019-12-30"), ("30", "2019-11-30"))
+    write_file("policy", policy_with("reading_delay_days", delay))
+    missing = report_of(on_day(2)).groups[0].missing else []
+    expect missing.map(days => "{days.first}") == [first_missing]
+  })
+}
+
 test "a negative figure is refused with its resource's id" with scenarios {
   with_tool(() => {
     bad = `"d-new-kind": [{"date": "2020-01-01", "metrics": {"cpu": -1, "net": 0}}], `

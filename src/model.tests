@@ -18,6 +18,7 @@ data Machine {
   told: Person? = none,
   times_told: Int = 0,
   deadline: Int = 0,
+  delay: Int = 0,  // its kind's, in today's run
   is_stopped: Bool = false,
   snoozes: Int = 0,
 }
@@ -96,12 +97,14 @@ fn Model.set_aside_unlisted(edit self) {
 }
 
 fn Model.take_listing(edit self, resource: Resource) {
+  delay = @idleness(resource.id).reading_delay_days
   edit machine = @machines.get_or_insert(resource.id, Machine {})
   if resource.owner is some(named) and machine.listed_at_handover != named {
     machine.handed_to = none
   }
 
   machine.listed_owner = resource.owner
+  machine.delay = delay
   machine.has_late_use_that_counts = false
 }
 
@@ -142,7 +145,8 @@ fn Model.is_at_risk(self, id: ResourceId, depth: Int) -> Bool {
 }
 
 fn Model.idle_period(self, id: ResourceId) -> List<Int> {
-  List.filled_by(@idleness(id).idle_days, ago => @today - 1 - ago).reversed()
+  last_day = @today - 1 - @idleness(id).reading_delay_days
+  List.filled_by(@idleness(id).idle_days, ago => last_day - ago).reversed()
 }
 
 fn Model.missing_days(self, id: ResourceId) -> List<Int> {
@@ -230,8 +234,10 @@ fn Model.status(self, id: ResourceId) -> Text {
   if group.any(member => @owner(member) is none) { return "unowned" }
 
   machines = group.map(member => @machines[member])
-  if machines.all(m => m.times_told == 2 and m.deadline <= @today) { return "deleting" }
-  if machines.all(m => m.times_told == 2 or (m.times_told == 1 and m.deadline <= @today)) {
+  if machines.all(m => m.times_told == 2 and m.deadline + m.delay <= @today) { return "deleting" }
+  if machines.all(
+    m => m.times_told == 2 or (m.times_told == 1 and m.deadline + m.delay <= @today)
+  ) {
     return "stopped"
   }
 
@@ -302,7 +308,7 @@ fn Model.describe_group(self, members: [Entry]) -> Text {
   machines = members.map(member => @machines[member.id])
   owners = Set.of(members.filter_map(member => @owner(member.id))).keys()
   awaited = machines.filter(m => status == "stopped" or (status == "warned" and m.times_told == 1))
-  next = awaited.map(m => m.deadline).max().map(on => "{day(on)}") else "never"
+  next = awaited.map(m => m.deadline + m.delay).max().map(on => "{day(on)}") else "never"
   var snoozes_left = 0
   while machines.all(m => m.snoozes + snoozes_left < @policy.max_snoozes) { snoozes_left += 1 }
   runs = members.flat_map(member => @describe_missing(member.id))

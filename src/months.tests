@@ -79,7 +79,8 @@ fn invent_idleness(edit rng: random.Rng, metrics: [Text]) -> Idleness {
   }
 
   idle_days = 1 + rng.below(4)
-  Idleness { idle_days, thresholds, max_missing_days: rng.below(idle_days) }
+  reading_delay_days = if rng.below(2) == 0 { 0 } else { 1 + rng.below(3) }
+  Idleness { idle_days, thresholds, reading_delay_days, max_missing_days: rng.below(idle_days) }
 }
 
 fn Company.one_in(edit self, count: Int) -> Bool { @rng.below(count) == 0 }
@@ -149,8 +150,9 @@ fn Company.invent_staff_changes(edit self) -> List<Change> {
 // `days` have passed since the last run.
 fn Company.invent_readings(edit self, kind: Str, days: Int) -> List<Reading> {
   var readings = List<Reading>()
-  first = @today - days - if @one_in(@calm) { @rng.below(6) } else { 0 }
-  last = @today - if @one_in(@calm) { 0 } else { 1 }
+  delay = @policy.kinds[kind].reading_delay_days
+  first = @today - delay - days - if @one_in(@calm) { @rng.below(6) } else { 0 }
+  last = @today - if @one_in(@calm) { 0 } else { 1 + delay }
   for on in first..=last {
     if not @one_in(@calm * 2) { readings.push(@invent_reading(kind, on, @one_in(@calm * 2))) }
   }

@@ -6,16 +6,21 @@ import ./staff { Person }
 // The upper bound is the length of the calendar, from the year 0 to 9999.
 pub type Days = Int where 1 <= it <= 3_652_425
 
+// How many days late a kind's readings may be.
+pub type Delay = Int where 0 <= it <= 30
+
 // A measure of one day's usage, in whatever unit its metric has.
 pub type Amount = F64 where it >= 0.0, "can't be negative"
 
 // With no thresholds, no amount of use would ever count.
 pub type Thresholds = Map<Text, Amount> where not it.is_empty(), "needs at least one metric"
 
-// A resource is idle when no metric has been above its threshold for `idle_days` in a row.
+// A resource is idle when no metric has been above its threshold for `idle_days` in a row. Those
+// days are its idle period, which ends `reading_delay_days` before yesterday.
 pub data Idleness {
   idle_days: Days,
   thresholds: Thresholds,
+  reading_delay_days: Delay = 0,
   max_missing_days: Int = 0,  // how many of those days, other than the last, needn't be measured
 } where 0 <= max_missing_days < idle_days, "max_missing_days must be 0 to one less than idle_days"
 

@@ -26,6 +26,7 @@ pub spec fn is_allowed(was: Case, now: Case, staff: Staff, policy: Policy) -> Bo
 
 pub spec fn is_within_allowance(was: Case, now: Case, policy: Policy) -> Bool {
   now.resource == was.resource
+    and now.delay == was.delay
     and now.record.history == was.record.history
     and now.activity == was.activity
     and now.missing == was.missing

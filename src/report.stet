@@ -1,6 +1,6 @@
 // Arranges a run's decisions for the people who act on them. It decides nothing itself.
 import json { Json }
-import time { Date }
+import time { Date, DayNumber }
 import ./cases { Outcome, Status }
 import ./feed { Money, ResourceId }
 import ./policy { Policy }
@@ -234,7 +234,7 @@ fn describe_group(members: [Outcome], policy: Policy) -> Group {
     status: members[0].status,
     resources: ids(members),
     owners: Set.of(members.filter_map(member => member.owner)).keys(),
-    next_stage_on: members.filter_map(member => deadline_for_next_stage(member)).max(),
+    next_stage_on: next_stage_on(members, policy),
     snoozes_left: max(policy.max_snoozes - most_used, 0),  // The limit may have been lowered.
     monthly_cost: cost(members),
     missing: missing_days(members),
@@ -247,6 +247,16 @@ fn missing_days(members: [Outcome]) -> List<MissingDays>? {
   members.flat_map(member => member.missing.runs.map(run => {
     MissingDays { resource: member.resource.id, first: run.first, last: run.last }
   }))
+}
+
+// A stage that would begin after the year 9999 has no date.
+fn next_stage_on(members: [Outcome], policy: Policy) -> Date? {
+  ready_on = members.filter_map(member => {
+    deadline = try deadline_for_next_stage(member)
+    deadline.day_number() + policy.kinds[member.resource.kind].reading_delay_days
+  })
+
+  Date.from_day_number(try DayNumber.of(try ready_on.max()))
 }
 
 // A member that's further along than its group doesn't hold up the group's next stage.

@@ -2,7 +2,7 @@
 // to go, and its group then goes as far as its least ready member.
 import json { Json }
 import time { Date }
-import ./policy { Days, Policy }
+import ./policy { Days, Delay, Policy }
 import ./staff { Person }
 
 // In order of how far they go.
@@ -95,9 +95,19 @@ pub spec fn gives_full_notice(
 }
 
 // A stop needs the owner's warning to have run out, and a deletion needs their final notice to.
-pub spec fn acts_after_notice(was: Progress, step: Step, owner: Person?, today: Date) -> Bool {
+// Both then wait for the readings of the days before the deadline.
+pub spec fn acts_after_notice(
+  was: Progress,
+  step: Step,
+  owner: Person?,
+  delay: Int,
+  today: Date,
+) -> Bool {
   (step.action != :stop or has_run_out(was, false, owner, today))
     and (step.action != :delete or has_run_out(was, true, owner, today))
+    and if step.action == :stop or step.action == :delete {
+      was.deadline is some(deadline) and deadline.day_number() + delay <= today.day_number()
+    }
 }
 
 // The step gives a warning or a final notice, or stops or deletes the resource.
@@ -142,13 +152,19 @@ internal fn Progress.restart(edit self) -> Step {
   step
 }
 
-internal fn Progress.readiness(self, is_idle: Bool, owner: Person?, today: Date) -> Readiness {
+internal fn Progress.readiness(
+  self,
+  is_idle: Bool,
+  owner: Person?,
+  delay: Delay,
+  today: Date,
+) -> Readiness {
   if not is_idle { return :unmeasured }
   person = owner else return :unowned
   notice = @notice else return :wait
   if notice.to != person { return :wait }
 
-  is_due = @deadline is some(deadline) and deadline <= today
+  is_due = @deadline is some(deadline) and time.days_between(deadline, today) >= delay
   match (notice.is_final, is_due) {
     (false, false) => :wait
     (false, true) | (true, false) => :stop
@@ -161,11 +177,12 @@ internal fn Progress.advance(
   edit self,
   group: Readiness,
   owner: Person?,
+  delay: Delay,
   policy: Policy,
   today: Date,
 ) -> Step {
-  proved require Int(group) <= Int(@readiness(true, owner, today))
-  claim if succeeds { acts_after_notice(old self, result, owner, today) }
+  proved require Int(group) <= Int(@readiness(true, owner, delay, today))
+  claim if succeeds { acts_after_notice(old self, result, owner, delay, today) }
   claim if succeeds { gives_full_notice(old self, self, result, policy, today) }
   claim keeps_promises(old self, self) and @snoozes_used == old @snoozes_used
   claim if succeeds { (result.action == :delete) == (group is :delete) }

@@ -3,7 +3,7 @@ import ./helpers { day, short_policy }
 // Runs a day for an idle resource that's in a group of its own.
 fn Progress.pass(edit self, owner: Person?, today: Int, policy: Policy = short_policy()) -> Step {
   @follow_owner(owner)
-  @advance(@readiness(true, owner, day(today)), owner, policy, day(today))
+  @advance(@readiness(true, owner, 0, day(today)), owner, 0, policy, day(today))
 }
 
 fn told(to: Person, kind: NoticeKind, deadline: Int, action: Action? = none) -> Step {

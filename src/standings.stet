@@ -12,6 +12,7 @@ part proofs/standings
 
 pub spec data Standing {
   resource: Resource,
+  delay: Int,
   group: Size,
   is_spared: Bool,
   is_idle: Bool,
@@ -28,6 +29,7 @@ pub spec fn day_of(date: Date?) -> Int? { (try date).day_number() }
 pub spec fn of_case(case: Case, group: Size, is_spared: Bool) -> Standing {
   Standing {
     resource: case.resource,
+    delay: case.delay,
     group,
     is_spared,
     is_idle: case.activity is :idle,
@@ -166,7 +168,7 @@ spec fn Standing.holds(self, is_final: Bool) -> Bool {
 }
 
 spec fn Standing.is_due(self, today: Date) -> Bool {
-  @deadline is some(deadline) and deadline <= today.day_number()
+  @deadline is some(deadline) and deadline + @delay <= today.day_number()
 }
 
 pub spec fn Standing.may_be_stopped(self, today: Date) -> Bool {

@@ -175,11 +175,12 @@ pub fn Tracker.run(edit self, policy: Policy, feed: Feed, today: Date) -> Decisi
     }
   }
 
-  // Each stage waits for full notice, and only sparing a resource clears its deadline and its
-  // snoozes.
+  // Each stage waits for full notice and then for late readings, and only sparing a resource clears
+  // its deadline and its snoozes.
   claim if succeeds {
     every outcome in result.outcomes {
-      cases.is_fair((old self).progress_of(outcome.resource.id), outcome, policy, today)
+      delay = delay_of(outcome.resource, policy)
+      cases.is_fair((old self).progress_of(outcome.resource.id), outcome, delay, policy, today)
     }
   }
 
@@ -361,6 +362,7 @@ fn Tracker.open_case(
   today: Date,
 ) -> Case {
   claim result.resource == resource and cases.is_addressed(result)
+  claim result.delay == delay_of(resource, policy)
   claim stages.is_no_sooner(@progress_of(resource.id), result.record.progress)
   claim result.record.progress.snoozes_used == @progress_of(resource.id).snoozes_used
   claim (result.activity is :active)
@@ -400,7 +402,7 @@ fn Tracker.open_case(
   named = record.transfer?.to else resource.owner
   owner = staff.find_responsible(named, policy.fallback_owner)
   record.progress.follow_owner(owner)
-  Case { resource, record, activity, missing, owner }
+  Case { resource, delay: idleness.reading_delay_days, record, activity, missing, owner }
 }
 
 fn Tracker.records_after(self, listed: [Case], outcomes: [Outcome]) -> Map<ResourceId, Record> {

@@ -63,7 +63,9 @@ pub spec fn has_quiet_reading(readings: [Reading], on: Int, idleness: Idleness) 
   }
 }
 
-pub spec fn last_idle_day(_idleness: Idleness, today: Date) -> Int { today.day_number() - 1 }
+pub spec fn last_idle_day(idleness: Idleness, today: Date) -> Int {
+  today.day_number() - 1 - idleness.reading_delay_days
+}
 
 pub spec fn first_idle_day(idleness: Idleness, today: Date) -> Int {
   last_idle_day(idleness, today) - idleness.idle_days + 1
@@ -228,7 +230,7 @@ pub fn History.observe(
   }
 
   measured = @measure(readings, idleness, today)
-  last_day = today.day_number() - 1
+  last_day = today.day_number() - 1 - idleness.reading_delay_days
   first_day = last_day + 1 - idleness.idle_days
   missing = spans.find_gaps(measured, first_day, last_day)
   has_recent_use = @last_used is some(date) and date.day_number() >= first_day
