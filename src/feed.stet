@@ -10,7 +10,14 @@ pub type ResourceId = distinct Text
 pub type Money = Decimal(2)
 pub type Cost = Money where it >= 0, "can't be negative"
 
-pub data Resource { id: ResourceId, kind: Text, monthly_cost: Cost, owner: Person? = none }
+pub data Resource {
+  id: ResourceId,
+  kind: Text,
+  monthly_cost: Cost,
+  owner: Person? = none,
+  off_since: Date? = none,  // the day on which it was switched off
+}
+
 pub data Attachment { resource: ResourceId, needs: ResourceId }
 
 pub type Reply = snooze(Snooze) | hand_over(HandOver)
@@ -36,6 +43,7 @@ pub type InvalidFeed =
   | unknown_kind(ResourceId)
   | attached_but_not_listed(ResourceId)
   | usage_in_future(ResourceId)
+  | off_in_future(ResourceId)
   | total_cost_too_large
 
 pub InvalidFeed is Shown {
@@ -45,6 +53,7 @@ pub InvalidFeed is Shown {
       :unknown_kind(id) => "{id} is of a kind that the policy doesn't have"
       :attached_but_not_listed(id) => "{id} has an attachment, but isn't among the resources"
       :usage_in_future(id) => "{id} has a usage reading that's dated after today"
+      :off_in_future(id) => "{id} has an off_since that's after today"
       :total_cost_too_large => "the costs are too large to add up"
     }
   }
@@ -85,6 +94,9 @@ internal spec fn Feed.lists(self, id: ResourceId) -> Bool {
 internal spec fn Feed.is_valid(self, policy: Policy, today: Date) -> Bool {
   @has_distinct_ids()
     and @has_usable_kinds_and_costs(policy)
+    and (every resource in @resources {
+      if resource.off_since is some(date) { date <= today }
+    })
     and (every attachment in @attachments {
       @lists(attachment.resource) and @lists(attachment.needs)
     })
@@ -119,6 +131,12 @@ internal fn Feed.index(self, policy: Policy, today: Date) -> Inventory {
   @check_kinds_and_costs(policy)
   for id, readings in @usage {
     if readings.any(reading => reading.date > today) { fail InvalidFeed.usage_in_future(id) }
+  }
+
+  for resource in @resources {
+    if resource.off_since is some(date) and date > today {
+      fail InvalidFeed.off_in_future(resource.id)
+    }
   }
 
   positions = find_positions(@resources)

@@ -53,7 +53,9 @@ pub fn use_outlasts_later_runs(
 }
 
 spec fn Day.reports_quiet(self, id: ResourceId, on: Int, idleness: Idleness) -> Bool {
-  usage.has_quiet_reading(@feed.readings_of(id), on, idleness)
+  usage.has_quiet_reading(@feed.readings_of(id), on, idleness) or any resource in @feed.resources {
+    resource.id == id and usage.is_day_off(resource.off_since, on, @today)
+  }
 }
 
 spec fn was_reported_quiet(days: [Day], id: ResourceId, on: Int, idleness: Idleness) -> Bool {
@@ -73,8 +75,8 @@ spec fn has_enough_quiet_days(
 }
 
 // Nothing is warned, stopped or deleted unless the last day of its idle period, and all the others
-// but those that its kind may miss, were quiet by today's thresholds in some feed. That holds
-// whatever the policies and the resource's kinds have been.
+// but those that its kind may miss, were off, or quiet by today's thresholds, in some feed. That
+// holds whatever the policies and the resource's kinds have been.
 pub fn looser_thresholds_never_escalate(
   earlier: [Day],
   last: Day,

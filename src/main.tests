@@ -193,6 +193,16 @@ test "reading_delay_days is a whole number from 0 to 30" with scenarios {
   })
 }
 
+test "off_since can be today, and a later one is refused with its resource's id" with scenarios {
+  with_tool(() => {
+    feed = feed_json(2).replace("12.5", `12.5, "off_since": "2020-01-03"`)
+    write_file("feed2", feed)
+    expect run_command(on_day(2)) == error(1, `"a" has an off_since that's after today`)
+    write_file("feed3", feed)
+    expect report_of(on_day(3)).groups[0].status == :unmeasured
+  })
+}
+
 test "a negative figure is refused with its resource's id" with scenarios {
   with_tool(() => {
     bad = `"d-new-kind": [{"date": "2020-01-01", "metrics": {"cpu": -1, "net": 0}}], `

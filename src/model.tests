@@ -110,6 +110,7 @@ fn Model.take_listing(edit self, resource: Resource) {
 
 fn Model.take_readings(edit self, id: ResourceId) {
   thresholds = @idleness(id).thresholds
+  off_since = @resource(id).off_since
   is_at_risk = @is_at_risk(id, @feed.resources.size)
   edit machine = @machines[id]
   for metric, limit in thresholds {
@@ -119,6 +120,10 @@ fn Model.take_readings(edit self, id: ResourceId) {
   }
 
   machine.thresholds = thresholds
+  if off_since is some(date) {
+    for on in time.days_between(day(0), date) + 1..@today { machine.measured_days.add(on) }
+  }
+
   for reading in @feed.usage.get(id) else [] {
     on = time.days_between(day(0), reading.date)
     if thresholds.any((metric, limit) => (reading.metrics.get(metric) else 0.0) > limit) {

@@ -104,6 +104,7 @@ fn Company.next_feed(edit self) -> Feed {
 
   // A resource that isn't listed can still have readings and replies.
   for resource in copy @resources {
+    if resource.off_since is not none and not @one_in(4) { continue }
     readings = @invent_readings(resource.kind, days)
     if not readings.is_empty() { feed.usage[resource.id] = readings }
   }
@@ -116,6 +117,8 @@ fn Company.change_resources(edit self) {
   for at in 0..resource_count {
     if @one_in(@calm * 2) { @resources[at].owner = invent_person(edit @rng) }
     if @one_in(@calm * 8) { @resources[at].kind = invent_kind(edit @rng) }
+    if @one_in(10) { @resources[at].off_since = none }
+    if @one_in(30) { @resources[at].off_since = day(@today - @rng.below(6)) }
   }
 
   // No position in the feed stays with its resource.

@@ -19,6 +19,12 @@ internal spec fn Span.has(self, day: Int) -> Bool {
   @first.day_number() <= day <= @last.day_number()
 }
 
+// The days after one date and before another, if there are any.
+pub fn between(after: Date, before: Date) -> Span? {
+  if time.days_between(after, before) < 2 { return none }
+  numbered(after.day_number() + 1, before.day_number() - 1)
+}
+
 pub spec fn covers(spans: [Span], day: Int) -> Bool {
   any span in spans { span.has(day) }
 }

@@ -391,7 +391,8 @@ fn Tracker.open_case(
   var record = @records.get(resource.id) else Record { history: History(), progress: Progress() }
   idleness = policy.kinds.get(resource.kind) else panic("the feed's kinds were checked")
   readings = feed.usage.get(resource.id) else []
-  Finding { activity, missing } = record.history.observe(readings, idleness, today, is_at_risk)
+  Finding { activity, missing } =
+    record.history.observe(readings, resource.off_since, idleness, today, is_at_risk)
 
   if record.transfer is some(transfer)
       and resource.owner is some(listed)

@@ -49,7 +49,8 @@ spec fn Tracker.remembers_readings(
   idleness = policy.kinds.get(resource.kind) else return false
   was = @history_of(resource.id)
   readings = feed.readings_of(resource.id)
-  now.remembers_use(was, readings, idleness) and now.remembers_days(was, readings, idleness, today)
+  now.remembers_use(was, readings, idleness)
+    and now.remembers_days(was, readings, resource.off_since, idleness, today)
 }
 
 spec fn Tracker.is_measured(
@@ -60,7 +61,8 @@ spec fn Tracker.is_measured(
   today: Date,
 ) -> Bool {
   policy.kinds.get(resource.kind) is some(idleness)
-    and @history_of(resource.id).is_measured_with(feed.readings_of(resource.id), idleness, today)
+    and @history_of(resource.id)
+      .is_measured_with(feed.readings_of(resource.id), resource.off_since, idleness, today)
 }
 
 spec fn Tracker.is_missing_just(
@@ -72,7 +74,8 @@ spec fn Tracker.is_missing_just(
   today: Date,
 ) -> Bool {
   idleness = policy.kinds.get(resource.kind) else return false
-  @history_of(resource.id).is_missing_just(missing, feed.readings_of(resource.id), idleness, today)
+  @history_of(resource.id)
+    .is_missing_just(missing, feed.readings_of(resource.id), resource.off_since, idleness, today)
 }
 
 spec fn is_set_aside(was: Progress, now: Progress) -> Bool {

@@ -116,6 +116,11 @@ spec fn has_full_reading(readings: [Reading], day: Int, idleness: Idleness, toda
   }
 }
 
+// The resource was off for the whole of the day, which is over.
+pub spec fn is_day_off(off_since: Date?, day: Int, today: Date) -> Bool {
+  off_since is some(date) and date.day_number() < day < today.day_number()
+}
+
 spec fn is_stricter(now: Thresholds, was: Thresholds) -> Bool {
   any metric, threshold in now { not was.has(metric) or threshold < was[metric] }
 }
@@ -129,15 +134,18 @@ spec fn History.has_measured_under(self, day: Int, idleness: Idleness) -> Bool {
   @has_measured(day) and not (@thresholds is some(was) and is_stricter(idleness.thresholds, was))
 }
 
-// The day was measured before and still counts, or has a full reading now.
+// The day was measured before and still counts, or has a full reading now, or is a day off.
 spec fn History.measures(
   self,
   day: Int,
   readings: [Reading],
+  off_since: Date?,
   idleness: Idleness,
   today: Date,
 ) -> Bool {
-  @has_measured_under(day, idleness) or has_full_reading(readings, day, idleness, today)
+  @has_measured_under(day, idleness)
+    or has_full_reading(readings, day, idleness, today)
+    or is_day_off(off_since, day, today)
 }
 
 // The next run knows just which days are measured, and by which thresholds.
@@ -145,16 +153,24 @@ pub spec fn History.remembers_days(
   self,
   was: History,
   readings: [Reading],
+  off_since: Date?,
   idleness: Idleness,
   today: Date,
 ) -> Bool {
   identical(@thresholds, some(idleness.thresholds)) and every day: Int {
-    @has_measured(day) == was.measures(day, readings, idleness, today)
+    @has_measured(day) == was.measures(day, readings, off_since, idleness, today)
   }
 }
 
-spec fn History.count_missing(self, readings: [Reading], idleness: Idleness, today: Date) -> Int {
-  idle_period(idleness, today).count(day => not @measures(day, readings, idleness, today))
+spec fn History.count_missing(
+  self,
+  readings: [Reading],
+  off_since: Date?,
+  idleness: Idleness,
+  today: Date,
+) -> Int {
+  idle_period(idleness, today)
+    .count(day => not @measures(day, readings, off_since, idleness, today))
 }
 
 // All the missing days are counted, and each unbroken run of those that have dates is listed.
@@ -162,16 +178,17 @@ pub spec fn History.is_missing_just(
   self,
   missing: Gaps,
   readings: [Reading],
+  off_since: Date?,
   idleness: Idleness,
   today: Date,
 ) -> Bool {
   first = max(first_idle_day(idleness, today), spans.first_day_of_calendar())
-  missing.count == @count_missing(readings, idleness, today)
+  missing.count == @count_missing(readings, off_since, idleness, today)
     and spans.are_runs(missing.runs)
     and every day: Int {
       spans.covers(missing.runs, day)
         == (first <= day <= last_idle_day(idleness, today)
-          and not @measures(day, readings, idleness, today))
+          and not @measures(day, readings, off_since, idleness, today))
     }
 }
 
@@ -179,11 +196,12 @@ pub spec fn History.is_missing_just(
 pub spec fn History.is_measured_with(
   self,
   readings: [Reading],
+  off_since: Date?,
   idleness: Idleness,
   today: Date,
 ) -> Bool {
-  @count_missing(readings, idleness, today) <= idleness.max_missing_days
-    and @measures(last_idle_day(idleness, today), readings, idleness, today)
+  @count_missing(readings, off_since, idleness, today) <= idleness.max_missing_days
+    and @measures(last_idle_day(idleness, today), readings, off_since, idleness, today)
 }
 
 // The day is measured, has no known use since, and would still count under these thresholds.
@@ -191,12 +209,13 @@ pub spec fn History.takes_as_quiet(self, day: Int, idleness: Idleness) -> Bool {
   @has_measured_under(day, idleness) and not (@last_used is some(date) and date.day_number() >= day)
 }
 
-// Adds a resource's readings, which may be late, repeated or in any order, and judges it. Use from
-// before the idle period only counts if it's new and `is_at_risk`, which says that the resource, or
-// one that it needs, has a process to restart.
+// Adds a resource's days off and its readings, which may be late, repeated or in any order, and
+// judges it. Use from before the idle period only counts if it's new and `is_at_risk`, which says
+// that the resource, or one that it needs, has a process to restart.
 pub fn History.observe(
   edit self,
   readings: [Reading],
+  off_since: Date?,
   idleness: Idleness,
   today: Date,
   is_at_risk: Bool,
@@ -207,10 +226,11 @@ pub fn History.observe(
       or (is_at_risk and readings.any(reading => (old self).is_new_use(reading, idleness))))
 
   claim @remembers_use(old self, readings, idleness)
-  claim @remembers_days(old self, readings, idleness, today)
-  claim (old self).is_missing_just(result.missing, readings, idleness, today)
+  claim @remembers_days(old self, readings, off_since, idleness, today)
+  claim (old self).is_missing_just(result.missing, readings, off_since, idleness, today)
   claim (result.activity is :idle)
-    == (result.activity is not :active and (old self).is_measured_with(readings, idleness, today))
+    == (result.activity is not :active
+      and (old self).is_measured_with(readings, off_since, idleness, today))
 
   var has_new_use = false
   for at, reading in readings {
@@ -229,7 +249,7 @@ pub fn History.observe(
     }
   }
 
-  measured = @measure(readings, idleness, today)
+  measured = @measure(readings, off_since, idleness, today)
   last_day = today.day_number() - 1 - idleness.reading_delay_days
   first_day = last_day + 1 - idleness.idle_days
   missing = spans.find_gaps(measured, first_day, last_day)
@@ -243,14 +263,22 @@ pub fn History.observe(
 }
 
 // Returns all the days that are now measured.
-fn History.measure(edit self, readings: [Reading], idleness: Idleness, today: Date) -> List<Span> {
-  claim @last_used == old @last_used and @remembers_days(old self, readings, idleness, today)
+fn History.measure(
+  edit self,
+  readings: [Reading],
+  off_since: Date?,
+  idleness: Idleness,
+  today: Date,
+) -> List<Span> {
+  claim @last_used == old @last_used
+    and @remembers_days(old self, readings, off_since, idleness, today)
   claim spans.are_runs(result)
     and every day: Int { spans.covers(result, day) == @has_measured(day) }
 
   @adopt_thresholds(idleness)
   var known = @measured_earlier
   if @measured is some(latest) { known.push(latest) }
+  if off_since is some(date) and spans.between(date, today) is some(off) { known.push(off) }
   runs = spans.into_runs(known + fully_measured_days(readings, idleness, today))
   if runs.last() is some(latest) {
     @measured = latest

@@ -11,7 +11,7 @@ fn reading(on: Int, cpu: Amount = 0.0, network: Amount = 0.0) -> Reading {
 fn quiet(days: [Int]) -> List<Reading> { days.map(on => reading(on)) }
 
 fn History.add(edit self, readings: [Reading], today: Int, is_at_risk: Bool = false) -> Activity {
-  @observe(readings, three_days(), day(today), is_at_risk).activity
+  @observe(readings, none, three_days(), day(today), is_at_risk).activity
 }
 
 fn judge(readings: [Reading], today: Int) -> Activity {
@@ -82,14 +82,14 @@ test "one late reading mends a gap, whatever has come since" {
   expect history.add(quiet([3]), 4) == :unmeasured
   expect history.add(quiet([5]), 6) == :unmeasured
   six_days = Idleness { ..three_days(), idle_days: 6 }
-  expect history.observe(quiet([2, 4, 6]), six_days, day(7), false).activity == :idle
+  expect history.observe(quiet([2, 4, 6]), none, six_days, day(7), false).activity == :idle
 }
 
 test "stricter thresholds forget the days before a gap too" {
   var history = History {}
   _ = history.add(quiet([1, 3]), 4)
   stricter = Idleness { idle_days: 4, thresholds: Map.of_pairs([("cpu", 1.0)]) }
-  expect history.observe(quiet([2, 3, 4]), stricter, day(5), false).activity == :unmeasured
+  expect history.observe(quiet([2, 3, 4]), none, stricter, day(5), false).activity == :unmeasured
 }
 
 test "years of unbroken readings are saved in as many bytes as one day's" {

@@ -105,7 +105,15 @@ proof fn quiet_needs_a_report(
 
   if day.feed.resources.first_where(resource => resource.id == id) is some(listed)
       and day.policy.kinds.get(listed.kind) is some(applied) {
-    usage.quiet_needs_a_reading(was, now, day.feed.readings_of(id), applied, day.today, idleness)
+    usage.quiet_needs_a_reading(
+      was,
+      now,
+      day.feed.readings_of(id),
+      listed.off_since,
+      applied,
+      day.today,
+      idleness,
+    )
   }
 }
 
@@ -123,7 +131,9 @@ proof fn idle_needs_reports(
     if was.takes_as_quiet(on, idleness) { was_reported_quiet(earlier, id, on, idleness) }
   }
 
-  claim if was.is_measured_with(readings, idleness, last.today)
+  claim if (any resource in last.feed.resources {
+    resource.id == id and was.is_measured_with(readings, resource.off_since, idleness, last.today)
+  })
       and not was.has_recent_use(idleness, last.today)
       and not readings.any(reading => usage.is_recent_use(reading, idleness, last.today)) {
     has_enough_quiet_days(earlier + [last], id, idleness, last.today)

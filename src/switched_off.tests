@@ -1,0 +1,108 @@
+// Resources that are off, and so send no readings. The idle period is 3 days unless a test changes
+// it, and day 69 is 10 March.
+import json
+import time { Date }
+import ./estates { Estate, quiet, used }
+import ./helpers { attached, day }
+
+fn lab_off_since(date: Date) -> Estate {
+  var estate = Estate {}
+  estate.measure("lab", 100, [])
+  estate.feed.resources[0].off_since = date
+  estate
+}
+
+test "the days after off_since are measured for good, but use on one still counts" {
+  var estate = Estate {}
+  estate.policy.kinds["server"].idle_days = 5
+  estate.measure("long-off", 16, [])
+  estate.measure("off-but-used", 32, used(67))
+  estate.measure("just-off", 64, quiet([64, 65]))
+  for at, on in [-400, 32, 66] { estate.feed.resources[at].off_since = day(on) }
+  expect estate.run(69) == [
+    "warning to ann by 2027-03-17: long-off",
+    "warned, 2 snoozes: long-off",
+    "unmeasured, 2 snoozes: just-off",
+    "missing 2027-03-07 to 2027-03-07: just-off",
+    "in use 32.00, needed 0.00, at stake 16.00",
+  ]
+
+  estate.feed.resources[2].off_since = each(none, day(70))
+  estate.feed.usage["just-off"] = quiet([66, 69])
+  expect estate.run(70) == [
+    "warning to ann by 2027-03-18: just-off",
+    "warned, 2 snoozes: long-off",
+    "warned, 2 snoozes: just-off",
+    "in use 32.00, needed 0.00, at stake 80.00",
+  ]
+}
+
+test "a resource that's off gets both notices and a stop" {
+  var estate = lab_off_since(day(1))
+  expect estate.run(69)[0] == "warning to ann by 2027-03-17: lab"
+  expect estate.run(76)[..2] == ["final_notice to ann by 2027-03-21: lab", "stop: lab"]
+  expect estate.run(80)[0] == "delete: lab"
+}
+
+test "a resource that's off is only started if we stopped it" {
+  var estate = lab_off_since(day(1))
+  _ = estate.run(69)
+  was_stopped = each(false, true)
+  if was_stopped { _ = estate.run(76) }
+  estate.feed.usage["lab"] = used(76)
+  lines = estate.run(77)
+  expect lines[0] == "withdrawal to ann: lab" and lines.has("start: lab") == was_stopped
+}
+
+test "a stopped server that sends no readings is only deleted if the feed says that it's off" {
+  var estate = Estate {}
+  estate.policy.warning_days = 2
+  estate.policy.final_notice_days = 2
+  estate.policy.kinds["disk"] = estate.policy.kinds["server"]
+  estate.policy.kinds["server"].reading_delay_days = 1
+  estate.measure("lab", 100, quiet([65, 66, 67]))
+  estate.measure("lab-disk", 5, quiet([66, 67, 68]))
+  estate.measure("silent", 400, quiet([65, 66, 67]))
+  estate.feed.resources[1].kind = "disk"
+  estate.feed.attachments = [attached("lab", "lab-disk")]
+  _ = estate.run(69)
+  for resource in estate.feed.resources { estate.feed.usage[resource.id] = quiet([68, 69, 70, 71]) }
+  expect estate.run(72)[1..3] == ["stop: lab lab-disk", "stop: silent"]
+
+  for resource in estate.feed.resources { estate.feed.usage[resource.id] = quiet([72]) }
+  estate.feed.usage["lab-disk"] += quiet([73, 74])
+  estate.feed.resources[0].off_since = day(72)
+  expect estate.run(75) == [
+    "delete: lab lab-disk",
+    "deleting, 2 snoozes: lab lab-disk",
+    "unmeasured, 2 snoozes: silent",
+    "missing 2027-03-14 to 2027-03-14: silent",
+    "in use 0.00, needed 0.00, at stake 105.00",
+  ]
+}
+
+test "stricter thresholds forget the days off, and then today's off_since is taken in" {
+  var estate = lab_off_since(day(1))
+  _ = estate.run(69)
+  estate.policy.kinds["server"].thresholds["cpu"] = 1.0
+  expect estate.run(70)[0] == "warned, 2 snoozes: lab"
+
+  estate.policy.kinds["server"].thresholds["cpu"] = 0.5
+  estate.feed.resources[0].off_since = day(69)
+  expect estate.run(71)[..2]
+    == ["unmeasured, 2 snoozes: lab", "missing 2027-03-09 to 2027-03-10: lab"]
+}
+
+test "a day off isn't measured until it's over" {
+  var estate = lab_off_since(day(1))
+  _ = estate.run(69)
+  estate.feed.resources[0].off_since = none
+  expect estate.run(70)[1] == "missing 2027-03-10 to 2027-03-10: lab"
+}
+
+test "centuries off are saved in as many bytes as a week" {
+  var recent = lab_off_since(day(61)), ancient = lab_off_since(Date { year: 0, month: 1, day: 1 })
+  _ = recent.run(69)
+  for today in 69..72 { _ = ancient.run(today) }
+  expect json.encode(ancient.tracker).size == json.encode(recent.tracker).size
+}
