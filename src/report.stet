@@ -181,6 +181,17 @@ fn actions_due(outcomes: [Outcome]) -> List<ActionDue> {
       }
     })
 
+    prove outcomes.sum(outcome => {
+      key = (outcome.group, outcome.step.action)
+      if outcome.step.action is none or (_rest.has(key) and key != (group, planned)) {
+        0
+      } else {
+        outcome.resource.monthly_cost
+      }
+    })
+      == due.sum(earlier => earlier.monthly_cost)
+        + if planned is none { 0 } else { batch.sum(outcome => outcome.resource.monthly_cost) }
+
     action = planned else continue
     next = ActionDue { action, resources: ids(batch), monthly_cost: cost(batch) }
     prove stands_for(next.resources, next.monthly_cost, with_action(outcomes, group, next.action))

@@ -3,6 +3,8 @@
 import json { Json }
 import time { Date, DayNumber }
 
+part proofs/spans
+
 // Consecutive days, including both ends.
 pub type Span { pub readonly first: Date, pub readonly last: Date }
   claim @first <= @last
@@ -49,7 +51,13 @@ pub fn into_runs(take spans: List<Span>) -> List<Span> {
 
   spans.sort_by_int(span => span.first.day_number())
   var runs = List<Span>()
-  for span in spans {
+  for at, span in spans {
+    invariant are_runs(runs)
+    invariant every day: Int { covers(runs, day) == covers(spans[..at], day) }
+    invariant if runs.last() is some(latest) {
+      every later in at..spans.size { latest.first.day_number() <= spans[later].first.day_number() }
+    }
+
     if edit runs.last() is some(run) and time.days_between(run.last, span.first) <= 1 {
       run.last = max(run.last, span.last)
     } else {
@@ -77,7 +85,23 @@ pub fn find_gaps(runs: [Span], first: Int, last: Int) -> Gaps {
 
   var count = last + 1 - first, gaps = List<Span>()
   var next = max(first, Date { year: 0, month: 1, day: 1 }.day_number())
-  for run in runs {
+  for at, run in runs {
+    invariant count == last + 1 - first - runs[..at].sum(done => overlap(done, first, last))
+
+    // The gaps before `next` have been found, and the runs so far reach no later day of the period.
+    invariant next >= max(first, first_day_of_calendar())
+    invariant are_runs(gaps) and every gap in gaps { gap.last.day_number() + 1 < next }
+    invariant every done in 0..at {
+      runs[done].last.day_number() < next or runs[done].first.day_number() > last or next > last
+    }
+
+    invariant every later in at..runs.size { next <= max(runs[later].first.day_number(), first) }
+    invariant every day: Int {
+      covers(gaps, day)
+        == (max(first, first_day_of_calendar()) <= day <= min(next - 1, last)
+          and not covers(runs, day))
+    }
+
     from = max(run.first.day_number(), first)
     to = min(run.last.day_number(), last)
     if from > to { continue }
@@ -88,6 +112,7 @@ pub fn find_gaps(runs: [Span], first: Int, last: Int) -> Gaps {
   }
 
   if next <= last { gaps.push(numbered(next, last)) }
+  proof counts_uncovered(runs, first, last)
   Gaps { count, runs: gaps }
 }
 

@@ -3,7 +3,7 @@
 import time { Date }
 import ./cases { Case, Grouping, Outcome, Status, Transfer }
 import ./feed { HandOver, Reply, Resource, ResourceId, Snooze }
-import ./policy { Policy }
+import ./policy { Delay, Policy }
 import ./replies { Answer, Refusal }
 import ./staff { Person, Staff }
 import ./stages { Message, Notice, NoticeKind }
@@ -12,7 +12,7 @@ part proofs/standings
 
 pub spec data Standing {
   resource: Resource,
-  delay: Int,
+  delay: Delay,
   group: Size,
   is_spared: Bool,
   is_idle: Bool,

@@ -5,7 +5,7 @@ import time { Date }
 import ./cases { Case, Outcome, Record, Transfer }
 import ./feed { Feed, InvalidFeed, Resource, ResourceId }
 import ./links
-import ./policy { Idleness, Policy }
+import ./policy { Delay, Idleness, Policy }
 import ./replies { Answer }
 import ./spans { Gaps }
 import ./staff { NeverJoined, Person, Staff }

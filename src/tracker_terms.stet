@@ -5,7 +5,7 @@ spec fn Tracker.progress_of(self, id: ResourceId) -> Progress {
   @records.get(id)?.progress else Progress()
 }
 
-spec fn delay_of(resource: Resource, policy: Policy) -> Int {
+spec fn delay_of(resource: Resource, policy: Policy) -> Delay {
   policy.kinds.get(resource.kind)?.reading_delay_days else 0
 }
 

@@ -138,4 +138,27 @@ proof fn idle_needs_reports(
       and not readings.any(reading => usage.is_recent_use(reading, idleness, last.today)) {
     has_enough_quiet_days(earlier + [last], id, idleness, last.today)
   }
+
+  prove every resource in last.feed.resources {
+    if resource.id == id
+        and was.is_measured_with(readings, resource.off_since, idleness, last.today)
+        and not was.has_recent_use(idleness, last.today)
+        and not readings.any(reading => usage.is_recent_use(reading, idleness, last.today)) {
+      has_enough_quiet_days(earlier + [last], id, idleness, last.today)
+    }
+  } by {
+    prove every on: Int {
+      was_reported_quiet(earlier + [last], id, on, idleness)
+        == (was_reported_quiet(earlier, id, on, idleness) or last.reports_quiet(id, on, idleness))
+    }
+
+    usage.idle_days_are_quiet(
+      was,
+      readings,
+      resource.off_since,
+      last.today,
+      idleness,
+      on => was_reported_quiet(earlier + [last], id, on, idleness),
+    )
+  }
 }

@@ -21,3 +21,30 @@ pub proof fn quiet_needs_a_reading(
     }
   }
 }
+
+pub proof fn idle_days_are_quiet(
+  was: History,
+  readings: [Reading],
+  off_since: Date?,
+  today: Date,
+  idleness: Idleness,
+  is_quiet: fn(Int) -> Bool,
+) {
+  require was.is_measured_with(readings, off_since, idleness, today)
+  require not was.has_recent_use(idleness, today)
+  require not readings.any(reading => is_recent_use(reading, idleness, today))
+  require every on: Int {
+    if was.takes_as_quiet(on, idleness)
+        or has_quiet_reading(readings, on, idleness)
+        or is_day_off(off_since, on, today) {
+      is_quiet(on)
+    }
+  }
+
+  claim idle_period(idleness, today).count(on => not is_quiet(on)) <= idleness.max_missing_days
+  claim is_quiet(last_idle_day(idleness, today))
+
+  prove every on in idle_period(idleness, today) {
+    if was.measures(on, readings, off_since, idleness, today) { is_quiet(on) }
+  }
+}
