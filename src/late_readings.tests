@@ -94,6 +94,17 @@ test "each stage comes on its deadline plus the delay, with no notice in between
   expect run_quietly(edit estate, deletion) == "delete: lab disk"
 }
 
+test "use on the eve of either deadline rescues a group, if its reading comes within the delay" {
+  var estate = lab_with_disk(3)
+  notified_on = each(69, 74)
+  deadline = notified_on + 2
+  for today in 69..deadline + 3 { _ = run_quietly(edit estate, today) }
+  estate.feed.usage["lab"] = used(deadline - 1)
+  starts: List<Text> = if notified_on == 74 { ["start: lab", "start: disk"] } else { [] }
+  expect estate.run(deadline + 3)
+    == ["withdrawal to ann: lab disk"] + starts + ["in use 100.00, needed 5.00, at stake 0.00"]
+}
+
 test "a snooze after the deadline counts from its own day, and the delay follows it" {
   var estate = lab_with_disk(3)
   _ = run_quietly(edit estate, 69)

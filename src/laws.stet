@@ -110,3 +110,87 @@ pub fn looser_thresholds_never_escalate(
   proof idle_needs_reports(tracker.history_of(id), earlier, last, id, idleness)
   tracker.run(last.policy, last.feed, last.today)
 }
+
+// A reading of `used_on` that's within its kind's delay has come by this run.
+spec fn Day.expects_reading(self, id: ResourceId, used_on: Date) -> Bool {
+  any resource in @feed.resources {
+    resource.id == id and @today.day_number() > used_on.day_number() + delay_of(resource, @policy)
+  }
+}
+
+// Use between a notice and its deadline, whose reading comes within its kind's delay, keeps that
+// notice from leading to a stop or a deletion. This returns whether `first` gave such a notice, and
+// one of those came before the process restarted.
+pub fn notice_outlasts_timely_use(
+  take tracker: Tracker,
+  first: Day,
+  later: [Day],
+  id: ResourceId,
+  used_on: Date,
+) -> Bool {
+  proved require first.today <= used_on
+  proved require every at, day in later {
+    if day.expects_reading(id, used_on) {
+      any by in 0..at + 1 { later[by].reports_use(id, used_on) }
+    }
+  }
+
+  claim if succeeds { not result }
+
+  notified = tracker.run_for(first, id) else return false
+  deadline = notified.step.message?.deadline else return false
+  if used_on >= deadline { return false }
+
+  for at, day in later {
+    invariant tracker.progress_of(id).deadline is some(promised) and promised > used_on
+    invariant not tracker.history_of(id).knows_use_since(used_on)
+    invariant every done in 0..at { not later[done].reports_use(id, used_on) }
+
+    outcome = tracker.run_for(day, id) else continue
+    if outcome.step.action == :stop or outcome.step.action == :delete { return true }
+    if not outcome.progress.has_begun() { return false }
+  }
+
+  false
+}
+
+// Returns the resource's outcome, if it's listed.
+fn Tracker.run_for(edit self, day: Day, id: ResourceId) -> Outcome? {
+  spec was = (old self).progress_of(id)
+  spec history = (old self).history_of(id)
+  claim if succeeds and result is none {
+    not day.feed.lists(id)
+      and is_set_aside(was, @progress_of(id))
+      and identical(@history_of(id), history)
+  }
+
+  claim if succeeds and result is some(outcome) {
+    day.feed.lists(id)
+      and (every resource in day.feed.resources {
+        resource.id != id or resource == outcome.resource
+      })
+      and outcome.progress == @progress_of(id)
+      and cases.is_fair(was, outcome, delay_of(outcome.resource, day.policy), day.policy, day.today)
+      and (old self).remembers_readings(
+        @history_of(id),
+        day.feed,
+        outcome.resource,
+        day.policy,
+        day.today,
+      )
+  }
+
+  claim if succeeds and result is some(outcome) {
+    if shows_recent_use(day.feed, outcome.resource, day.policy, day.today)
+        or (old self).knows_recent_use(outcome.resource, day.policy, day.today)
+        or ((old self).learns_of_use(day.feed, outcome.resource, day.policy)
+          and was != Progress()) {
+      cases.is_spared(outcome) and outcome.step.message?.deadline is none
+    }
+  }
+
+  decisions = @run(day.policy, day.feed, day.today)
+  at = try decisions.outcomes.find_where(outcome => outcome.resource.id == id)
+  proof links.leads_to_itself(day.feed.links(), at)
+  decisions.outcomes[at]
+}
