@@ -15,30 +15,41 @@ In real use, run it once a day without `--today`, send the notices that same day
 After missed days, give one feed all their news. A `--today` before today in UTC would backdate notices, so it's refused, even for a repeated run, unless you add `--dry-run` or `--replay`. `--replay` is for demos and simulations: its notices count from the past date, though nobody has read them. A future day is only allowed in a dry run.
 
 ## The stages
-1. A resource is **in use** if a metric was above its threshold in the last `idle_days`. It's spared, and so is everything that it **needs**, however indirectly. For a spared resource, the process restarts: its notice is withdrawn, and it's started if it was stopped. Older use, as in a loaded history, counts only if it's newly reported and the resource, or something that it needs, has been warned or snoozed since it was last spared. Then the resource is in use for that run.
-2. The other resources form **groups** by their attachments. A group moves only when all its members are ready. It waits while one is **unmeasured** (the readings sent since its last gap don't cover the last `idle_days`) or **unowned**.
-3. Each owner is **warned**. After `warning_days` the group is **stopped**, and they get a final notice. After `final_notice_days` it's **deleting**: each report proposes that, until the feed no longer lists it.
+1. A resource is **in use** if a metric was above its threshold in its **idle period**, or since. That period is `idle_days` long, and ends `reading_delay_days` before yesterday. The resource is spared, and so is everything that it **needs**, however indirectly. For a spared resource, the process restarts: its notice is withdrawn, and it's started if it was stopped. Older use, as in a loaded history, counts only if it's newly reported and the resource, or something that it needs, has been warned or snoozed since it was last spared. Then the resource is in use for that run.
+2. The other resources form **groups** by their attachments. A group moves only when all its members are ready. It waits while one is **unmeasured** (see below) or **unowned**.
+3. Each owner is **warned**. After `warning_days` the group is **stopped**, and they get a final notice. After `final_notice_days` it's **deleting**: each report proposes that, until the feed no longer lists it. The stop and the deletion each wait `reading_delay_days` more.
 
 If an owner has left, their successor is responsible, or else their manager, looking further in the same way if those have left too. The last resort is `fallback_owner`. A new owner gets both notices in full. A snooze puts off a group's next stage by `snooze_days`, up to `max_snoozes` times.
 
-A resource's thresholds are **stricter** if a changed policy or kind gives it a new metric, or a lower figure for one, than in the last run that listed it. Its measured days are then forgotten, so unless it's spared, its group is unmeasured until new or resent readings cover the idle period. Known use, notices, deadlines, used snoozes and handovers stand, and nothing is started.
+A resource's thresholds are **stricter** if a changed policy or kind gives it a new metric, or a lower figure for one, than in the last run that listed it. Its measured days are then forgotten, and are missing until readings are resent or an `off_since` covers them. Known use, notices, deadlines, used snoozes and handovers stand, and nothing is started.
 
 A state from an older build doesn't say which thresholds were used, so each resource's days count as measured by those of the next run that lists it. Thresholds that became stricter before or in that run go unnoticed. If yours did, send the idle period's readings again in that run.
 
+## Late readings, lost days and resources that are off
+- **Late readings.** Give a kind `reading_delay_days`, from 0 (the default) to 30. With 3 idle days and a delay of 1, the idle period on 10 March is 6 to 8 March. A resource is only stopped or deleted from its deadline plus today's delay, so that use before the deadline has time to be reported. It can be snoozed until then.
+- **Lost days.** A day is **measured** by a reading that comes after that day and has all its kind's metrics. It stays measured, so one late reading mends a gap. The idle period's other days are **missing**. A resource is unmeasured if the period's last day is missing, or if more are than its kind's `max_missing_days`, which is from 0 (the default) to one less than `idle_days`.
+- **Resources that are off.** Give a resource `off_since`, the date on which it was switched off. Each day after that date and before today is then measured, and stays so if a later feed drops or changes the field. A reading that shows use still counts, and no stage is skipped.
+
+**An allowed missing day could hide use.** If a server is used once a week and that day's reading is lost, it can be warned, stopped or deleted. The same goes for a day that stricter thresholds forgot. So keep `max_missing_days` as low as your monitoring allows.
+
+The state keeps each unbroken run of measured days as two dates, so it grows by about 45 bytes for each gap that's never mended. An older build kept only the days since a resource's last gap, so any before that have to be resent.
+
 ## Input and output
-All are JSON. demo/policy.json shows every field of a policy, though real periods would be longer. A feed has:
+All are JSON. demo/policy.json shows every field of a policy but `reading_delay_days` and `max_missing_days`, though real periods would be longer. A feed has:
 
 | Field | Holds |
 |-|-|
-| `resources` | All that exist today: `id`, `kind`, `monthly_cost` (in one currency, with up to two decimals) and an optional `owner` |
+| `resources` | All that exist today: `id`, `kind`, `monthly_cost` (in one currency, with up to two decimals), and an optional `owner` and `off_since` |
 | `attachments` | All that exist today: `resource` and the one that it `needs` |
-| `usage` | For each id, its readings since the last run: `date` and `metrics`. Stopped resources need them too |
+| `usage` | For each id, its readings since the last run: `date` and `metrics`. Stopped resources need them too, except for the days after their `off_since` |
 | `staff_changes` | In order, each with a `type` and a `person`: `joined` or `moved` with an optional `manager`, or `left` with an optional `successor`. In the first feed, everyone joins |
 | `replies` | In order, each with a `type`, a `resource` and who it's `from`: `snooze`, or `hand_over` with `to`. Give each reply only once |
 
-One invalid reading refuses the whole feed, and the message gives its resource's id.
+One invalid reading, or an `off_since` after today, refuses the whole feed, and the message gives its resource's id.
 
 The report has `notices` (`warning`, `final_notice` or `withdrawal`), `actions` (`stop`, `delete` or `start`), `replies` (with a reason for each one that's `refused`), `groups`, the `needed` resources, and the `monthly_cost` of each status. The reasons are `unknown_resource`, `not_the_owner`, `nothing_to_snooze`, `no_snoozes_left` and `recipient_not_on_staff`. `at_stake` is the cost of the groups that are unowned, warned, stopped or deleting.
+
+A group's `next_stage_on` includes its members' delays. A group with any missing day has `missing`, whatever its status. That lists the `resource`, `first` and `last` of each unbroken run of them, in the feed's order and then by date.
 
 ## As a library
 Only src/main.stet uses files or the clock. Another Stet project adds this folder with `stet add DIR SCOPE/idle_escalation`, under a scope of its choice, and gets the types in idle_escalation.stet. A day is:
@@ -55,17 +66,22 @@ The library trusts its caller's date, so `today` has to be the day on which the 
 These hold for any tracker, policy and feed, in a run that succeeds.
 
 **Use**
-- A resource is in use exactly when it has use within its idle period, in the feed or as the tracker remembers it, or has newly reported use while it or something that it needs has been warned or snoozed since it was last spared.
-- The tracker takes in a listed resource's latest use, never forgets it, and makes none up. So however many runs follow, use keeps a resource in use for its whole idle period, even if some feeds in between leave it out.
+- A resource is in use exactly when it has use within its idle period or since, in the feed or as the tracker remembers it, or has newly reported use while it or something that it needs has been warned or snoozed since it was last spared.
+- The tracker takes in a listed resource's latest use, never forgets it, and makes none up. So however many runs follow, use keeps a resource in use until it's older than the idle period, even if some feeds in between leave it out.
 - What's in use is spared, along with all that it needs however indirectly, and nothing else is. A spared resource is neither stopped nor deleted, and its notice, deadline and used snoozes are cleared. It's started if it was stopped, and an owner who still holds a notice gets a withdrawal.
 - However old newly reported use is, it clears every earlier notice on the resource and on all that it needs.
-- A warning, a final notice, a stop and a deletion each need every day of the idle period to be measured. A day only becomes measured by a reading that arrives after that day, and has all the metrics that its kind has then. A resource's measured days are forgotten when its thresholds become stricter, and otherwise only if a gap follows them.
-- Over any series of runs from a new tracker, a resource is only warned, stopped or deleted if each day of its idle period has had a reading that's quiet by today's thresholds.
+- If a resource is used on or after the day of a notice and before its deadline, and a feed that lists it has that reading within its kind's delay, it isn't stopped or deleted until its process has restarted.
+
+**Measured days**
+- A day becomes measured exactly when a reading arrives after that day with all the metrics that its kind has then, or when it's after the feed's `off_since` and before today. A resource's measured days are forgotten when its thresholds become stricter, and never otherwise.
+- The missing days that a run finds for a resource are just those of its idle period that aren't measured.
+- A warning, a final notice, a stop and a deletion each need the idle period's last day to be measured, and no more than `max_missing_days` to be missing.
+- Over any series of runs from a new tracker, a resource is only warned, stopped or deleted if the last day of its idle period, and all but `max_missing_days` of the others, have had a reading that's quiet by today's thresholds or were reported as off.
 
 **Groups and stages**
 - Two resources are in one group exactly when attachments join them through nothing that's spared. Nothing is proposed for deletion unless everything that needs it is too.
 - A group goes as far as all its own members are ready to, and no other group holds it up. Each member gets just the notice and action that are due, with the earliest deadline that's allowed.
-- A stop needs a warning to the current owner whose deadline has come, and a deletion needs such a final notice. A final notice only follows that person's warning. A notice only counts if it gave at least the policy's period.
+- A stop needs a warning to the current owner whose deadline, plus the resource's delay, has come, and a deletion needs such a final notice. A final notice only follows that person's warning. A notice only counts if it gave at least the policy's period.
 - Every member of a stopped or deleting group has been given a stop, and no start since.
 
 **Owners and replies**
@@ -82,16 +98,17 @@ These hold for any tracker, policy and feed, in a run that succeeds.
 A run refuses a day that isn't after the last, an invalid feed, and a move or departure of someone who never joined. It accepts all other input, as long as each deadline, old or new, could be put off by a snooze for every reply without passing the year 9999. A run that fails leaves the tracker unchanged. The command saves in every real run that succeeds, only after it has printed the report, and never in a dry run. A real run gives the library the clock's date in UTC, or with `--replay`, one that's no later. The JSON that it saves reads back as the same state.
 
 ## Where the proofs stop
-- They take the feed's word for usage, attachments and staff, and assume that notices are sent and actions carried out.
+- They take the feed's word for usage, `off_since`, attachments and staff, and assume that notices are sent and actions carried out.
 - Readings are ignored in a feed that doesn't list their resource. If it returns, that use only counts if it's sent again.
 - They cover runs that return. That a run ends without a panic is only tested. Indexes and arithmetic that the compiler couldn't prove safe are checked at run time.
 - A saved state is checked for damage as it's read, but one that's been edited into another possible state is believed.
 
 ## What's only tested
 - Closer to the end of the calendar than that, that a run fails only for a deadline that really is past the year 9999.
-- A group's `owners`, `next_stage_on` and `snoozes_left`, and that a person's resources with the same news make just one notice.
-- Reading the policy and the feed from JSON, naming the resource that has an invalid reading, and writing the report.
+- A group's `owners`, `next_stage_on` and `snoozes_left`, putting its members' missing days into `missing`, and that a person's resources with the same news make just one notice.
+- Reading the policy and the feed from JSON, naming the field that's out of range or the resource that has an invalid reading or `off_since`, and writing the report.
+- That an older build's state opens, and that a long run of readings or days off doesn't make the state grow.
 - The rest of the command: that it passes the right files to the library, takes any `--today` that's allowed, saves the new state where it will look for it, repeats a day's report, and gives the right exit code.
 - That the saved state survives crashes, power cuts and two runs at once.
 
-Besides examples, the tests compare whole reports with a plain model's over random months. Those have changing policies and metrics, two kinds, successors and fallback owners, skipped days, late and partial readings, and resources that drop out. The tests also take 50,000 resources through every stage. A day for that many took about 0.2 s and 135 MB, and for a million, 6 s and 2.2 GB. Two odd shapes are slower. Each snooze may look at its whole group, so 50,000 of them for one group of 50,000 took 8 s. Each resource looks for its own stand-in, so 50,000 behind a chain of 2,000 leavers took 5 s.
+Besides examples, the tests compare whole reports with a plain model's over random months. Those have changing policies and metrics, two kinds, successors and fallback owners, skipped days, late, lost and partial readings, and resources that are off or drop out. The tests also take 50,000 resources through every stage. A day for that many took about 0.3 s and 145 MB, and for a million, 7 s and 2.4 GB. Two odd shapes are slower. Each snooze may look at its whole group, so 50,000 of them for one group of 50,000 took 8 s. Each resource looks for its own stand-in, so 50,000 behind a chain of 2,000 leavers took 5 s.
