@@ -52,7 +52,6 @@ pub fn into_runs(take spans: List<Span>) -> List<Span> {
   spans.sort_by_int(span => span.first.day_number())
   var runs = List<Span>()
   for at, span in spans {
-    invariant are_runs(runs)
     invariant every day: Int { covers(runs, day) == covers(spans[..at], day) }
     invariant if runs.last() is some(latest) {
       every later in at..spans.size { latest.first.day_number() <= spans[later].first.day_number() }

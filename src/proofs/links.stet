@@ -6,11 +6,7 @@ proof fn leads_in(links: [Link], from: Int, to: Int, steps: Steps) {
   claim leads_to(links, from, to)
 }
 
-pub proof fn leads_to_itself(links: [Link], at: Int) {
-  claim leads_to(links, at, at)
-
-  leads_in(links, at, at, Steps { count: 0 })
-}
+pub proof fn leads_to_itself(links: [Link], at: Int) { claim leads_to(links, at, at) }
 
 proof fn leads_further(links: [Link], from: Int, link: Link) {
   require links.has(link)

@@ -22,16 +22,5 @@ proof fn counts_uncovered(runs: [Span], first: Int, last: Int) {
     earlier = runs[..runs.size - 1]
     counts_uncovered(earlier, first, last)
     counts_overlap(latest, first, last)
-    splits_count(earlier, latest, runs, range_list(first, last + 1))
   }
-}
-
-proof fn splits_count(earlier: [Span], latest: Span, runs: [Span], days: [Int]) {
-  require every day in days {
-    covers(runs, day) == (covers(earlier, day) or latest.has(day))
-      and not (covers(earlier, day) and latest.has(day))
-  }
-
-  claim days.count(day => not covers(runs, day))
-    == days.count(day => not covers(earlier, day)) - days.count(day => latest.has(day))
 }

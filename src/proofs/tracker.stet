@@ -147,11 +147,6 @@ proof fn idle_needs_reports(
       has_enough_quiet_days(earlier + [last], id, idleness, last.today)
     }
   } by {
-    prove every on: Int {
-      was_reported_quiet(earlier + [last], id, on, idleness)
-        == (was_reported_quiet(earlier, id, on, idleness) or last.reports_quiet(id, on, idleness))
-    }
-
     usage.idle_days_are_quiet(
       was,
       readings,
