@@ -1,14 +1,14 @@
 # Notes
 
 ## Open questions about the spec
-None.
+- **What should `by_owner` show for a group with several owners?** The ticket gives each person "the ids in that person's groups" and their cost. That would count a shared group once for each owner, against the spec and rule 5. So each resource is listed and costed under its own owner alone, as in the notices. If Ann's server (100) needs Bob's disk (40), Ann has 100 and Bob 40, and not 140 each. If finance wants to see the rest of a shared group too, that could be another field, with no cost.
 
 ## Rules that must always hold
 1. Nothing that I'm using is stopped or deleted, and nor is anything that it needs, however indirectly.
 2. Nothing of mine is deleted until I, its owner today, have had a warning and a final notice, and both have run their full time.
 3. If I really use a resource, the process starts again from the beginning. Use that's reported late still withdraws the notices on the resource and on all that it needs.
 4. Passing a resource to someone else never buys more snoozes, and nor does regrouping alone.
-5. Each resource's cost is counted once.
+5. Each resource's cost is counted once. In `by_owner`, that's under its own owner, even if its group has others.
 6. Resources that are attached to each other are stopped together and deleted together, unless one of them is spared.
 7. Nobody who has left is held responsible for a resource.
 8. A resource is spared only for a cause: use on or after the first day of its idle period, late use that counts (see below), or being needed by something that's spared.
@@ -16,6 +16,8 @@ None.
 10. Unless I ask for a replay, the command never remembers a notice as given before the day on which it really ran.
 11. If I use a resource after getting a notice and before its deadline, and the reading comes within its kind's delay, that notice never leads to its stop or deletion.
 12. Nothing is warned, stopped or deleted with more missing days than its kind allows, or with the last day of its idle period missing.
+13. Everyone who owns a warned, stopped or deleting group is in `by_owner` exactly once, and nobody else is.
+14. `by_owner` changes no notice, action or total.
 
 ## Other rules
 - Dates are in UTC, and periods are calendar days. Days may be skipped, but a run takes a resource at most one stage further.
@@ -46,6 +48,8 @@ None.
 - A resource that's gone is remembered for good.
 - A notice that has lapsed gets no withdrawal. An owner whose resource was missing from a feed, or briefly wasn't theirs, isn't told if it then shows use, though it's started.
 - A group's `next_stage_on` is the latest deadline of the warnings that it waits for, or if it's stopped, of its final notices, each with its own resource's delay added. It's left out if that's after the year 9999. Its `snoozes_left` is that of the member with the fewest.
+- `by_owner` has the highest cost first, and ties go by name, in order of Unicode code points. A cost of 0.00 still has an entry.
+- Repeating a day's run that an older build saved prints the report that it saved, which has no `by_owner`. The library reads such a report with an empty one.
 - A repeated staff change replaces the earlier one. So a second `left` with no successor clears the successor, and `joined` brings back someone who has left.
 - Looking for a stand-in tries all of a successor's own successors and managers before the leaver's manager. A fallback owner who has left has a stand-in too.
 - A state folder that doesn't exist yet is made, and starts with no history.
