@@ -70,3 +70,4 @@ pub type ActionDue = report.ActionDue
 pub type Group = report.Group
 pub type MissingDays = report.MissingDays
 pub type Totals = report.Totals
+pub type OwnerCost = report.OwnerCost

@@ -1,6 +1,7 @@
 // Uses the library by its public name, as another project does.
 import idle_escalation {
-  Feed, Idleness, NotAfterLastRun, NoticeDue, Policy, Position, Reading, Report, Resource, Tracker,
+  Feed, Idleness, NotAfterLastRun, NoticeDue, OwnerCost, Policy, Position, Reading, Report,
+  Resource, Tracker,
 }
 import json
 import time { Date }
@@ -29,6 +30,7 @@ test "another project can run a day, report it and save the tracker" {
   expect report.notices == [
     NoticeDue { to: "ann", kind: :warning, deadline: march(9), resources: ["d"], monthly_cost: 40 },
   ]
+  expect report.by_owner == [OwnerCost { owner: "ann", resources: ["d"], monthly_cost: 40 }]
 
   tracker = json.decode_strict<Tracker>(json.encode(tracker))
   expect tracker.run(policy, feed, march(2)) fails NotAfterLastRun { last_run: march(2) }

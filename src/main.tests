@@ -116,6 +116,18 @@ test "missing days are a group's last field, which other groups don't have" with
   })
 }
 
+test "by_owner is a report's last field, even when it's empty" with scenarios {
+  with_tool(() => {
+    expect run_command(on_day(2)).stdout
+      .words()
+      .list()
+      .join("")
+      .ends_with(`},"by_owner":[{"owner":"ann","resources":["a"],"monthly_cost":12.50}]}`)
+    write_file("feed3", feed_json(3).replace(`"cpu": 0`, `"cpu": 50`))
+    expect run_command(on_day(3)).stdout.ends_with("},\n  \"by_owner\": []\n}\n")
+  })
+}
+
 test "a dry run prints the same report, and its warnings don't count" with scenarios {
   with_tool(() => {
     preview = report_of("{on_day(2)} --dry-run")

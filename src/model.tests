@@ -350,5 +350,24 @@ fn Model.finish_day(edit self) -> List<Text> {
 
   at_stake = entries.filter(entry => "unowned warned stopped deleting".words().has(entry.status))
   lines.push("total:at_stake {@cost(at_stake)}")
-  lines
+  lines + @describe_owners(entries)
 }
+
+// A person's place in the list is the number of people who come before them.
+fn Model.describe_owners(self, entries: [Entry]) -> List<Text> {
+  chased = entries.filter(entry => "warned stopped deleting".words().has(entry.status))
+  shares = Set.of(chased.filter_map(entry => @owner(entry.id))).map(person => {
+    own = chased.filter(entry => @owner(entry.id) == person)
+    Share { name: "{person}", cost: @cost(own), text: @describe(own) }
+  })
+
+  shares.map(share => {
+    place = shares.count(other => {
+      other.cost > share.cost or (other.cost == share.cost and other.name < share.name)
+    })
+
+    "by_owner {place} {share.name} {share.text}"
+  })
+}
+
+data Share { name: Text, cost: Money, text: Text }

@@ -229,6 +229,10 @@ fn lines_of(report: Report) -> List<Text> {
   }
 
   for group in report.groups { lines.push(line_of(group)) }
+  for at, entry in report.by_owner {
+    lines.push("by_owner {at} {entry.owner} {entry.resources} {entry.monthly_cost}")
+  }
+
   for at, answer in report.replies {
     lines.push("reply {at} {answer.refused?.name else "granted"}")
   }
@@ -246,6 +250,8 @@ fn compare_months(seed: Int, calm: Calm) -> List<Text> {
     expect lines_of(report) == model.run(company.policy, feed, company.today)
     expect report.groups.sum(group => group.monthly_cost)
       == report.monthly_cost.at_stake + report.monthly_cost.unmeasured
+    expect report.by_owner.sum(entry => entry.monthly_cost)
+      == report.monthly_cost.at_stake - report.monthly_cost.unowned
     seen.append(lines_of(report))
     tracker = json.decode_strict<Tracker>(json.encode(tracker))
   }
@@ -261,7 +267,7 @@ test "random months reach every status, notice, action and answer" {
   for word in """
     needed unmeasured unowned warned stopped deleting warning final_notice withdrawal
     start stop delete granted unknown_resource not_the_owner nothing_to_snooze no_snoozes_left
-    recipient_not_on_staff missing
+    recipient_not_on_staff missing by_owner
     """.words() {
     expect lines.any(line => line.words().has(word))
   }

@@ -19,6 +19,7 @@ pub data Report {
   groups: List<Group>,       // All the resources that aren't in use or needed.
   needed: List<ResourceId>,  // These aren't in use, but something that is needs them.
   monthly_cost: Totals,
+  by_owner: List<OwnerCost> = [],  // An older build's report doesn't have it.
 }
 
 pub Report is Json
@@ -61,6 +62,10 @@ pub data Totals {
   deleting: Money,
   at_stake: Money,
 }
+
+// A person's own resources in the groups that are warned, stopped or deleting. The rest of a shared
+// group is under its other owners, so that no cost is counted twice.
+pub data OwnerCost { owner: Person, resources: List<ResourceId>, monthly_cost: Money }
 
 pub fn Report.new(decisions: Decisions, policy: Policy, today: Date) -> Report {
   // Each resource's cost is counted once.
@@ -115,6 +120,7 @@ pub fn Report.new(decisions: Decisions, policy: Policy, today: Date) -> Report {
     groups: describe_groups(outcomes, policy),
     needed: ids(outcomes.filter(outcome => outcome.status is :needed)),
     monthly_cost: add_up(outcomes),
+    by_owner: costs_by_owner(outcomes),
   }
 }
 
@@ -295,6 +301,21 @@ fn add_up(outcomes: [Outcome]) -> Totals {
     deleting,
     at_stake: unowned + warned + stopped + deleting,
   }
+}
+
+fn costs_by_owner(outcomes: [Outcome]) -> List<OwnerCost> {
+  var entries = List<OwnerCost>()
+  batches = outcomes.group_by(outcome => person_to_chase(outcome))
+  for person, batch in batches {
+    owner = person else continue
+    entries.push(OwnerCost { owner, resources: ids(batch), monthly_cost: cost(batch) })
+  }
+
+  entries.sorted_by(entry => (-entry.monthly_cost, entry.owner))
+}
+
+fn person_to_chase(outcome: Outcome) -> Person? {
+  if outcome.status is :warned | :stopped | :deleting { outcome.owner } else { none }
 }
 
 fn cost_with_status(outcomes: [Outcome], status: Status) -> Money {
