@@ -393,6 +393,45 @@ test "a repeated run prints the same report, but another feed or policy that day
   })
 }
 
+test "a day that a build without by_owner saved is repeated as it was printed" with scenarios {
+  with_tool(() => {
+    printed = """
+      \{"date": "2020-01-02",
+       "notices": [\{"to": "ann", "kind": "warning", "deadline": "2020-01-03",
+         "resources": ["a"], "monthly_cost": 12.50}],
+       "actions": [], "replies": [],
+       "groups": [\{"status": "warned", "resources": ["a"], "owners": ["ann"],
+         "next_stage_on": "2020-01-03", "snoozes_left": 2, "monthly_cost": 12.50}],
+       "needed": [],
+       "monthly_cost": \{"in_use": 0.00, "needed": 0.00, "unmeasured": 0.00, "unowned": 0.00,
+         "warned": 12.50, "stopped": 0.00, "deleting": 0.00, "at_stake": 12.50}}
+      """
+    text = json.pretty(printed) + "\n"
+
+    // That build saved this for day 2.
+    policy_digest = "8a361611024ca0364a24f939220851275538780c766568208b05eddbee0c9513"
+    feed_digest = "50e868a0c8add1e944f2af2940e6c0b471cd4c5c419ec9ae5836ea86867f083f"
+    write_file(
+      "state/state.json",
+      """
+        \{"tracker":\{"last_run":"2020-01-02","staff":\{"employees":\{"ann":\{"has_left":false}}},
+          "records":\{"a":\{
+            "history":\{"measured":\{"first":"2020-01-01","last":"2020-01-01"},
+              "thresholds":\{"cpu":2}},
+            "progress":\{"notice":\{"to":"ann","is_final":false},"deadline":"2020-01-03",
+              "is_stopped":false,"snoozes_used":0}}}},
+         "last_report":\{"input_digest":"{policy_digest}{feed_digest}","text":{json.quote(text)}}}
+        """,
+    )
+
+    expect run_command(on_day(2)) == CommandResult { exit_code: 0, stdout: text }
+    expect report_of(on_day(2)).by_owner == []
+    next = report_of(on_day(3))
+    expect next.actions.map(due => due.action) == [:stop]
+    expect next.by_owner.map(entry => entry.owner) == ["ann"]
+  })
+}
+
 test "whatever fails, the state is the old one or the new one" with scenarios {
   with_tool(() => {
     _ = report_of(on_day(2))
