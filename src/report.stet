@@ -111,6 +111,16 @@ pub fn Report.new(decisions: Decisions, policy: Policy, today: Date) -> Report {
   claim result.notices.sum(due => due.monthly_cost) == cost_of_notices(decisions.outcomes)
   claim result.actions.sum(due => due.monthly_cost) == cost_of_actions(decisions.outcomes)
 
+  // Each person to chase is listed once, with just their own resources, and nobody else is.
+  claim every person: Person {
+    result.by_owner.count(entry => entry.owner == person)
+      == if decisions.outcomes.any(outcome => is_chased_for(person, outcome)) { 1 } else { 0 }
+  }
+
+  claim every entry in result.by_owner { is_whole_share(entry, decisions.outcomes) }
+  claim result.by_owner.sum(entry => entry.monthly_cost) == cost_to_chase(decisions.outcomes)
+  claim is_ranked(result.by_owner)
+
   outcomes = decisions.outcomes
   Report {
     date: today,
@@ -304,10 +314,34 @@ fn add_up(outcomes: [Outcome]) -> Totals {
 }
 
 fn costs_by_owner(outcomes: [Outcome]) -> List<OwnerCost> {
+  claim every person: Person {
+    result.count(entry => entry.owner == person)
+      == if outcomes.any(outcome => is_chased_for(person, outcome)) { 1 } else { 0 }
+  }
+
+  claim every entry in result { is_whole_share(entry, outcomes) }
+  claim result.sum(entry => entry.monthly_cost) == cost_to_chase(outcomes)
+  claim is_ranked(result)
+
   var entries = List<OwnerCost>()
   batches = outcomes.group_by(outcome => person_to_chase(outcome))
-  for person, batch in batches {
-    owner = person else continue
+  for chased, batch in batches {
+    invariant every person: Person {
+      entries.count(entry => entry.owner == person)
+        == if batches.has(person) and not _rest.has(person) { 1 } else { 0 }
+    }
+
+    invariant every entry in entries { is_whole_share(entry, outcomes) }
+    invariant entries.sum(entry => entry.monthly_cost) == outcomes.sum(outcome => {
+      if person_to_chase(outcome) is none or _rest.has(person_to_chase(outcome)) {
+        0
+      } else {
+        outcome.resource.monthly_cost
+      }
+    })
+
+    owner = chased else continue
+    prove identical(batch, share_of(outcomes, owner))
     entries.push(OwnerCost { owner, resources: ids(batch), monthly_cost: cost(batch) })
   }
 

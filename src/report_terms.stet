@@ -105,3 +105,35 @@ spec fn Totals.of_status(self, status: Status) -> Money {
     :deleting => @deleting
   }
 }
+
+spec fn is_chased(status: Status) -> Bool { status is :warned | :stopped | :deleting }
+
+spec fn is_chased_for(person: Person, outcome: Outcome) -> Bool {
+  is_chased(outcome.status) and outcome.owner == person
+}
+
+spec fn share_of(outcomes: [Outcome], person: Person) -> [Outcome] {
+  outcomes.filter(outcome => is_chased_for(person, outcome))
+}
+
+spec fn is_whole_share(entry: OwnerCost, outcomes: [Outcome]) -> Bool {
+  stands_for(entry.resources, entry.monthly_cost, share_of(outcomes, entry.owner))
+}
+
+spec fn cost_to_chase(outcomes: [Outcome]) -> Money {
+  outcomes.sum(outcome => if is_chased(outcome.status) and outcome.owner is not none {
+    outcome.resource.monthly_cost
+  } else {
+    0
+  })
+}
+
+spec fn is_ranked(entries: [OwnerCost]) -> Bool {
+  every b in 0..entries.size {
+    every a in 0..b {
+      entries[a].monthly_cost > entries[b].monthly_cost
+        or (entries[a].monthly_cost == entries[b].monthly_cost
+          and entries[a].owner <= entries[b].owner)
+    }
+  }
+}
