@@ -49,6 +49,14 @@ pub fn group(cases: [Case], attached: [Link]) -> Grouping {
 
 pub spec fn is_spared(outcome: Outcome) -> Bool { outcome.status is :in_use | :needed }
 
+pub spec fn groups_have_one_status(outcomes: [Outcome]) -> Bool {
+  every one in outcomes {
+    every other in outcomes {
+      is_spared(one) or is_spared(other) or one.group != other.group or one.status == other.status
+    }
+  }
+}
+
 // Any notice that the resource holds is to its current owner.
 pub spec fn is_addressed(case: Case) -> Bool {
   if case.record.progress.notice is some(notice) { case.owner == notice.to }

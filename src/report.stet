@@ -7,9 +7,9 @@ import ./policy { Policy }
 import ./replies { Answer }
 import ./staff { Person }
 import ./stages { Action, Message, NoticeKind }
-import ./tracker { Decisions }
+import ./tracker { Day, Decisions, Tracker }
 
-part report_terms
+part report_laws, report_terms, proofs/report
 
 pub data Report {
   date: Date,
@@ -92,6 +92,10 @@ pub fn Report.new(decisions: Decisions, policy: Policy, today: Date) -> Report {
   // All that isn't spared is shown with its whole group, and is in the cost of just that one.
   claim every outcome in decisions.outcomes { is_grouped(outcome, result.groups) }
   claim every group in result.groups { is_whole_group(group, decisions.outcomes) }
+  claim every outcome in decisions.outcomes {
+    has_own_group(outcome, decisions.outcomes, result.groups)
+  }
+
   claim result.groups.sum(group => group.monthly_cost)
     == result.monthly_cost.at_stake + result.monthly_cost.unmeasured
 
@@ -221,6 +225,7 @@ fn actions_due(outcomes: [Outcome]) -> List<ActionDue> {
 fn describe_groups(outcomes: [Outcome], policy: Policy) -> List<Group> {
   claim every outcome in outcomes { is_grouped(outcome, result) }
   claim every group in result { is_whole_group(group, outcomes) }
+  claim every outcome in outcomes { has_own_group(outcome, outcomes, result) }
   claim result.sum(group => group.monthly_cost) == outcomes.sum(outcome => {
     if outcome.status is :in_use | :needed { 0 } else { outcome.resource.monthly_cost }
   })

@@ -87,6 +87,15 @@ spec fn describes(group: Group, members: [Outcome]) -> Bool {
 
   stands_for(group.resources, group.monthly_cost, members)
     and members.first()?.status == group.status
+    and every person: Person {
+      group.owners.has(person) == members.any(member => member.owner == person)
+    }
+}
+
+spec fn has_own_group(outcome: Outcome, outcomes: [Outcome], groups: [Group]) -> Bool {
+  outcome.status is :in_use | :needed or any group in groups {
+    describes(group, in_group(unspared_of(outcomes), outcome.group))
+  }
 }
 
 spec fn is_grouped(outcome: Outcome, groups: [Group]) -> Bool {

@@ -163,6 +163,14 @@ pub fn Tracker.run(edit self, policy: Policy, feed: Feed, today: Date) -> Decisi
     }
   }
 
+  // A group has one status, and it only gets as far as a warning if each member has an owner.
+  claim if succeeds { cases.groups_have_one_status(result.outcomes) }
+  claim if succeeds {
+    every outcome in result.outcomes {
+      if outcome.status is :warned | :stopped | :deleting { outcome.owner is not none }
+    }
+  }
+
   // Nothing is deleted from under a resource that stays.
   claim if succeeds {
     every dependent in result.outcomes {
