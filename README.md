@@ -47,9 +47,19 @@ All are JSON. demo/policy.json shows every field of a policy but `reading_delay_
 
 One invalid reading, or an `off_since` after today, refuses the whole feed, and the message gives its resource's id.
 
-The report has `notices` (`warning`, `final_notice` or `withdrawal`), `actions` (`stop`, `delete` or `start`), `replies` (with a reason for each one that's `refused`), `groups`, the `needed` resources, and the `monthly_cost` of each status. The reasons are `unknown_resource`, `not_the_owner`, `nothing_to_snooze`, `no_snoozes_left` and `recipient_not_on_staff`. `at_stake` is the cost of the groups that are unowned, warned, stopped or deleting.
+The report has `notices` (`warning`, `final_notice` or `withdrawal`), `actions` (`stop`, `delete` or `start`), `replies` (with a reason for each one that's `refused`), `groups`, the `needed` resources, the `monthly_cost` of each status, and `by_owner`. The reasons are `unknown_resource`, `not_the_owner`, `nothing_to_snooze`, `no_snoozes_left` and `recipient_not_on_staff`. `at_stake` is the cost of the groups that are unowned, warned, stopped or deleting.
 
 A group's `next_stage_on` includes its members' delays. A group with any missing day has `missing`, whatever its status. That lists the `resource`, `first` and `last` of each unbroken run of them, in the feed's order and then by date.
+
+`by_owner`, the report's last field, shows whom to chase. It has an entry for each person who's among the `owners` of a warned, stopped or deleting group, whether or not they get a notice today, and is `[]` if there's nobody.
+
+| Field | Holds |
+|-|-|
+| `owner` | The person, after today's staff changes and replies. Stand-ins and the fallback owner appear like anyone else |
+| `resources` | The ids of their resources in those groups, in the feed's order |
+| `monthly_cost` | What those cost together, which may be 0.00 |
+
+The highest cost comes first, and ties go by name, in order of Unicode code points, so `Zoe` is before `ann`. **If a group has several owners, each is listed with just their own resources,** as in the notices, so that no cost is counted twice. `groups` shows the rest of it. Repeating a day's run that an older build saved prints the report that it saved, without `by_owner`.
 
 ## As a library
 Only src/main.stet uses files or the clock. Another Stet project adds this folder with `stet add DIR SCOPE/idle_escalation`, under a scope of its choice, and gets the types in idle_escalation.stet. A day is:
@@ -94,6 +104,8 @@ These hold for any tracker, policy and feed, in a run that succeeds.
 **The report**
 - It has every notice and action that was decided and no other, every answer, and the group of each resource that isn't spared.
 - Each notice, action, group and total by status shows the cost of just its own resources. Within each of those lists, no resource's cost is counted twice. The totals add up to the cost of all the resources.
+- A group's `owners` are just its members' owners. Everyone who owns a warned, stopped or deleting group is in `by_owner` exactly once, and nobody else is.
+- Each entry of `by_owner` has just that person's resources in those groups, in the feed's order, and their cost. The entries add up to the warned, stopped and deleting totals, and are in order of cost and then of name. The list changes none of what's proved above about notices, actions and totals.
 
 A run refuses a day that isn't after the last, an invalid feed, and a move or departure of someone who never joined. It accepts all other input, as long as each deadline, old or new, could be put off by a snooze for every reply without passing the year 9999. A run that fails leaves the tracker unchanged. The command saves in every real run that succeeds, only after it has printed the report, and never in a dry run. A real run gives the library the clock's date in UTC, or with `--replay`, one that's no later. The JSON that it saves reads back as the same state.
 
@@ -105,10 +117,11 @@ A run refuses a day that isn't after the last, an invalid feed, and a move or de
 
 ## What's only tested
 - Closer to the end of the calendar than that, that a run fails only for a deadline that really is past the year 9999.
-- A group's `owners`, `next_stage_on` and `snoozes_left`, putting its members' missing days into `missing`, and that a person's resources with the same news make just one notice.
+- That a group's `owners` are in order with no repeats, its `next_stage_on` and `snoozes_left`, putting its members' missing days into `missing`, and that a person's resources with the same news make just one notice.
 - Reading the policy and the feed from JSON, naming the field that's out of range or the resource that has an invalid reading or `off_since`, and writing the report.
-- That an older build's state opens, and that a long run of readings or days off doesn't make the state grow.
+- That names compare by their Unicode code points.
+- That an older build's state opens and its saved report is repeated, and that a long run of readings or days off doesn't make the state grow.
 - The rest of the command: that it passes the right files to the library, takes any `--today` that's allowed, saves the new state where it will look for it, repeats a day's report, and gives the right exit code.
 - That the saved state survives crashes, power cuts and two runs at once.
 
-Besides examples, the tests compare whole reports with a plain model's over random months. Those have changing policies and metrics, two kinds, successors and fallback owners, skipped days, late, lost and partial readings, and resources that are off or drop out. The tests also take 50,000 resources through every stage. A day for that many took about 0.3 s and 145 MB, and for a million, 7 s and 2.4 GB. Two odd shapes are slower. Each snooze may look at its whole group, so 50,000 of them for one group of 50,000 took 8 s. Each resource looks for its own stand-in, so 50,000 behind a chain of 2,000 leavers took 5 s.
+Besides examples, the tests compare whole reports with a plain model's over random months. Those have changing policies and metrics, two kinds, successors and fallback owners, skipped days, late, lost and partial readings, and resources that are off or drop out. The tests also take 50,000 resources through every stage. A day for that many took about 0.3 s and 145 MB, and for a million, 7 s and 2.4 GB. A million that are all warned, with 900,000 owners in `by_owner`, took 8 to 10 s. Two odd shapes are slower. Each snooze may look at its whole group, so 50,000 of them for one group of 50,000 took 8 s. Each resource looks for its own stand-in, so 50,000 behind a chain of 2,000 leavers took 5 s.

@@ -1,4 +1,4 @@
-// Rules that span a run and its report. Each function makes both so that a claim can be about
+// A rule that spans a run and its report. The function makes both so that its claims can be about
 // them, and nothing calls it.
 part of report
 
