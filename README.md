@@ -15,7 +15,7 @@ In real use, run it once a day without `--today`, send the notices that same day
 After missed days, give one feed all their news. A `--today` before today in UTC would backdate notices, so it's refused, even for a repeated run, unless you add `--dry-run` or `--replay`. `--replay` is for demos and simulations: its notices count from the past date, though nobody has read them. A future day is only allowed in a dry run.
 
 ## The stages
-1. A resource is **in use** if a metric was above its threshold in its **idle period**, or since. That period is `idle_days` long, and ends `reading_delay_days` before yesterday. The resource is spared, and so is everything that it **needs**, however indirectly. For a spared resource, the process restarts: its notice is withdrawn, and it's started if it was stopped. Older use, as in a loaded history, counts only if it's newly reported and the resource, or something that it needs, has been warned or snoozed since it was last spared. Then the resource is in use for that run.
+1. A resource is **in use** if a metric was above its threshold in its **idle period**, or since. That period is `idle_days` long, and ends `reading_delay_days` before yesterday. The resource is spared, and so is everything that it **needs**, however indirectly. For a spared resource, the process restarts: its notice is withdrawn, and it's started if it was stopped. Older use, as in a loaded history, counts only if it's later than all the resource's known use, and the resource, or something that it needs, has been warned or snoozed since it was last spared. Then the resource is in use for that run.
 2. The other resources form **groups** by their attachments. A group moves only when all its members are ready. It waits while one is **unmeasured** (see below) or **unowned**.
 3. Each owner is **warned**. After `warning_days` the group is **stopped**, and they get a final notice. After `final_notice_days` it's **deleting**: each report proposes that, until the feed no longer lists it. The stop and the deletion each wait `reading_delay_days` more.
 
@@ -73,14 +73,16 @@ Only src/main.stet uses files or the clock. Another Stet project adds this folde
 The library trusts its caller's date, so `today` has to be the day on which the notices are really sent.
 
 ## What's proved
-These hold for any tracker, policy and feed, in a run that succeeds.
+These hold for any tracker, policy and feed. All but those on refusing are about a run that succeeds.
 
 **Use**
-- A resource is in use exactly when it has use within its idle period or since, in the feed or as the tracker remembers it, or has newly reported use while it or something that it needs has been warned or snoozed since it was last spared.
+
+Use is *newly reported* only if it's from a later day than all the resource's known use.
+- A resource is in use for just two causes. One is use in its idle period or since, whichever feed brought it. The other is newly reported use of any age, if the resource or something that it needs has been warned or snoozed since it was last spared.
 - The tracker takes in a listed resource's latest use, never forgets it, and makes none up. So however many runs follow, use keeps a resource in use until it's older than the idle period, even if some feeds in between leave it out.
 - What's in use is spared, along with all that it needs however indirectly, and nothing else is. A spared resource is neither stopped nor deleted, and its notice, deadline and used snoozes are cleared. It's started if it was stopped, and an owner who still holds a notice gets a withdrawal.
-- However old newly reported use is, it clears every earlier notice on the resource and on all that it needs.
-- If a resource is used on or after the day of a notice and before its deadline, and a feed that lists it has that reading within its kind's delay, it isn't stopped or deleted until its process has restarted.
+- Newly reported use, however old, clears every earlier notice on the resource and on all that it needs.
+- A notice never leads to a resource's stop or deletion if that resource is used from the day of the notice to the day before its deadline, and the reading comes within its kind's delay.
 
 **Measured days**
 - A day becomes measured exactly when a reading arrives after that day with all the metrics that its kind has then, or when it's after the feed's `off_since` and before today. A resource's measured days are forgotten when its thresholds become stricter, and never otherwise.
@@ -91,7 +93,8 @@ These hold for any tracker, policy and feed, in a run that succeeds.
 **Groups and stages**
 - Two resources are in one group exactly when attachments join them through nothing that's spared. Nothing is proposed for deletion unless everything that needs it is too.
 - A group goes as far as all its own members are ready to, and no other group holds it up. Each member gets just the notice and action that are due, with the earliest deadline that's allowed.
-- A stop needs a warning to the current owner whose deadline, plus the resource's delay, has come, and a deletion needs such a final notice. A final notice only follows that person's warning. A notice only counts if it gave at least the policy's period.
+- A resource isn't stopped until its current owner's warning has run out, or deleted until their final notice has. Both then wait for its kind's delay. A final notice only follows that person's warning.
+- Each notice gives at least the period that the policy has on the day it's sent.
 - Every member of a stopped or deleting group has been given a stop, and no start since.
 
 **Owners and replies**
@@ -105,20 +108,26 @@ These hold for any tracker, policy and feed, in a run that succeeds.
 - It has every notice and action that was decided and no other, every answer, and the group of each resource that isn't spared.
 - Each notice, action, group and total by status shows the cost of just its own resources. Within each of those lists, no resource's cost is counted twice. The totals add up to the cost of all the resources.
 - A group's `owners` are just its members' owners. Everyone who owns a warned, stopped or deleting group is in `by_owner` exactly once, and nobody else is.
-- Each entry of `by_owner` has just that person's resources in those groups, in the feed's order, and their cost. The entries add up to the warned, stopped and deleting totals, and are in order of cost and then of name. The list changes none of what's proved above about notices, actions and totals.
+- Each entry of `by_owner` has just that person's resources in those groups, in the feed's order, and their cost. The entries add up to the warned, stopped and deleting totals, and are in order of cost and then of name. Notices, actions and totals follow from the run's decisions alone, so the list changes none of them.
 
-A run refuses a day that isn't after the last, an invalid feed, and a move or departure of someone who never joined. It accepts all other input, as long as each deadline, old or new, could be put off by a snooze for every reply without passing the year 9999. A run that fails leaves the tracker unchanged. The command saves in every real run that succeeds, only after it has printed the report, and never in a dry run. A real run gives the library the clock's date in UTC, or with `--replay`, one that's no later. The JSON that it saves reads back as the same state.
+**Refusing and saving**
+- A run refuses a day that isn't after the last, an invalid feed, and a move or departure of someone who never joined. It accepts all other input, unless an old or new deadline would pass the year 9999 if every reply snoozed it.
+- A run that fails leaves the tracker unchanged.
+- The command saves in every real run that succeeds, only after it has printed the report, and never in a dry run. Its state, written as JSON, reads back the same.
+- A real run gives the library the clock's date in UTC, or with `--replay`, one that's no later.
 
 ## Where the proofs stop
 - They take the feed's word for usage, `off_since`, attachments and staff, and assume that notices are sent and actions carried out.
-- Readings are ignored in a feed that doesn't list their resource. If it returns, that use only counts if it's sent again.
+- Use protects nothing until its reading has come, and each resource only waits for readings from before its own deadline, by today's delay. So a server that's used after its deadline can be deleted, and so can a disk that it needs, even if the disk's deadline was later than that use.
+- A resource that a feed doesn't list protects nothing that it needs, and its readings in that feed are ignored. If it returns, that use only counts if it's sent again.
+- They limit snoozes, but not how long an idle resource lasts. Each change of owner, and each idle resource that's newly attached, can give its group more time without using a snooze.
 - They cover runs that return. That a run ends without a panic is only tested. Indexes and arithmetic that the compiler couldn't prove safe are checked at run time.
 - A saved state is checked for damage as it's read, but one that's been edited into another possible state is believed.
 
 ## What's only tested
-- Closer to the end of the calendar than that, that a run fails only for a deadline that really is past the year 9999.
+- That near the end of the calendar, a run fails only for a deadline that really is past the year 9999.
 - That a group's `owners` are in order with no repeats, its `next_stage_on` and `snoozes_left`, putting its members' missing days into `missing`, and that a person's resources with the same news make just one notice.
-- Reading the policy and the feed from JSON, naming the field that's out of range or the resource that has an invalid reading or `off_since`, and writing the report.
+- Reading the policy and the feed from JSON, naming the field that's out of range or the resource that has an invalid reading or a future `off_since`, and writing the report.
 - That names compare by their Unicode code points.
 - That an older build's state opens and its saved report is repeated, and that a long run of readings or days off doesn't make the state grow.
 - The rest of the command: that it passes the right files to the library, takes any `--today` that's allowed, saves the new state where it will look for it, repeats a day's report, and gives the right exit code.
