@@ -33,3 +33,30 @@ I saw each of these happen. All follow the written rules, but could hurt someone
 7. **A feed that's given again on the next day uses up another snooze** for each `snooze` reply in it. Should a feed that's identical to the last one be refused?
 
 The question in NOTES.md is still open: for a group with several owners, `by_owner` gives each only their own resources, where the ticket's words give each the whole group.
+
+## 2027-01-08, second review, at 0981155
+I looked where the first review didn't, and found no wrong decision, wrong cost, lost data or panic. There's one minor bug, and more gaps for the owner to decide. The code hasn't changed since the first review, so its two bugs and seven gaps stand.
+
+### What I tried
+- The released program, which passed `stet release`, against the built one over 300 random histories (10,000 days). Shuffling the resources, and shuffling and repeating the attachments and readings, changed nothing but the order of lists.
+- In those histories, once the feed stopped changing, each group moved on exactly on its `next_stage_on`.
+- 22 odd names for the state folder, odd options, another program's state.json, a folder moved during a run, a save that ran out of room, 60 runs sent a signal, a slow reader, and a report or a state given as the feed.
+- About 50 odd or invalid figures, costs, readings, replies and encodings, and 25 cases where owners, snoozes, attachments and policy changes meet.
+- 50,000 resources with 90 days of readings (300 MB), two million attachments, 50,000 kinds, 500,000 metrics in a reading, and 700,000 shuffled readings for one resource. Each run took under 10 s. The slow shape that README.md names, 50,000 snoozes for one group of 50,000, took 15 s when all were refused.
+
+### Bug
+**A reading of `NaN` or `Infinity` is refused without its resource's id (minor).**
+- Input: a feed with `"usage": {"srv-1": [{"date": "2026-03-01", "metrics": {"cpu": NaN}}]}`. Python's `json.dumps` writes that for a figure that's not a number, such as a lost sample.
+- Right: the message names `srv-1`. README.md says that one invalid reading refuses the feed "and the message gives its resource's id", as it does for `"NaN"`, `null` and `1e999`.
+- The program: exits with 1 and says `must be JSON, which doesn't allow NaN or Infinity (send null or a string), but has one at byte 145`. There's no id, and the advice is wrong, since `null` and a string are both refused too.
+
+### Gaps for the owner to decide
+I saw each of these happen. All follow the written rules, but could hurt someone. The worst are first, and they're numbered on from the first review's. A case has 1 idle day, no delay and no allowed missing days, both notices last 2 days, and the dates are in March.
+
+8. **Correcting a threshold that was too high doesn't save what it stopped.** The `cpu` threshold is mistyped as 200, so a server that reads 60 every day is warned on the 2nd and stopped on the 4th. On the 5th the threshold is corrected to 2, and the feed gives `off_since` the 4th. The server is proposed for deletion on the 6th, though it was busy by today's threshold until we stopped it. Resending a busy reading does start it, but the report only asks for the 4th. Should stricter thresholds withdraw the notices?
+9. **A run that's killed just after saving counts as notice.** SIGTERM at that moment gives a failing exit status, so by README.md nobody sends the warnings. Running it again with the same files prints them. But if the job exports its feed afresh, and so much as the order differs, it's refused, even as a dry run, and no option prints the saved report. On the 4th everything is stopped without its owners having been warned. Should the command be able to print the last report?
+10. **A misspelled owner is never told, and can't object.** The feed has `Ann` and the staff list has `ann`. Both notices go to the fallback owner, `ann`'s snooze is refused as `not_the_owner`, and the server is proposed for deletion on the 6th. The report looks just as if she had left. Should it list owners who never joined?
+11. **Readings that are lost during a notice period can hide use, even with `max_missing_days` 0.** A server is warned on the 2nd, and has no readings for the 2nd or the 4th. Once a lost day is older than the idle period, it holds nothing up and isn't listed, so the server is stopped on the 4th and proposed for deletion on the 6th. README.md only warns of this for allowed missing days. Should every day since the warning have to be measured?
+12. **A final notice never goes stale.** A server gets one on the 4th, and is then unmeasured, so its deadline passes with nothing done. One quiet reading in December has it proposed for deletion that day, with no new notice. Should a notice lapse some time after its deadline?
+13. **One request for time can use up the whole allowance.** With `max_snoozes` 2, Ann's warning lists a server and its disk, and she sends a snooze for each. Both count, so the group gets both periods at once and has no snoozes left. If three owners of a group each send one on the same day, the third is refused. Should a group be snoozed at most once in a run?
+14. **A resource can go back to someone who gave it away.** The feed names Ann, who hands a server to Bob. Bob hands it to Cy on a day when the feed names no owner. The next day the feed names Ann as before, so she's warned and Cy's notice lapses without a word. Should a handover be compared with the last owner that the feed did name?
