@@ -106,3 +106,33 @@ test "centuries off are saved in as many bytes as a week" {
   for today in 69..72 { _ = ancient.run(today) }
   expect json.encode(ancient.tracker).size == json.encode(recent.tracker).size
 }
+
+test "a server that was used after its off_since is unmeasured, and one used on that day isn't" {
+  var estate = Estate {}
+  estate.policy.kinds["server"].idle_days = 1
+  estate.measure("stale", 8, used(51))
+  estate.measure("off", 4, used(51))
+  for at, on in [40, 51] { estate.feed.resources[at].off_since = day(on) }
+  expect estate.run(61) == [
+    "warning to ann by 2027-03-09: off",
+    "unmeasured, 2 snoozes: stale",
+    "missing 2027-03-01 to 2027-03-01: stale",
+    "warned, 2 snoozes: off",
+    "in use 0.00, needed 0.00, at stake 4.00",
+  ]
+
+  // The use is remembered, until the date is corrected.
+  expect estate.run(66)[..2]
+    == ["unmeasured, 2 snoozes: stale", "missing 2027-03-06 to 2027-03-06: stale"]
+  estate.feed.resources[0].off_since = day(64)
+  expect estate.run(67)[0] == "warning to ann by 2027-03-15: stale"
+}
+
+test "days that an off_since measured stay so when later use shows it to be stale" {
+  var estate = lab_off_since(day(40))
+  _ = estate.run(69)
+  estate.feed.usage["lab"] = used(51)
+  expect estate.run(70)[0] == "withdrawal to ann: lab"
+  expect estate.run(71)[..2]
+    == ["unmeasured, 2 snoozes: lab", "missing 2027-03-10 to 2027-03-11: lab"]
+}
