@@ -18,6 +18,7 @@
 12. Nothing is warned, stopped or deleted with more missing days than its kind allows, or with the last day of its idle period missing.
 13. Everyone who owns a warned, stopped or deleting group is in `by_owner` exactly once, and nobody else is.
 14. `by_owner` changes no notice, action or total.
+15. Once a resource is known to have been used after its `off_since`, that date measures no more days.
 
 ## Other rules
 - Dates are in UTC, and periods are calendar days. Days may be skipped, but a run takes a resource at most one stage further.

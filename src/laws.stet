@@ -111,6 +111,35 @@ pub fn looser_thresholds_never_escalate(
   tracker.run(last.policy, last.feed, last.today)
 }
 
+// Once any feed has shown use after a resource's `off_since`, only readings measure its days. This
+// returns the resource's history before and after the last run.
+pub fn use_ends_days_off(
+  take tracker: Tracker,
+  earlier: [Day],
+  last: Day,
+  id: ResourceId,
+  used_on: Date,
+) -> (History, History) {
+  proved require last.reports_use(id, used_on) or earlier.any(day => day.reports_use(id, used_on))
+  proved require every resource in last.feed.resources {
+    if resource.id == id and resource.off_since is some(date) { date < used_on }
+  }
+
+  claim if succeeds { result.1.measures_only_readings(result.0, last.feed.readings_of(id)) }
+
+  for at, day in earlier {
+    invariant every done in earlier[..at] {
+      if done.reports_use(id, used_on) { tracker.history_of(id).knows_use_since(used_on) }
+    }
+
+    _ = tracker.run_for(day, id)
+  }
+
+  was = tracker.records.get(id)?.history else History()
+  _ = tracker.run_for(last, id)
+  (was, tracker.records.get(id)?.history else History())
+}
+
 // A reading of `used_on` that's within its kind's delay has come by this run.
 spec fn Day.expects_reading(self, id: ResourceId, used_on: Date) -> Bool {
   any resource in @feed.resources {

@@ -120,10 +120,6 @@ fn Model.take_readings(edit self, id: ResourceId) {
   }
 
   machine.thresholds = thresholds
-  if off_since is some(date) {
-    for on in time.days_between(day(0), date) + 1..@today { machine.measured_days.add(on) }
-  }
-
   for reading in @feed.usage.get(id) else [] {
     on = time.days_between(day(0), reading.date)
     if thresholds.any((metric, limit) => (reading.metrics.get(metric) else 0.0) > limit) {
@@ -134,6 +130,11 @@ fn Model.take_readings(edit self, id: ResourceId) {
 
     has_every_metric = thresholds.all((metric, _) => reading.metrics.has(metric))
     if has_every_metric and on < @today { machine.measured_days.add(on) }
+  }
+
+  switched_off = time.days_between(day(0), off_since else return)
+  if machine.busy_days.all(on => on <= switched_off) {
+    for on in switched_off + 1..@today { machine.measured_days.add(on) }
   }
 }
 

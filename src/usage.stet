@@ -121,6 +121,13 @@ pub spec fn is_day_off(off_since: Date?, day: Int, today: Date) -> Bool {
   off_since is some(date) and date.day_number() < day < today.day_number()
 }
 
+// The resource was used after it was said to be off, by earlier readings or by these.
+spec fn History.disproves(self, off_since: Date?, readings: [Reading], idleness: Idleness) -> Bool {
+  date = off_since else return false
+  (@last_used is some(used) and used > date)
+    or any reading in readings { reading.date > date and is_use(reading, idleness) }
+}
+
 spec fn is_stricter(now: Thresholds, was: Thresholds) -> Bool {
   any metric, threshold in now { not was.has(metric) or threshold < was[metric] }
 }
@@ -134,7 +141,8 @@ spec fn History.has_measured_under(self, day: Int, idleness: Idleness) -> Bool {
   @has_measured(day) and not (@thresholds is some(was) and is_stricter(idleness.thresholds, was))
 }
 
-// The day was measured before and still counts, or has a full reading now, or is a day off.
+// The day was measured before and still counts, or has a full reading now, or is a day off by a
+// date that can be believed.
 spec fn History.measures(
   self,
   day: Int,
@@ -145,7 +153,16 @@ spec fn History.measures(
 ) -> Bool {
   @has_measured_under(day, idleness)
     or has_full_reading(readings, day, idleness, today)
-    or is_day_off(off_since, day, today)
+    or (is_day_off(off_since, day, today) and not @disproves(off_since, readings, idleness))
+}
+
+// Each measured day was measured before, or has a reading.
+pub spec fn History.measures_only_readings(self, was: History, readings: [Reading]) -> Bool {
+  every day: Int {
+    if @has_measured(day) {
+      was.has_measured(day) or any reading in readings { reading.date.day_number() == day }
+    }
+  }
 }
 
 // The next run knows just which days are measured, and by which thresholds.
