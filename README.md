@@ -28,7 +28,7 @@ A state from an older build doesn't say which thresholds were used, so each reso
 ## Late readings, lost days and resources that are off
 - **Late readings.** Give a kind `reading_delay_days`, from 0 (the default) to 30. With 3 idle days and a delay of 1, the idle period on 10 March is 6 to 8 March. A resource is only stopped or deleted from its deadline plus today's delay, so that use before the deadline has time to be reported. It can be snoozed until then.
 - **Lost days.** A day is **measured** by a reading that comes after that day and has all its kind's metrics. It stays measured, so one late reading mends a gap. The idle period's other days are **missing**. A resource is unmeasured if the period's last day is missing, or if more are than its kind's `max_missing_days`, which is from 0 (the default) to one less than `idle_days`.
-- **Resources that are off.** Give a resource `off_since`, the date on which it was switched off. Each day after that date and before today is then measured, and stays so if a later feed drops or changes the field. A reading that shows use still counts, and no stage is skipped.
+- **Resources that are off.** Give a resource `off_since`, the date on which it was switched off. Each day after that date and before today is then measured, and stays so if a later feed drops or changes the field. A reading that shows use still counts, and no stage is skipped. Once the resource has known use from a later date, in today's feed or an earlier one, that `off_since` measures no more days, so correct it or send readings.
 
 **An allowed missing day could hide use.** If a server is used once a week and that day's reading is lost, it can be warned, stopped or deleted. The same goes for a day that stricter thresholds forgot. So keep `max_missing_days` as low as your monitoring allows.
 
@@ -41,7 +41,7 @@ All are JSON. demo/policy.json shows every field of a policy but `reading_delay_
 |-|-|
 | `resources` | All that exist today: `id`, `kind`, `monthly_cost` (in one currency, with up to two decimals), and an optional `owner` and `off_since` |
 | `attachments` | All that exist today: `resource` and the one that it `needs` |
-| `usage` | For each id, its readings since the last run: `date` and `metrics`. Stopped resources need them too, except for the days after their `off_since` |
+| `usage` | For each id, its readings since the last run: `date` and `metrics`. Stopped resources need them too, except for the days that their `off_since` measures |
 | `staff_changes` | In order, each with a `type` and a `person`: `joined` or `moved` with an optional `manager`, or `left` with an optional `successor`. In the first feed, everyone joins |
 | `replies` | In order, each with a `type`, a `resource` and who it's `from`: `snooze`, or `hand_over` with `to`. Give each reply only once |
 
@@ -85,7 +85,8 @@ Use is *newly reported* only if it's from a later day than all the resource's kn
 - A notice never leads to a resource's stop or deletion if that resource is used from the day of the notice to the day before its deadline, and the reading comes within its kind's delay.
 
 **Measured days**
-- A day becomes measured exactly when a reading arrives after that day with all the metrics that its kind has then, or when it's after the feed's `off_since` and before today. A resource's measured days are forgotten when its thresholds become stricter, and never otherwise.
+- A day becomes measured exactly when a reading arrives after that day with all the metrics that its kind has then, or when it's after the feed's `off_since` and before today, and no use after that `off_since` is known. A resource's measured days are forgotten when its thresholds become stricter, and never otherwise.
+- Once a feed that lists a resource has shown use after its `off_since`, that date measures no day in that run or any later one.
 - The missing days that a run finds for a resource are just those of its idle period that aren't measured.
 - A warning, a final notice, a stop and a deletion each need the idle period's last day to be measured, and no more than `max_missing_days` to be missing.
 - Over any series of runs from a new tracker, a resource is only warned, stopped or deleted if the last day of its idle period, and all but `max_missing_days` of the others, have had a reading that's quiet by today's thresholds or were reported as off.

@@ -125,7 +125,9 @@ pub fn use_ends_days_off(
     if resource.id == id and resource.off_since is some(date) { date < used_on }
   }
 
-  claim if succeeds { result.1.measures_only_readings(result.0, last.feed.readings_of(id)) }
+  claim if succeeds {
+    result.1.measures_only_readings(result.0, last.feed.readings_of(id))
+  }
 
   for at, day in earlier {
     invariant every done in earlier[..at] {

@@ -279,7 +279,8 @@ pub fn History.observe(
   Finding { activity: if is_measured { :idle } else { :unmeasured }, missing }
 }
 
-// Returns all the days that are now measured.
+// Returns all the days that are now measured. The readings' use has to be known already, since any
+// after `off_since` shows that date to be stale.
 fn History.measure(
   edit self,
   readings: [Reading],
@@ -287,6 +288,10 @@ fn History.measure(
   idleness: Idleness,
   today: Date,
 ) -> List<Span> {
+  proved require every reading in readings {
+    if is_use(reading, idleness) { @knows_use_since(reading.date) }
+  }
+
   claim @last_used == old @last_used
     and @remembers_days(old self, readings, off_since, idleness, today)
   claim spans.are_runs(result)
@@ -295,7 +300,11 @@ fn History.measure(
   @adopt_thresholds(idleness)
   var known = @measured_earlier
   if @measured is some(latest) { known.push(latest) }
-  if off_since is some(date) and spans.between(date, today) is some(off) { known.push(off) }
+  if off_since is some(date) {
+    is_stale = @last_used is some(used) and used > date
+    if not is_stale and spans.between(date, today) is some(off) { known.push(off) }
+  }
+
   runs = spans.into_runs(known + fully_measured_days(readings, idleness, today))
   if runs.last() is some(latest) {
     @measured = latest
