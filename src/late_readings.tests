@@ -105,6 +105,33 @@ test "use on the eve of either deadline rescues a group, if its reading comes wi
     == ["withdrawal to ann: lab disk"] + starts + ["in use 100.00, needed 5.00, at stake 0.00"]
 }
 
+test "a disk with a later deadline waits for the readings of the server that needs it" {
+  var estate = lab_with_disk(3)
+  for today in [61, 66] { _ = run_quietly(edit estate, today) }
+  estate.feed.staff_changes = [joined("bob")]
+  estate.feed.resources[1].owner = "bob"
+  expect run_quietly(edit estate, 69) == "warning to bob by 2027-03-12: disk"
+  for today in 70..74 {
+    expect run_quietly(edit estate, today) == "warned, 2 snoozes: lab disk"
+    expect estate.next_stages == [day(74)]
+  }
+
+  expect run_quietly(edit estate, 74) == "final_notice to bob by 2027-03-17: disk"
+  for today in 75..79 {
+    expect run_quietly(edit estate, today) == "stopped, 2 snoozes: lab disk"
+    expect estate.next_stages == [day(79)]
+  }
+
+  estate.feed.usage["lab"] = used(75)
+  expect estate.run(79) == [
+    "withdrawal to ann: lab",
+    "withdrawal to bob: disk",
+    "start: lab",
+    "start: disk",
+    "in use 100.00, needed 5.00, at stake 0.00",
+  ]
+}
+
 test "a snooze after the deadline counts from its own day, and the delay follows it" {
   var estate = lab_with_disk(3)
   _ = run_quietly(edit estate, 69)
