@@ -134,11 +134,11 @@ pub fn use_ends_days_off(
       if done.reports_use(id, used_on) { tracker.history_of(id).knows_use_since(used_on) }
     }
 
-    _ = tracker.run_for(day, id)
+    _ = tracker.run_for(day, id, id)
   }
 
   was = tracker.records.get(id)?.history else History()
-  _ = tracker.run_for(last, id)
+  _ = tracker.run_for(last, id, id)
   (was, tracker.records.get(id)?.history else History())
 }
 
@@ -149,35 +149,47 @@ spec fn Day.expects_reading(self, id: ResourceId, used_on: Date) -> Bool {
   }
 }
 
-// Use between a notice and its deadline, whose reading comes within its kind's delay, keeps that
-// notice from leading to a stop or a deletion. This returns whether `first` gave such a notice, and
-// one of those came before the process restarted.
+// `user` is the resource `id` itself, or needs it however indirectly. A feed may leave out both.
+spec fn Day.keeps_attached(self, user: ResourceId, id: ResourceId) -> Bool {
+  user == id or (@feed.lists(user) == @feed.lists(id) and every from, dependent in @feed.resources {
+    every to, needed in @feed.resources {
+      if dependent.id == user and needed.id == id { links.leads_to(@feed.links(), from, to) }
+    }
+  })
+}
+
+// A resource, or something that needs it and stays attached, is used between a notice and its
+// deadline. If the reading comes within the delay of that user's kind, the notice never leads to a
+// stop or a deletion. This returns whether `first` gave such a notice, and one of those came before
+// the process restarted.
 pub fn notice_outlasts_timely_use(
   take tracker: Tracker,
   first: Day,
   later: [Day],
   id: ResourceId,
+  user: ResourceId,
   used_on: Date,
 ) -> Bool {
   proved require first.today <= used_on
+  proved require first.keeps_attached(user, id), every day in later { day.keeps_attached(user, id) }
   proved require every at, day in later {
-    if day.expects_reading(id, used_on) {
-      any by in 0..at + 1 { later[by].reports_use(id, used_on) }
+    if day.expects_reading(user, used_on) {
+      any by in 0..at + 1 { later[by].reports_use(user, used_on) }
     }
   }
 
   claim if succeeds { not result }
 
-  notified = tracker.run_for(first, id) else return false
+  notified = tracker.run_for(first, id, user) else return false
   deadline = notified.step.message?.deadline else return false
   if used_on >= deadline { return false }
 
   for at, day in later {
     invariant tracker.progress_of(id).deadline is some(promised) and promised > used_on
-    invariant not tracker.history_of(id).knows_use_since(used_on)
-    invariant every done in 0..at { not later[done].reports_use(id, used_on) }
+    invariant not tracker.history_of(user).knows_use_since(used_on)
+    invariant every done in 0..at { not later[done].reports_use(user, used_on) }
 
-    outcome = tracker.run_for(day, id) else continue
+    outcome = tracker.run_for(day, id, user) else continue
     if outcome.step.action == :stop or outcome.step.action == :delete { return true }
     if not outcome.progress.has_begun() { return false }
   }
@@ -186,37 +198,41 @@ pub fn notice_outlasts_timely_use(
 }
 
 // Returns the resource's outcome, if it's listed.
-fn Tracker.run_for(edit self, day: Day, id: ResourceId) -> Outcome? {
+fn Tracker.run_for(edit self, day: Day, id: ResourceId, user: ResourceId) -> Outcome? {
+  proved require day.keeps_attached(user, id)
   spec was = (old self).progress_of(id)
-  spec history = (old self).history_of(id)
+  spec history = (old self).history_of(user)
   claim if succeeds and result is none {
-    not day.feed.lists(id)
+    not day.feed.lists(user)
       and is_set_aside(was, @progress_of(id))
-      and identical(@history_of(id), history)
+      and identical(@history_of(user), history)
   }
 
   claim if succeeds and result is some(outcome) {
-    day.feed.lists(id)
-      and (every resource in day.feed.resources {
-        resource.id != id or resource == outcome.resource
-      })
+    day.feed.lists(user)
+      and day.feed.has_distinct_ids()
       and outcome.progress == @progress_of(id)
       and cases.is_fair(was, outcome, delay_of(outcome.resource, day.policy), day.policy, day.today)
-      and (old self).remembers_readings(
-        @history_of(id),
-        day.feed,
-        outcome.resource,
-        day.policy,
-        day.today,
-      )
   }
 
   claim if succeeds and result is some(outcome) {
-    if shows_recent_use(day.feed, outcome.resource, day.policy, day.today)
-        or (old self).knows_recent_use(outcome.resource, day.policy, day.today)
-        or ((old self).learns_of_use(day.feed, outcome.resource, day.policy)
-          and was != Progress()) {
-      cases.is_spared(outcome) and outcome.step.message?.deadline is none
+    every resource in day.feed.resources {
+      if resource.id == user {
+        delay = delay_of(resource, day.policy)
+        stages.acts_after_notice(was, outcome.step, outcome.owner, delay, day.today)
+          and (old self).remembers_readings(@history_of(user), day.feed, resource, day.policy, day.today)
+      }
+    }
+  }
+
+  claim if succeeds and result is some(outcome) {
+    every resource in day.feed.resources {
+      if resource.id == user
+          and (shows_recent_use(day.feed, resource, day.policy, day.today)
+            or (old self).knows_recent_use(resource, day.policy, day.today)
+            or ((old self).learns_of_use(day.feed, resource, day.policy) and was != Progress())) {
+        cases.is_spared(outcome) and outcome.step.message?.deadline is none
+      }
     }
   }
 

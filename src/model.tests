@@ -18,7 +18,6 @@ data Machine {
   told: Person? = none,
   times_told: Int = 0,
   deadline: Int = 0,
-  delay: Int = 0,  // its kind's, in today's run
   is_stopped: Bool = false,
   snoozes: Int = 0,
 }
@@ -97,14 +96,12 @@ fn Model.set_aside_unlisted(edit self) {
 }
 
 fn Model.take_listing(edit self, resource: Resource) {
-  delay = @idleness(resource.id).reading_delay_days
   edit machine = @machines.get_or_insert(resource.id, Machine {})
   if resource.owner is some(named) and machine.listed_at_handover != named {
     machine.handed_to = none
   }
 
   machine.listed_owner = resource.owner
-  machine.delay = delay
   machine.has_late_use_that_counts = false
 }
 
@@ -188,6 +185,10 @@ fn Model.group(self, id: ResourceId) -> List<ResourceId> {
   @ids().filter(member => members.has(member))
 }
 
+fn Model.longest_delay(self, group: [ResourceId]) -> Int {
+  group.map(member => @idleness(member).reading_delay_days).max() else panic("it has a member")
+}
+
 fn Model.forget_former_owners(edit self) {
   for id in @ids() {
     if @machines[id].told != @owner(id) {
@@ -240,10 +241,9 @@ fn Model.status(self, id: ResourceId) -> Text {
   if group.any(member => @owner(member) is none) { return "unowned" }
 
   machines = group.map(member => @machines[member])
-  if machines.all(m => m.times_told == 2 and m.deadline + m.delay <= @today) { return "deleting" }
-  if machines.all(
-    m => m.times_told == 2 or (m.times_told == 1 and m.deadline + m.delay <= @today)
-  ) {
+  delay = @longest_delay(group)
+  if machines.all(m => m.times_told == 2 and m.deadline + delay <= @today) { return "deleting" }
+  if machines.all(m => m.times_told == 2 or (m.times_told == 1 and m.deadline + delay <= @today)) {
     return "stopped"
   }
 
@@ -314,7 +314,8 @@ fn Model.describe_group(self, members: [Entry]) -> Text {
   machines = members.map(member => @machines[member.id])
   owners = Set.of(members.filter_map(member => @owner(member.id))).keys()
   awaited = machines.filter(m => status == "stopped" or (status == "warned" and m.times_told == 1))
-  next = awaited.map(m => m.deadline + m.delay).max().map(on => "{day(on)}") else "never"
+  delay = @longest_delay(members.map(member => member.id))
+  next = awaited.map(m => m.deadline + delay).max().map(on => "{day(on)}") else "never"
   var snoozes_left = 0
   while machines.all(m => m.snoozes + snoozes_left < @policy.max_snoozes) { snoozes_left += 1 }
   runs = members.flat_map(member => @describe_missing(member.id))

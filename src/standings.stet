@@ -12,7 +12,7 @@ part proofs/standings
 
 pub spec data Standing {
   resource: Resource,
-  delay: Delay,
+  delay: Delay,  // its kind's
   group: Size,
   is_spared: Bool,
   is_idle: Bool,
@@ -167,24 +167,27 @@ spec fn Standing.holds(self, is_final: Bool) -> Bool {
   @notice is some(notice) and @owner == notice.to and notice.is_final == is_final
 }
 
-spec fn Standing.is_due(self, today: Date) -> Bool {
-  @deadline is some(deadline) and deadline + @delay <= today.day_number()
+// The delay of every member of its group has passed since its deadline.
+spec fn Standing.is_due(self, all: [Standing], today: Date) -> Bool {
+  @deadline is some(deadline) and every member in all {
+    if member.group == @group { deadline + member.delay <= today.day_number() }
+  }
 }
 
-pub spec fn Standing.may_be_stopped(self, today: Date) -> Bool {
-  @holds(is_final: true) or (@holds(is_final: false) and @is_due(today))
+pub spec fn Standing.may_be_stopped(self, all: [Standing], today: Date) -> Bool {
+  @holds(is_final: true) or (@holds(is_final: false) and @is_due(all, today))
 }
 
-pub spec fn Standing.may_be_deleted(self, today: Date) -> Bool {
-  @holds(is_final: true) and @is_due(today)
+pub spec fn Standing.may_be_deleted(self, all: [Standing], today: Date) -> Bool {
+  @holds(is_final: true) and @is_due(all, today)
 }
 
 // A group goes as far as all its members may, whatever happens in other groups.
 pub spec fn status_of_group(all: [Standing], group: Size, today: Date) -> Status {
   if all.any(one => one.group == group and not one.is_idle) { return :unmeasured }
   if all.any(one => one.group == group and one.owner is none) { return :unowned }
-  if all.any(one => one.group == group and not one.may_be_stopped(today)) { return :warned }
-  if all.any(one => one.group == group and not one.may_be_deleted(today)) { return :stopped }
+  if all.any(one => one.group == group and not one.may_be_stopped(all, today)) { return :warned }
+  if all.any(one => one.group == group and not one.may_be_deleted(all, today)) { return :stopped }
   :deleting
 }
 

@@ -163,6 +163,17 @@ pub fn Tracker.run(edit self, policy: Policy, feed: Feed, today: Date) -> Decisi
     }
   }
 
+  // Whatever needs a resource that isn't spared, however indirectly, is in its group.
+  claim if succeeds {
+    every user, dependent in result.outcomes {
+      every at, needed in result.outcomes {
+        if links.leads_to(feed.links(), user, at) and not cases.is_spared(needed) {
+          not cases.is_spared(dependent) and dependent.group == needed.group
+        }
+      }
+    }
+  }
+
   // A group has one status, and it only gets as far as a warning if each member has an owner.
   claim if succeeds { cases.groups_have_one_status(result.outcomes) }
   claim if succeeds {
@@ -189,6 +200,19 @@ pub fn Tracker.run(edit self, policy: Policy, feed: Feed, today: Date) -> Decisi
     every outcome in result.outcomes {
       delay = delay_of(outcome.resource, policy)
       cases.is_fair((old self).progress_of(outcome.resource.id), outcome, delay, policy, today)
+    }
+  }
+
+  // The wait after a deadline is long enough for the readings of every member of the group.
+  claim if succeeds {
+    every outcome in result.outcomes {
+      every member in result.outcomes {
+        if member.group == outcome.group {
+          was = (old self).progress_of(outcome.resource.id)
+          delay = delay_of(member.resource, policy)
+          stages.acts_after_notice(was, outcome.step, outcome.owner, delay, today)
+        }
+      }
     }
   }
 
@@ -339,6 +363,7 @@ pub fn Tracker.run(edit self, policy: Policy, feed: Feed, today: Date) -> Decisi
   prove outcomes.map(cases.is_spared) == grouping.is_spared
   prove outcomes.map(outcome => @opening(outcome, staff, policy, feed, today)) == start
   proof spares_what_is_needed(outcomes, feed.links(), opened.map(case => case.activity is :active))
+  proof links.chains_stay_in_groups(feed.links(), grouping.is_spared, grouping.groups)
   proof attached_move_together(outcomes, feed, inventory.links)
   proof snoozes_take_effect(self, start, answers, outcomes, policy, today)
   proof standings.keeps_resources(start, answers, policy, today)

@@ -196,3 +196,35 @@ proof fn chain_keeps_label(links: [Link], labels: [Size], from: Int, to: Int) {
     closed_holds_chain(links, is_same, from, to, steps.count)
   }
 }
+
+pub proof fn chains_stay_in_groups(links: [Link], is_spared: [Bool], groups: [Size]) {
+  require groups.size == is_spared.size
+  require every link in links {
+    link.dependent < groups.size
+      and link.needed < groups.size
+      and is_held_with(is_spared, groups, link.dependent, link.needed)
+  }
+
+  claim every from in 0..groups.size {
+    every to in 0..groups.size {
+      if leads_to(links, from, to) { is_held_with(is_spared, groups, from, to) }
+    }
+  }
+
+  prove every from in 0..groups.size {
+    every to in 0..groups.size {
+      every steps: Steps {
+        if leads_within(links, from, to, steps.count) { is_held_with(is_spared, groups, from, to) }
+      }
+    }
+  } by {
+    is_held = range_list(0, groups.size).map(at => is_held_with(is_spared, groups, from, at))
+    closed_holds_chain(links, is_held, from, to, steps.count)
+  }
+}
+
+// The needed resource is spared, or else neither is and they're in one group.
+pub spec fn is_held_with(is_spared: [Bool], groups: [Size], dependent: Int, needed: Int) -> Bool {
+  is_spared.get(needed) == true
+    or (is_spared.get(dependent) == false and groups.get(dependent) == groups.get(needed))
+}
