@@ -39,7 +39,7 @@
 - A gap in the readings doesn't withdraw a notice or start a stopped resource. Nor does attaching a new resource, until that one shows use.
 - The whole feed is refused if an id is listed twice, a kind isn't in the policy, an attachment names an unlisted resource, a reading is dated after today, a number is negative, a field is unknown, or someone moves or leaves who never joined.
 - Ids and people's names are compared exactly. An owner who never joined is treated as no owner.
-- A changed policy applies to later notices and readings. Deadlines that were already given stand, but the wait after one is today's delay of the resource's kind today, even if that's shorter than it was.
+- A changed policy applies to later notices and readings. Deadlines that were already given stand, but the wait after one is the longest delay in the resource's group today, even if that's shorter than it was.
 - Thresholds are only compared with those of the last run that listed the resource. So one that's raised and then put back is stricter, and one that's lowered and put back while the resource is unlisted isn't. One new or lower metric is enough, even if another is raised.
 - Actions are assumed to be carried out. Every final notice comes with a stop, even for a resource that's already stopped. What stopping means for a disk is up to the caller.
 - Staff changes come before replies. So a reply is refused if the same feed says that its sender left.
@@ -49,7 +49,7 @@
 - A resource that drops out of the feed keeps its usage, its handover, its used snoozes and its deadline, and needs fresh notice if it comes back. So an id shouldn't be reused.
 - A resource that's gone is remembered for good.
 - A notice that has lapsed gets no withdrawal. An owner whose resource was missing from a feed, or briefly wasn't theirs, isn't told if it then shows use, though it's started.
-- A group's `next_stage_on` is the latest deadline of the warnings that it waits for, or if it's stopped, of its final notices, each with its own resource's delay added. It's left out if that's after the year 9999. Its `snoozes_left` is that of the member with the fewest.
+- A group's `next_stage_on` is the latest deadline of the warnings that it waits for, or if it's stopped, of its final notices, plus the longest delay of any member. It's left out if that's after the year 9999. Its `snoozes_left` is that of the member with the fewest.
 - `by_owner` has the highest cost first, and ties go by name, in order of Unicode code points. A cost of 0.00 still has an entry.
 - Repeating a day's run that an older build saved prints the report that it saved, which has no `by_owner`. The library reads such a report with an empty one.
 - A repeated staff change replaces the earlier one. So a second `left` with no successor clears the successor, and `joined` brings back someone who has left.

@@ -17,7 +17,7 @@ After missed days, give one feed all their news. A `--today` before today in UTC
 ## The stages
 1. A resource is **in use** if a metric was above its threshold in its **idle period**, or since. That period is `idle_days` long, and ends `reading_delay_days` before yesterday. The resource is spared, and so is everything that it **needs**, however indirectly. For a spared resource, the process restarts: its notice is withdrawn, and it's started if it was stopped. Older use, as in a loaded history, counts only if it's later than all the resource's known use, and the resource, or something that it needs, has been warned or snoozed since it was last spared. Then the resource is in use for that run.
 2. The other resources form **groups** by their attachments. A group moves only when all its members are ready. It waits while one is **unmeasured** (see below) or **unowned**.
-3. Each owner is **warned**. After `warning_days` the group is **stopped**, and they get a final notice. After `final_notice_days` it's **deleting**: each report proposes that, until the feed no longer lists it. The stop and the deletion each wait `reading_delay_days` more.
+3. Each owner is **warned**. After `warning_days` the group is **stopped**, and they get a final notice. After `final_notice_days` it's **deleting**: each report proposes that, until the feed no longer lists it. The stop and the deletion each wait the group's longest `reading_delay_days` more.
 
 If an owner has left, their successor is responsible, or else their manager, looking further in the same way if those have left too. The last resort is `fallback_owner`. A new owner gets both notices in full. A snooze puts off a group's next stage by `snooze_days`, up to `max_snoozes` times.
 
@@ -26,7 +26,7 @@ A resource's thresholds are **stricter** if a changed policy or kind gives it a 
 A state from an older build doesn't say which thresholds were used, so each resource's days count as measured by those of the next run that lists it. Thresholds that became stricter before or in that run go unnoticed. If yours did, send the idle period's readings again in that run.
 
 ## Late readings, lost days and resources that are off
-- **Late readings.** Give a kind `reading_delay_days`, from 0 (the default) to 30. With 3 idle days and a delay of 1, the idle period on 10 March is 6 to 8 March. A resource is only stopped or deleted from its deadline plus today's delay, so that use before the deadline has time to be reported. It can be snoozed until then.
+- **Late readings.** Give a kind `reading_delay_days`, from 0 (the default) to 30. With 3 idle days and a delay of 1, the idle period on 10 March is 6 to 8 March. A resource is only stopped or deleted from its deadline plus today's longest delay of any member of its group, so that any member's use before the deadline has time to be reported. It can be snoozed until then.
 - **Lost days.** A day is **measured** by a reading that comes after that day and has all its kind's metrics. It stays measured, so one late reading mends a gap. The idle period's other days are **missing**. A resource is unmeasured if the period's last day is missing, or if more are than its kind's `max_missing_days`, which is from 0 (the default) to one less than `idle_days`.
 - **Resources that are off.** Give a resource `off_since`, the date on which it was switched off. Each day after that date and before today is then measured, and stays so if a later feed drops or changes the field. A reading that shows use still counts, and no stage is skipped. Once the resource has known use from a later date, in today's feed or an earlier one, that `off_since` measures no more days, so correct it or send readings.
 
@@ -49,7 +49,7 @@ One invalid reading, or an `off_since` after today, refuses the whole feed, and 
 
 The report has `notices` (`warning`, `final_notice` or `withdrawal`), `actions` (`stop`, `delete` or `start`), `replies` (with a reason for each one that's `refused`), `groups`, the `needed` resources, the `monthly_cost` of each status, and `by_owner`. The reasons are `unknown_resource`, `not_the_owner`, `nothing_to_snooze`, `no_snoozes_left` and `recipient_not_on_staff`. `at_stake` is the cost of the groups that are unowned, warned, stopped or deleting.
 
-A group's `next_stage_on` includes its members' delays. A group with any missing day has `missing`, whatever its status. That lists the `resource`, `first` and `last` of each unbroken run of them, in the feed's order and then by date.
+A group's `next_stage_on` includes the longest of its members' delays. A group with any missing day has `missing`, whatever its status. That lists the `resource`, `first` and `last` of each unbroken run of them, in the feed's order and then by date.
 
 `by_owner`, the report's last field, shows whom to chase. It has an entry for each person who's among the `owners` of a warned, stopped or deleting group, whether or not they get a notice today, and is `[]` if there's nobody.
 
@@ -82,7 +82,7 @@ Use is *newly reported* only if it's from a later day than all the resource's kn
 - The tracker takes in a listed resource's latest use, never forgets it, and makes none up. So however many runs follow, use keeps a resource in use until it's older than the idle period, even if some feeds in between leave it out.
 - What's in use is spared, along with all that it needs however indirectly, and nothing else is. A spared resource is neither stopped nor deleted, and its notice, deadline and used snoozes are cleared. It's started if it was stopped, and an owner who still holds a notice gets a withdrawal.
 - Newly reported use, however old, clears every earlier notice on the resource and on all that it needs.
-- A notice never leads to a resource's stop or deletion if that resource is used from the day of the notice to the day before its deadline, and the reading comes within its kind's delay.
+- A notice never leads to a resource's stop or deletion if that resource, or anything that needs it however indirectly and stays attached, is used from the day of the notice to the day before its deadline, and the reading comes within the delay of the used one's kind.
 
 **Measured days**
 - A day becomes measured exactly when a reading arrives after that day with all the metrics that its kind has then, or when it's after the feed's `off_since` and before today, and no use after that `off_since` is known. A resource's measured days are forgotten when its thresholds become stricter, and never otherwise.
@@ -94,7 +94,7 @@ Use is *newly reported* only if it's from a later day than all the resource's kn
 **Groups and stages**
 - Two resources are in one group exactly when attachments join them through nothing that's spared. Nothing is proposed for deletion unless everything that needs it is too.
 - A group goes as far as all its own members are ready to, and no other group holds it up. Each member gets just the notice and action that are due, with the earliest deadline that's allowed.
-- A resource isn't stopped until its current owner's warning has run out, or deleted until their final notice has. Both then wait for its kind's delay. A final notice only follows that person's warning.
+- A resource isn't stopped until its current owner's warning has run out, or deleted until their final notice has. Both then wait for the longest delay in its group. A final notice only follows that person's warning.
 - Each notice gives at least the period that the policy has on the day it's sent.
 - Every member of a stopped or deleting group has been given a stop, and no start since.
 
@@ -119,7 +119,7 @@ Use is *newly reported* only if it's from a later day than all the resource's kn
 
 ## Where the proofs stop
 - They take the feed's word for usage, `off_since`, attachments and staff, and assume that notices are sent and actions carried out.
-- Use protects nothing until its reading has come, and each resource only waits for readings from before its own deadline, by today's delay. So a server that's used after its deadline can be deleted, and so can a disk that it needs, even if the disk's deadline was later than that use.
+- Use protects nothing until its reading has come, and a group only waits for readings from before its deadlines, by today's members and their delays today. So a server that's used on or after its group's last deadline can be deleted, with all that it needs.
 - A resource that a feed doesn't list protects nothing that it needs, and its readings in that feed are ignored. If it returns, that use only counts if it's sent again.
 - They limit snoozes, but not how long an idle resource lasts. Each change of owner, and each idle resource that's newly attached, can give its group more time without using a snooze.
 - They cover runs that return. That a run ends without a panic is only tested. Indexes and arithmetic that the compiler couldn't prove safe are checked at run time.

@@ -89,6 +89,7 @@ spec fn follows_from(
   case: Case,
   spared: Bool,
   readiness: Readiness,
+  delay: Delay,
   outcome: Outcome,
   policy: Policy,
   today: Date,
@@ -100,7 +101,7 @@ spec fn follows_from(
     and (outcome.status is :in_use) == (spared and case.activity is :active)
     and (spared or outcome.status == status_after(readiness))
     and outcome.progress.snoozes_used <= case.record.progress.snoozes_used
-    and is_fair(case.record.progress, outcome, case.delay, policy, today)
+    and is_fair(case.record.progress, outcome, delay, policy, today)
     and (not is_addressed(case) or concerns_only_owner(outcome))
     and (not stages.escalates(outcome.step) or case.activity is :idle)
 }
@@ -141,10 +142,22 @@ pub fn escalate(cases: [Case], grouping: Grouping, policy: Policy, today: Date) 
   }
 
   claim if succeeds {
+    every at, outcome in result {
+      every other, member in cases {
+        if grouping.groups[other] == grouping.groups[at] {
+          was = cases[at].record.progress
+          stages.acts_after_notice(was, outcome.step, outcome.owner, member.delay, today)
+        }
+      }
+    }
+  }
+
+  claim if succeeds {
     standings.are_decided(standings.of_cases(cases, grouping), result, policy, today)
   }
 
-  readiness = readiness_of_groups(cases, grouping.groups, today)
+  delays = longest_delays(cases, grouping.groups)
+  readiness = readiness_of_groups(cases, grouping.groups, delays, today)
   spec all = standings.of_cases(cases, grouping)
   prove every at in 0..cases.size {
     status_after(readiness[grouping.groups[at]])
@@ -159,6 +172,7 @@ pub fn escalate(cases: [Case], grouping: Grouping, policy: Policy, today: Date) 
         cases[done],
         grouping.is_spared[done],
         readiness[grouping.groups[done]],
+        delays[grouping.groups[done]],
         outcomes[done],
         policy,
         today,
@@ -170,7 +184,7 @@ pub fn escalate(cases: [Case], grouping: Grouping, policy: Policy, today: Date) 
       if grouping.is_spared[at] {
         case.spare(group)
       } else {
-        case.advance(group, readiness[group], policy, today)
+        case.advance(group, readiness[group], delays[group], policy, today)
       }
     )
   }
@@ -178,29 +192,53 @@ pub fn escalate(cases: [Case], grouping: Grouping, policy: Policy, today: Date) 
   outcomes
 }
 
-fn readiness_of_groups(cases: [Case], groups: [Size], today: Date) -> List<Readiness> {
+// Any member's late reading could save the others, so a group waits for its slowest.
+fn longest_delays(cases: [Case], groups: [Size]) -> List<Delay> {
   proved require groups.size == cases.size
   claim result.size == cases.size
+  claim every at, case in cases { groups[at] < cases.size and case.delay <= result[groups[at]] }
+  claim every group, longest in result {
+    longest == 0 or any at, case in cases { groups[at] == group and case.delay == longest }
+  }
+
+  var longest = List.filled<Delay>(cases.size, 0)
+  for at, case in cases {
+    if case.delay > longest[groups[at]] { longest[groups[at]] = case.delay }
+  }
+
+  longest
+}
+
+fn readiness_of_groups(
+  cases: [Case],
+  groups: [Size],
+  delays: [Delay],
+  today: Date,
+) -> List<Readiness> {
+  proved require groups.size == cases.size, delays.size == cases.size
+  claim result.size == cases.size
   claim every at, case in cases {
-    groups[at] < cases.size and Int(result[groups[at]]) <= Int(case.readiness(today))
+    groups[at] < cases.size
+      and Int(result[groups[at]]) <= Int(case.readiness(delays[groups[at]], today))
   }
 
   claim every group, least in result {
-    least is :delete
-      or any at, case in cases { groups[at] == group and case.readiness(today) == least }
+    least is :delete or any at, case in cases {
+      groups[at] == group and case.readiness(delays[group], today) == least
+    }
   }
 
   var least = List.filled(cases.size, Readiness.delete)
   for at, case in cases {
-    own = case.readiness(today)
+    own = case.readiness(delays[groups[at]], today)
     if Int(own) < Int(least[groups[at]]) { least[groups[at]] = own }
   }
 
   least
 }
 
-fn Case.readiness(self, today: Date) -> Readiness {
-  @record.progress.readiness(@activity is :idle, @owner, @delay, today)
+fn Case.readiness(self, group_delay: Delay, today: Date) -> Readiness {
+  @record.progress.readiness(@activity is :idle, @owner, group_delay, today)
 }
 
 fn Case.spare(self, group: Size) -> Outcome {
@@ -210,17 +248,27 @@ fn Case.spare(self, group: Size) -> Outcome {
   Outcome { resource: @resource, owner: @owner, group, status, step, progress, missing: @missing }
 }
 
-fn Case.advance(self, group: Size, readiness: Readiness, policy: Policy, today: Date) -> Outcome {
-  proved require Int(readiness) <= Int(@readiness(today))
+fn Case.advance(
+  self,
+  group: Size,
+  readiness: Readiness,
+  group_delay: Delay,
+  policy: Policy,
+  today: Date,
+) -> Outcome {
+  proved require Int(readiness) <= Int(@readiness(group_delay, today))
   claim if stages.is_in_calendar(stages.end_of_notice(policy, today)) { succeeds }
-  claim if succeeds { follows_from(self, false, readiness, result, policy, today) }
+  claim if succeeds {
+    follows_from(self, false, readiness, group_delay, result, policy, today)
+  }
+
   claim if succeeds { result.group == group }
   claim if succeeds {
     standings.of_case(self, group, false).takes_due_step(result, policy, today)
   }
 
   var progress = @record.progress
-  step = progress.advance(readiness, @owner, @delay, policy, today)
+  step = progress.advance(readiness, @owner, group_delay, policy, today)
   status = status_after(readiness)
   Outcome { resource: @resource, owner: @owner, group, status, step, progress, missing: @missing }
 }

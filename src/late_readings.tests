@@ -148,13 +148,13 @@ test "the wait goes by today's delay, and not by the one when the notice was giv
   expect run_quietly(edit estate, 72) == "final_notice to ann by 2027-03-15: lab disk"
 }
 
-test "the next stage adds each member's own delay to its own deadline" {
+test "the next stage adds the group's longest delay to its latest deadline" {
   var estate = lab_with_disk(3)
   _ = run_quietly(edit estate, 69)
   estate.feed.staff_changes = [joined("bob")]
   estate.feed.replies = [hand_over("disk", "ann", "bob")]
   expect run_quietly(edit estate, 70) == "warning to bob by {day(72)}: disk"
-  expect estate.next_stages == [day(71 + 3)]
+  expect estate.next_stages == [day(72 + 3)]
 }
 
 test "a group has no next stage if a member's delay takes it past the calendar" {

@@ -134,11 +134,11 @@ pub fn use_ends_days_off(
       if done.reports_use(id, used_on) { tracker.history_of(id).knows_use_since(used_on) }
     }
 
-    _ = tracker.run_for(day, id, id)
+    _ = tracker.run(day.policy, day.feed, day.today)
   }
 
   was = tracker.records.get(id)?.history else History()
-  _ = tracker.run_for(last, id, id)
+  _ = tracker.run(last.policy, last.feed, last.today)
   (was, tracker.records.get(id)?.history else History())
 }
 
@@ -151,11 +151,12 @@ spec fn Day.expects_reading(self, id: ResourceId, used_on: Date) -> Bool {
 
 // `user` is the resource `id` itself, or needs it however indirectly. A feed may leave out both.
 spec fn Day.keeps_attached(self, user: ResourceId, id: ResourceId) -> Bool {
-  user == id or (@feed.lists(user) == @feed.lists(id) and every from, dependent in @feed.resources {
-    every to, needed in @feed.resources {
-      if dependent.id == user and needed.id == id { links.leads_to(@feed.links(), from, to) }
-    }
-  })
+  user == id
+    or (@feed.lists(user) == @feed.lists(id) and every from, dependent in @feed.resources {
+      every to, needed in @feed.resources {
+        if dependent.id == user and needed.id == id { links.leads_to(@feed.links(), from, to) }
+      }
+    })
 }
 
 // A resource, or something that needs it and stays attached, is used between a notice and its
@@ -220,7 +221,13 @@ fn Tracker.run_for(edit self, day: Day, id: ResourceId, user: ResourceId) -> Out
       if resource.id == user {
         delay = delay_of(resource, day.policy)
         stages.acts_after_notice(was, outcome.step, outcome.owner, delay, day.today)
-          and (old self).remembers_readings(@history_of(user), day.feed, resource, day.policy, day.today)
+          and (old self).remembers_readings(
+            @history_of(user),
+            day.feed,
+            resource,
+            day.policy,
+            day.today,
+          )
       }
     }
   }

@@ -1,6 +1,6 @@
 // Arranges a run's decisions for the people who act on them. It decides nothing itself.
 import json { Json }
-import time { Date, DayNumber }
+import time { Date }
 import ./cases { Outcome, Status }
 import ./feed { Money, ResourceId }
 import ./policy { Policy }
@@ -283,12 +283,9 @@ fn missing_days(members: [Outcome]) -> List<MissingDays>? {
 
 // A stage that would begin after the year 9999 has no date.
 fn next_stage_on(members: [Outcome], policy: Policy) -> Date? {
-  ready_on = members.filter_map(member => {
-    deadline = try deadline_for_next_stage(member)
-    deadline.day_number() + policy.kinds[member.resource.kind].reading_delay_days
-  })
-
-  Date.from_day_number(try DayNumber.of(try ready_on.max()))
+  deadline = try members.filter_map(member => deadline_for_next_stage(member)).max()
+  delay = try members.map(member => policy.kinds[member.resource.kind].reading_delay_days).max()
+  deadline.plus_days(delay)
 }
 
 // A member that's further along than its group doesn't hold up the group's next stage.
