@@ -32,6 +32,8 @@ fn dated(day: Int) -> Text {
 
 fn on_day(day: Int) -> Text { "{dated(day)} --replay" }
 
+const last_report = "--last-report --state state"
+
 fn set_clock(to: Str) {
   moment = time.parse(to) else panic("it's a valid time")
   scenarios.move_clock(moment - Moment.from_ms(scenarios.checkpoint().at))
@@ -389,6 +391,18 @@ test "a repeated run prints the same report, but another feed or policy that day
     write_file(file, changed)
     expect run_command(on_day(2))
       == error(1, "the last run was on 2020-01-02, so the next has to be on a later day")
+    expect read_file("state/state.json") == state
+  })
+}
+
+test "a lost report is printed again on any day, and that changes nothing" with scenarios {
+  with_tool(() => {
+    set_clock("2020-01-02T12:00:00Z")
+    lost = run_command(dated(2))
+    _ = report_of("{dated(3)} --dry-run")
+    state = read_file("state/state.json")
+    set_clock(each("2020-01-01T12:00:00Z", "2020-01-02T13:00:00Z", "2021-06-01T00:00:00Z"))
+    expect run_command(last_report) == lost and lost.exit_code == 0
     expect read_file("state/state.json") == state
   })
 }
