@@ -452,3 +452,14 @@ test "whatever fails, the state is the old one or the new one" with scenarios {
     check_all_or_nothing(on_day(3), reads: ["{on_day(4)} --dry-run"])
   })
 }
+
+test "whenever a run dies, its warnings can be had without its files" with scenarios {
+  with_tool(() => {
+    warnings = run_command("{on_day(2)} --dry-run")
+    _ = simulate(() => run_command(on_day(2)))
+    write_file("feed2", feed_json(2) + "\n")
+    retry = run_command(on_day(2))
+    expect retry == warnings or (retry.exit_code == 1 and retry.stderr.contains("--last-report"))
+    expect run_command(last_report) == warnings
+  })
+}
