@@ -24,6 +24,7 @@
 ## Other rules
 - Dates are in UTC, and periods are calendar days. Days may be skipped, but a run takes a resource at most one stage further.
 - A day has one run. A different feed or policy for the same day is refused, and so is an earlier day.
+- `--last-report` doesn't wait for a run that's under way, so until that has saved, it prints the report before.
 - The command reads the clock once, after it has read its files and waited for any other run. If midnight passes after that, the run keeps its date.
 - An owner has been given notice from the date of the report that holds it. The caller has to send it that day, since nothing confirms delivery.
 - Full notice for a new owner is both waiting periods over again, even if the resource is already stopped. So a resource that keeps changing hands is never deleted.

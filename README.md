@@ -12,6 +12,8 @@ Ann is warned about an idle server and its disk, and then leaves. Her manager ge
 
 In real use, run it once a day without `--today`, send the notices that same day, and carry out the actions. `--dry-run` remembers nothing. Repeating a day's run with the same files prints the same report. It exits with 1 for input that it refuses, 2 for a wrong option and 3 for a file or output error. Act on a report only if it exits with 0, and otherwise run it again that day.
 
+Different files for the last run's day are refused. If that run's report was lost, `--last-report --state DIR` prints the last real run's report exactly as a repeat would, on any day, and changes nothing. It takes no feed or other option, and exits with 1 if no run is saved. **Notices count from the report's date,** however late you print or send them. Only the last report is kept, so get it before the next day's run.
+
 After missed days, give one feed all their news. A `--today` before today in UTC would backdate notices, so it's refused, even for a repeated run, unless you add `--dry-run` or `--replay`. `--replay` is for demos and simulations: its notices count from the past date, though nobody has read them. A future day is only allowed in a dry run.
 
 ## The stages
@@ -115,6 +117,7 @@ Use is *newly reported* only if it's from a later day than all the resource's kn
 - A run refuses a day that isn't after the last, an invalid feed, and a move or departure of someone who never joined. It accepts all other input, unless an old or new deadline would pass the year 9999 if every reply snoozed it.
 - A run that fails leaves the tracker unchanged.
 - The command saves in every real run that succeeds, only after it has printed the report, and never in a dry run. Its state, written as JSON, reads back the same.
+- `--last-report` only reads and syncs files, so it makes and changes none.
 - A real run gives the library the clock's date in UTC, or with `--replay`, one that's no later.
 
 ## Where the proofs stop
@@ -131,7 +134,7 @@ Use is *newly reported* only if it's from a later day than all the resource's kn
 - Reading the policy and the feed from JSON, naming the field that's out of range or the resource that has an invalid reading or a future `off_since`, and writing the report.
 - That names compare by their Unicode code points.
 - That an older build's state opens and its saved report is repeated, and that a long run of readings or days off doesn't make the state grow.
-- The rest of the command: that it passes the right files to the library, takes any `--today` that's allowed, saves the new state where it will look for it, repeats a day's report, and gives the right exit code.
+- The rest of the command: that it passes the right files to the library, takes any `--today` that's allowed, saves the new state where it will look for it, repeats a day's report, prints the last one for `--last-report`, and gives the right exit code.
 - That the saved state survives crashes, power cuts and two runs at once.
 
 Besides examples, the tests compare whole reports with a plain model's over random months. Those have changing policies and metrics, two kinds, successors and fallback owners, skipped days, late, lost and partial readings, and resources that are off or drop out. The tests also take 50,000 resources through every stage. A day for that many took about 0.3 s and 145 MB, and for a million, 7 s and 2.4 GB. A million that are all warned, with 900,000 owners in `by_owner`, took 8 to 10 s. Two odd shapes are slower. Each snooze may look at its whole group, so 50,000 of them for one group of 50,000 took 8 s. Each resource looks for its own stand-in, so 50,000 behind a chain of 2,000 leavers took 5 s.

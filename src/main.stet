@@ -15,20 +15,26 @@ import ./usage { Reading }
 
 // Prints the notices and actions that are due today for idle cloud resources.
 data Options {
-  feed: cli.File,    // today's resources and attachments, and the news since the last run
-  policy: cli.File,  // thresholds, waiting periods and snooze limits
-  state: cli.File,   // the folder that keeps what's remembered between runs
-  today: Date?,      // the day on which the notices are sent, if it isn't today in UTC
-  dry_run: Bool,     // print the report, but remember nothing
-  replay: Bool,      // allow a past --today, which backdates notices: for demos and simulations
+  feed: cli.File?,    // today's resources and attachments, and the news since the last run
+  policy: cli.File?,  // thresholds, waiting periods and snooze limits (required with FEED)
+  state: cli.File,    // the folder that keeps what's remembered between runs
+  today: Date?,       // the day on which the notices are sent, if it isn't today in UTC
+  dry_run: Bool,      // print the report, but remember nothing
+  replay: Bool,       // allow a past --today, which backdates notices: for demos and simulations
+  last_report: Bool,  // print the last real run's report again: give it with --state alone
 }
+  where last_report or policy is not none, "--policy is needed",
+    last_report or feed is not none, "too few arguments for FEED: expected 1",
+    not last_report
+      or (feed is none and policy is none and today is none and not dry_run and not replay),
+    "--last-report goes with --state alone"
 
 Options is cli.Cli {
   feed as "FEED", state as "--state DIR", today as "--today DATE"
 }
 
-// The last report is kept because the tracker issues each notice only once, so running the same
-// command again would otherwise replace that report with an error.
+// The last report is kept because the tracker issues each notice only once, so a caller who lost
+// that report has no other way to get it.
 data Saved { tracker: Tracker, last_report: Printed? = none }
 data Printed { input_digest: Text, text: Text }
 
@@ -112,13 +118,24 @@ fn Saved.report_for(edit self, policy_json: [u8], feed_json: [u8], today: Date) 
 
   policy = parse_policy(policy_json)
   feed = parse_feed(feed_json)
-  decisions = @tracker.run(policy, feed, today) catch e { fail Failure.refused("{e}") }
+  decisions = @tracker.run(policy, feed, today) catch e {
+    hint = if @tracker.last_run == today {
+      ". To print its report again, use --last-report"
+    } else {
+      ""
+    }
+
+    fail Failure.refused("{e}{hint}")
+  }
+
   text = json.pretty(json.encode(Report(decisions, policy, today))) + "\n"
   @last_report = Printed { input_digest, text }
   text
 }
 
-fn run(options: Options) {
+fn run(options: Options, policy_file: Path, feed_file: Path) {
+  proved require not options.last_report
+
   // A notice that nobody saw never counts as given.
   claim before io.save(_, _) { io.write_stdout returned _ }
   claim before io.write_stdout(printed) {
@@ -140,8 +157,8 @@ fn run(options: Options) {
   claim if options.dry_run { io.save never called }
   claim never uses files except [io.read, io.make_folders, io.lock, io.save]
 
-  policy_json = io.read(options.policy.path())
-  feed_json = io.read(options.feed.path())
+  policy_json = io.read(policy_file)
+  feed_json = io.read(feed_file)
   folder = options.state.path()
   if not options.dry_run { io.make_folders(folder) }
   _lock: io.Lock? = if options.dry_run { none } else { io.lock("{folder}/") }
@@ -151,9 +168,26 @@ fn run(options: Options) {
   if not options.dry_run { io.save("{folder}/state.json", json.encode(saved)) }
 }
 
+// A save replaces the whole state at once, so this needs no lock.
+fn print_last_report(folder: Path) {
+  claim never uses files except [io.read, io.sync]
+
+  last = load("{folder}/state.json").last_report else fail Failure.refused("no report is saved")
+
+  // The run may have died before its save was synced, and what's acted on has to be remembered.
+  io.sync(folder)
+  io.write_stdout(last.text)
+}
+
 fn main() -> u8 {
   options = cli.read<Options>("idle-escalation") catch e { return cli.report(e) }
-  run(options) catch e {
+  {
+    if options.policy is some(policy) and options.feed is some(feed) {
+      run(options, policy.path(), feed.path())
+    } else {
+      print_last_report(options.state.path())
+    }
+  } catch e {
     return match e {
       Failure(:refused(message)) => io.report(1, "idle-escalation: {system.unquoted_line(message)}")
       io.Error(error) => io.report(3, "idle-escalation: {error}")

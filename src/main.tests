@@ -333,6 +333,7 @@ test "a damaged state is refused, and left as it is" with scenarios {
     _ = report_of(on_day(2))
     write_file("state/state.json", "[")
     expect run_command(on_day(3)).stderr.starts_with("idle-escalation: the state is damaged")
+    expect run_command(last_report).stderr.starts_with("idle-escalation: the state is damaged")
     expect read_file("state/state.json") == "["
   })
 }
@@ -375,7 +376,7 @@ test "a state without thresholds takes each resource's from the next run that li
 }
 
 test "two runs at once act as if one ran after the other" with scenarios {
-  with_tool(() => check_concurrent(on_day(2), on_day(each(2, 3))))
+  with_tool(() => check_concurrent(on_day(2), each(on_day(2), on_day(3), last_report)))
 }
 
 test "a repeated run prints the same report, but another feed or policy that day is refused"
@@ -389,8 +390,11 @@ test "a repeated run prints the same report, but another feed or policy that day
       ("policy", policy_json.replace(`"cpu": 2`, `"cpu": 10`)),
     )
     write_file(file, changed)
-    expect run_command(on_day(2))
-      == error(1, "the last run was on 2020-01-02, so the next has to be on a later day")
+    expect run_command(on_day(2)) == error(
+      1,
+      "the last run was on 2020-01-02, so the next has to be on a later day. "
+        + "To print its report again, use --last-report",
+    )
     expect read_file("state/state.json") == state
   })
 }
@@ -404,6 +408,37 @@ test "a lost report is printed again on any day, and that changes nothing" with 
     set_clock(each("2020-01-01T12:00:00Z", "2020-01-02T13:00:00Z", "2021-06-01T00:00:00Z"))
     expect run_command(last_report) == lost and lost.exit_code == 0
     expect read_file("state/state.json") == state
+  })
+}
+
+test "--last-report goes with --state alone, and a run needs both its files" with scenarios {
+  with_tool(() => {
+    _ = report_of(on_day(2))
+    for extra in [
+      "feed2",
+      "--policy policy",
+      "feed2 --policy policy",
+      "--today 2020-01-02",
+      "--dry-run",
+      "--replay",
+    ] {
+      expect run_command("{last_report} {extra}")
+        == error(2, "--last-report goes with --state alone (see --help)")
+    }
+
+    expect run_command("--last-report") == error(2, "--state is needed (see --help)")
+    expect run_command("--state state") == error(2, "--policy is needed (see --help)")
+    expect run_command("feed3 --state state") == error(2, "--policy is needed (see --help)")
+    expect run_command("--policy policy --state state")
+      == error(2, "too few arguments for FEED: expected 1 (see --help)")
+  })
+}
+
+test "there's no last report before a real run has succeeded" with scenarios {
+  with_tool(() => {
+    expect run_command(last_report) == error(1, "no report is saved")
+    _ = run_command(each("{on_day(2)} --dry-run", on_day(2).replace("feed2", "feed4")))
+    expect run_command(last_report) == error(1, "no report is saved")
   })
 }
 
@@ -439,6 +474,7 @@ test "a day that a build without by_owner saved is repeated as it was printed" w
     )
 
     expect run_command(on_day(2)) == CommandResult { exit_code: 0, stdout: text }
+    expect run_command(last_report) == CommandResult { exit_code: 0, stdout: text }
     expect report_of(on_day(2)).by_owner == []
     next = report_of(on_day(3))
     expect next.actions.map(due => due.action) == [:stop]
@@ -449,7 +485,7 @@ test "a day that a build without by_owner saved is repeated as it was printed" w
 test "whatever fails, the state is the old one or the new one" with scenarios {
   with_tool(() => {
     _ = report_of(on_day(2))
-    check_all_or_nothing(on_day(3), reads: ["{on_day(4)} --dry-run"])
+    check_all_or_nothing(on_day(3), reads: ["{on_day(4)} --dry-run", last_report])
   })
 }
 
@@ -460,6 +496,20 @@ test "whenever a run dies, its warnings can be had without its files" with scena
     write_file("feed2", feed_json(2) + "\n")
     retry = run_command(on_day(2))
     expect retry == warnings or (retry.exit_code == 1 and retry.stderr.contains("--last-report"))
-    expect run_command(last_report) == warnings
+
+    // A power cut can still undo a save that wasn't synced, and then no warning counts.
+    printed = run_command(last_report)
+    is_undone = retry != warnings and printed == error(1, "no report is saved")
+    expect warnings == if is_undone { run_command(on_day(2)) } else { printed }
+  })
+}
+
+test "a report that --last-report has printed outlasts a power cut" with scenarios {
+  with_tool(() => {
+    _ = report_of(on_day(2))
+    _ = simulate(() => run_command(on_day(3)))
+    printed = report_of(last_report)
+    scenarios.power_loss()
+    expect report_of(last_report) == printed
   })
 }

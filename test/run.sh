@@ -13,7 +13,13 @@ cat > feed.json <<END
  "staff_changes": [{"type": "joined", "person": "ann"}]}
 END
 
+code=0
+"$PROGRAM" --last-report --state state 2> err || code=$?
+test "$code" = 1
+test ! -e state
+
 "$PROGRAM" feed.json --policy policy.json --state state --today 2020-01-02 --replay > report.json
+"$PROGRAM" --last-report --state state | cmp - report.json
 grep -qF '"deadline": "2020-01-09"' report.json
 grep -qF '"at_stake": 3.20' report.json
 
