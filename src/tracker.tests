@@ -228,6 +228,20 @@ test "a handover outlasts feeds that name no owner" {
   expect company.through(10) == "10 a delete"
 }
 
+test "a handover on a day with no named owner ends when the one that it replaces would have" {
+  var company = Company([server("a")])
+  company.feed.staff_changes.push(joined("cy"))
+  company.feed.replies = [hand_over("a", "ann", "bob")]
+  expect company.through(2) == "2 a warning bob"
+  company.feed.resources[0].owner = none
+  company.feed.replies = [hand_over("a", "bob", "cy")]
+  expect company.through(3) == "3 a warning cy"
+  company.feed.resources[0].owner = "ann"
+  expect company.through(6) == "6 a final_notice cy, 6 a stop"
+  company.feed.resources[0].owner = "meg"
+  expect company.through(7) == "7 a warning meg"
+}
+
 test "only the owner can hand a resource over, and only to someone on the staff" {
   var company = Company([server("a")])
   _ = company.through(2)
