@@ -20,6 +20,7 @@
 14. `by_owner` changes no notice, action or total.
 15. Once a resource is known to have been used after its `off_since`, that date measures no more days.
 16. If something that needs my resource, and stays attached, is used after my notice and before its deadline, and the reading comes within its kind's delay, that notice never leads to a stop or deletion.
+17. A resource that I handed over while the feed named me doesn't come back just because some feeds left its owner out.
 
 ## Other rules
 - Dates are in UTC, and periods are calendar days. Days may be skipped, but a run takes a resource at most one stage further.

@@ -142,6 +142,42 @@ pub fn use_ends_days_off(
   (was, tracker.records.get(id)?.history else History())
 }
 
+// A resource is handed over while the feed names `giver`, and no feed names anyone else. From then
+// on it belongs to whoever was last handed it, as long as they're on the staff, however many feeds
+// leave out its owner. This returns whether any run gave it to someone else.
+pub fn handover_is_undone(take tracker: Tracker, days: [Day], id: ResourceId, giver: Person) -> Bool {
+  proved require every day in days {
+    every resource in day.feed.resources {
+      if resource.id == id and resource.owner is some(named) { named == giver }
+    }
+  }
+
+  claim if succeeds { not result }
+
+  var holder: Person? = none
+  for day in days {
+    invariant if holder is some(to) {
+      tracker.transfer_of(id) == Transfer { listed_owner: giver, to }
+    }
+
+    decisions = tracker.run(day.policy, day.feed, day.today)
+    outcome = decisions.outcomes.first_where(one => one.resource.id == id) else continue
+    is_handed_over = decisions.answers.any(answer => {
+      answer.refused is none and answer.reply is :hand_over(handover) and handover.resource == id
+    })
+
+    if is_handed_over and (holder is not none or outcome.resource.owner == giver) {
+      holder = outcome.owner
+    }
+
+    if holder is some(person) and tracker.staff.is_present(person) and outcome.owner != person {
+      return true
+    }
+  }
+
+  false
+}
+
 // A reading of `used_on` that's within its kind's delay has come by this run.
 spec fn Day.expects_reading(self, id: ResourceId, used_on: Date) -> Bool {
   any resource in @feed.resources {

@@ -209,8 +209,9 @@ fn Model.take_reply(edit self, reply: Reply) -> Text {
   if @owner(id) != from { return "not_the_owner" }
   if reply is :hand_over(HandOver { to, .. }) {
     if not @present.has(to) { return "recipient_not_on_staff" }
+    ends_with_the_last = @machines[id].handed_to is not none and @resource(id).owner is none
+    if not ends_with_the_last { @machines[id].listed_at_handover = @resource(id).owner }
     @machines[id].handed_to = to
-    @machines[id].listed_at_handover = @resource(id).owner
     @forget_former_owners()
     return "granted"
   }

@@ -2,7 +2,7 @@
 // the reports.
 import json
 import random
-import ./feed { Attachment, Feed, Money, Reply, Resource, ResourceId }
+import ./feed { Attachment, Feed, HandOver, Money, Reply, Resource, ResourceId }
 import ./helpers { attached, day, hand_over, joined, left, moved, snooze }
 import ./model { Model }
 import ./policy { Amount, Idleness, Policy }
@@ -29,6 +29,7 @@ data Company {
   attachments: List<Attachment> = [],
   unlisted: Set<ResourceId> = Set(),
   gone: Set<Int> = Set(),
+  last_handover: HandOver? = none,
   today: Int = 0,
 }
 
@@ -110,7 +111,23 @@ fn Company.next_feed(edit self) -> Feed {
   }
 
   while @one_in(3) { feed.replies.push(@invent_reply()) }
+  @pass_on(edit feed)
   feed
+}
+
+// Whoever was last offered a resource may pass it on, and that day's feed may leave out its owner.
+fn Company.pass_on(edit self, edit feed: Feed) {
+  for reply in feed.replies {
+    if reply is :hand_over(handover) { @last_handover = handover }
+  }
+
+  HandOver { resource, to, .. } = copy @last_handover else return
+  if not @one_in(6) { return }
+
+  feed.replies.push(hand_over(resource, to, @anyone()))
+  if @one_in(2) and edit feed.resources.first_where(one => one.id == resource) is some(listing) {
+    listing.owner = none
+  }
 }
 
 fn Company.change_resources(edit self) {

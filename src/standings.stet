@@ -64,7 +64,7 @@ pub spec fn Standing.handed_over(self, to: Person) -> Standing {
   Standing {
     ..self,
     owner: to,
-    transfer: Transfer { listed_owner: @resource.owner, to },
+    transfer: Transfer { listed_owner: @resource.owner else @transfer?.listed_owner, to },
     notice: if @notice?.to == to { @notice } else { none },
   }
 }
@@ -146,6 +146,10 @@ pub spec fn are_right(
 
 // Who was given the resource by the last handover that was granted.
 pub spec fn last_recipient(answers: [Answer], id: ResourceId) -> Person? {
+  claim (result is not none) == any answer in answers {
+    answer.refused is none and answer.reply is :hand_over(handover) and handover.resource == id
+  }
+
   last = try answers.last()
   if last.refused is none and last.reply is :hand_over(handover) and handover.resource == id {
     handover.to

@@ -300,9 +300,8 @@ pub fn Tracker.run(edit self, policy: Policy, feed: Feed, today: Date) -> Decisi
   claim if succeeds {
     every outcome in result.outcomes {
       if standings.last_recipient(result.answers, outcome.resource.id) is some(to) {
-        outcome.owner == to
-          and @transfer_of(outcome.resource.id)
-            == Transfer { listed_owner: outcome.resource.owner, to }
+        listed_owner = (old self).listed_owner_of(outcome.resource)
+        outcome.owner == to and @transfer_of(outcome.resource.id) == Transfer { listed_owner, to }
       } else {
         outcome.owner == (old self).owner_of(outcome.resource, @staff, policy)
           and @transfer_of(outcome.resource.id) == (old self).standing_transfer(outcome.resource)
@@ -370,7 +369,7 @@ pub fn Tracker.run(edit self, policy: Policy, feed: Feed, today: Date) -> Decisi
   prove every at, case in listed {
     if standings.last_recipient(answers, case.resource.id) is some(to) {
       case.owner == to
-        and case.record.transfer == Transfer { listed_owner: case.resource.owner, to }
+        and case.record.transfer == Transfer { listed_owner: @listed_owner_of(case.resource), to }
     } else {
       case.owner == opened[at].owner
         and case.record.transfer == opened[at].record.transfer

@@ -93,6 +93,11 @@ spec fn Tracker.standing_transfer(self, resource: Resource) -> Transfer? {
   if resource.owner is none or transfer.listed_owner == resource.owner { transfer } else { none }
 }
 
+// The owner that the feed names, or if it names none, the one that a standing handover overrides.
+spec fn Tracker.listed_owner_of(self, resource: Resource) -> Person? {
+  resource.owner else @transfer_of(resource.id)?.listed_owner
+}
+
 // Who's responsible before today's replies.
 spec fn Tracker.owner_of(self, resource: Resource, staff: Staff, policy: Policy) -> Person? {
   named = @standing_transfer(resource)?.to else resource.owner
