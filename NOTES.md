@@ -47,7 +47,8 @@
 - Staff changes come before replies. So a reply is refused if the same feed says that its sender left.
 - Only a resource's current owner can snooze it or hand it over, and a snooze needs an open notice. It counts against every member of the group, and is refused if any member has none left.
 - Snoozing a stopped group puts off its deletion, but doesn't start it.
-- A handover has to be to someone on the staff, and stands until the feed names a different owner than it did on that day. A feed that names no owner doesn't end it. The former owner gets no notice of it.
+- A handover has to be to someone on the staff, and stands until the feed names a different owner than it did on that day. A feed that names no owner doesn't end it, and one that replaces a standing handover on such a day ends when that one would have. The former owner gets no notice of it.
+- If an older build saved such a second handover, it didn't keep whom the feed had named, so it ends when the feed names anyone.
 - A resource that drops out of the feed keeps its usage, its handover, its used snoozes and its deadline, and needs fresh notice if it comes back. So an id shouldn't be reused.
 - A resource that's gone is remembered for good.
 - A notice that has lapsed gets no withdrawal. An owner whose resource was missing from a feed, or briefly wasn't theirs, isn't told if it then shows use, though it's started.

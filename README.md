@@ -103,6 +103,7 @@ Use is *newly reported* only if it's from a later day than all the resource's kn
 **Owners and replies**
 - Staff changes take effect in order. The owner is the person that the feed or a standing handover names, or if they aren't on the staff, the one who stands in for them as described above. Notices only go to that owner, who is on the staff.
 - Someone who was handed a resource, and is still on the staff, only loses it by another handover or when the feed names a different owner.
+- If a resource is handed over while the feed names someone, and later feeds name that person or nobody, it stays with whoever was last handed it while they're on the staff.
 - Every reply is answered in order, and is refused exactly when one of the five reasons applies. A refused reply changes nothing.
 - A granted snooze is counted against each member of the group and adds at least `snooze_days` to its deadline, and none is stopped or deleted in that run.
 - Unless a resource is spared, its deadline never moves earlier and its count of used snoozes never falls, even if it changes owner or group, or drops out of the feed. The count never rises past the limit.

@@ -12,7 +12,8 @@ import ./usage { Activity, History }
 // What's remembered about a resource from one run to the next.
 pub data Record { history: History, progress: Progress, transfer: Transfer? = none }
 
-// An owner's reply gave the resource to `to`. That stands until the feed names another owner.
+// An owner's reply gave the resource to `to`. That stands until the feed names an owner other than
+// `listed_owner`, who's the last that it named during this handover or those that it replaced.
 pub data Transfer { listed_owner: Person?, to: Person }
 
 // `owner` is the person who's responsible today, who may not be the one that the feed names.

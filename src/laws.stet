@@ -145,7 +145,12 @@ pub fn use_ends_days_off(
 // A resource is handed over while the feed names `giver`, and no feed names anyone else. From then
 // on it belongs to whoever was last handed it, as long as they're on the staff, however many feeds
 // leave out its owner. This returns whether any run gave it to someone else.
-pub fn handover_is_undone(take tracker: Tracker, days: [Day], id: ResourceId, giver: Person) -> Bool {
+pub fn handover_is_undone(
+  take tracker: Tracker,
+  days: [Day],
+  id: ResourceId,
+  giver: Person,
+) -> Bool {
   proved require every day in days {
     every resource in day.feed.resources {
       if resource.id == id and resource.owner is some(named) { named == giver }

@@ -247,6 +247,7 @@ fn hand_over(edit case: Case, to: Person, staff: Staff) {
   if not staff.is_present(to) { fail Refusal.recipient_not_on_staff }
 
   case.owner = to
-  case.record.transfer = Transfer { listed_owner: case.resource.owner, to }
+  listed_owner = case.resource.owner else case.record.transfer?.listed_owner
+  case.record.transfer = Transfer { listed_owner, to }
   case.record.progress.follow_owner(to)
 }

@@ -14,7 +14,9 @@ pub proof fn follows_handovers(
   spec now = after_answers(start, answers, policy, today)[at]
   claim now.resource == was.resource
   claim if last_recipient(answers, was.resource.id) is some(to) {
-    now.owner == to and now.transfer == Transfer { listed_owner: was.resource.owner else was.transfer?.listed_owner, to }
+    now.owner == to
+      and now.transfer
+        == Transfer { listed_owner: was.resource.owner else was.transfer?.listed_owner, to }
   } else {
     now.owner == was.owner and now.transfer == was.transfer and now.notice == was.notice
   }
