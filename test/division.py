@@ -1,0 +1,71 @@
+#!/usr/bin/env python3
+"""Times the built program on the day when a division leaves, and on the day after.
+
+The division has 20,000 people, or the number given, who own ten idle resources each. Each run may
+take MAX_SLOWDOWN times the processor time that the estate does while everyone stays.
+"""
+import json
+import os
+import random
+import subprocess
+import sys
+
+COUNT = int(sys.argv[1]) if len(sys.argv) > 1 else 20_000
+MAX_SLOWDOWN = 15
+
+rng = random.Random(1)
+people = [f"p{at}" for at in range(COUNT)]
+owners = {f"r{at}": people[at % COUNT] for at in range(10 * COUNT)}
+tree = {person: people[(at - 1) // 8] if at else "fay" for at, person in enumerate(people)}
+
+
+def at_random():
+    """Everyone leaves, and names a successor among those who have yet to."""
+    order = rng.sample(people, COUNT)
+    successors = [order[rng.randrange(at + 1, COUNT)] for at in range(COUNT - 1)]
+    return dict(zip(order, successors + [None]))
+
+
+def run(state, day, staff_changes):
+    feed = {
+        "resources": [
+            {"id": id, "kind": "server", "owner": owner, "monthly_cost": 1}
+            for id, owner in owners.items()
+        ],
+        "attachments": [],
+        "usage": dict.fromkeys(owners, [{"date": f"2020-01-0{day - 1}", "metrics": {"cpu": 0}}]),
+        "staff_changes": staff_changes,
+    }
+    with open("feed.json", "w") as file:
+        file.write(json.dumps(feed))
+
+    arguments = f"feed.json --policy policy.json --state {state} --today 2020-01-0{day} --replay"
+    started = os.times()
+    result = subprocess.run(
+        [os.environ["PROGRAM"], *arguments.split()], check=True, stdout=subprocess.PIPE, timeout=60
+    )
+    seconds = os.times().children_user - started.children_user
+    print(f"{state}, day {day}: {seconds:.2f} s")
+    by_owner = json.loads(result.stdout)["by_owner"]
+    return seconds, {id: entry["owner"] for entry in by_owner for id in entry["resources"]}
+
+
+def changes(managers, successors):
+    joined = [{"type": "joined", "person": person} for person in ["fay", "gus"]]
+    joined += [{"type": "joined", "person": one, "manager": managers[one]} for one in people]
+    left = [{"type": "left", "person": one, "successor": to} for one, to in successors.items()]
+    return joined + left
+
+
+with open("policy.json", "w") as file:
+    kinds = {"server": {"idle_days": 1, "thresholds": {"cpu": 2}}}
+    periods = {"warning_days": 2, "final_notice_days": 2, "snooze_days": 2}
+    json.dump({"kinds": kinds, "max_snoozes": 1, **periods}, file)
+
+usual, found = run("staying", 2, changes(tree, {}))
+assert found == owners
+
+for day, news in [(2, changes(tree, at_random())), (3, [])]:
+    seconds, found = run("leaving", day, news)
+    assert found == dict.fromkeys(owners, "fay")
+    assert seconds <= MAX_SLOWDOWN * usual
