@@ -1,5 +1,5 @@
 #!/usr/bin/env python3
-"""Times the built program on the day when a division leaves, and on the day after.
+"""Times the built program after a division has left, in each of several ways.
 
 The division has 20,000 people, or the number given, who own ten idle resources each. Each run may
 take MAX_SLOWDOWN times the processor time that the estate does while everyone stays.
@@ -24,6 +24,15 @@ def at_random():
     order = rng.sample(people, COUNT)
     successors = [order[rng.randrange(at + 1, COUNT)] for at in range(COUNT - 1)]
     return dict(zip(order, successors + [None]))
+
+
+def stand_in(owner, managers, successors):
+    waiting, tried = ["gus", owner], {None}
+    while (person := waiting.pop()) not in ("fay", "gus"):
+        if person not in tried:
+            tried.add(person)
+            waiting += [managers[person], successors[person]]
+    return person
 
 
 def run(state, day, staff_changes):
@@ -60,7 +69,7 @@ def changes(managers, successors):
 with open("policy.json", "w") as file:
     kinds = {"server": {"idle_days": 1, "thresholds": {"cpu": 2}}}
     periods = {"warning_days": 2, "final_notice_days": 2, "snooze_days": 2}
-    json.dump({"kinds": kinds, "max_snoozes": 1, **periods}, file)
+    json.dump({"kinds": kinds, "max_snoozes": 1, "fallback_owner": "gus", **periods}, file)
 
 usual, found = run("staying", 2, changes(tree, {}))
 assert found == owners
@@ -68,4 +77,18 @@ assert found == owners
 for day, news in [(2, changes(tree, at_random())), (3, [])]:
     seconds, found = run("leaving", day, news)
     assert found == dict.fromkeys(owners, "fay")
+    assert seconds <= MAX_SLOWDOWN * usual
+
+# These shapes differ only in the search, so one resource each will do.
+owners = {f"r{at}": person for at, person in enumerate(people)}
+shuffled = rng.sample(people, COUNT)
+for shape, managers, successors in [
+    ("two-heads", {**tree, "p1": "gus"}, at_random()),
+    ("no-head", {**tree, "p0": None}, at_random()),
+    ("chain", dict.fromkeys(people, "fay"), dict(zip(shuffled, shuffled[1:] + ["gus"]))),
+    ("ring", tree, dict(zip(shuffled, shuffled[1:] + shuffled[:1]))),
+]:
+    seconds, found = run(shape, 2, changes(managers, successors))
+    for id in rng.sample(list(owners), 50):
+        assert found[id] == stand_in(owners[id], managers, successors)
     assert seconds <= MAX_SLOWDOWN * usual
