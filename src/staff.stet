@@ -105,6 +105,7 @@ fn Staff.apply(edit self, change: Change) {
 // The candidate if they still work here, and otherwise whoever stands in for their successor, or
 // else for their manager. No chain passes through anyone twice.
 spec fn stand_in(employees: SpecMap<Person, Employee>, candidate: Person?) -> Person? {
+  claim if result is some(person) { employees.get(person)?.has_left == false }
   decreases employees.size()
 
   person = try candidate
@@ -119,40 +120,112 @@ pub spec fn Staff.responsible_for(self, owner: Person?, fallback: Person?) -> Pe
   stand_in(SpecMap.of(@employees), owner) else stand_in(SpecMap.of(@employees), fallback)
 }
 
-// Returns the owner if they still work here. Otherwise it looks in the same way at their successor,
-// then at their manager, and last at the fallback.
-pub fn Staff.find_responsible(self, owner: Person?, fallback: Person?) -> Person? {
-  claim result == @responsible_for(owner, fallback)
-  claim if result is some(person) { @is_present(person) }
-  claim if owner is some(person) and @is_present(person) { result == person }
-  claim if fallback is some(person) and @is_present(person) { result is not none }
-
-  // The last one is tried first.
-  var candidates: List<Person?> = [fallback, owner], tried = Set<Person>()
-  spec var untried = SpecMap.of(@employees)
-  while candidates.pop() is some(candidate) {
-    invariant first_stand_in(untried, candidates) == @responsible_for(owner, fallback)
-    invariant every other in tried { not @is_present(other) }
-    invariant every other: Person {
-      untried.get(other) == if tried.has(other) { none } else { @employees.get(other) }
-    }
-
-    invariant if owner is some(named) and @is_present(named) { candidates.last() == some(owner) }
-    invariant if fallback is some(named) and @is_present(named) {
-      candidates.first() == some(fallback)
-    }
-
-    person = candidate else continue
-    employee = @employees.get(person) else continue
-    if not employee.has_left { return person }
-    if tried.has(person) { continue }
-
-    proof pass_over(untried, candidates, person, employee)
-    spec untried = untried.without(person)
-    tried.add(person)
-    candidates.push(employee.manager)
-    candidates.push(employee.successor)
+// For each owner, returns that person if they still work here. Otherwise it looks in the same way
+// at their successor, then at their manager, and last at the fallback.
+pub fn Staff.find_responsible(self, owners: [Person?], fallback: Person?) -> List<Person?> {
+  claim result.size == owners.size
+  claim every at, owner in owners { result[at] == @responsible_for(owner, fallback) }
+  claim every found in result {
+    if found is some(person) { @is_present(person) }
   }
 
-  none
+  claim every at, owner in owners {
+    if owner is some(person) and @is_present(person) { result[at] == person }
+  }
+
+  claim if fallback is some(person) and @is_present(person) {
+    every found in result { found is not none }
+  }
+
+  var searches = @begin_searches()
+  last_resort = @find_stand_in(fallback, edit searches)
+  var found = List<Person?>()
+  for at, owner in owners {
+    invariant @agrees_with(searches) and found.size == at
+    invariant every done in 0..at { found[done] == @responsible_for(owners[done], fallback) }
+
+    found.push(@find_stand_in(owner, edit searches) else last_resort)
+  }
+
+  found
+}
+
+// A search can pass through thousands of leavers. So it's made only once for each owner, and knows
+// people by their positions among the employees, which is far quicker than by name.
+data Searches {
+  leads: List<Lead>,
+  last_tried_for: List<Size?>,  // the owner whose search last passed through each person
+  found: Map<Size, Person?> = Map(),
+}
+
+type Lead = present | left(successor: Size?, manager: Size?)
+
+fn Staff.position_of(self, person: Person?) -> Size? { try @employees.position(try person) }
+
+fn Staff.lead_of(self, employee: Employee) -> Lead {
+  if not employee.has_left { return :present }
+  :left(@position_of(employee.successor), @position_of(employee.manager))
+}
+
+fn Staff.begin_searches(self) -> Searches {
+  claim @agrees_with(result)
+
+  leads = @employees.map((_, employee) => @lead_of(employee))
+  Searches { leads, last_tried_for: List.filled<Size?>(leads.size, none) }
+}
+
+fn Staff.find_stand_in(self, candidate: Person?, edit searches: Searches) -> Person? {
+  proved require @agrees_with(searches)
+  claim @agrees_with(searches) and result == stand_in(SpecMap.of(@employees), candidate)
+
+  owner = try @position_of(candidate)
+  if searches.leads[owner] is :present { return candidate }
+  searches.found.get_or_insert_by(
+    owner,
+    () => @search(owner, searches.leads, edit searches.last_tried_for),
+  )
+}
+
+fn Staff.search(self, owner: Size, leads: [Lead], edit last_tried_for: [Size?]) -> Person? {
+  proved require @has_leads(leads), owner < leads.size, last_tried_for.size == leads.size
+  proved require not last_tried_for.has(owner)
+  claim result == stand_in(SpecMap.of(@employees), @employees.key_at(owner))
+  claim every at, tried in last_tried_for { tried == owner or tried == (old last_tried_for)[at] }
+
+  // The last of the waiting managers is tried first.
+  var next: Size? = owner, waiting = List<Size?>()
+  spec var untried = SpecMap.of(@employees)
+  spec var next_name: Person? = @employees.key_at(owner)
+  spec var names: [Person?] = []
+  loop {
+    invariant next == @position_of(next_name) and waiting.size == names.size
+    invariant every at, name in names { waiting[at] == @position_of(name) }
+    invariant (stand_in(untried, next_name) else first_stand_in(untried, names))
+      == stand_in(SpecMap.of(@employees), @employees.key_at(owner))
+    invariant every person: Person {
+      untried.get(person)
+        == if @position_of(person) is some(at) and last_tried_for[at] == owner {
+          none
+        } else {
+          @employees.get(person)
+        }
+    }
+
+    if next is some(at) and last_tried_for[at] != owner {
+      :left(successor, manager) = leads[at] else return @employees.key_at(at)
+      spec person = @employees.key_at(at)
+      spec employee = @employees.value_at(at)
+      proof pass_over(untried, names, person, employee)
+      spec untried = untried.without(person)
+      spec names = names + [employee.manager]
+      spec next_name = employee.successor
+      last_tried_for[at] = owner
+      waiting.push(manager)
+      next = successor
+    } else {
+      next = try waiting.pop()
+      spec next_name = names[names.size - 1]
+      spec names = names[..names.size - 1]
+    }
+  }
 }

@@ -6,7 +6,9 @@ fn company(changes: [Change]) -> Staff {
   Staff().after(start[..] + [joined("fay")] + changes)
 }
 
-fn answers_for_ann(changes: [Change]) -> Person? { company(changes).find_responsible("ann", "fay") }
+fn answers_for_ann(changes: [Change]) -> Person? {
+  company(changes).find_responsible(["ann"], "fay")[0]
+}
 
 test "the owner comes first, then their successor, their managers and the fallback" {
   expect answers_for_ann([]) == "ann"
@@ -37,9 +39,16 @@ test "someone who comes back is responsible again" {
 }
 
 test "a resource with no known owner goes to the fallback" {
-  expect company([]).find_responsible(none, "fay") == "fay"
-  expect company([]).find_responsible("stranger", "fay") == "fay"
-  expect company([]).find_responsible("stranger", none) is none
+  expect company([]).find_responsible([none], "fay")[0] == "fay"
+  expect company([]).find_responsible(["stranger"], "fay")[0] == "fay"
+  expect company([]).find_responsible(["stranger"], none)[0] is none
+}
+
+test "each owner in a ring of leavers has their own stand-in, whoever was looked for first" {
+  staff = company([moved("ann", "vic"), left("ann", "bob"), left("bob", "ann")])
+  expect staff.find_responsible(["ann", "bob", none, "ann", "vic"], "fay")
+    == ["meg", "vic", "fay", "meg", "vic"]
+  expect staff.find_responsible(["bob", "ann", none], "ann") == ["vic", "meg", "meg"]
 }
 
 test "only someone who has joined can move or leave" {

@@ -349,8 +349,10 @@ pub fn Tracker.run(edit self, policy: Policy, feed: Feed, today: Date) -> Decisi
   has_begun =
     feed.resources.map(resource => @records.get(resource.id)?.progress.has_begun() else false)
   is_at_risk = links.find_dependents(has_begun, inventory.links)
+  named = feed.resources.map(resource => @find_transfer(resource)?.to else resource.owner)
+  owners = staff.find_responsible(named, policy.fallback_owner)
   var listed = List.filled_by(feed.resources.size, at => {
-    @open_case(feed.resources[at], is_at_risk[at], staff, policy, feed, today)
+    @open_case(feed.resources[at], is_at_risk[at], owners[at], policy, feed, today)
   })
 
   grouping = cases.group(listed, inventory.links)
@@ -383,12 +385,20 @@ pub fn Tracker.run(edit self, policy: Policy, feed: Feed, today: Date) -> Decisi
   Decisions { outcomes, answers }
 }
 
+// Returns the resource's handover, unless the feed has ended it.
+fn Tracker.find_transfer(self, resource: Resource) -> Transfer? {
+  claim result == @standing_transfer(resource)
+
+  transfer = try @records.get(resource.id)?.transfer
+  if resource.owner is some(listed) and transfer.listed_owner != listed { none } else { transfer }
+}
+
 // Brings a resource's record up to date with its usage and its owner.
 fn Tracker.open_case(
   self,
   resource: Resource,
   is_at_risk: Bool,
-  staff: Staff,
+  owner: Person?,
   policy: Policy,
   feed: Feed,
   today: Date,
@@ -407,7 +417,7 @@ fn Tracker.open_case(
 
   claim @remembers_readings(result.record.history, feed, resource, policy, today)
   claim @is_missing_just(result.missing, feed, resource, policy, today)
-  claim result.owner == @owner_of(resource, staff, policy)
+  claim result.owner == owner
   claim result.record.transfer == @standing_transfer(resource)
   claim result.record.progress.notice
     == if @progress_of(resource.id).notice?.to == result.owner {
@@ -418,7 +428,6 @@ fn Tracker.open_case(
 
   claim result.record.progress.deadline == @progress_of(resource.id).deadline
   claim result.record.progress.is_stopped == @progress_of(resource.id).is_stopped
-  claim if result.owner is some(person) { staff.is_present(person) }
 
   var record = @records.get(resource.id) else Record { history: History(), progress: Progress() }
   idleness = policy.kinds.get(resource.kind) else panic("the feed's kinds were checked")
@@ -426,14 +435,7 @@ fn Tracker.open_case(
   Finding { activity, missing } =
     record.history.observe(readings, resource.off_since, idleness, today, is_at_risk)
 
-  if record.transfer is some(transfer)
-      and resource.owner is some(listed)
-      and transfer.listed_owner != listed {
-    record.transfer = none
-  }
-
-  named = record.transfer?.to else resource.owner
-  owner = staff.find_responsible(named, policy.fallback_owner)
+  record.transfer = @find_transfer(resource)
   record.progress.follow_owner(owner)
   Case { resource, delay: idleness.reading_delay_days, record, activity, missing, owner }
 }

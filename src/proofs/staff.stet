@@ -1,5 +1,24 @@
-// Lemmas which show that the search for a responsible person loses nothing by trying each once.
+// Terms and lemmas which show that the search for a responsible person loses nothing by trying each
+// once.
 part of staff
+
+spec fn Staff.has_leads(self, leads: [Lead]) -> Bool {
+  leads.size == @employees.size
+    and every at, lead in leads { lead == @lead_of(@employees.value_at(at)) }
+}
+
+// Each search that has been made is remembered, with the right answer.
+spec fn Staff.agrees_with(self, searches: Searches) -> Bool {
+  @has_leads(searches.leads)
+    and searches.last_tried_for.size == @employees.size
+    and (every tried in searches.last_tried_for {
+      if tried is some(owner) { searches.found.has(owner) }
+    })
+    and every owner, found in searches.found {
+      owner < @employees.size
+        and found == stand_in(SpecMap.of(@employees), @employees.key_at(owner))
+    }
+}
 
 // The last candidate is tried first.
 spec fn first_stand_in(employees: SpecMap<Person, Employee>, candidates: [Person?]) -> Person? {
@@ -74,7 +93,10 @@ proof fn pass_over(
   employee: Employee,
 ) {
   require all.get(person) == employee, employee.has_left
-  claim first_stand_in(all.without(person), waiting + [employee.manager] + [employee.successor])
+
+  spec others = all.without(person)
+  claim (stand_in(others, employee.successor)
+      else first_stand_in(others, waiting + [employee.manager]))
     == (stand_in(all, person) else first_stand_in(all, waiting))
 
   if stand_in(all, person) is none { skip_dead_end_in_all(all, person, waiting) }
