@@ -138,4 +138,8 @@ Use is *newly reported* only if it's from a later day than all the resource's kn
 - The rest of the command: that it passes the right files to the library, takes any `--today` that's allowed, saves the new state where it will look for it, repeats a day's report, prints the last one for `--last-report`, and gives the right exit code.
 - That the saved state survives crashes, power cuts and two runs at once.
 
-Besides examples, the tests compare whole reports with a plain model's over random months. Those have changing policies and metrics, two kinds, successors and fallback owners, skipped days, late, lost and partial readings, and resources that are off or drop out. The tests also take 50,000 resources through every stage. A day for that many took about 0.3 s and 145 MB, and for a million, 7 s and 2.4 GB. A million that are all warned, with 900,000 owners in `by_owner`, took 8 to 10 s. Two odd shapes are slower. Each snooze may look at its whole group, so 50,000 of them for one group of 50,000 took 8 s. Each resource looks for its own stand-in, so 50,000 behind a chain of 2,000 leavers took 5 s.
+Besides examples, the tests compare whole reports with a plain model's over random months. Those have changing policies and metrics, two kinds, successors and fallback owners, skipped days, late, lost and partial readings, and resources that are off or drop out. The tests also take 50,000 resources through every stage. A day for that many took about 0.3 s and 145 MB, and for a million, 7 s and 2.4 GB. A million that are all warned, with 900,000 owners in `by_owner`, took 8 to 10 s. After a division of 20,000 had left, naming each other as successors, a day for their 200,000 resources took about 1 s, and for five times as many, 5 s.
+
+Two odd shapes are slower:
+- Each snooze may look at its whole group, so 50,000 of them for one group of 50,000 took 8 s.
+- An owner who has left is searched for in every run if their successors and managers lead to two or more people on the staff. That's slow when many such owners each pass through thousands of other leavers, since the time grows with the square of their number. For 20,000 leavers, a division under two remaining managers took 2 s, as did one long chain of successors whose managers remain. For 100,000, they took 46 s and 144 s.

@@ -150,15 +150,24 @@ pub fn Staff.find_responsible(self, owners: [Person?], fallback: Person?) -> Lis
   found
 }
 
-// A search can pass through thousands of leavers. So it's made only once for each owner, and knows
-// people by their positions among the employees, which is far quicker than by name.
+// A search can pass through thousands of leavers. So it's made only for an owner who leads to
+// several people on the staff, and only once. It knows people by their positions among the
+// employees, which is far quicker than by name.
 data Searches {
   leads: List<Lead>,
+  reaches: List<Reach>,
   last_tried_for: List<Size?>,  // the owner whose search last passed through each person
   found: Map<Size, Person?> = Map(),
 }
 
 type Lead = present | left(successor: Size?, manager: Size?)
+
+// Whom on the staff a person leads to, by any chain of leavers' successors and managers.
+type Reach = nobody | one(Size) | several
+
+fn Reach.includes(self, other: Reach) -> Bool {
+  other is :nobody or self is :several or self == other
+}
 
 fn Staff.position_of(self, person: Person?) -> Size? { try @employees.position(try person) }
 
@@ -171,7 +180,67 @@ fn Staff.begin_searches(self) -> Searches {
   claim @agrees_with(result)
 
   leads = @employees.map((_, employee) => @lead_of(employee))
-  Searches { leads, last_tried_for: List.filled<Size?>(leads.size, none) }
+  Searches {
+    leads,
+    reaches: @find_reaches(leads),
+    last_tried_for: List.filled<Size?>(leads.size, none),
+  }
+}
+
+// Works back from those on the staff. A reach only grows, so each person is visited at most twice.
+fn Staff.find_reaches(self, leads: [Lead]) -> List<Reach> {
+  proved require @has_leads(leads)
+  claim @has_reaches(result)
+
+  var led_from = List.filled(leads.size, List<Size>())
+  var reaches = List.filled(leads.size, Reach.nobody), waiting = List<Size>()
+  for at, lead in leads {
+    invariant every to, list in led_from {
+      every from: Size { list.has(from) == (from < at and leads_to(leads[from], to)) }
+    }
+
+    invariant every other, reach in reaches {
+      if other < at and leads[other] is :present {
+        reach == :one(other) and waiting.has(other)
+      } else {
+        reach is :nobody
+      }
+    }
+
+    match lead {
+      :present => {
+        reaches[at] = :one(at)
+        waiting.push(at)
+      }
+      :left(successor, manager) => {
+        if successor is some(to) { led_from[to].push(at) }
+        if manager is some(to) { led_from[to].push(at) }
+      }
+    }
+  }
+
+  while waiting.pop() is some(to) {
+    invariant @reach_only_staff(leads, reaches)
+    invariant are_passed_back(leads, reaches, waiting)
+
+    reach = reaches[to]
+    for done, from in led_from[to] {
+      invariant @reach_only_staff(leads, reaches) and reaches[to] == reach
+      invariant are_passed_back(leads, reaches, waiting + [to])
+      invariant every earlier in led_from[to][..done] { reaches[earlier].includes(reach) }
+
+      if reaches[from].includes(reach) { continue }
+      proof dead_end_leads_to_dead_ends(SpecMap.of(@employees), @employees.key_at(from))
+      reaches[from] = if reaches[from] is :nobody { reach } else { :several }
+      waiting.push(from)
+    }
+  }
+
+  prove every at in 0..leads.size { @is_reach_of(reaches[at], @employees.key_at(at)) } by {
+    stand_in_is_within_reach(self, leads, reaches, SpecMap.of(@employees), @employees.key_at(at))
+  }
+
+  reaches
 }
 
 fn Staff.find_stand_in(self, candidate: Person?, edit searches: Searches) -> Person? {
@@ -179,11 +248,14 @@ fn Staff.find_stand_in(self, candidate: Person?, edit searches: Searches) -> Per
   claim @agrees_with(searches) and result == stand_in(SpecMap.of(@employees), candidate)
 
   owner = try @position_of(candidate)
-  if searches.leads[owner] is :present { return candidate }
-  searches.found.get_or_insert_by(
-    owner,
-    () => @search(owner, searches.leads, edit searches.last_tried_for),
-  )
+  match searches.reaches[owner] {
+    :nobody => none
+    :one(at) => @employees.key_at(at)
+    :several => searches.found.get_or_insert_by(
+      owner,
+      () => @search(owner, searches.leads, edit searches.last_tried_for),
+    )
+  }
 }
 
 fn Staff.search(self, owner: Size, leads: [Lead], edit last_tried_for: [Size?]) -> Person? {

@@ -79,16 +79,17 @@ for day, news in [(2, changes(tree, at_random())), (3, [])]:
     assert found == dict.fromkeys(owners, "fay")
     assert seconds <= MAX_SLOWDOWN * usual
 
-# These shapes differ only in the search, so one resource each will do.
+# These shapes differ only in the search, so one resource each will do. Leavers who lead to just one
+# person on the staff, or to nobody, need no search.
 owners = {f"r{at}": person for at, person in enumerate(people)}
 shuffled = rng.sample(people, COUNT)
-for shape, managers, successors in [
-    ("two-heads", {**tree, "p1": "gus"}, at_random()),
-    ("no-head", {**tree, "p0": None}, at_random()),
-    ("chain", dict.fromkeys(people, "fay"), dict(zip(shuffled, shuffled[1:] + ["gus"]))),
-    ("ring", tree, dict(zip(shuffled, shuffled[1:] + shuffled[:1]))),
+for shape, needs_search, managers, successors in [
+    ("two-heads", True, {**tree, "p1": "gus"}, at_random()),
+    ("no-head", False, {**tree, "p0": None}, at_random()),
+    ("chain", True, dict.fromkeys(people, "fay"), dict(zip(shuffled, shuffled[1:] + ["gus"]))),
+    ("ring", False, tree, dict(zip(shuffled, shuffled[1:] + shuffled[:1]))),
 ]:
     seconds, found = run(shape, 2, changes(managers, successors))
     for id in rng.sample(list(owners), 50):
         assert found[id] == stand_in(owners[id], managers, successors)
-    assert seconds <= MAX_SLOWDOWN * usual
+    assert seconds <= (MAX_SLOWDOWN if needs_search else 1) * usual
