@@ -1,7 +1,7 @@
 # Notes
 
 ## Open questions about the spec
-- **What should `by_owner` show for a group with several owners?** The ticket gives each person "the ids in that person's groups" and their cost. That would count a shared group once for each owner, against the spec and rule 5. So each resource is listed and costed under its own owner alone, as in the notices. If Ann's server (100) needs Bob's disk (40), Ann has 100 and Bob 40, and not 140 each. If finance wants to see the rest of a shared group too, that could be another field, with no cost.
+None.
 
 ## Rules that must always hold
 1. Nothing that I'm using is stopped or deleted, and nor is anything that it needs, however indirectly.
@@ -33,9 +33,10 @@
 - The idle period begins `idle_days` plus `reading_delay_days` before today. Use from before that doesn't make a resource in use, whichever feed brings it: it's idle or unmeasured, as its missing days say.
 - The one exception is late use on a resource that, before the run, had been warned or snoozed since it was last spared, or that needs such a resource however indirectly. Newly reported use of any age makes it in use for that run, and restarts the process. Use isn't new if the same or a later day's use was known, even if that use didn't count.
 - Real use refills the snooze allowance, and being needed by something in use counts as real use. Nothing else refills it.
-- A day without a reading means that nothing is known. It isn't taken as idle, so even a resource that we stopped needs readings or an `off_since` before it can be deleted.
+- A day without a reading means that nothing is known. It isn't taken as idle, so even a resource that we stopped needs readings, or an `off_since` with no known use after it, before it can be deleted.
 - Readings may be repeated, and come in any order. Those for an unlisted resource are ignored.
 - A measured day is kept however old it is, so it counts if the idle period is made longer. Only stricter thresholds forget it, so correcting a wrong `off_since` doesn't.
+- Use on the very day of an `off_since` doesn't make that date stale.
 - A day of the idle period from before the calendar begins (0000-01-01) is missing, though it isn't listed. A group with no other missing day has an empty `missing`.
 - A resource that we stopped is started when it's spared, whether or not it has an `off_since`.
 - A gap in the readings doesn't withdraw a notice or start a stopped resource. Nor does attaching a new resource, until that one shows use.
