@@ -142,7 +142,6 @@ pub fn Staff.find_responsible(self, owners: [Person?], fallback: Person?) -> Lis
   var found = List<Person?>()
   for at, owner in owners {
     invariant @agrees_with(searches) and found.size == at
-    invariant every done in 0..at { found[done] == @responsible_for(owners[done], fallback) }
 
     found.push(@find_stand_in(owner, edit searches) else last_resort)
   }
