@@ -1,7 +1,7 @@
 // Ann's resources, for tests that choose each reading and look at whole reports.
 import time { Date }
 import ./feed { Feed, Money, ResourceId }
-import ./helpers { attached, cpu_reading, day, joined, server, short_policy }
+import ./helpers { attached, cpu_reading, day, joined, number_of, server, short_policy }
 import ./policy { Idleness, Policy }
 import ./report { Report }
 import ./tracker { Tracker }
@@ -38,7 +38,7 @@ pub fn Estate.run(edit self, today: Int) -> List<Text> {
 
   var lines = List<Text>()
   for notice in report.notices {
-    by = notice.deadline.map(date => " by {date}") else ""
+    by = notice.deadline.map(date => " by day {number_of(date)}") else ""
     lines.push("{notice.kind.name} to {notice.to}{by}: {names(notice.resources)}")
   }
 
@@ -46,7 +46,7 @@ pub fn Estate.run(edit self, today: Int) -> List<Text> {
   for group in report.groups {
     lines.push("{group.status.name}, {group.snoozes_left} snoozes: {names(group.resources)}")
     for days in group.missing else [] {
-      lines.push("missing {days.first} to {days.last}: {days.resource}")
+      lines.push("missing days {number_of(days.first)} to {number_of(days.last)}: {days.resource}")
     }
   }
 

@@ -9,6 +9,8 @@ pub fn day(number: Int) -> Date {
   Date { year: 2027, month: 1, day: 1 }.plus_days(number - 1) else panic("it's near 2027")
 }
 
+pub fn number_of(date: Date) -> Int { time.days_between(day(0), date) }
+
 pub fn joined(person: Person, manager: Person? = none) -> Change {
   :joined(Position { person, manager })
 }

@@ -1,7 +1,7 @@
-// Kinds whose readings come late. The idle period is 3 days, and day 69 is 10 March.
+// Kinds whose readings come late. The idle period is 3 days.
 import time { Date }
 import ./estates { Estate, quiet, used }
-import ./helpers { attached, day, hand_over, joined, short_policy, snooze }
+import ./helpers { attached, day, hand_over, joined, number_of, short_policy, snooze }
 import ./policy { Delay, Idleness, Policy }
 
 // Only a server's readings are late. Each notice gives 2 days.
@@ -40,7 +40,7 @@ test "a stop waits for the readings of the days before its deadline" {
   estate.feed.resources[2].kind = "disk"
   estate.feed.attachments = [attached("lab", "lab-disk")]
   expect estate.run(69) == [
-    "warning to ann by 2027-03-12: lab lab-disk rescued silent",
+    "warning to ann by day 71: lab lab-disk rescued silent",
     "warned, 2 snoozes: lab lab-disk",
     "warned, 2 snoozes: rescued",
     "warned, 2 snoozes: silent",
@@ -51,7 +51,7 @@ test "a stop waits for the readings of the days before its deadline" {
   for resource in estate.feed.resources { estate.feed.usage[resource.id] = quiet([68, 69]) }
   estate.feed.usage["lab-disk"] = quiet([69, 70])
   expect estate.run(71) == [
-    "warning to ann by 2027-03-14: edge",
+    "warning to ann by day 73: edge",
     "warned, 2 snoozes: edge",
     "warned, 2 snoozes: lab lab-disk",
     "warned, 2 snoozes: rescued",
@@ -64,7 +64,7 @@ test "a stop waits for the readings of the days before its deadline" {
   estate.feed.usage["lab-disk"] = quiet([71])
   estate.feed.usage["rescued"] = used(70)
   expect estate.run(72) == [
-    "final_notice to ann by 2027-03-15: lab lab-disk silent",
+    "final_notice to ann by day 74: lab lab-disk silent",
     "withdrawal to ann: rescued",
     "stop: lab lab-disk",
     "stop: silent",
@@ -86,7 +86,7 @@ test "each stage comes on its deadline plus the delay, with no notice in between
     expect run_quietly(edit estate, today) == "warned, 2 snoozes: lab disk"
   }
 
-  expect run_quietly(edit estate, stop) == "final_notice to ann by {day(stop + 2)}: lab disk"
+  expect run_quietly(edit estate, stop) == "final_notice to ann by day {stop + 2}: lab disk"
   for today in stop + 1..deletion {
     expect run_quietly(edit estate, today) == "stopped, 2 snoozes: lab disk"
   }
@@ -110,13 +110,13 @@ test "a disk with a later deadline waits for the readings of the server that nee
   for today in [61, 66] { _ = run_quietly(edit estate, today) }
   estate.feed.staff_changes = [joined("bob")]
   estate.feed.resources[1].owner = "bob"
-  expect run_quietly(edit estate, 69) == "warning to bob by 2027-03-12: disk"
+  expect run_quietly(edit estate, 69) == "warning to bob by day 71: disk"
   for today in 70..74 {
     expect run_quietly(edit estate, today) == "warned, 2 snoozes: lab disk"
     expect estate.next_stages == [day(74)]
   }
 
-  expect run_quietly(edit estate, 74) == "final_notice to bob by 2027-03-17: disk"
+  expect run_quietly(edit estate, 74) == "final_notice to bob by day 76: disk"
   for today in 75..79 {
     expect run_quietly(edit estate, today) == "stopped, 2 snoozes: lab disk"
     expect estate.next_stages == [day(79)]
@@ -145,7 +145,7 @@ test "the wait goes by today's delay, and not by the one when the notice was giv
   _ = run_quietly(edit estate, 69)
   estate.policy.kinds["server"].reading_delay_days = 1
   expect run_quietly(edit estate, 71) == "warned, 2 snoozes: lab disk"
-  expect run_quietly(edit estate, 72) == "final_notice to ann by 2027-03-15: lab disk"
+  expect run_quietly(edit estate, 72) == "final_notice to ann by day 74: lab disk"
 }
 
 test "the next stage adds the group's longest delay to its latest deadline" {
@@ -153,14 +153,14 @@ test "the next stage adds the group's longest delay to its latest deadline" {
   _ = run_quietly(edit estate, 69)
   estate.feed.staff_changes = [joined("bob")]
   estate.feed.replies = [hand_over("disk", "ann", "bob")]
-  expect run_quietly(edit estate, 70) == "warning to bob by {day(72)}: disk"
+  expect run_quietly(edit estate, 70) == "warning to bob by day 72: disk"
   expect estate.next_stages == [day(72 + 3)]
 }
 
 test "a group has no next stage if a member's delay takes it past the calendar" {
-  last_day = Date { year: 9999, month: 12, day: 31 }
+  last_day = number_of(Date { year: 9999, month: 12, day: 31 })
   var estate = lab_with_disk(1)
-  estate.policy.warning_days = time.days_between(day(69), last_day)
-  expect run_quietly(edit estate, 69) == "warning to ann by 9999-12-31: lab disk"
+  estate.policy.warning_days = last_day - 69
+  expect run_quietly(edit estate, 69) == "warning to ann by day {last_day}: lab disk"
   expect estate.next_stages == [none]
 }

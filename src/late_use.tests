@@ -1,4 +1,4 @@
-// Use from before the idle period, which is 3 days here. Day 61 is 2 March.
+// Use from before the idle period, which is 3 days here.
 import ./estates { Estate, quiet, used }
 import ./helpers { attached }
 
@@ -8,7 +8,7 @@ test "a server that was last used weeks ago is idle, and so is the disk that it 
   estate.measure("lab-disk", 40, quiet([58, 59, 60]))
   estate.feed.attachments = [attached("lab", "lab-disk")]
   expect estate.run(61) == [
-    "warning to ann by 2027-03-09: lab lab-disk",
+    "warning to ann by day 68: lab lab-disk",
     "warned, 2 snoozes: lab lab-disk",
     "in use 0.00, needed 0.00, at stake 340.00",
   ]
@@ -20,10 +20,10 @@ test "use on the idle period's first day counts, and before it the period's read
   estate.measure("four-days", 20, used(57) + quiet([58, 59, 60]))
   estate.measure("gap", 400, used(15) + quiet([58, 60]))
   expect estate.run(61) == [
-    "warning to ann by 2027-03-09: four-days",
+    "warning to ann by day 68: four-days",
     "warned, 2 snoozes: four-days",
     "unmeasured, 2 snoozes: gap",
-    "missing 2027-02-28 to 2027-02-28: gap",
+    "missing days 59 to 59: gap",
     "in use 1.00, needed 0.00, at stake 20.00",
   ]
 }
@@ -33,13 +33,13 @@ test "old use in a later feed counts only once the resource has been warned" {
   estate.measure("lab", 300, quiet([59]))
   expect estate.run(60) == [
     "unmeasured, 2 snoozes: lab",
-    "missing 2027-02-26 to 2027-02-27: lab",
+    "missing days 57 to 58: lab",
     "in use 0.00, needed 0.00, at stake 0.00",
   ]
 
   estate.measure("lab", 300, used(15) + quiet([58, 59, 60]))
   expect estate.run(61) == [
-    "warning to ann by 2027-03-09: lab",
+    "warning to ann by day 68: lab",
     "warned, 2 snoozes: lab",
     "in use 0.00, needed 0.00, at stake 300.00",
   ]
@@ -52,7 +52,7 @@ test "old use counts if the resource needs one that has been warned" {
   var estate = Estate {}
   estate.measure("lab-disk", 40, quiet([58, 59, 60]))
   expect estate.run(61) == [
-    "warning to ann by 2027-03-09: lab-disk",
+    "warning to ann by day 68: lab-disk",
     "warned, 2 snoozes: lab-disk",
     "in use 0.00, needed 0.00, at stake 40.00",
   ]
@@ -63,7 +63,7 @@ test "old use counts if the resource needs one that has been warned" {
   estate.feed.attachments = [attached("lab", "lab-disk")]
   expect estate.run(67) == [
     "withdrawal to ann: lab-disk",
-    "warning to ann by 2027-03-15: other",
+    "warning to ann by day 74: other",
     "warned, 2 snoozes: other",
     "in use 300.00, needed 40.00, at stake 5.00",
   ]
@@ -95,7 +95,7 @@ test "old use isn't new again after a day out of the feed" {
   estate.measure("lab-disk", 40, quiet([61]))
   estate.feed.attachments = [attached("lab", "lab-disk")]
   expect estate.run(62) == [
-    "warning to ann by 2027-03-10: lab",
+    "warning to ann by day 69: lab",
     "warned, 2 snoozes: lab-disk lab",
     "in use 0.00, needed 0.00, at stake 340.00",
   ]

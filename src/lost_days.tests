@@ -1,4 +1,4 @@
-// Days that have no reading. The idle period is 5 days, and day 69 is 10 March.
+// Days that have no reading. The idle period is 5 days.
 import ./estates { Estate, quiet }
 import ./helpers { attached, day, short_policy }
 import ./policy { Idleness, Policy }
@@ -24,16 +24,16 @@ test "too many missing days, or a missing last one, hold a resource until a read
   for edit resource in estate.feed.resources { resource.kind = "patchy" }
   estate.measure("gap", 8, quiet([64, 65, 67, 68]))
   expect estate.run(69) == [
-    "warning to ann by 2027-03-12: two-missing",
+    "warning to ann by day 71: two-missing",
     "warned, 2 snoozes: two-missing",
-    "missing 2027-03-06 to 2027-03-06: two-missing",
-    "missing 2027-03-08 to 2027-03-08: two-missing",
+    "missing days 65 to 65: two-missing",
+    "missing days 67 to 67: two-missing",
     "unmeasured, 2 snoozes: three-missing",
-    "missing 2027-03-06 to 2027-03-08: three-missing",
+    "missing days 65 to 67: three-missing",
     "unmeasured, 2 snoozes: last-missing",
-    "missing 2027-03-09 to 2027-03-09: last-missing",
+    "missing days 68 to 68: last-missing",
     "unmeasured, 2 snoozes: gap",
-    "missing 2027-03-07 to 2027-03-07: gap",
+    "missing days 66 to 66: gap",
     "in use 0.00, needed 0.00, at stake 1.00",
   ]
 
@@ -41,15 +41,15 @@ test "too many missing days, or a missing last one, hold a resource until a read
   estate.feed.usage["three-missing"] += quiet([66])
   estate.feed.usage["gap"] += quiet([66])
   expect estate.run(70) == [
-    "warning to ann by 2027-03-13: three-missing last-missing gap",
+    "warning to ann by day 72: three-missing last-missing gap",
     "warned, 2 snoozes: two-missing",
-    "missing 2027-03-06 to 2027-03-06: two-missing",
-    "missing 2027-03-08 to 2027-03-08: two-missing",
+    "missing days 65 to 65: two-missing",
+    "missing days 67 to 67: two-missing",
     "warned, 2 snoozes: three-missing",
-    "missing 2027-03-06 to 2027-03-06: three-missing",
-    "missing 2027-03-08 to 2027-03-08: three-missing",
+    "missing days 65 to 65: three-missing",
+    "missing days 67 to 67: three-missing",
     "warned, 2 snoozes: last-missing",
-    "missing 2027-03-09 to 2027-03-09: last-missing",
+    "missing days 68 to 68: last-missing",
     "warned, 2 snoozes: gap",
     "in use 0.00, needed 0.00, at stake 15.00",
   ]
@@ -61,11 +61,8 @@ test "each member of a group has its own allowance, and is listed in the feed's 
   estate.measure("disk", 2, quiet([66, 67, 68]))
   for edit resource in estate.feed.resources { resource.kind = "patchy" }
   estate.feed.attachments = [attached("web", "disk")]
-  expect estate.run(69)[1..4] == [
-    "warned, 2 snoozes: web disk",
-    "missing 2027-03-07 to 2027-03-08: web",
-    "missing 2027-03-05 to 2027-03-06: disk",
-  ]
+  expect estate.run(69)[1..4]
+    == ["warned, 2 snoozes: web disk", "missing days 66 to 67: web", "missing days 64 to 65: disk"]
 }
 
 test "days that stricter thresholds forget count against the allowance" {
@@ -75,8 +72,7 @@ test "days that stricter thresholds forget count against the allowance" {
   _ = estate.run(69)
   estate.policy.kinds["patchy"].thresholds["cpu"] = 1.0
   estate.feed.usage["lab"] = quiet([69, 70])
-  expect estate.run(71)[..2]
-    == ["unmeasured, 2 snoozes: lab", "missing 2027-03-07 to 2027-03-09: lab"]
+  expect estate.run(71)[..2] == ["unmeasured, 2 snoozes: lab", "missing days 66 to 68: lab"]
   estate.feed.usage["lab"] = quiet([71])
   expect estate.run(72).has("stop: lab")
 }

@@ -1,4 +1,4 @@
-// Thresholds that change between runs. The idle period is 3 days, and day 61 is 2 March.
+// Thresholds that change between runs. The idle period is 3 days.
 import ./estates { Estate, quiet, used }
 import ./helpers { attached, day, hand_over, joined, short_policy, snooze }
 import ./policy { Amount, Idleness, Policy }
@@ -47,10 +47,10 @@ test "a lower figure, a new metric or a stricter kind holds a deletion until it'
   estate.feed.resources[2].kind = "batch"
   estate.feed.resources[3].kind = "batch"
   all = "lowered new-metric loosened new-kind resent-quiet resent-busy"
-  expect estate.run(61)[0] == "warning to ann by 2027-03-03: {all}"
+  expect estate.run(61)[0] == "warning to ann by day 62: {all}"
 
   for resource in estate.feed.resources { estate.feed.usage[resource.id] = readings([61]) }
-  expect estate.run(62)[0] == "final_notice to ann by 2027-03-04: {all}"
+  expect estate.run(62)[0] == "final_notice to ann by day 63: {all}"
 
   estate.policy.kinds["server"] = limits(2.0)
   estate.policy.kinds["proxy"] = limits(20.0, net: 5.0)
@@ -65,12 +65,12 @@ test "a lower figure, a new metric or a stricter kind holds a deletion until it'
     "delete: resent-quiet",
     "start: resent-busy",
     "unmeasured, 2 snoozes: lowered",
-    "missing 2027-03-01 to 2027-03-02: lowered",
+    "missing days 60 to 61: lowered",
     "unmeasured, 2 snoozes: new-metric",
-    "missing 2027-03-01 to 2027-03-02: new-metric",
+    "missing days 60 to 61: new-metric",
     "deleting, 2 snoozes: loosened",
     "unmeasured, 2 snoozes: new-kind",
-    "missing 2027-03-01 to 2027-03-02: new-kind",
+    "missing days 60 to 61: new-kind",
     "deleting, 2 snoozes: resent-quiet",
     "in use 320.00, needed 0.00, at stake 200.00",
   ]
@@ -78,7 +78,7 @@ test "a lower figure, a new metric or a stricter kind holds a deletion until it'
   estate.feed.resources.retain(left => left.id != "loosened" and left.id != "resent-quiet")
   for resource in estate.feed.resources { estate.feed.usage[resource.id] = readings([63, 64]) }
   expect estate.run(65) == [
-    "warning to ann by 2027-03-07: resent-busy",
+    "warning to ann by day 66: resent-busy",
     "delete: lowered",
     "delete: new-metric",
     "delete: new-kind",
@@ -112,7 +112,7 @@ test "a threshold that's raised and then put back is stricter" {
   estate.measure("lab", 300, quiet([63]))
   expect estate.run(64) == [
     "unmeasured, 2 snoozes: lab",
-    "missing 2027-03-02 to 2027-03-03: lab",
+    "missing days 61 to 62: lab",
     "in use 0.00, needed 0.00, at stake 0.00",
   ]
 }
@@ -131,20 +131,20 @@ test "stricter thresholds leave a notice, its deadline, a used snooze and a hand
   estate.measure("lab", 300, quiet([62]))
   estate.feed.staff_changes = [joined("bob")]
   estate.feed.replies = [snooze("lab", "ann"), hand_over("lab", "ann", "bob")]
-  expect estate.run(63)[0] == "warning to bob by 2027-03-09: lab"
+  expect estate.run(63)[0] == "warning to bob by day 68: lab"
 
   estate.policy.kinds["server"] = limits(2.0)
   estate.measure("lab", 300, quiet([63]))
   expect estate.run(64) == [
     "unmeasured, 1 snoozes: lab",
-    "missing 2027-03-02 to 2027-03-03: lab",
+    "missing days 61 to 62: lab",
     "in use 0.00, needed 0.00, at stake 0.00",
   ]
 
   estate.measure("lab", 300, quiet([64, 65, 66]))
   expect estate.run(67) == ["warned, 1 snoozes: lab", "in use 0.00, needed 0.00, at stake 300.00"]
   estate.measure("lab", 300, quiet([67]))
-  expect estate.run(68)[0] == "final_notice to bob by 2027-03-10: lab"
+  expect estate.run(68)[0] == "final_notice to bob by day 69: lab"
 }
 
 test "under stricter thresholds, known use still spares a resource and what it needs" {

@@ -1,5 +1,5 @@
 // Resources that are off, and so send no readings. The idle period is 3 days unless a test changes
-// it, and day 69 is 10 March.
+// it.
 import json
 import time { Date }
 import ./estates { Estate, quiet, used }
@@ -20,17 +20,17 @@ test "the days after off_since are measured for good, but use on one still count
   estate.measure("just-off", 64, quiet([64, 65]))
   for at, on in [-400, 32, 66] { estate.feed.resources[at].off_since = day(on) }
   expect estate.run(69) == [
-    "warning to ann by 2027-03-17: long-off",
+    "warning to ann by day 76: long-off",
     "warned, 2 snoozes: long-off",
     "unmeasured, 2 snoozes: just-off",
-    "missing 2027-03-07 to 2027-03-07: just-off",
+    "missing days 66 to 66: just-off",
     "in use 32.00, needed 0.00, at stake 16.00",
   ]
 
   estate.feed.resources[2].off_since = each(none, day(70))
   estate.feed.usage["just-off"] = quiet([66, 69])
   expect estate.run(70) == [
-    "warning to ann by 2027-03-18: just-off",
+    "warning to ann by day 77: just-off",
     "warned, 2 snoozes: long-off",
     "warned, 2 snoozes: just-off",
     "in use 32.00, needed 0.00, at stake 80.00",
@@ -39,8 +39,8 @@ test "the days after off_since are measured for good, but use on one still count
 
 test "a resource that's off gets both notices and a stop" {
   var estate = lab_off_since(day(1))
-  expect estate.run(69)[0] == "warning to ann by 2027-03-17: lab"
-  expect estate.run(76)[..2] == ["final_notice to ann by 2027-03-21: lab", "stop: lab"]
+  expect estate.run(69)[0] == "warning to ann by day 76: lab"
+  expect estate.run(76)[..2] == ["final_notice to ann by day 80: lab", "stop: lab"]
   expect estate.run(80)[0] == "delete: lab"
 }
 
@@ -76,7 +76,7 @@ test "a stopped server that sends no readings is only deleted if the feed says t
     "delete: lab lab-disk",
     "deleting, 2 snoozes: lab lab-disk",
     "unmeasured, 2 snoozes: silent",
-    "missing 2027-03-14 to 2027-03-14: silent",
+    "missing days 73 to 73: silent",
     "in use 0.00, needed 0.00, at stake 105.00",
   ]
 }
@@ -89,15 +89,14 @@ test "stricter thresholds forget the days off, and then today's off_since is tak
 
   estate.policy.kinds["server"].thresholds["cpu"] = 0.5
   estate.feed.resources[0].off_since = day(69)
-  expect estate.run(71)[..2]
-    == ["unmeasured, 2 snoozes: lab", "missing 2027-03-09 to 2027-03-10: lab"]
+  expect estate.run(71)[..2] == ["unmeasured, 2 snoozes: lab", "missing days 68 to 69: lab"]
 }
 
 test "a day off isn't measured until it's over" {
   var estate = lab_off_since(day(1))
   _ = estate.run(69)
   estate.feed.resources[0].off_since = none
-  expect estate.run(70)[1] == "missing 2027-03-10 to 2027-03-10: lab"
+  expect estate.run(70)[1] == "missing days 69 to 69: lab"
 }
 
 test "centuries off are saved in as many bytes as a week" {
@@ -114,18 +113,17 @@ test "a server that was used after its off_since is unmeasured, and one used on 
   estate.measure("off", 4, used(51))
   for at, on in [40, 51] { estate.feed.resources[at].off_since = day(on) }
   expect estate.run(61) == [
-    "warning to ann by 2027-03-09: off",
+    "warning to ann by day 68: off",
     "unmeasured, 2 snoozes: stale",
-    "missing 2027-03-01 to 2027-03-01: stale",
+    "missing days 60 to 60: stale",
     "warned, 2 snoozes: off",
     "in use 0.00, needed 0.00, at stake 4.00",
   ]
 
   // The use is remembered, until the date is corrected.
-  expect estate.run(66)[..2]
-    == ["unmeasured, 2 snoozes: stale", "missing 2027-03-06 to 2027-03-06: stale"]
+  expect estate.run(66)[..2] == ["unmeasured, 2 snoozes: stale", "missing days 65 to 65: stale"]
   estate.feed.resources[0].off_since = day(64)
-  expect estate.run(67)[0] == "warning to ann by 2027-03-15: stale"
+  expect estate.run(67)[0] == "warning to ann by day 74: stale"
 }
 
 test "days that an off_since measured stay so when later use shows it to be stale" {
@@ -133,6 +131,5 @@ test "days that an off_since measured stay so when later use shows it to be stal
   _ = estate.run(69)
   estate.feed.usage["lab"] = used(51)
   expect estate.run(70)[0] == "withdrawal to ann: lab"
-  expect estate.run(71)[..2]
-    == ["unmeasured, 2 snoozes: lab", "missing 2027-03-10 to 2027-03-11: lab"]
+  expect estate.run(71)[..2] == ["unmeasured, 2 snoozes: lab", "missing days 69 to 70: lab"]
 }

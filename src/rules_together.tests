@@ -1,5 +1,5 @@
-// One estate through March, with a stale off date, a slow server whose disk changes hands, and two
-// handovers. The idle period is 1 day, each notice gives 2 days, and day 61 is 2 March.
+// Rules that meet in one estate, which has a stale off date, a slow server whose disk changes
+// hands, and two handovers. The idle period is 1 day, and each notice gives 2 days.
 import ./estates { Estate, quiet, used }
 import ./helpers { attached, day, hand_over, joined, short_policy }
 import ./policy { Idleness, Policy }
@@ -45,13 +45,13 @@ test "off dates, delays and handovers work together" {
   var estate = new_estate()
   estate.feed.replies = [hand_over("lab", "ann", "bob")]
   expect run(edit estate, 61) == [
-    "warning to ann by 2027-03-04: web db",
-    "warning to bob by 2027-03-04: lab",
-    "warning to dee by 2027-03-04: off",
+    "warning to ann by day 63: web db",
+    "warning to bob by day 63: lab",
+    "warning to dee by day 63: off",
     "warned, 2 snoozes: web db",
     "warned, 2 snoozes: lab",
     "unmeasured, 2 snoozes: stale",
-    "missing 2027-03-01 to 2027-03-01: stale",
+    "missing days 60 to 60: stale",
     "warned, 2 snoozes: off",
     "in use 0.00, needed 0.00, at stake 164.00",
   ]
@@ -60,15 +60,15 @@ test "off dates, delays and handovers work together" {
   estate.feed.resources[2].owner = none
   estate.feed.replies = [hand_over("lab", "bob", "cy")]
   expect run(edit estate, 66) == [
-    "final_notice to ann by 2027-03-09: web db",
-    "warning to cy by 2027-03-09: lab",
-    "final_notice to dee by 2027-03-09: off",
+    "final_notice to ann by day 68: web db",
+    "warning to cy by day 68: lab",
+    "final_notice to dee by day 68: off",
     "stop: web db",
     "stop: off",
     "stopped, 2 snoozes: web db",
     "warned, 2 snoozes: lab",
     "unmeasured, 2 snoozes: stale",
-    "missing 2027-03-06 to 2027-03-06: stale",
+    "missing days 65 to 65: stale",
     "stopped, 2 snoozes: off",
     "in use 0.00, needed 0.00, at stake 164.00",
   ]
@@ -79,9 +79,9 @@ test "off dates, delays and handovers work together" {
   estate.feed.resources[2].owner = "ann"
   estate.feed.resources[3].off_since = day(67)
   expect run(edit estate, 69) == [
-    "warning to bob by 2027-03-12: db",
-    "final_notice to cy by 2027-03-12: lab",
-    "warning to dee by 2027-03-12: stale",
+    "warning to bob by day 71: db",
+    "final_notice to cy by day 71: lab",
+    "warning to dee by day 71: stale",
     "stop: lab",
     "warned, 2 snoozes: web db",
     "stopped, 2 snoozes: lab",
@@ -93,8 +93,8 @@ test "off dates, delays and handovers work together" {
   estate.feed.resources.truncate(3)
   estate.feed.resources[2].owner = "dee"
   expect run(edit estate, 74) == [
-    "final_notice to bob by 2027-03-17: db",
-    "warning to dee by 2027-03-17: lab",
+    "final_notice to bob by day 76: db",
+    "warning to dee by day 76: lab",
     "stop: db",
     "stopped, 2 snoozes: web db",
     "warned, 2 snoozes: lab",
@@ -103,7 +103,7 @@ test "off dates, delays and handovers work together" {
   expect estate.next_stages == [day(79), day(76)]
 
   expect run(edit estate, 78) == [
-    "final_notice to dee by 2027-03-21: lab",
+    "final_notice to dee by day 80: lab",
     "stop: lab",
     "stopped, 2 snoozes: web db",
     "stopped, 2 snoozes: lab",
