@@ -1,41 +1,68 @@
-// Ann's resources, for tests that choose each reading and look at whole reports.
-import time { Date }
-import ./feed { Feed, Money, ResourceId }
-import ./helpers { attached, cpu_reading, day, joined, number_of, server, short_policy }
-import ./policy { Idleness, Policy }
+// How tests run a day through the library and read its report. Every day, in what's given and in
+// what's expected, is a number as `day` counts them.
+import ./feed { Attachment, Feed, Resource, ResourceId }
+import ./helpers { cpu_reading, day, joined, number_of }
+import ./policy { Policy }
 import ./report { Report }
+import ./staff { Person }
 import ./tracker { Tracker }
 import ./usage { Reading }
 
-fn weekly_policy() -> Policy {
-  idleness = Idleness { idle_days: 3, thresholds: Map.of_pairs([("cpu", 2.0)]) }
-  Policy { ..short_policy(), kinds: Map.of_pairs([("server", idleness)]), warning_days: 7 }
-}
-
-pub fn quiet(days: [Int]) -> List<Reading> { days.map(on => cpu_reading(on, false)) }
-pub fn used(on: Int) -> List<Reading> { [cpu_reading(on, true)] }
-
 pub data Estate {
+  policy: Policy,
+  feed: Feed,  // for the next run
   tracker: Tracker = Tracker(),
-  policy: Policy = weekly_policy(),
-  feed: Feed = Feed { resources: [], attachments: [] },
-  next_stages: List<Date?> = [],  // of each group in the last report
+  last_day: Int = 0,  // of the last run
 }
 
-// Gives the next feed a resource's readings, and lists the resource from now on.
-pub fn Estate.measure(edit self, id: ResourceId, cost: Int, readings: List<Reading>) {
-  @feed.resources.push_unique(server(id, "ann", Money(cost)))
-  @feed.usage[id] = readings
+// The staff join in the first feed.
+pub fn Estate.new(
+  policy: Policy,
+  resources: [Resource],
+  attachments: [Attachment] = [],
+  staff: [Person] = ["ann"],
+) -> Estate {
+  staff_changes = staff.map(person => joined(person))
+  Estate { policy, feed: Feed { resources, attachments, staff_changes } }
 }
 
-// Describes the day's notices, actions and groups, and then the costs.
-pub fn Estate.run(edit self, today: Int) -> List<Text> {
-  @feed.staff_changes.insert(0, joined("ann"))
+pub fn Estate.list(edit self, resource: Resource) { @feed.resources.push(resource) }
+
+pub fn Estate.unlist(edit self, id: ResourceId) {
+  @feed.resources.retain(resource => resource.id != id)
+}
+
+pub fn Estate.resource(self, id: ResourceId) -> edit Resource {
+  @feed.resources.first_where(resource => resource.id == id) else panic("it's listed")
+}
+
+// Adds readings to the next feed.
+pub fn Estate.measure(edit self, id: ResourceId, readings: [Reading]) {
+  @feed.usage.get_or_insert(id, []).extend(readings)
+}
+
+// Adds a reading of each day for each listed resource, which is quiet unless that one is `busy`.
+pub fn Estate.measure_all(
+  edit self,
+  days: [Int],
+  busy: [ResourceId] = [],
+  except: [ResourceId] = [],
+) {
+  for id in @feed.resources.map(resource => resource.id) {
+    if not except.has(id) { @measure(id, days.map(on => cpu_reading(on, busy.has(id)))) }
+  }
+}
+
+// The resources and attachments stay in the feed, and its news is cleared.
+pub fn Estate.run(edit self, today: Int) -> Report {
   decisions = @tracker.run(@policy, @feed, day(today))
-  report = Report(decisions, @policy, day(today))
   @feed = Feed { resources: @feed.resources, attachments: @feed.attachments }
-  @next_stages = report.groups.map(group => group.next_stage_on)
+  @last_day = today
+  Report(decisions, @policy, day(today))
+}
 
+// Describes the notices, actions and groups, and then the costs.
+pub fn summary(report: Report) -> List<Text> {
   var lines = List<Text>()
   for notice in report.notices {
     by = notice.deadline.map(date => " by day {number_of(date)}") else ""
@@ -55,4 +82,9 @@ pub fn Estate.run(edit self, today: Int) -> List<Text> {
   lines
 }
 
-fn names(ids: [ResourceId]) -> Text { ids.map(id => "{id}").join(" ") }
+// Each group's `next_stage_on`.
+pub fn next_stages(report: Report) -> List<Int?> {
+  report.groups.map(group => group.next_stage_on.map(date => number_of(date)))
+}
+
+pub fn names(ids: [ResourceId]) -> Text { ids.map(id => "{id}").join(" ") }

@@ -1,6 +1,6 @@
 import time { Date }
 import ./feed { Attachment, Cost, HandOver, Reply, Resource, ResourceId, Snooze }
-import ./policy { Idleness, Policy }
+import ./policy { Amount, Days, Delay, Idleness, Policy }
 import ./staff { Change, Departure, Person, Position }
 import ./usage { Reading }
 
@@ -21,20 +21,43 @@ pub fn left(person: Person, successor: Person? = none) -> Change {
   :left(Departure { person, successor })
 }
 
-// A resource is idle after 2 days, stopped 3 days after its warning, and deleted 4 days after that.
-pub fn short_policy() -> Policy {
-  idleness = Idleness { idle_days: 2, thresholds: Map.of_pairs([("cpu", 2.0)]) }
+// A kind whose only metric is "cpu".
+pub fn idle_after(idle_days: Days, delay: Delay = 0, max_missing_days: Int = 0) -> Idleness {
+  thresholds = Map.of_pairs<Text, Amount>([("cpu", 2.0)])
+  Idleness { idle_days, thresholds, reading_delay_days: delay, max_missing_days }
+}
+
+// It allows 2 snoozes of 5 days.
+pub fn policy_of(kinds: [(Str, Idleness)], warning_days: Days, final_notice_days: Days) -> Policy {
   Policy {
-    kinds: Map.of_pairs([("server", idleness)]),
-    warning_days: 3,
-    final_notice_days: 4,
+    kinds: Map.of(kinds, ((name, idleness)) => (Text(name), idleness)),
+    warning_days,
+    final_notice_days,
     snooze_days: 5,
     max_snoozes: 2,
   }
 }
 
-pub fn server(id: ResourceId, owner: Person? = "ann", monthly_cost: Cost = 10) -> Resource {
-  Resource { id, kind: "server", monthly_cost, owner }
+pub fn short_policy() -> Policy {
+  policy_of([("server", idle_after(2))], warning_days: 3, final_notice_days: 4)
+}
+
+pub fn weekly_policy() -> Policy {
+  policy_of([("server", idle_after(3))], warning_days: 7, final_notice_days: 4)
+}
+
+pub fn server(
+  id: ResourceId,
+  owner: Person? = "ann",
+  monthly_cost: Cost = 10,
+  kind: Str = "server",
+  off_since: Date? = none,
+) -> Resource {
+  Resource { id, kind, monthly_cost, owner, off_since }
+}
+
+pub fn disk(id: ResourceId, owner: Person?, monthly_cost: Cost) -> Resource {
+  Resource { id, kind: "disk", monthly_cost, owner }
 }
 
 pub fn attached(resource: ResourceId, needs: ResourceId) -> Attachment {
@@ -44,6 +67,9 @@ pub fn attached(resource: ResourceId, needs: ResourceId) -> Attachment {
 pub fn cpu_reading(on: Int, is_busy: Bool) -> Reading {
   Reading { date: day(on), metrics: Map.of_pairs([("cpu", if is_busy { 50.0 } else { 0.5 })]) }
 }
+
+pub fn quiet(days: [Int]) -> List<Reading> { days.map(on => cpu_reading(on, false)) }
+pub fn used(on: Int) -> List<Reading> { [cpu_reading(on, true)] }
 
 pub fn snooze(resource: ResourceId, from: Person) -> Reply { :snooze(Snooze { resource, from }) }
 

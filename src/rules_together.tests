@@ -1,50 +1,38 @@
 // Rules that meet in one estate, which has a stale off date, a slow server whose disk changes
 // hands, and two handovers. The idle period is 1 day, and each notice gives 2 days.
-import ./estates { Estate, quiet, used }
-import ./helpers { attached, day, hand_over, joined, short_policy }
-import ./policy { Idleness, Policy }
-
-fn new_estate() -> Estate {
-  server = Idleness { idle_days: 1, thresholds: Map.of_pairs([("cpu", 2.0)]) }
-  slow = Idleness { ..server, reading_delay_days: 3 }
-  kinds = Map.of_pairs<Text, Idleness>([("server", server), ("slow", slow)])
-  policy = Policy {
-    ..short_policy(),
-    kinds,
-    warning_days: 2,
-    final_notice_days: 2,
-    fallback_owner: "fay",
-  }
-
-  var estate = Estate { policy }
-  estate.measure("web", 100, [])
-  estate.measure("db", 40, [])
-  estate.measure("lab", 20, [])
-  estate.measure("stale", 8, used(51))
-  estate.measure("off", 4, used(51))
-  estate.feed.resources[0].kind = "slow"
-  for (at, on) in [(3, 40), (4, 51)] {
-    estate.feed.resources[at].owner = "dee"
-    estate.feed.resources[at].off_since = day(on)
-  }
-
-  estate.feed.attachments = [attached("web", "db")]
-  estate.feed.staff_changes = [joined("bob"), joined("cy"), joined("dee"), joined("fay")]
-  estate
-}
+import ./estates { Estate, next_stages, summary }
+import ./helpers { attached, day, hand_over, idle_after, policy_of, quiet, server, used }
+import ./report { Report }
 
 // Runs a day on which web, db and lab each have the latest reading that's due.
-fn run(edit estate: Estate, today: Int, is_web_used: Bool = false) -> List<Text> {
-  estate.feed.usage["web"] = if is_web_used { used(today - 4) } else { quiet([today - 4]) }
-  estate.feed.usage["db"] = quiet([today - 1])
-  estate.feed.usage["lab"] = quiet([today - 1])
+fn run_measured(edit estate: Estate, today: Int, is_web_used: Bool = false) -> Report {
+  estate.measure("web", if is_web_used { used(today - 4) } else { quiet([today - 4]) })
+  estate.measure("db", quiet([today - 1]))
+  estate.measure("lab", quiet([today - 1]))
   estate.run(today)
 }
 
 test "off dates, delays and handovers work together" {
-  var estate = new_estate()
+  kinds = [("server", idle_after(1)), ("slow", idle_after(1, delay: 3))]
+  var estate = Estate(
+    policy_of(kinds, warning_days: 2, final_notice_days: 2),
+    [
+      server("web", "ann", 100, kind: "slow"),
+      server("db", "ann", 40),
+      server("lab", "ann", 20),
+      server("stale", "dee", 8, off_since: day(40)),
+      server("off", "dee", 4, off_since: day(51)),
+    ],
+    [attached("web", "db")],
+    staff: ["ann", "bob", "cy", "dee", "fay"],
+  )
+
+  estate.policy.fallback_owner = "fay"
+  estate.measure("stale", used(51))
+  estate.measure("off", used(51))
   estate.feed.replies = [hand_over("lab", "ann", "bob")]
-  expect run(edit estate, 61) == [
+  var report = run_measured(edit estate, 61)
+  expect summary(report) == [
     "warning to ann by day 63: web db",
     "warning to bob by day 63: lab",
     "warning to dee by day 63: off",
@@ -55,11 +43,12 @@ test "off dates, delays and handovers work together" {
     "warned, 2 snoozes: off",
     "in use 0.00, needed 0.00, at stake 164.00",
   ]
-  expect estate.next_stages == [day(66), day(63), none, day(63)]
+  expect next_stages(report) == [66, 63, none, 63]
 
-  estate.feed.resources[2].owner = none
+  estate.resource("lab").owner = none
   estate.feed.replies = [hand_over("lab", "bob", "cy")]
-  expect run(edit estate, 66) == [
+  report = run_measured(edit estate, 66)
+  expect summary(report) == [
     "final_notice to ann by day 68: web db",
     "warning to cy by day 68: lab",
     "final_notice to dee by day 68: off",
@@ -72,13 +61,14 @@ test "off dates, delays and handovers work together" {
     "stopped, 2 snoozes: off",
     "in use 0.00, needed 0.00, at stake 164.00",
   ]
-  expect estate.next_stages == [day(71), day(68), none, day(68)]
+  expect next_stages(report) == [71, 68, none, 68]
 
-  estate.feed.resources.truncate(4)
-  estate.feed.resources[1].owner = "bob"
-  estate.feed.resources[2].owner = "ann"
-  estate.feed.resources[3].off_since = day(67)
-  expect run(edit estate, 69) == [
+  estate.unlist("off")
+  estate.resource("db").owner = "bob"
+  estate.resource("lab").owner = "ann"
+  estate.resource("stale").off_since = day(67)
+  report = run_measured(edit estate, 69)
+  expect summary(report) == [
     "warning to bob by day 71: db",
     "final_notice to cy by day 71: lab",
     "warning to dee by day 71: stale",
@@ -88,11 +78,12 @@ test "off dates, delays and handovers work together" {
     "warned, 2 snoozes: stale",
     "in use 0.00, needed 0.00, at stake 168.00",
   ]
-  expect estate.next_stages == [day(74), day(71), day(71)]
+  expect next_stages(report) == [74, 71, 71]
 
-  estate.feed.resources.truncate(3)
-  estate.feed.resources[2].owner = "dee"
-  expect run(edit estate, 74) == [
+  estate.unlist("stale")
+  estate.resource("lab").owner = "dee"
+  report = run_measured(edit estate, 74)
+  expect summary(report) == [
     "final_notice to bob by day 76: db",
     "warning to dee by day 76: lab",
     "stop: db",
@@ -100,18 +91,20 @@ test "off dates, delays and handovers work together" {
     "warned, 2 snoozes: lab",
     "in use 0.00, needed 0.00, at stake 160.00",
   ]
-  expect estate.next_stages == [day(79), day(76)]
+  expect next_stages(report) == [79, 76]
 
-  expect run(edit estate, 78) == [
+  report = run_measured(edit estate, 78)
+  expect summary(report) == [
     "final_notice to dee by day 80: lab",
     "stop: lab",
     "stopped, 2 snoozes: web db",
     "stopped, 2 snoozes: lab",
     "in use 0.00, needed 0.00, at stake 160.00",
   ]
-  expect estate.next_stages == [day(79), day(80)]
+  expect next_stages(report) == [79, 80]
 
-  expect run(edit estate, 79, is_web_used: true) == [
+  report = run_measured(edit estate, 79, is_web_used: true)
+  expect summary(report) == [
     "withdrawal to ann: web",
     "withdrawal to bob: db",
     "start: web",
