@@ -6,7 +6,7 @@ import ./usage { Reading }
 
 // Tests count days from the start of 2027, so that day 1 is 2027-01-01.
 pub fn day(number: Int) -> Date {
-  Date { year: 2027, month: 1, day: 1 }.plus_days(number - 1) else panic("it's near 2027")
+  Date { year: 2027, month: 1, day: 1 }.plus_days(number - 1) else panic("it's in the calendar")
 }
 
 pub fn number_of(date: Date) -> Int { time.days_between(day(0), date) }

@@ -21,7 +21,7 @@ fn id(resource: Int) -> ResourceId { ResourceId("r{resource}") }
 fn name(person: Int) -> Person { Person("p{person}") }
 
 // Makes up each day's policy and feed.
-data Company {
+data Generator {
   rng: random.Rng,
   calm: Calm,
   policy: Policy,
@@ -33,7 +33,7 @@ data Company {
   today: Int = 0,
 }
 
-fn Company.new(seed: Int, calm: Calm) -> Company {
+fn Generator.new(seed: Int, calm: Calm) -> Generator {
   var rng = random.new(seed)
   policy = invent_policy(edit rng)
 
@@ -42,7 +42,7 @@ fn Company.new(seed: Int, calm: Calm) -> Company {
     Resource { id: id(at), kind: invent_kind(edit rng), monthly_cost: Money(1 << at), owner: "p0" }
   })
 
-  Company { rng, calm, policy, resources }
+  Generator { rng, calm, policy, resources }
 }
 
 fn invent_kind(edit rng: random.Rng) -> Text {
@@ -84,11 +84,11 @@ fn invent_idleness(edit rng: random.Rng, metrics: [Text]) -> Idleness {
   Idleness { idle_days, thresholds, reading_delay_days, max_missing_days: rng.below(idle_days) }
 }
 
-fn Company.one_in(edit self, count: Int) -> Bool { @rng.below(count) == 0 }
-fn Company.any_id(edit self) -> ResourceId { id(@rng.below(resource_count)) }
-fn Company.anyone(edit self) -> Person { name(@rng.below(person_count + 1)) }
+fn Generator.one_in(edit self, count: Int) -> Bool { @rng.below(count) == 0 }
+fn Generator.any_id(edit self) -> ResourceId { id(@rng.below(resource_count)) }
+fn Generator.anyone(edit self) -> Person { name(@rng.below(person_count + 1)) }
 
-fn Company.next_feed(edit self) -> Feed {
+fn Generator.next_feed(edit self) -> Feed {
   staff_changes = @invent_staff_changes()
   days = if @one_in(8) { 2 + @rng.below(8) } else { 1 }
   @today += days
@@ -116,7 +116,7 @@ fn Company.next_feed(edit self) -> Feed {
 }
 
 // Whoever was last offered a resource may pass it on, and that day's feed may leave out its owner.
-fn Company.pass_on(edit self, edit feed: Feed) {
+fn Generator.pass_on(edit self, edit feed: Feed) {
   for reply in feed.replies {
     if reply is :hand_over(handover) { @last_handover = handover }
   }
@@ -130,7 +130,7 @@ fn Company.pass_on(edit self, edit feed: Feed) {
   }
 }
 
-fn Company.change_resources(edit self) {
+fn Generator.change_resources(edit self) {
   for at in 0..resource_count {
     if @one_in(@calm * 2) { @resources[at].owner = invent_person(edit @rng) }
     if @one_in(@calm * 8) { @resources[at].kind = invent_kind(edit @rng) }
@@ -148,7 +148,7 @@ fn Company.change_resources(edit self) {
 
 // Anyone can be anyone's manager or successor, so there are rings, and one person can have several
 // changes in a feed.
-fn Company.invent_staff_changes(edit self) -> List<Change> {
+fn Generator.invent_staff_changes(edit self) -> List<Change> {
   var changes = List<Change>()
   for person in 0..person_count {
     if @today == 0 or (@gone.has(person) and @one_in(8)) {
@@ -168,7 +168,7 @@ fn Company.invent_staff_changes(edit self) -> List<Change> {
 }
 
 // `days` have passed since the last run.
-fn Company.invent_readings(edit self, kind: Str, days: Int) -> List<Reading> {
+fn Generator.invent_readings(edit self, kind: Str, days: Int) -> List<Reading> {
   var readings = List<Reading>()
   delay = @policy.kinds[kind].reading_delay_days
   first = @today - delay - days - if @one_in(@calm) { @rng.below(6) } else { 0 }
@@ -192,7 +192,7 @@ fn Company.invent_readings(edit self, kind: Str, days: Int) -> List<Reading> {
 }
 
 // A figure is often exactly its threshold, and the metrics of another kind are high.
-fn Company.invent_reading(edit self, kind: Str, on: Int, is_busy: Bool) -> Reading {
+fn Generator.invent_reading(edit self, kind: Str, on: Int, is_busy: Bool) -> Reading {
   thresholds = copy @policy.kinds[kind].thresholds
   var metrics = Map.of_pairs<Text, Amount>([("cpu", 9.0), ("network", 9.0), ("reads", 9.0)])
   for metric, limit in thresholds {
@@ -206,7 +206,7 @@ fn Company.invent_reading(edit self, kind: Str, on: Int, is_busy: Bool) -> Readi
   Reading { date: day(on), metrics }
 }
 
-fn Company.invent_reply(edit self) -> Reply {
+fn Generator.invent_reply(edit self) -> Reply {
   Resource { id: resource, owner, .. } = copy @resources[@rng.below(resource_count)]
   from = if @one_in(2) { owner else @anyone() } else { @anyone() }
   if @one_in(4) { hand_over(resource, from, @anyone()) } else { snooze(resource, from) }
@@ -259,12 +259,12 @@ fn lines_of(report: Report) -> List<Text> {
 
 // Returns the lines of all the reports.
 fn compare_months(seed: Int, calm: Calm) -> List<Text> {
-  var company = Company(seed, calm), model = Model(), tracker = Tracker(), seen = List<Text>()
+  var generator = Generator(seed, calm), model = Model(), tracker = Tracker(), seen = List<Text>()
   for _ in 0..60 {
-    feed = company.next_feed()
-    today = day(company.today)
-    report = Report(tracker.run(company.policy, feed, today), company.policy, today)
-    expect lines_of(report) == model.run(company.policy, feed, company.today)
+    feed = generator.next_feed()
+    today = day(generator.today)
+    report = Report(tracker.run(generator.policy, feed, today), generator.policy, today)
+    expect lines_of(report) == model.run(generator.policy, feed, generator.today)
     expect report.groups.sum(group => group.monthly_cost)
       == report.monthly_cost.at_stake + report.monthly_cost.unmeasured
     expect report.by_owner.sum(entry => entry.monthly_cost)

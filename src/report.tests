@@ -1,12 +1,11 @@
-import ./feed { Feed }
-import ./helpers { attached, cpu_reading, day, joined, server, short_policy, snooze }
-import ./tracker { Tracker }
-import ./usage { Reading }
+import ./estates { Estate }
+import ./helpers { attached, day, number_of, quiet, server, short_policy, snooze }
 
 // Two idle servers share a disk, and "web" is in use and needs "data". "new" has no readings.
-fn office() -> Feed {
-  var feed = Feed {
-    resources: [
+fn office() -> Estate {
+  Estate(
+    short_policy(),
+    [
       server("a", "ann", 1),
       server("b", "bob", 2),
       server("disk", "ann", 4.5),
@@ -15,25 +14,19 @@ fn office() -> Feed {
       server("stray", none, 32),
       server("new", "bob", 64),
     ],
-    attachments: [attached("a", "disk"), attached("b", "disk"), attached("web", "data")],
-    staff_changes: [joined("ann"), joined("bob")],
-  }
-
-  for resource in feed.resources[..6] { feed.usage[resource.id] = [] }
-  feed
+    [attached("a", "disk"), attached("b", "disk"), attached("web", "data")],
+    staff: ["ann", "bob"],
+  )
 }
 
-fn report_on(edit tracker: Tracker, take feed: Feed, today: Int) -> Report {
-  for id in feed.usage.keys() {
-    feed.usage[id] = List.filled_by(today, on => cpu_reading(on, id == "web"))
-  }
-
-  Report(tracker.run(short_policy(), feed, day(today)), short_policy(), day(today))
+fn run_measured(edit estate: Estate, today: Int) -> Report {
+  estate.measure_all(List.filled_by(today, on => on), busy: ["web"], except: ["new"])
+  estate.run(today)
 }
 
 test "a disk that two servers share is counted once" {
-  var tracker = Tracker()
-  report = report_on(edit tracker, office(), 2)
+  var estate = office()
+  report = run_measured(edit estate, 2)
   expect report.groups.map(group => (group.status, group.monthly_cost))
     == [(:warned, 7.5), (:unowned, 32), (:unmeasured, 64)]
   expect report.needed == ["data"]
@@ -50,8 +43,8 @@ test "a disk that two servers share is counted once" {
 }
 
 test "each owner gets one notice for their own resources, and a group gets one action" {
-  var tracker = Tracker()
-  expect report_on(edit tracker, office(), 2).notices == [
+  var estate = office()
+  expect run_measured(edit estate, 2).notices == [
     NoticeDue {
       to: "ann",
       kind: :warning,
@@ -61,14 +54,15 @@ test "each owner gets one notice for their own resources, and a group gets one a
     },
     NoticeDue { to: "bob", kind: :warning, deadline: day(5), resources: ["b"], monthly_cost: 2 },
   ]
-  expect report_on(edit tracker, office(), 5).actions
+  expect run_measured(edit estate, 5).actions
     == [ActionDue { action: :stop, resources: ["a", "b", "disk"], monthly_cost: 7.5 }]
 }
 
 test "a group shows when its next stage is due, and the snoozes that are left" {
-  var tracker = Tracker()
-  for today in [2, 5] { _ = report_on(edit tracker, office(), today) }
-  report = report_on(edit tracker, Feed { ..office(), replies: [snooze("b", "bob")] }, 6)
+  var estate = office()
+  for today in [2, 5] { _ = run_measured(edit estate, today) }
+  estate.feed.replies = [snooze("b", "bob")]
+  report = run_measured(edit estate, 6)
   expect report.replies == [Answer { reply: snooze("b", "bob"), refused: none }]
   expect report.groups[0] == Group {
     status: :stopped,
@@ -79,20 +73,18 @@ test "a group shows when its next stage is due, and the snoozes that are left" {
     monthly_cost: 7.5,
   }
 
-  var grown = office()
-  grown.usage["new"] = []
-  grown.attachments.push(attached("new", "disk"))
-  group = report_on(edit tracker, grown, 7).groups[0]
+  estate.measure("new", quiet([5, 6]))
+  estate.feed.attachments.push(attached("new", "disk"))
+  group = run_measured(edit estate, 7).groups[0]
   expect group.status == :warned and group.next_stage_on == day(10) and group.snoozes_left == 1
 }
 
 test "days before the calendar begins are missing, but aren't listed" {
   start = Date { year: 0, month: 1, day: 1 }
   today = each(start, start.with_day(2))
-  var feed = Feed { resources: [server("read"), server("unread")], attachments: [] }
-  feed.usage["read"] = [Reading { ..cpu_reading(1, false), date: start }]
-  var tracker = Tracker()
-  groups = Report(tracker.run(short_policy(), feed, today), short_policy(), today).groups
+  var estate = Estate(short_policy(), [server("read"), server("unread")], staff: [])
+  estate.measure("read", quiet([number_of(start)]))
+  groups = estate.run(number_of(today)).groups
   expect groups.map(group => group.status) == [:unmeasured, :unmeasured]
   expect groups[0].missing == []
   expect groups[1].missing
