@@ -4,14 +4,13 @@
 The division has 20,000 people, or the number given, who own ten idle resources each. Each run may
 take MAX_SLOWDOWN times the processor time that the estate does while everyone stays.
 """
-import json
-import os
 import random
-import subprocess
-import sys
 
-COUNT = int(sys.argv[1]) if len(sys.argv) > 1 else 20_000
+from harness import feed_of, joined, left, policy_of, reading, run, server, size_given
+
+COUNT = size_given(20_000)
 MAX_SLOWDOWN = 15
+POLICY = policy_of(warning_days=2, final_notice_days=2, snooze_days=2, fallback_owner="gus")
 
 rng = random.Random(1)
 people = [f"p{at}" for at in range(COUNT)]
@@ -35,47 +34,29 @@ def stand_in(owner, managers, successors):
     return person
 
 
-def run(state, day, staff_changes):
-    feed = {
-        "resources": [
-            {"id": id, "kind": "server", "owner": owner, "monthly_cost": 1}
-            for id, owner in owners.items()
-        ],
-        "attachments": [],
-        "usage": dict.fromkeys(owners, [{"date": f"2020-01-0{day - 1}", "metrics": {"cpu": 0}}]),
-        "staff_changes": staff_changes,
-    }
-    with open("feed.json", "w") as file:
-        file.write(json.dumps(feed))
-
-    arguments = f"feed.json --policy policy.json --state {state} --today 2020-01-0{day} --replay"
-    started = os.times()
-    result = subprocess.run(
-        [os.environ["PROGRAM"], *arguments.split()], check=True, stdout=subprocess.PIPE, timeout=60
-    )
-    seconds = os.times().children_user - started.children_user
-    print(f"{state}, day {day}: {seconds:.2f} s")
-    by_owner = json.loads(result.stdout)["by_owner"]
-    return seconds, {id: entry["owner"] for entry in by_owner for id in entry["resources"]}
+def find_owners(state, today, staff_changes):
+    """Returns the processor time that the run took, and whom it held responsible for each id."""
+    resources = [server(id, owner) for id, owner in owners.items()]
+    usage = dict.fromkeys(owners, [reading(today - 1)])
+    feed = feed_of(resources, usage, staff_changes=staff_changes)
+    report, seconds = run(POLICY, feed, today, state, timeout=60)
+    found = {id: entry["owner"] for entry in report["by_owner"] for id in entry["resources"]}
+    return seconds, found
 
 
 def changes(managers, successors):
-    joined = [{"type": "joined", "person": person} for person in ["fay", "gus"]]
-    joined += [{"type": "joined", "person": one, "manager": managers[one]} for one in people]
-    left = [{"type": "left", "person": one, "successor": to} for one, to in successors.items()]
-    return joined + left
+    return (
+        [joined("fay"), joined("gus")]
+        + [joined(one, manager=managers[one]) for one in people]
+        + [left(one, successor=to) for one, to in successors.items()]
+    )
 
 
-with open("policy.json", "w") as file:
-    kinds = {"server": {"idle_days": 1, "thresholds": {"cpu": 2}}}
-    periods = {"warning_days": 2, "final_notice_days": 2, "snooze_days": 2}
-    json.dump({"kinds": kinds, "max_snoozes": 1, "fallback_owner": "gus", **periods}, file)
-
-usual, found = run("staying", 2, changes(tree, {}))
+usual, found = find_owners("staying", 2, changes(tree, {}))
 assert found == owners
 
 for day, news in [(2, changes(tree, at_random())), (3, [])]:
-    seconds, found = run("leaving", day, news)
+    seconds, found = find_owners("leaving", day, news)
     assert found == dict.fromkeys(owners, "fay")
     assert seconds <= MAX_SLOWDOWN * usual
 
@@ -89,7 +70,7 @@ for shape, needs_search, managers, successors in [
     ("chain", True, dict.fromkeys(people, "fay"), dict(zip(shuffled, shuffled[1:] + ["gus"]))),
     ("ring", False, tree, dict(zip(shuffled, shuffled[1:] + shuffled[:1]))),
 ]:
-    seconds, found = run(shape, 2, changes(managers, successors))
+    seconds, found = find_owners(shape, 2, changes(managers, successors))
     for id in rng.sample(list(owners), 50):
         assert found[id] == stand_in(owners[id], managers, successors)
     assert seconds <= (MAX_SLOWDOWN if needs_search else 1) * usual

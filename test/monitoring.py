@@ -5,45 +5,24 @@ They come a day late, 1% are lost, and a server sends none once it's stopped. Ev
 still deleted by day 45, and no busy one is touched. Then one server gets 100,000 gaps, or the
 number given, in the longest idle period there is.
 """
-import json
 import os
-import subprocess
-import sys
-from datetime import date, timedelta
 
-GAPS = int(sys.argv[1]) if len(sys.argv) > 1 else 100_000
+from harness import day, feed_of, joined, policy_of, reading, run, server, size_given
 
-
-def day(number):
-    return str(date(2020, 1, 1) + timedelta(number))
+GAPS = size_given(100_000)
 
 
-def server(at, off_since=None):
-    listing = {"id": f"r{at}", "kind": "server", "owner": "ann", "monthly_cost": 1}
-    return {**listing, "off_since": off_since} if off_since else listing
-
-
-def reading(on, cpu=0):
-    return {"date": day(on), "metrics": {"cpu": cpu}}
-
-
-def run(state, today, kind, resources, usage):
-    kinds = {"server": {"thresholds": {"cpu": 2}, **kind}}
-    periods = {"warning_days": 7, "final_notice_days": 14, "snooze_days": 7}
-    staff = [{"type": "joined", "person": "ann"}]
-    feed = {"resources": resources, "attachments": [], "usage": usage, "staff_changes": staff}
-    with open("policy.json", "w") as file:
-        json.dump({"kinds": kinds, "max_snoozes": 2, **periods}, file)
-    with open("feed.json", "w") as file:
-        json.dump(feed, file)
-
-    arguments = f"feed.json --policy policy.json --state {state} --today {day(today)} --replay"
-    return json.loads(subprocess.check_output([os.environ["PROGRAM"], *arguments.split()]))
+def report_on(state, today, kind, off_since, usage):
+    """`off_since` has a date or None for each server that exists."""
+    policy = policy_of(kind, warning_days=7, final_notice_days=14, snooze_days=7, max_snoozes=2)
+    resources = [server(f"r{at}", "ann", off_since=off) for at, off in off_since.items()]
+    feed = feed_of(resources, usage, staff_changes=[joined("ann")])
+    return run(policy, feed, today, state).report
 
 
 kind = {"idle_days": 14, "reading_delay_days": 1, "max_missing_days": 1}
 busy = set(range(200))
-off_since = dict.fromkeys(range(1_000))  # for each server that still exists
+off_since = dict.fromkeys(range(1_000))
 for today in range(1, 46):
     on = today - 2
     usage = {
@@ -51,7 +30,7 @@ for today in range(1, 46):
         for at, off in off_since.items()
         if (at + on) % 100 != 0 and (off is None or day(on) <= off)
     }
-    report = run("trial", today, kind, [server(at, off) for at, off in off_since.items()], usage)
+    report = report_on("trial", today, kind, off_since, usage)
     for due in report["actions"]:
         at = int(due["resources"][0][1:])
         assert at not in busy
@@ -63,10 +42,10 @@ for today in range(1, 46):
 assert set(off_since) == busy
 
 kind = {"idle_days": 3_652_425}
-report = run("gaps", 1, kind, [server(0)], {"r0": [reading(-2 * at) for at in range(GAPS)]})
+report = report_on("gaps", 1, kind, {0: None}, {"r0": [reading(-2 * at) for at in range(GAPS)]})
 assert len(report["groups"][0]["missing"]) == GAPS
 
-report = run("gaps", 2, kind, [server(0, "0001-01-01")], {})
+report = report_on("gaps", 2, kind, {0: "0001-01-01"}, {})
 missing = {"resource": "r0", "first": "0000-01-01", "last": "0001-01-01"}
 assert report["groups"][0]["missing"] == [missing]
 assert os.path.getsize("gaps/state.json") < 2_000
