@@ -3,6 +3,9 @@ import server/scenarios {
   CommandResult, check_all_or_nothing, check_concurrent, read_file, run_command, start_command,
   write_file,
 }
+import ./estates { Estate, names, next_stages, summary }
+import ./feed { Reply }
+import ./helpers { attached, hand_over, idle_after, joined, left, moved, policy_of, server, snooze }
 
 const policy_json = """
   \{"kinds": \{"server": \{"idle_days": 1, "thresholds": \{"cpu": 2}}},
@@ -100,6 +103,154 @@ test "every field of a policy and a feed is read" with scenarios {
     expect printed.notices.map(due => "{due.to} {due.monthly_cost}") == ["meg 5.00", "sue 2.25"]
     expect printed.groups.map(group => group.monthly_cost) == [3.25, 4]
     expect printed.replies.map(answer => answer.refused) == [none, :nothing_to_snooze]
+  })
+}
+
+// Every owner but Sue has left, as has the fallback, and Cy and Dee named each other.
+fn reorganized_estate() -> Estate {
+  policy = policy_of([("server", idle_after(1))], warning_days: 2, final_notice_days: 2)
+  var estate = Estate(
+    Policy { ..policy, snooze_days: 3, max_snoozes: 1, fallback_owner: "fin" },
+    [
+      server("app", "ann", 100),
+      server("disk", "bob", 40.5),
+      server("ring-a", "cy", 20),
+      server("ring-b", "cy", 10),
+      server("stray", none, 8),
+      server("shop", "sue", 900),
+      server("share", "sue", 60),
+      server("old", "dee", 4),
+    ],
+    [
+      attached("app", "disk"),
+      attached("ring-a", "ring-b"),
+      attached("ring-b", "ring-a"),
+      attached("shop", "share"),
+      attached("old", "share"),
+    ],
+    staff: ["meg", "vic", "sue", "fay"],
+  )
+
+  estate.feed.staff_changes += [
+    joined("fin", "fay"),
+    joined("ann", "meg"),
+    joined("bob", "meg"),
+    joined("cy", "meg"),
+    joined("dee", "vic"),
+    left("ann", "sue"),
+    moved("bob", "vic"),
+    left("bob"),
+    left("cy", "dee"),
+    left("dee", "cy"),
+    left("fin"),
+  ]
+
+  estate
+}
+
+// Writes the files for a day on which everything has a reading of yesterday, and returns the
+// command that runs them.
+fn command_for(
+  take estate: Estate,
+  today: Int,
+  replies: [Reply] = [],
+  busy: [feed.ResourceId] = ["shop"],
+) -> Text {
+  estate.measure_all([today - 1], busy)
+  estate.feed.replies = replies
+  write_file("policy", json.encode(estate.policy))
+  write_file("feed", json.encode(estate.feed))
+  "feed --policy policy --state state --today {helpers.day(today)} --replay"
+}
+
+fn whom_to_chase(report: Report) -> Text {
+  report.by_owner.map(one => "{one.owner} {one.monthly_cost}: {names(one.resources)}").join(", ")
+}
+
+test "stand-ins, a shared group and rings go through replies, a dry run, a repeat and refusals"
+    with scenarios {
+  with_tool(() => {
+    set_clock("2027-02-01T00:00:00Z")
+    var estate = reorganized_estate()
+    var printed = report_of(command_for(estate, 2))
+    expect summary(printed) == [
+      "warning to sue by day 4: app",
+      "warning to vic by day 4: disk ring-a ring-b",
+      "warning to fay by day 4: stray",
+      "warning to meg by day 4: old",
+      "warned, 1 snoozes: app disk",
+      "warned, 1 snoozes: ring-a ring-b",
+      "warned, 1 snoozes: stray",
+      "warned, 1 snoozes: old",
+      "in use 900.00, needed 60.00, at stake 182.50",
+    ]
+    expect printed.groups[0].owners == ["sue", "vic"]
+    expect whom_to_chase(printed)
+      == "sue 100.00: app, vic 70.50: disk ring-a ring-b, fay 8.00: stray, meg 4.00: old"
+
+    // The dry run's use isn't remembered.
+    estate.feed.staff_changes.clear()
+    printed = report_of("{command_for(estate, 3, busy: ["shop", "app"])} --dry-run")
+    expect summary(printed) == [
+      "withdrawal to sue: app",
+      "withdrawal to vic: disk",
+      "warned, 1 snoozes: ring-a ring-b",
+      "warned, 1 snoozes: stray",
+      "warned, 1 snoozes: old",
+      "in use 1000.00, needed 100.50, at stake 42.00",
+    ]
+
+    command = command_for(estate, 3, [
+      snooze("ghost", "sue"),
+      snooze("app", "ann"),
+      snooze("share", "sue"),
+      snooze("app", "sue"),
+      hand_over("disk", "vic", "fay"),
+      snooze("app", "sue"),
+    ])
+    printed = report_of(command)
+    expect printed.replies.map(answer => answer.refused)
+      == [:unknown_resource, :not_the_owner, :nothing_to_snooze, none, none, :no_snoozes_left]
+    expect summary(printed)[..2] == ["warning to fay by day 7: disk", "warned, 0 snoozes: app disk"]
+    expect printed.groups[0].owners == ["sue", "fay"] and next_stages(printed) == [7, 4, 4, 4]
+    expect whom_to_chase(printed)
+      == "sue 100.00: app, fay 48.50: disk stray, vic 30.00: ring-a ring-b, meg 4.00: old"
+    expect report_of(command) == printed
+
+    var without_old = copy estate
+    without_old.unlist("old")
+    without_old.feed.attachments.retain(link => link.resource != "old")
+    printed = report_of(command_for(without_old, 4, [snooze("disk", "fay")]))
+    expect printed.replies[0].refused == :no_snoozes_left
+    expect summary(printed) == [
+      "final_notice to vic by day 6: ring-a ring-b",
+      "final_notice to fay by day 6: stray",
+      "stop: ring-a ring-b",
+      "stop: stray",
+      "warned, 0 snoozes: app disk",
+      "stopped, 1 snoozes: ring-a ring-b",
+      "stopped, 1 snoozes: stray",
+      "in use 900.00, needed 60.00, at stake 178.50",
+    ]
+
+    var without_disk = copy estate
+    without_disk.unlist("disk")
+    expect run_command(command_for(without_disk, 6))
+      == error(1, `"disk" has an attachment, but isn't among the resources`)
+
+    printed = report_of(command_for(estate, 6, [snooze("stray", "fay")]))
+    expect summary(printed) == [
+      "warning to meg by day 8: old",
+      "delete: ring-a ring-b",
+      "warned, 0 snoozes: app disk",
+      "deleting, 1 snoozes: ring-a ring-b",
+      "stopped, 0 snoozes: stray",
+      "warned, 1 snoozes: old",
+      "in use 900.00, needed 60.00, at stake 182.50",
+    ]
+    expect next_stages(printed) == [7, none, 9, 8]
+    expect run_command("{last_report} --dry-run")
+      == error(2, "--last-report goes with --state alone (see --help)")
   })
 }
 
