@@ -1,4 +1,5 @@
 // One run's decisions for all the resources together. Each has a Case at its position in the feed.
+import json { Json }
 import time { Date }
 import ./feed { Resource }
 import ./links { Link }
@@ -10,11 +11,14 @@ import ./standings
 import ./usage { Activity, History }
 
 // What's remembered about a resource from one run to the next.
-pub data Record { history: History, progress: Progress, transfer: Transfer? = none }
+pub data Record { history: History, progress: Progress, handover: StandingHandover? = none }
+
+// Saved states, including those that callers of the library keep, use the old name.
+pub Record is Json { handover as "transfer" }
 
 // An owner's reply gave the resource to `to`. That stands until the feed names an owner other than
 // `listed_owner`, who's the last that it named during this handover or those that it replaced.
-pub data Transfer { listed_owner: Person?, to: Person }
+pub data StandingHandover { listed_owner: Person?, to: Person }
 
 // `owner` is the person who's responsible today, who may not be the one that the feed names.
 pub data Case {

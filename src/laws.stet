@@ -162,7 +162,7 @@ pub fn handover_is_undone(
   var holder: Person? = none
   for day in days {
     invariant if holder is some(to) {
-      tracker.transfer_of(id) == Transfer { listed_owner: giver, to }
+      tracker.handover_of(id) == StandingHandover { listed_owner: giver, to }
     }
 
     decisions = tracker.run(day.policy, day.feed, day.today)

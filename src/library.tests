@@ -36,6 +36,14 @@ test "another project can run a day, report it and save the tracker" {
   expect tracker.run(policy, feed, march(2)) fails NotAfterLastRun { last_run: march(2) }
 }
 
+test "a saved tracker keeps its handovers" {
+  saved = """
+    \{"last_run":"2027-03-03","staff":\{"employees":\{}},"records":\{"d":\{"history":\{},
+    "progress":\{"is_stopped":false,"snoozes_used":0},"transfer":\{"listed_owner":"ann","to":"bob"}}}}
+    """
+  expect json.encode(json.decode_strict<Tracker>(saved)) == saved.replace("\n", "")
+}
+
 test "a tracker that an older build saved keeps its measured days" {
   saved = """
     \{"last_run":"2027-03-03","staff":\{"employees":\{}},"records":\{"d":\{"history":

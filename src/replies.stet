@@ -1,6 +1,6 @@
 // Owners' replies to their notices. A bad reply is refused by itself, and doesn't stop the run.
 import time { Date }
-import ./cases { Case, Grouping, Transfer, is_addressed }
+import ./cases { Case, Grouping, StandingHandover, is_addressed }
 import ./feed { HandOver, Inventory, Reply, ResourceId, Snooze }
 import ./policy { Policy }
 import ./staff { Person, Staff }
@@ -247,7 +247,7 @@ fn hand_over(edit case: Case, to: Person, staff: Staff) {
   if not staff.is_present(to) { fail Refusal.recipient_not_on_staff }
 
   case.owner = to
-  listed_owner = case.resource.owner else case.record.transfer?.listed_owner
-  case.record.transfer = Transfer { listed_owner, to }
+  listed_owner = case.resource.owner else case.record.handover?.listed_owner
+  case.record.handover = StandingHandover { listed_owner, to }
   case.record.progress.follow_owner(to)
 }

@@ -1,7 +1,7 @@
 // Where a resource stands partway through a run, how replies change that, and what's then due. Only
 // claims use this. They can work it out from a run's input and output, as they can't a Case.
 import time { Date }
-import ./cases { Case, Grouping, Outcome, Status, Transfer }
+import ./cases { Case, Grouping, Outcome, Status, StandingHandover }
 import ./feed { HandOver, Reply, Resource, ResourceId, Snooze }
 import ./policy { Delay, Policy }
 import ./replies { Answer, Refusal }
@@ -17,7 +17,7 @@ pub spec data Standing {
   is_spared: Bool,
   is_idle: Bool,
   owner: Person?,
-  transfer: Transfer?,
+  handover: StandingHandover?,
   notice: Notice?,
   deadline: Int?,  // as a day number
   is_stopped: Bool,
@@ -34,7 +34,7 @@ pub spec fn of_case(case: Case, group: Size, is_spared: Bool) -> Standing {
     is_spared,
     is_idle: case.activity is :idle,
     owner: case.owner,
-    transfer: case.record.transfer,
+    handover: case.record.handover,
     notice: case.record.progress.notice,
     deadline: day_of(case.record.progress.deadline),
     is_stopped: case.record.progress.is_stopped,
@@ -64,7 +64,7 @@ pub spec fn Standing.handed_over(self, to: Person) -> Standing {
   Standing {
     ..self,
     owner: to,
-    transfer: Transfer { listed_owner: @resource.owner else @transfer?.listed_owner, to },
+    handover: StandingHandover { listed_owner: @resource.owner else @handover?.listed_owner, to },
     notice: if @notice?.to == to { @notice } else { none },
   }
 }

@@ -2,7 +2,7 @@
 // and no clock, so its caller decides where it's kept and what day it is.
 import json { Json }
 import time { Date }
-import ./cases { Case, Outcome, Record, Transfer }
+import ./cases { Case, Outcome, Record, StandingHandover }
 import ./feed { Feed, InvalidFeed, Resource, ResourceId }
 import ./links
 import ./policy { Delay, Idleness, Policy }
@@ -228,7 +228,7 @@ pub fn Tracker.run(edit self, policy: Policy, feed: Feed, today: Date) -> Decisi
       if not feed.resources.any(resource => resource.id == id) {
         is_set_aside((old self).progress_of(id), @progress_of(id))
           and identical(@history_of(id), (old self).history_of(id))
-          and @transfer_of(id) == (old self).transfer_of(id)
+          and @handover_of(id) == (old self).handover_of(id)
       }
     }
   }
@@ -301,10 +301,11 @@ pub fn Tracker.run(edit self, policy: Policy, feed: Feed, today: Date) -> Decisi
     every outcome in result.outcomes {
       if standings.last_recipient(result.answers, outcome.resource.id) is some(to) {
         listed_owner = (old self).listed_owner_of(outcome.resource)
-        outcome.owner == to and @transfer_of(outcome.resource.id) == Transfer { listed_owner, to }
+        outcome.owner == to
+          and @handover_of(outcome.resource.id) == StandingHandover { listed_owner, to }
       } else {
         outcome.owner == (old self).owner_of(outcome.resource, @staff, policy)
-          and @transfer_of(outcome.resource.id) == (old self).standing_transfer(outcome.resource)
+          and @handover_of(outcome.resource.id) == (old self).standing_handover(outcome.resource)
       }
     }
   }
@@ -315,7 +316,7 @@ pub fn Tracker.run(edit self, policy: Policy, feed: Feed, today: Date) -> Decisi
     every outcome in result.outcomes {
       if outcome.resource.owner is some(named)
           and @staff.is_present(named)
-          and @transfer_of(outcome.resource.id) is none {
+          and @handover_of(outcome.resource.id) is none {
         outcome.owner == named and if outcome.step.message is some(message) { message.to == named }
       }
     }
@@ -325,11 +326,11 @@ pub fn Tracker.run(edit self, policy: Policy, feed: Feed, today: Date) -> Decisi
   // the feed has newly named.
   claim if succeeds {
     every outcome in result.outcomes {
-      if (old self).transfer_of(outcome.resource.id) is some(transfer)
-          and @staff.is_present(transfer.to)
-          and outcome.owner != transfer.to {
+      if (old self).handover_of(outcome.resource.id) is some(handover)
+          and @staff.is_present(handover.to)
+          and outcome.owner != handover.to {
         standings.last_recipient(result.answers, outcome.resource.id) is not none
-          or (outcome.resource.owner is some(named) and transfer.listed_owner != named)
+          or (outcome.resource.owner is some(named) and handover.listed_owner != named)
       }
     }
   }
@@ -349,10 +350,11 @@ pub fn Tracker.run(edit self, policy: Policy, feed: Feed, today: Date) -> Decisi
   has_begun =
     feed.resources.map(resource => @records.get(resource.id)?.progress.has_begun() else false)
   is_at_risk = links.find_dependents(has_begun, inventory.links)
-  named = feed.resources.map(resource => @find_transfer(resource)?.to else resource.owner)
+  handovers = feed.resources.map(resource => @find_handover(resource))
+  named = List.filled_by(handovers.size, at => handovers[at]?.to else feed.resources[at].owner)
   owners = staff.find_responsible(named, policy.fallback_owner)
   var listed = List.filled_by(feed.resources.size, at => {
-    @open_case(feed.resources[at], is_at_risk[at], owners[at], policy, feed, today)
+    @open_case(feed.resources[at], is_at_risk[at], handovers[at], owners[at], policy, feed, today)
   })
 
   grouping = cases.group(listed, inventory.links)
@@ -371,10 +373,11 @@ pub fn Tracker.run(edit self, policy: Policy, feed: Feed, today: Date) -> Decisi
   prove every at, case in listed {
     if standings.last_recipient(answers, case.resource.id) is some(to) {
       case.owner == to
-        and case.record.transfer == Transfer { listed_owner: @listed_owner_of(case.resource), to }
+        and case.record.handover
+          == StandingHandover { listed_owner: @listed_owner_of(case.resource), to }
     } else {
       case.owner == opened[at].owner
-        and case.record.transfer == opened[at].record.transfer
+        and case.record.handover == opened[at].record.handover
         and case.record.progress.notice == opened[at].record.progress.notice
     }
   } by {
@@ -386,11 +389,11 @@ pub fn Tracker.run(edit self, policy: Policy, feed: Feed, today: Date) -> Decisi
 }
 
 // Returns the resource's handover, unless the feed has ended it.
-fn Tracker.find_transfer(self, resource: Resource) -> Transfer? {
-  claim result == @standing_transfer(resource)
+fn Tracker.find_handover(self, resource: Resource) -> StandingHandover? {
+  claim result == @standing_handover(resource)
 
-  transfer = try @records.get(resource.id)?.transfer
-  if resource.owner is some(listed) and transfer.listed_owner != listed { none } else { transfer }
+  handover = try @records.get(resource.id)?.handover
+  if resource.owner is some(listed) and handover.listed_owner != listed { none } else { handover }
 }
 
 // Brings a resource's record up to date with its usage and its owner.
@@ -398,6 +401,7 @@ fn Tracker.open_case(
   self,
   resource: Resource,
   is_at_risk: Bool,
+  handover: StandingHandover?,
   owner: Person?,
   policy: Policy,
   feed: Feed,
@@ -418,7 +422,7 @@ fn Tracker.open_case(
   claim @remembers_readings(result.record.history, feed, resource, policy, today)
   claim @is_missing_just(result.missing, feed, resource, policy, today)
   claim result.owner == owner
-  claim result.record.transfer == @standing_transfer(resource)
+  claim result.record.handover == handover
   claim result.record.progress.notice
     == if @progress_of(resource.id).notice?.to == result.owner {
       @progress_of(resource.id).notice
@@ -435,7 +439,7 @@ fn Tracker.open_case(
   Finding { activity, missing } =
     record.history.observe(readings, resource.off_since, idleness, today, is_at_risk)
 
-  record.transfer = @find_transfer(resource)
+  record.handover = handover
   record.progress.follow_owner(owner)
   Case { resource, delay: idleness.reading_delay_days, record, activity, missing, owner }
 }
@@ -464,7 +468,7 @@ fn Tracker.records_after(self, listed: [Case], outcomes: [Outcome]) -> Map<Resou
   }
 
   claim every id: ResourceId {
-    listed.any(case => case.resource.id == id) or result.get(id)?.transfer == @transfer_of(id)
+    listed.any(case => case.resource.id == id) or result.get(id)?.handover == @handover_of(id)
   }
 
   var records = Map<ResourceId, Record>()

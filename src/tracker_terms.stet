@@ -85,22 +85,24 @@ spec fn is_set_aside(was: Progress, now: Progress) -> Bool {
     and now.snoozes_used == was.snoozes_used
 }
 
-spec fn Tracker.transfer_of(self, id: ResourceId) -> Transfer? { (try @records.get(id)).transfer }
+spec fn Tracker.handover_of(self, id: ResourceId) -> StandingHandover? {
+  (try @records.get(id)).handover
+}
 
 // A handover stands until the feed names a different owner.
-spec fn Tracker.standing_transfer(self, resource: Resource) -> Transfer? {
-  transfer = try @transfer_of(resource.id)
-  if resource.owner is none or transfer.listed_owner == resource.owner { transfer } else { none }
+spec fn Tracker.standing_handover(self, resource: Resource) -> StandingHandover? {
+  handover = try @handover_of(resource.id)
+  if resource.owner is none or handover.listed_owner == resource.owner { handover } else { none }
 }
 
 // The owner that the feed names, or if it names none, the one that a standing handover overrides.
 spec fn Tracker.listed_owner_of(self, resource: Resource) -> Person? {
-  resource.owner else @transfer_of(resource.id)?.listed_owner
+  resource.owner else @handover_of(resource.id)?.listed_owner
 }
 
 // Who's responsible before today's replies.
 spec fn Tracker.owner_of(self, resource: Resource, staff: Staff, policy: Policy) -> Person? {
-  named = @standing_transfer(resource)?.to else resource.owner
+  named = @standing_handover(resource)?.to else resource.owner
   staff.responsible_for(named, policy.fallback_owner)
 }
 
@@ -124,7 +126,7 @@ spec fn Tracker.opening(
     is_spared: cases.is_spared(outcome),
     is_idle: outcome.status is not :in_use and @is_measured(feed, resource, policy, today),
     owner,
-    transfer: @standing_transfer(resource),
+    handover: @standing_handover(resource),
     notice: if progress.notice?.to == owner { progress.notice } else { none },
     deadline: standings.day_of(progress.deadline),
     is_stopped: progress.is_stopped,

@@ -15,10 +15,10 @@ pub proof fn follows_handovers(
   claim now.resource == was.resource
   claim if last_recipient(answers, was.resource.id) is some(to) {
     now.owner == to
-      and now.transfer
-        == Transfer { listed_owner: was.resource.owner else was.transfer?.listed_owner, to }
+      and now.handover
+        == StandingHandover { listed_owner: was.resource.owner else was.handover?.listed_owner, to }
   } else {
-    now.owner == was.owner and now.transfer == was.transfer and now.notice == was.notice
+    now.owner == was.owner and now.handover == was.handover and now.notice == was.notice
   }
 
   if answers.size > 0 {
