@@ -23,7 +23,6 @@ pub data StandingHandover { listed_owner: Person?, to: Person }
 // `owner` is the person who's responsible today, who may not be the one that the feed names.
 pub data Case {
   resource: Resource,
-  delay: Delay,  // its kind's
   record: Record,
   activity: Activity,
   missing: Gaps,
@@ -43,13 +42,38 @@ pub data Outcome {
   missing: Gaps,  // the days of its idle period that aren't measured
 }
 
-// Both lists have an item for each case.
-pub data Grouping { is_spared: List<Bool>, groups: List<Size> }
+// `is_spared` and `groups` have an item for each case. `members` has the positions of each group's
+// cases, under that group's number.
+pub data Grouping { is_spared: List<Bool>, groups: List<Size>, members: List<List<Size>> }
+
+pub spec fn is_ascending(positions: [Size]) -> Bool {
+  every b in 0..positions.size {
+    every a in 0..b { positions[a] < positions[b] }
+  }
+}
+
+pub spec fn lists_members(members: [List<Size>], groups: [Size]) -> Bool {
+  members.size == groups.size
+    and (every at, group in groups { group < members.size and members[group].has(at) })
+    and every group, list in members {
+      is_ascending(list) and every member in list { groups.get(member) == group }
+    }
+}
 
 pub fn group(cases: [Case], attached: [Link]) -> Grouping {
   is_spared = links.find_needed(cases.map(case => case.activity is :active), attached)
   groups = links.find_groups(is_spared, attached)
-  Grouping { is_spared, groups }
+  members = members_of_groups(groups)
+  Grouping { is_spared, groups, members }
+}
+
+fn members_of_groups(groups: [Size]) -> List<List<Size>> {
+  claim lists_members(result, groups)
+
+  var members = List.filled(groups.size, List<Size>())
+  for at, group in groups { members[group].push(at) }
+
+  members
 }
 
 pub spec fn is_spared(outcome: Outcome) -> Bool { outcome.status is :in_use | :needed }
@@ -94,7 +118,7 @@ spec fn follows_from(
   case: Case,
   spared: Bool,
   readiness: Readiness,
-  delay: Delay,
+  group_delay: Delay,
   outcome: Outcome,
   policy: Policy,
   today: Date,
@@ -106,7 +130,7 @@ spec fn follows_from(
     and (outcome.status is :in_use) == (spared and case.activity is :active)
     and (spared or outcome.status == status_after(readiness))
     and outcome.progress.snoozes_used <= case.record.progress.snoozes_used
-    and is_fair(case.record.progress, outcome, delay, policy, today)
+    and is_fair(case.record.progress, outcome, group_delay, policy, today)
     and (not is_addressed(case) or concerns_only_owner(outcome))
     and (not stages.escalates(outcome.step) or case.activity is :idle)
 }
@@ -114,6 +138,7 @@ spec fn follows_from(
 // Restarts the process for what's spared, and moves each other group on if all of it is ready.
 pub fn escalate(cases: [Case], grouping: Grouping, policy: Policy, today: Date) -> List<Outcome> {
   proved require grouping.is_spared.size == cases.size, grouping.groups.size == cases.size
+  proved require lists_members(grouping.members, grouping.groups)
   claim if cases.is_empty() or stages.is_in_calendar(stages.end_of_notice(policy, today)) {
     succeeds
   }
@@ -129,7 +154,13 @@ pub fn escalate(cases: [Case], grouping: Grouping, policy: Policy, today: Date) 
         and (outcome.status is :in_use)
           == (grouping.is_spared[at] and cases[at].activity is :active)
         and outcome.progress.snoozes_used <= cases[at].record.progress.snoozes_used
-        and is_fair(cases[at].record.progress, outcome, cases[at].delay, policy, today)
+        and is_fair(
+          cases[at].record.progress,
+          outcome,
+          policy.delay_of(outcome.resource.kind),
+          policy,
+          today,
+        )
         and (not is_addressed(cases[at]) or concerns_only_owner(outcome))
         and (not stages.escalates(outcome.step) or cases[at].activity is :idle)
     }
@@ -151,7 +182,8 @@ pub fn escalate(cases: [Case], grouping: Grouping, policy: Policy, today: Date) 
       every other, member in cases {
         if grouping.groups[other] == grouping.groups[at] {
           was = cases[at].record.progress
-          stages.acts_after_notice(was, outcome.step, outcome.owner, member.delay, today)
+          member_delay = policy.delay_of(member.resource.kind)
+          stages.acts_after_notice(was, outcome.step, outcome.owner, member_delay, today)
         }
       }
     }
@@ -161,12 +193,12 @@ pub fn escalate(cases: [Case], grouping: Grouping, policy: Policy, today: Date) 
     standings.are_decided(standings.of_cases(cases, grouping), result, policy, today)
   }
 
-  delays = longest_delays(cases, grouping.groups)
-  readiness = readiness_of_groups(cases, grouping.groups, delays, today)
+  group_delays = delays_of_groups(cases, grouping, policy)
+  readiness = readiness_of_groups(cases, grouping.groups, group_delays, today)
   spec all = standings.of_cases(cases, grouping)
   prove every at in 0..cases.size {
     status_after(readiness[grouping.groups[at]])
-      == standings.status_of_group(all, grouping.groups[at], today)
+      == standings.status_of_group(all, grouping.groups[at], policy, today)
   }
 
   var outcomes = List<Outcome>()
@@ -177,19 +209,21 @@ pub fn escalate(cases: [Case], grouping: Grouping, policy: Policy, today: Date) 
         cases[done],
         grouping.is_spared[done],
         readiness[grouping.groups[done]],
-        delays[grouping.groups[done]],
+        group_delays[grouping.groups[done]],
         outcomes[done],
         policy,
         today,
       )
     }
 
+    invariant every done in 0..at { all[done].takes_due_step(outcomes[done], policy, today) }
+
     group = grouping.groups[at]
     outcomes.push(
       if grouping.is_spared[at] {
         case.spare(group)
       } else {
-        case.advance(group, readiness[group], delays[group], policy, today)
+        case.advance(group, readiness[group], group_delays[group], policy, today)
       }
     )
   }
@@ -197,45 +231,48 @@ pub fn escalate(cases: [Case], grouping: Grouping, policy: Policy, today: Date) 
   outcomes
 }
 
-// Any member's late reading could save the others, so a group waits for its slowest.
-fn longest_delays(cases: [Case], groups: [Size]) -> List<Delay> {
-  proved require groups.size == cases.size
-  claim result.size == cases.size
-  claim every at, case in cases { groups[at] < cases.size and case.delay <= result[groups[at]] }
+// Returns each group's delay, under its number.
+fn delays_of_groups(cases: [Case], grouping: Grouping, policy: Policy) -> List<Delay> {
+  proved require grouping.groups.size == cases.size,
+    lists_members(grouping.members, grouping.groups)
+  claim result.size == grouping.members.size
+  claim every at, case in cases {
+    policy.delay_of(case.resource.kind) <= result[grouping.groups[at]]
+  }
+
   claim every group, longest in result {
-    longest == 0 or any at, case in cases { groups[at] == group and case.delay == longest }
+    longest == 0 or any at, case in cases {
+      grouping.groups[at] == group and policy.delay_of(case.resource.kind) == longest
+    }
   }
 
-  var longest = List.filled<Delay>(cases.size, 0)
-  for at, case in cases {
-    if case.delay > longest[groups[at]] { longest[groups[at]] = case.delay }
-  }
-
-  longest
+  grouping.members.map(members => {
+    policy.group_delay(members.map(at => cases[at].resource.kind[..]))
+  })
 }
 
 fn readiness_of_groups(
   cases: [Case],
   groups: [Size],
-  delays: [Delay],
+  group_delays: [Delay],
   today: Date,
 ) -> List<Readiness> {
-  proved require groups.size == cases.size, delays.size == cases.size
+  proved require groups.size == cases.size, group_delays.size == cases.size
   claim result.size == cases.size
   claim every at, case in cases {
     groups[at] < cases.size
-      and Int(result[groups[at]]) <= Int(case.readiness(delays[groups[at]], today))
+      and Int(result[groups[at]]) <= Int(case.readiness(group_delays[groups[at]], today))
   }
 
   claim every group, least in result {
     least is :delete or any at, case in cases {
-      groups[at] == group and case.readiness(delays[group], today) == least
+      groups[at] == group and case.readiness(group_delays[group], today) == least
     }
   }
 
   var least = List.filled(cases.size, Readiness.delete)
   for at, case in cases {
-    own = case.readiness(delays[groups[at]], today)
+    own = case.readiness(group_delays[groups[at]], today)
     if Int(own) < Int(least[groups[at]]) { least[groups[at]] = own }
   }
 

@@ -186,7 +186,8 @@ pub fn handover_is_undone(
 // A reading of `used_on` that's within its kind's delay has come by this run.
 spec fn Day.expects_reading(self, id: ResourceId, used_on: Date) -> Bool {
   any resource in @feed.resources {
-    resource.id == id and @today.day_number() > used_on.day_number() + delay_of(resource, @policy)
+    resource.id == id
+      and @today.day_number() > used_on.day_number() + @policy.delay_of(resource.kind)
   }
 }
 
@@ -254,13 +255,19 @@ fn Tracker.run_for(edit self, day: Day, id: ResourceId, user: ResourceId) -> Out
     day.feed.lists(user)
       and day.feed.has_distinct_ids()
       and outcome.progress == @progress_of(id)
-      and cases.is_fair(was, outcome, delay_of(outcome.resource, day.policy), day.policy, day.today)
+      and cases.is_fair(
+        was,
+        outcome,
+        day.policy.delay_of(outcome.resource.kind),
+        day.policy,
+        day.today,
+      )
   }
 
   claim if succeeds and result is some(outcome) {
     every resource in day.feed.resources {
       if resource.id == user {
-        delay = delay_of(resource, day.policy)
+        delay = day.policy.delay_of(resource.kind)
         stages.acts_after_notice(was, outcome.step, outcome.owner, delay, day.today)
           and (old self).remembers_readings(
             @history_of(user),

@@ -34,3 +34,18 @@ pub data Policy {
 }
 
 pub Policy is Json
+
+internal spec fn Policy.delay_of(self, kind: Str) -> Delay {
+  @kinds.get(kind)?.reading_delay_days else 0
+}
+
+// How long a group whose members have these kinds waits after each deadline. Any member's late
+// reading could save the others, so it waits for its slowest.
+internal fn Policy.group_delay(self, kinds: [Str]) -> Delay {
+  claim every kind in kinds { @delay_of(kind) <= result }
+  claim result == 0 or any kind in kinds { @delay_of(kind) == result }
+
+  var longest: Delay = 0
+  for kind in kinds { longest = max(longest, @kinds[kind].reading_delay_days) }
+  longest
+}

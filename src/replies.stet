@@ -1,6 +1,6 @@
 // Owners' replies to their notices. A bad reply is refused by itself, and doesn't stop the run.
 import time { Date }
-import ./cases { Case, Grouping, StandingHandover, is_addressed }
+import ./cases { Case, Grouping, StandingHandover, is_addressed, is_ascending, lists_members }
 import ./feed { HandOver, Inventory, Reply, ResourceId, Snooze }
 import ./policy { Policy }
 import ./staff { Person, Staff }
@@ -26,7 +26,6 @@ pub spec fn is_allowed(was: Case, now: Case, staff: Staff, policy: Policy) -> Bo
 
 pub spec fn is_within_allowance(was: Case, now: Case, policy: Policy) -> Bool {
   now.resource == was.resource
-    and now.delay == was.delay
     and now.record.history == was.record.history
     and now.activity == was.activity
     and now.missing == was.missing
@@ -40,6 +39,7 @@ pub spec fn is_within_allowance(was: Case, now: Case, policy: Policy) -> Bool {
 spec fn are_indexed(cases: [Case], inventory: Inventory, grouping: Grouping) -> Bool {
   grouping.groups.size == cases.size
     and grouping.is_spared.size == cases.size
+    and lists_members(grouping.members, grouping.groups)
     and (every at, case in cases { inventory.positions.get(case.resource.id) == at })
     and every id, at in inventory.positions { at < cases.size and cases[at].resource.id == id }
 }
@@ -82,14 +82,13 @@ pub fn answer(
         == standings.after_answers(start, result, policy, today)
   }
 
-  members = members_of_groups(grouping.groups)
   var answers = List<Answer>()
   for done, reply in replies {
     invariant gain_at_most(old cases, cases, done * policy.snooze_days, policy, today)
     invariant standings.of_cases(cases, grouping)
       == standings.after_answers(start, answers, policy, today)
 
-    answers.push(answer_one(edit cases, reply, inventory, grouping, members, staff, policy, today))
+    answers.push(answer_one(edit cases, reply, inventory, grouping, staff, policy, today))
   }
 
   answers
@@ -100,12 +99,11 @@ fn answer_one(
   reply: Reply,
   inventory: Inventory,
   grouping: Grouping,
-  members: [List<Size>],
   staff: Staff,
   policy: Policy,
   today: Date,
 ) -> Answer {
-  proved require are_indexed(cases, inventory, grouping), lists_members(members, grouping.groups)
+  proved require are_indexed(cases, inventory, grouping)
   spec before = standings.of_cases(old cases, grouping)
   claim if have_room(old cases, policy.snooze_days, policy, today) { succeeds }
   claim if succeeds {
@@ -134,11 +132,12 @@ fn answer_one(
         at = find_owned(cases, inventory, resource, from)
         has_notice = cases[at].record.progress.notice is not none
         if grouping.is_spared[at] or not has_notice { fail Refusal.nothing_to_snooze }
+        members = grouping.members[grouping.groups[at]]
         prove every other in 0..cases.size {
-          members[grouping.groups[at]].has(other) == (grouping.groups[other] == grouping.groups[at])
+          members.has(other) == (grouping.groups[other] == grouping.groups[at])
         }
 
-        snooze_group(edit cases, members[grouping.groups[at]], policy, today)
+        snooze_group(edit cases, members, policy, today)
         prove every other, standing in standings.of_cases(cases, grouping) {
           standing
             == if before[other].group == before[at].group {
@@ -159,28 +158,6 @@ fn answer_one(
   }
 
   Answer { reply, refused }
-}
-
-spec fn is_ascending(positions: [Size]) -> Bool {
-  every b in 0..positions.size {
-    every a in 0..b { positions[a] < positions[b] }
-  }
-}
-
-spec fn lists_members(members: [List<Size>], groups: [Size]) -> Bool {
-  (every at, group in groups { group < members.size and members[group].has(at) })
-    and every group, list in members {
-      is_ascending(list) and every member in list { groups.get(member) == group }
-    }
-}
-
-fn members_of_groups(groups: [Size]) -> List<List<Size>> {
-  claim lists_members(result, groups)
-
-  var members = List.filled(groups.size, List<Size>())
-  for at, group in groups { members[group].push(at) }
-
-  members
 }
 
 fn find_owned(cases: [Case], inventory: Inventory, id: ResourceId, from: Person) -> Size {

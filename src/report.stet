@@ -284,8 +284,7 @@ fn missing_days(members: [Outcome]) -> List<MissingDays>? {
 // A stage that would begin after the year 9999 has no date.
 fn next_stage_on(members: [Outcome], policy: Policy) -> Date? {
   deadline = try members.filter_map(member => deadline_for_next_stage(member)).max()
-  delay = try members.map(member => policy.kinds[member.resource.kind].reading_delay_days).max()
-  deadline.plus_days(delay)
+  deadline.plus_days(policy.group_delay(members.map(member => member.resource.kind[..])))
 }
 
 // A member that's further along than its group doesn't hold up the group's next stage.

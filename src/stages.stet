@@ -156,7 +156,7 @@ internal fn Progress.readiness(
   self,
   is_idle: Bool,
   owner: Person?,
-  delay: Delay,
+  group_delay: Delay,
   today: Date,
 ) -> Readiness {
   if not is_idle { return :unmeasured }
@@ -164,7 +164,7 @@ internal fn Progress.readiness(
   notice = @notice else return :wait
   if notice.to != person { return :wait }
 
-  is_due = @deadline is some(deadline) and time.days_between(deadline, today) >= delay
+  is_due = @deadline is some(deadline) and time.days_between(deadline, today) >= group_delay
   match (notice.is_final, is_due) {
     (false, false) => :wait
     (false, true) | (true, false) => :stop
@@ -177,12 +177,15 @@ internal fn Progress.advance(
   edit self,
   group: Readiness,
   owner: Person?,
-  delay: Delay,
+  group_delay: Delay,
   policy: Policy,
   today: Date,
 ) -> Step {
-  proved require Int(group) <= Int(@readiness(true, owner, delay, today))
-  claim if succeeds { acts_after_notice(old self, result, owner, delay, today) }
+  proved require Int(group) <= Int(@readiness(true, owner, group_delay, today))
+  claim if succeeds {
+    acts_after_notice(old self, result, owner, group_delay, today)
+  }
+
   claim if succeeds { gives_full_notice(old self, self, result, policy, today) }
   claim keeps_promises(old self, self) and @snoozes_used == old @snoozes_used
   claim if succeeds { (result.action == :delete) == (group is :delete) }

@@ -3,7 +3,7 @@
 import time { Date }
 import ./cases { Case, Grouping, Outcome, Status, StandingHandover }
 import ./feed { HandOver, Reply, Resource, ResourceId, Snooze }
-import ./policy { Delay, Policy }
+import ./policy { Policy }
 import ./replies { Answer, Refusal }
 import ./staff { Person, Staff }
 import ./stages { Message, Notice, NoticeKind }
@@ -12,7 +12,6 @@ part proofs/standings
 
 pub spec data Standing {
   resource: Resource,
-  delay: Delay,  // its kind's
   group: Size,
   is_spared: Bool,
   is_idle: Bool,
@@ -29,7 +28,6 @@ pub spec fn day_of(date: Date?) -> Int? { (try date).day_number() }
 pub spec fn of_case(case: Case, group: Size, is_spared: Bool) -> Standing {
   Standing {
     resource: case.resource,
-    delay: case.delay,
     group,
     is_spared,
     is_idle: case.activity is :idle,
@@ -172,26 +170,34 @@ spec fn Standing.holds(self, is_final: Bool) -> Bool {
 }
 
 // The delay of every member of its group has passed since its deadline.
-spec fn Standing.is_due(self, all: [Standing], today: Date) -> Bool {
+spec fn Standing.is_due(self, all: [Standing], policy: Policy, today: Date) -> Bool {
   @deadline is some(deadline) and every member in all {
-    if member.group == @group { deadline + member.delay <= today.day_number() }
+    if member.group == @group {
+      deadline + policy.delay_of(member.resource.kind) <= today.day_number()
+    }
   }
 }
 
-pub spec fn Standing.may_be_stopped(self, all: [Standing], today: Date) -> Bool {
-  @holds(is_final: true) or (@holds(is_final: false) and @is_due(all, today))
+pub spec fn Standing.may_be_stopped(self, all: [Standing], policy: Policy, today: Date) -> Bool {
+  @holds(is_final: true) or (@holds(is_final: false) and @is_due(all, policy, today))
 }
 
-pub spec fn Standing.may_be_deleted(self, all: [Standing], today: Date) -> Bool {
-  @holds(is_final: true) and @is_due(all, today)
+pub spec fn Standing.may_be_deleted(self, all: [Standing], policy: Policy, today: Date) -> Bool {
+  @holds(is_final: true) and @is_due(all, policy, today)
 }
 
 // A group goes as far as all its members may, whatever happens in other groups.
-pub spec fn status_of_group(all: [Standing], group: Size, today: Date) -> Status {
+pub spec fn status_of_group(all: [Standing], group: Size, policy: Policy, today: Date) -> Status {
   if all.any(one => one.group == group and not one.is_idle) { return :unmeasured }
   if all.any(one => one.group == group and one.owner is none) { return :unowned }
-  if all.any(one => one.group == group and not one.may_be_stopped(all, today)) { return :warned }
-  if all.any(one => one.group == group and not one.may_be_deleted(all, today)) { return :stopped }
+  if all.any(one => one.group == group and not one.may_be_stopped(all, policy, today)) {
+    return :warned
+  }
+
+  if all.any(one => one.group == group and not one.may_be_deleted(all, policy, today)) {
+    return :stopped
+  }
+
   :deleting
 }
 
@@ -241,6 +247,6 @@ pub spec fn Standing.takes_due_step(self, outcome: Outcome, policy: Policy, toda
 pub spec fn are_decided(all: [Standing], outcomes: [Outcome], policy: Policy, today: Date) -> Bool {
   outcomes.size == all.size and every at, own in all {
     own.takes_due_step(outcomes[at], policy, today)
-      and (own.is_spared or outcomes[at].status == status_of_group(all, own.group, today))
+      and (own.is_spared or outcomes[at].status == status_of_group(all, own.group, policy, today))
   }
 }

@@ -5,7 +5,7 @@ import time { Date }
 import ./cases { Case, Outcome, Record, StandingHandover }
 import ./feed { Feed, InvalidFeed, Resource, ResourceId }
 import ./links
-import ./policy { Delay, Idleness, Policy }
+import ./policy { Idleness, Policy }
 import ./replies { Answer }
 import ./spans { Gaps }
 import ./staff { NeverJoined, Person, Staff }
@@ -198,7 +198,7 @@ pub fn Tracker.run(edit self, policy: Policy, feed: Feed, today: Date) -> Decisi
   // its deadline and its snoozes.
   claim if succeeds {
     every outcome in result.outcomes {
-      delay = delay_of(outcome.resource, policy)
+      delay = policy.delay_of(outcome.resource.kind)
       cases.is_fair((old self).progress_of(outcome.resource.id), outcome, delay, policy, today)
     }
   }
@@ -209,7 +209,7 @@ pub fn Tracker.run(edit self, policy: Policy, feed: Feed, today: Date) -> Decisi
       every member in result.outcomes {
         if member.group == outcome.group {
           was = (old self).progress_of(outcome.resource.id)
-          delay = delay_of(member.resource, policy)
+          delay = policy.delay_of(member.resource.kind)
           stages.acts_after_notice(was, outcome.step, outcome.owner, delay, today)
         }
       }
@@ -408,7 +408,6 @@ fn Tracker.open_case(
   today: Date,
 ) -> Case {
   claim result.resource == resource and cases.is_addressed(result)
-  claim result.delay == delay_of(resource, policy)
   claim stages.is_no_sooner(@progress_of(resource.id), result.record.progress)
   claim result.record.progress.snoozes_used == @progress_of(resource.id).snoozes_used
   claim (result.activity is :active)
@@ -441,7 +440,7 @@ fn Tracker.open_case(
 
   record.handover = handover
   record.progress.follow_owner(owner)
-  Case { resource, delay: idleness.reading_delay_days, record, activity, missing, owner }
+  Case { resource, record, activity, missing, owner }
 }
 
 fn Tracker.records_after(self, listed: [Case], outcomes: [Outcome]) -> Map<ResourceId, Record> {

@@ -5,10 +5,6 @@ spec fn Tracker.progress_of(self, id: ResourceId) -> Progress {
   @records.get(id)?.progress else Progress()
 }
 
-spec fn delay_of(resource: Resource, policy: Policy) -> Delay {
-  policy.kinds.get(resource.kind)?.reading_delay_days else 0
-}
-
 spec fn shows_recent_use(feed: Feed, resource: Resource, policy: Policy, today: Date) -> Bool {
   feed.usage.get(resource.id) is some(readings)
     and policy.kinds.get(resource.kind) is some(idleness)
@@ -121,7 +117,6 @@ spec fn Tracker.opening(
   owner = @owner_of(resource, staff, policy)
   Standing {
     resource,
-    delay: delay_of(resource, policy),
     group: outcome.group,
     is_spared: cases.is_spared(outcome),
     is_idle: outcome.status is not :in_use and @is_measured(feed, resource, policy, today),
