@@ -126,7 +126,7 @@ pub fn use_ends_days_off(
   }
 
   claim if succeeds {
-    result.1.measures_only_readings(result.0, last.feed.readings_of(id))
+    result.1.adds_only_days_with_readings(result.0, last.feed.readings_of(id))
   }
 
   for at, day in earlier {

@@ -118,7 +118,7 @@ pub fn Tracker.run(edit self, policy: Policy, feed: Feed, today: Date) -> Decisi
   claim if succeeds {
     every outcome in result.outcomes {
       if stages.escalates(outcome.step) {
-        (old self).is_measured(feed, outcome.resource, policy, today)
+        (old self).is_period_measured(feed, outcome.resource, policy, today)
       }
     }
   }
@@ -416,7 +416,7 @@ fn Tracker.open_case(
       or (is_at_risk and @learns_of_use(feed, resource, policy)))
 
   claim (result.activity is :idle)
-    == (result.activity is not :active and @is_measured(feed, resource, policy, today))
+    == (result.activity is not :active and @is_period_measured(feed, resource, policy, today))
 
   claim @remembers_readings(result.record.history, feed, resource, policy, today)
   claim @is_missing_just(result.missing, feed, resource, policy, today)

@@ -49,7 +49,7 @@ spec fn Tracker.remembers_readings(
     and now.remembers_days(was, readings, resource.off_since, idleness, today)
 }
 
-spec fn Tracker.is_measured(
+spec fn Tracker.is_period_measured(
   self,
   feed: Feed,
   resource: Resource,
@@ -58,7 +58,7 @@ spec fn Tracker.is_measured(
 ) -> Bool {
   policy.kinds.get(resource.kind) is some(idleness)
     and @history_of(resource.id)
-      .is_measured_with(feed.readings_of(resource.id), resource.off_since, idleness, today)
+      .is_period_measured(feed.readings_of(resource.id), resource.off_since, idleness, today)
 }
 
 spec fn Tracker.is_missing_just(
@@ -119,7 +119,7 @@ spec fn Tracker.opening(
     resource,
     group: outcome.group,
     is_spared: cases.is_spared(outcome),
-    is_idle: outcome.status is not :in_use and @is_measured(feed, resource, policy, today),
+    is_idle: outcome.status is not :in_use and @is_period_measured(feed, resource, policy, today),
     owner,
     handover: @standing_handover(resource),
     notice: if progress.notice?.to == owner { progress.notice } else { none },

@@ -132,7 +132,7 @@ proof fn idle_needs_reports(
   }
 
   claim if (any resource in last.feed.resources {
-    resource.id == id and was.is_measured_with(readings, resource.off_since, idleness, last.today)
+    resource.id == id and was.is_period_measured(readings, resource.off_since, idleness, last.today)
   })
       and not was.has_recent_use(idleness, last.today)
       and not readings.any(reading => usage.is_recent_use(reading, idleness, last.today)) {
@@ -141,7 +141,7 @@ proof fn idle_needs_reports(
 
   prove every resource in last.feed.resources {
     if resource.id == id
-        and was.is_measured_with(readings, resource.off_since, idleness, last.today)
+        and was.is_period_measured(readings, resource.off_since, idleness, last.today)
         and not was.has_recent_use(idleness, last.today)
         and not readings.any(reading => usage.is_recent_use(reading, idleness, last.today)) {
       has_enough_quiet_days(earlier + [last], id, idleness, last.today)

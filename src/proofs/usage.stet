@@ -30,7 +30,7 @@ pub proof fn idle_days_are_quiet(
   idleness: Idleness,
   is_quiet: fn(Int) -> Bool,
 ) {
-  require was.is_measured_with(readings, off_since, idleness, today)
+  require was.is_period_measured(readings, off_since, idleness, today)
   require not was.has_recent_use(idleness, today)
   require not readings.any(reading => is_recent_use(reading, idleness, today))
   require every on: Int {
@@ -45,6 +45,6 @@ pub proof fn idle_days_are_quiet(
   claim is_quiet(last_idle_day(idleness, today))
 
   prove every on in idle_period(idleness, today) {
-    if was.measures(on, readings, off_since, idleness, today) { is_quiet(on) }
+    if was.is_day_measured(on, readings, off_since, idleness, today) { is_quiet(on) }
   }
 }
