@@ -21,6 +21,7 @@ pub type History {
 
   // The latest unbroken run of measured days, and the runs before it. They aren't one list because
   // older builds saved only the latest, and a caller's own JSON of a Tracker can't be upgraded.
+  // Running code only reaches them by `measured_runs` and `set_measured_runs`.
   measured: Span? = none,
   measured_earlier: List<Span> = [],
 
@@ -32,10 +33,24 @@ pub type History {
 pub History is Json { omits_defaults = true }
 
 pub fn History.new() -> History {
-  claim result.last_used is none and result.measured is none and result.thresholds is none
-  claim result.measured_earlier.is_empty()
+  claim identical(result, History {})
 
   History {}
+}
+
+fn History.measured_runs(self) -> List<Span> {
+  claim every day: Int { spans.covers(result, day) == @has_on_record(day) }
+
+  var runs = @measured_earlier
+  if @measured is some(latest) { runs.push(latest) }
+  runs
+}
+
+fn History.set_measured_runs(edit self, runs: [Span]) {
+  claim every day: Int { @has_on_record(day) == spans.covers(runs, day) }
+
+  @measured = runs.last()
+  @measured_earlier = if runs.is_empty() { [] } else { runs[..runs.size - 1] }
 }
 
 fn Reading.shows_use(self, idleness: Idleness) -> Bool {
@@ -121,19 +136,14 @@ fn History.record_measured_days(
     and every day: Int { spans.covers(result, day) == @has_on_record(day) }
 
   @adopt_thresholds(idleness)
-  var known = @measured_earlier
-  if @measured is some(latest) { known.push(latest) }
+  var known = @measured_runs()
   if off_since is some(date) {
     is_stale = @last_used is some(used) and used > date
     if not is_stale and spans.between(date, today) is some(off) { known.push(off) }
   }
 
   runs = spans.into_runs(known + fully_measured_days(readings, idleness, today))
-  if runs.last() is some(latest) {
-    @measured = latest
-    @measured_earlier = runs[..runs.size - 1]
-  }
-
+  @set_measured_runs(runs)
   runs
 }
 
@@ -145,8 +155,7 @@ fn History.adopt_thresholds(edit self, idleness: Idleness) {
 
   if @thresholds is some(was)
       and idleness.thresholds.any((metric, now) => not was.has(metric) or now < was[metric]) {
-    @measured = none
-    @measured_earlier = []
+    @set_measured_runs([])
   }
 
   @thresholds = idleness.thresholds

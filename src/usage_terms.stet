@@ -84,17 +84,18 @@ spec fn is_stricter(now: Thresholds, was: Thresholds) -> Bool {
   any metric, threshold in now { not was.has(metric) or threshold < was[metric] }
 }
 
+// The history holds the day as measured, whatever today's thresholds are.
 spec fn History.has_on_record(self, day: Int) -> Bool {
   spans.covers(@measured_earlier, day) or (@measured is some(latest) and latest.has(day))
 }
 
-// The day is measured and still counts, as none does under stricter thresholds.
+// The day is on record and still counts, as none does under stricter thresholds.
 spec fn History.still_counts(self, day: Int, idleness: Idleness) -> Bool {
   @has_on_record(day) and not (@thresholds is some(was) and is_stricter(idleness.thresholds, was))
 }
 
-// The day was measured before and still counts, or has a full reading now, or is a day off by a
-// date that can be believed.
+// The day is measured once today's feed is taken in. It was on record and still counts, or has a
+// full reading now, or is a day off by a date that can be believed.
 spec fn History.is_day_measured(
   self,
   day: Int,
@@ -108,7 +109,7 @@ spec fn History.is_day_measured(
     or (is_day_off(off_since, day, today) and not @disproves(off_since, readings, idleness))
 }
 
-// Each measured day was measured before, or has a reading.
+// Each day on record was so before, or has a reading.
 pub spec fn History.adds_only_days_with_readings(self, was: History, readings: [Reading]) -> Bool {
   every day: Int {
     if @has_on_record(day) {
@@ -173,7 +174,7 @@ pub spec fn History.is_period_measured(
     and @is_day_measured(last_idle_day(idleness, today), readings, off_since, idleness, today)
 }
 
-// The day is measured, has no known use since, and would still count under these thresholds.
+// The day is on record, would still count under these thresholds, and has no known use since.
 pub spec fn History.takes_as_quiet(self, day: Int, idleness: Idleness) -> Bool {
   @still_counts(day, idleness) and not (@last_used is some(date) and date.day_number() >= day)
 }
