@@ -37,128 +37,134 @@ pub fn Staff.find_responsible(self, owners: [Person?], fallback: Person?) -> Lis
     every found in result { found is not none }
   }
 
-  var searches = @begin_searches()
-  last_resort = @find_stand_in(fallback, edit searches)
+  var state = @prepare_search()
+  last_resort = @find_stand_in(fallback, edit state)
   var found = List<Person?>()
   for at, owner in owners {
-    invariant @agrees_with(searches) and found.size == at
+    invariant @agrees_with(state) and found.size == at
 
-    found.push(@find_stand_in(owner, edit searches) else last_resort)
+    found.push(@find_stand_in(owner, edit state) else last_resort)
   }
 
   found
 }
 
-// A search can pass through thousands of leavers. So it's made only for an owner who leads to
-// several people on the staff, and only once. It knows people by their positions among the
-// employees, which is far quicker than by name.
-data Searches {
-  leads: List<Lead>,
-  reaches: List<Reach>,
-  last_tried_for: List<Size?>,  // the owner whose search last passed through each person
-  found: Map<Size, Person?> = Map(),
+// What the searches of one run share. A search can pass through thousands of leavers. So it's made
+// only for an owner who can reach several people on the staff, and only once. People are known by
+// their positions among the employees, which is far quicker than by name, and each list has an
+// item for each of them.
+data SearchState {
+  roster: List<RosterEntry>,
+  reachable: List<ReachableStaff>,
+  last_tried_for: List<Size?>,        // the owner whose search last passed through each person
+  found: Map<Size, Person?> = Map(),  // the stand-in of each owner who has been searched for
 }
 
-type Lead = present | left(successor: Size?, manager: Size?)
+// An Employee, with positions in place of names.
+type RosterEntry = present | left(successor: Size?, manager: Size?)
 
-// Whom on the staff a person leads to, by any chain of leavers' successors and managers.
-type Reach = nobody | one(Size) | several
+// Who on the staff can be reached from a person, by any chain of leavers' successors and managers.
+// If it's just one, that has to be their stand-in.
+type ReachableStaff = nobody | one(Size) | several
 
-fn Reach.includes(self, other: Reach) -> Bool {
+fn ReachableStaff.includes(self, other: ReachableStaff) -> Bool {
   other is :nobody or self is :several or self == other
 }
 
 fn Staff.position_of(self, person: Person?) -> Size? { try @employees.position(try person) }
 
-fn Staff.lead_of(self, employee: Employee) -> Lead {
+fn Staff.roster_entry_of(self, employee: Employee) -> RosterEntry {
   if not employee.has_left { return :present }
   :left(@position_of(employee.successor), @position_of(employee.manager))
 }
 
-fn Staff.begin_searches(self) -> Searches {
+fn Staff.prepare_search(self) -> SearchState {
   claim @agrees_with(result)
 
-  leads = @employees.map((_, employee) => @lead_of(employee))
-  Searches {
-    leads,
-    reaches: @find_reaches(leads),
-    last_tried_for: List.filled<Size?>(leads.size, none),
+  roster = @employees.map((_, employee) => @roster_entry_of(employee))
+  SearchState {
+    roster,
+    reachable: @find_reachable(roster),
+    last_tried_for: List.filled<Size?>(roster.size, none),
   }
 }
 
-// Works back from those on the staff. A reach only grows, so each person is visited at most twice.
-fn Staff.find_reaches(self, leads: [Lead]) -> List<Reach> {
-  proved require @has_leads(leads)
-  claim @has_reaches(result)
+// Works back from those on the staff. Whom a person reaches only goes from nobody to one to
+// several, so each is visited at most twice.
+fn Staff.find_reachable(self, roster: [RosterEntry]) -> List<ReachableStaff> {
+  proved require @has_roster(roster)
+  claim @has_reachable(result)
 
-  var led_from = List.filled(leads.size, List<Size>())
-  var reaches = List.filled(leads.size, Reach.nobody), waiting = List<Size>()
-  for at, lead in leads {
-    invariant every to, list in led_from {
-      every from: Size { list.has(from) == (from < at and leads_to(leads[from], to)) }
-    }
-
-    invariant every other, reach in reaches {
-      if other < at and leads[other] is :present {
-        reach == :one(other) and waiting.has(other)
-      } else {
-        reach is :nobody
+  var referred_by = List.filled(roster.size, List<Size>())
+  var reachable = List.filled(roster.size, ReachableStaff.nobody), waiting = List<Size>()
+  for at, entry in roster {
+    invariant every to, list in referred_by {
+      every from: Size {
+        list.has(from) == (from < at and refers_to(roster[from], to))
       }
     }
 
-    match lead {
+    invariant every other, reached in reachable {
+      if other < at and roster[other] is :present {
+        reached == :one(other) and waiting.has(other)
+      } else {
+        reached is :nobody
+      }
+    }
+
+    match entry {
       :present => {
-        reaches[at] = :one(at)
+        reachable[at] = :one(at)
         waiting.push(at)
       }
       :left(successor, manager) => {
-        if successor is some(to) { led_from[to].push(at) }
-        if manager is some(to) { led_from[to].push(at) }
+        if successor is some(to) { referred_by[to].push(at) }
+        if manager is some(to) { referred_by[to].push(at) }
       }
     }
   }
 
   while waiting.pop() is some(to) {
-    invariant @reach_only_staff(leads, reaches)
-    invariant are_passed_back(leads, reaches, waiting)
+    invariant @have_stand_ins(roster, reachable)
+    invariant are_passed_back(roster, reachable, waiting)
 
-    reach = reaches[to]
-    for done, from in led_from[to] {
-      invariant @reach_only_staff(leads, reaches) and reaches[to] == reach
-      invariant are_passed_back(leads, reaches, waiting + [to])
-      invariant every earlier in led_from[to][..done] { reaches[earlier].includes(reach) }
+    reached = reachable[to]
+    for done, from in referred_by[to] {
+      invariant @have_stand_ins(roster, reachable) and reachable[to] == reached
+      invariant are_passed_back(roster, reachable, waiting + [to])
+      invariant every earlier in referred_by[to][..done] { reachable[earlier].includes(reached) }
 
-      if reaches[from].includes(reach) { continue }
+      if reachable[from].includes(reached) { continue }
       proof dead_end_leads_to_dead_ends(SpecMap.of(@employees), @employees.key_at(from))
-      reaches[from] = if reaches[from] is :nobody { reach } else { :several }
+      reachable[from] = if reachable[from] is :nobody { reached } else { :several }
       waiting.push(from)
     }
   }
 
-  prove every at in 0..leads.size { @is_reach_of(reaches[at], @employees.key_at(at)) } by {
-    stand_in_is_within_reach(self, leads, reaches, SpecMap.of(@employees), @employees.key_at(at))
+  prove every at in 0..roster.size { @fits_stand_in(reachable[at], @employees.key_at(at)) } by {
+    stand_in_is_reachable(self, roster, reachable, SpecMap.of(@employees), @employees.key_at(at))
   }
 
-  reaches
+  reachable
 }
 
-fn Staff.find_stand_in(self, candidate: Person?, edit searches: Searches) -> Person? {
-  proved require @agrees_with(searches)
-  claim @agrees_with(searches) and result == stand_in(SpecMap.of(@employees), candidate)
+fn Staff.find_stand_in(self, candidate: Person?, edit state: SearchState) -> Person? {
+  proved require @agrees_with(state)
+  claim @agrees_with(state) and result == stand_in(SpecMap.of(@employees), candidate)
 
   owner = try @position_of(candidate)
-  match searches.reaches[owner] {
+  match state.reachable[owner] {
     :nobody => none
     :one(at) => @employees.key_at(at)
-    :several => searches.found.get_or_insert_by(
+    :several => state.found.get_or_insert_by(
       owner,
-      () => @search(owner, searches.leads, edit searches.last_tried_for),
+      () => @search(owner, state.roster, edit state.last_tried_for),
     )
   }
 }
 
-fn Staff.search(self, owner: Size, leads: [Lead], edit last_tried_for: [Size?]) -> Person? {
-  proved require @has_leads(leads), owner < leads.size, last_tried_for.size == leads.size
+fn Staff.search(self, owner: Size, roster: [RosterEntry], edit last_tried_for: [Size?]) -> Person? {
+  proved require @has_roster(roster), owner < roster.size, last_tried_for.size == roster.size
   proved require not last_tried_for.has(owner)
   claim result == stand_in(SpecMap.of(@employees), @employees.key_at(owner))
   claim every at, tried in last_tried_for { tried == owner or tried == (old last_tried_for)[at] }
@@ -183,7 +189,7 @@ fn Staff.search(self, owner: Size, leads: [Lead], edit last_tried_for: [Size?]) 
     }
 
     if next is some(at) and last_tried_for[at] != owner {
-      :left(successor, manager) = leads[at] else return @employees.key_at(at)
+      :left(successor, manager) = roster[at] else return @employees.key_at(at)
       spec person = @employees.key_at(at)
       spec employee = @employees.value_at(at)
       proof pass_over(untried, names, person, employee)

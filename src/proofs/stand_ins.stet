@@ -1,56 +1,66 @@
-// Terms and lemmas which show that the search for a responsible person loses nothing by trying each
-// once.
+// Terms and lemmas which show that the code in stand_ins.stet finds what `stand_in` does. It loses
+// nothing by trying each person once, or by making no search for someone who can reach just one
+// person on the staff, or nobody.
 part of staff
 
-spec fn Staff.has_leads(self, leads: [Lead]) -> Bool {
-  leads.size == @employees.size
-    and every at, lead in leads { lead == @lead_of(@employees.value_at(at)) }
+spec fn Staff.has_roster(self, roster: [RosterEntry]) -> Bool {
+  roster.size == @employees.size
+    and every at, entry in roster { entry == @roster_entry_of(@employees.value_at(at)) }
 }
 
-spec fn Staff.is_reach_of(self, reach: Reach, person: Person) -> Bool {
+// Whoever reaches nobody has no stand-in, and whoever reaches just one person has that one.
+spec fn Staff.fits_stand_in(self, reached: ReachableStaff, person: Person) -> Bool {
   found = stand_in(SpecMap.of(@employees), person)
-  match reach {
+  match reached {
     :nobody => found is none
     :one(at) => at < @employees.size and found == @employees.key_at(at)
     :several => true
   }
 }
 
-spec fn Staff.has_reaches(self, reaches: [Reach]) -> Bool {
-  reaches.size == @employees.size
-    and every at, reach in reaches { @is_reach_of(reach, @employees.key_at(at)) }
+spec fn Staff.has_reachable(self, reachable: [ReachableStaff]) -> Bool {
+  reachable.size == @employees.size
+    and every at, reached in reachable { @fits_stand_in(reached, @employees.key_at(at)) }
 }
 
-spec fn leads_to(lead: Lead, to: Size) -> Bool {
-  lead is :left(successor, manager) and (successor == to or manager == to)
+// The entry is of a leaver whose successor or manager is at `to`.
+spec fn refers_to(entry: RosterEntry, to: Size) -> Bool {
+  entry is :left(successor, manager) and (successor == to or manager == to)
 }
 
 // Those on the staff reach themselves, and whoever reaches anyone has a stand-in.
-spec fn Staff.reach_only_staff(self, leads: [Lead], reaches: [Reach]) -> Bool {
-  reaches.size == @employees.size and leads.size == @employees.size and every at, reach in reaches {
-    (leads[at] is not :present or (reach is :one(own) and own == at))
-      and (reach is :nobody or stand_in(SpecMap.of(@employees), @employees.key_at(at)) is not none)
-  }
+spec fn Staff.have_stand_ins(self, roster: [RosterEntry], reachable: [ReachableStaff]) -> Bool {
+  reachable.size == @employees.size
+    and roster.size == @employees.size
+    and every at, reached in reachable {
+      (roster[at] is not :present or (reached is :one(own) and own == at))
+        and (reached is :nobody
+          or stand_in(SpecMap.of(@employees), @employees.key_at(at)) is not none)
+    }
 }
 
-// Everyone's reach includes their successor's and their manager's, unless that person is waiting.
-spec fn are_passed_back(leads: [Lead], reaches: [Reach], waiting: [Size]) -> Bool {
-  reaches.size == leads.size and every from, lead in leads {
-    every to in 0..leads.size {
-      if leads_to(lead, to) { reaches[from].includes(reaches[to]) or waiting.has(to) }
+// A leaver reaches all that their successor and their manager do, unless that person is waiting.
+spec fn are_passed_back(
+  roster: [RosterEntry],
+  reachable: [ReachableStaff],
+  waiting: [Size],
+) -> Bool {
+  reachable.size == roster.size and every from, entry in roster {
+    every to in 0..roster.size {
+      if refers_to(entry, to) { reachable[from].includes(reachable[to]) or waiting.has(to) }
     }
   }
 }
 
 // Each search that has been made is remembered, with the right answer.
-spec fn Staff.agrees_with(self, searches: Searches) -> Bool {
-  @has_leads(searches.leads)
-    and @has_reaches(searches.reaches)
-    and searches.last_tried_for.size == @employees.size
-    and (every tried in searches.last_tried_for {
-      if tried is some(owner) { searches.found.has(owner) }
+spec fn Staff.agrees_with(self, state: SearchState) -> Bool {
+  @has_roster(state.roster)
+    and @has_reachable(state.reachable)
+    and state.last_tried_for.size == @employees.size
+    and (every tried in state.last_tried_for {
+      if tried is some(owner) { state.found.has(owner) }
     })
-    and every owner, found in searches.found {
+    and every owner, found in state.found {
       owner < @employees.size
         and found == stand_in(SpecMap.of(@employees), @employees.key_at(owner))
     }
@@ -149,27 +159,27 @@ proof fn dead_end_leads_to_dead_ends(all: SpecMap<Person, Employee>, person: Per
   }
 }
 
-proof fn stand_in_is_within_reach(
+proof fn stand_in_is_reachable(
   staff: Staff,
-  leads: [Lead],
-  reaches: [Reach],
+  roster: [RosterEntry],
+  reachable: [ReachableStaff],
   fewer: SpecMap<Person, Employee>,
   candidate: Person?,
 ) {
-  require staff.has_leads(leads),
-    staff.reach_only_staff(leads, reaches),
-    are_passed_back(leads, reaches, [])
+  require staff.has_roster(roster),
+    staff.have_stand_ins(roster, reachable),
+    are_passed_back(roster, reachable, [])
   require is_part_of(fewer, SpecMap.of(staff.employees))
   claim if stand_in(fewer, candidate) is some(found) {
     staff.position_of(candidate) is some(from)
       and staff.position_of(found) is some(to)
-      and reaches[from].includes(:one(to))
+      and reachable[from].includes(:one(to))
   }
 
   decreases fewer.size()
 
   if candidate is some(person) and fewer.get(person) is some(employee) {
-    stand_in_is_within_reach(staff, leads, reaches, fewer.without(person), employee.successor)
-    stand_in_is_within_reach(staff, leads, reaches, fewer.without(person), employee.manager)
+    stand_in_is_reachable(staff, roster, reachable, fewer.without(person), employee.successor)
+    stand_in_is_reachable(staff, roster, reachable, fewer.without(person), employee.manager)
   }
 }
