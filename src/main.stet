@@ -10,7 +10,7 @@ import time { Date }
 import ./feed { Feed }
 import ./policy { Policy }
 import ./report { Report }
-import ./tracker { Tracker }
+import ./tracker { NotAfterLastRun, Tracker }
 import ./usage { Reading }
 
 // Prints the notices and actions that are due today for idle cloud resources.
@@ -23,6 +23,9 @@ data Options {
   replay: Bool,       // allow a past --today, which backdates notices: for demos and simulations
   last_report: Bool,  // print the last real run's report again: give it with --state alone
 }
+  // The parser can't require an argument only when a flag is absent, so FEED and --policy are
+  // optional to it and are required here. The first two messages are the ones that it would give,
+  // so that leaving out either reads just like leaving out --state.
   where last_report or policy is not none, "--policy is needed",
     last_report or feed is not none, "too few arguments for FEED: expected 1",
     not last_report
@@ -79,8 +82,10 @@ fn find_id_with_bad_reading(feed_json: [u8]) -> Text? {
   none
 }
 
-fn load(file: Path) -> Saved {
-  source = io.read(file) catch io.Error { reason: :missing, .. } {
+fn state_file(folder: Path) -> Path { "{folder}/state.json" }
+
+fn load(folder: Path) -> Saved {
+  source = io.read(state_file(folder)) catch io.Error { reason: :missing, .. } {
     return Saved { tracker: Tracker() }
   }
 
@@ -119,13 +124,12 @@ fn Saved.report_for(edit self, policy_json: [u8], feed_json: [u8], today: Date) 
   policy = parse_policy(policy_json)
   feed = parse_feed(feed_json)
   decisions = @tracker.run(policy, feed, today) catch e {
-    hint = if @tracker.last_run == today {
-      ". To print its report again, use --last-report"
-    } else {
-      ""
-    }
-
-    fail Failure.refused("{e}{hint}")
+    fail Failure.refused(match e {
+      NotAfterLastRun(refusal) if refusal.last_run == today => {
+        "{refusal}. To print its report again, use --last-report"
+      }
+      else => "{e}"
+    })
   }
 
   text = json.pretty(json.encode(Report(decisions, policy, today))) + "\n"
@@ -133,7 +137,7 @@ fn Saved.report_for(edit self, policy_json: [u8], feed_json: [u8], today: Date) 
   text
 }
 
-fn run(options: Options, policy_file: Path, feed_file: Path) {
+fn run(options: Options) {
   proved require not options.last_report
 
   // A notice that nobody saw never counts as given.
@@ -157,22 +161,24 @@ fn run(options: Options, policy_file: Path, feed_file: Path) {
   claim if options.dry_run { io.save never called }
   claim never uses files except [io.read, io.make_folders, io.lock, io.save]
 
-  policy_json = io.read(policy_file)
-  feed_json = io.read(feed_file)
+  policy_file = options.policy else panic("Options requires it without --last-report")
+  feed_file = options.feed else panic("Options requires it without --last-report")
+  policy_json = io.read(policy_file.path())
+  feed_json = io.read(feed_file.path())
   folder = options.state.path()
   if not options.dry_run { io.make_folders(folder) }
   _lock: io.Lock? = if options.dry_run { none } else { io.lock("{folder}/") }
 
-  var saved = load("{folder}/state.json")
+  var saved = load(folder)
   io.write_stdout(saved.report_for(policy_json, feed_json, choose_day(options)))
-  if not options.dry_run { io.save("{folder}/state.json", json.encode(saved)) }
+  if not options.dry_run { io.save(state_file(folder), json.encode(saved)) }
 }
 
 // A save replaces the whole state at once, so this needs no lock.
 fn print_last_report(folder: Path) {
   claim never uses files except [io.read, io.sync]
 
-  last = load("{folder}/state.json").last_report else fail Failure.refused("no report is saved")
+  last = load(folder).last_report else fail Failure.refused("no report is saved")
 
   // The run may have died before its save was synced, and what's acted on has to be remembered.
   io.sync(folder)
@@ -182,11 +188,7 @@ fn print_last_report(folder: Path) {
 fn main() -> u8 {
   options = cli.read<Options>("idle-escalation") catch e { return cli.report(e) }
   {
-    if options.policy is some(policy) and options.feed is some(feed) {
-      run(options, policy.path(), feed.path())
-    } else {
-      print_last_report(options.state.path())
-    }
+    if options.last_report { print_last_report(options.state.path()) } else { run(options) }
   } catch e {
     return match e {
       Failure(:refused(message)) => io.report(1, "idle-escalation: {system.unquoted_line(message)}")
