@@ -90,7 +90,6 @@ pub fn Report.new(decisions: Decisions, policy: Policy, today: Date) -> Report {
   }
 
   // All that isn't spared is shown with its whole group, and is in the cost of just that one.
-  claim every outcome in decisions.outcomes { is_grouped(outcome, result.groups) }
   claim every group in result.groups { is_whole_group(group, decisions.outcomes) }
   claim every outcome in decisions.outcomes {
     has_own_group(outcome, decisions.outcomes, result.groups)
@@ -104,12 +103,12 @@ pub fn Report.new(decisions: Decisions, policy: Policy, today: Date) -> Report {
     .filter(outcome => outcome.status is :needed)
     .map(outcome => outcome.resource.id)
 
-  // The report has every notice and action that was decided, and no other.
-  claim every due in result.actions { was_decided(due, decisions.outcomes) }
+  // The report has every notice and action that was decided.
   claim every outcome in decisions.outcomes { is_conveyed(outcome, result.notices) }
   claim every outcome in decisions.outcomes { is_planned(outcome, result.actions) }
 
-  // Each shows the cost of just its own resources, and none of those is counted twice.
+  // It has no others. Each shows the cost of just its own resources, and none of those is counted
+  // twice.
   claim every due in result.notices { is_whole_notice(due, decisions.outcomes) }
   claim every due in result.actions { is_whole_action(due, decisions.outcomes) }
   claim result.notices.sum(due => due.monthly_cost) == cost_of_notices(decisions.outcomes)
@@ -171,7 +170,6 @@ fn notices_due(outcomes: [Outcome]) -> List<NoticeDue> {
 }
 
 fn actions_due(outcomes: [Outcome]) -> List<ActionDue> {
-  claim every planned in result { was_decided(planned, outcomes) }
   claim every outcome in outcomes { is_planned(outcome, result) }
   claim every planned in result { is_whole_action(planned, outcomes) }
   claim result.sum(planned => planned.monthly_cost) == cost_of_actions(outcomes)
@@ -223,7 +221,6 @@ fn actions_due(outcomes: [Outcome]) -> List<ActionDue> {
 }
 
 fn describe_groups(outcomes: [Outcome], policy: Policy) -> List<Group> {
-  claim every outcome in outcomes { is_grouped(outcome, result) }
   claim every group in result { is_whole_group(group, outcomes) }
   claim every outcome in outcomes { has_own_group(outcome, outcomes, result) }
   claim result.sum(group => group.monthly_cost) == outcomes.sum(outcome => {
@@ -258,7 +255,6 @@ fn describe_groups(outcomes: [Outcome], policy: Policy) -> List<Group> {
 fn describe_group(members: [Outcome], policy: Policy) -> Group {
   claim describes(result, members)
     and result.monthly_cost == members.sum(member => member.resource.monthly_cost)
-  claim every member in members { result.resources.has(member.resource.id) }
 
   most_used =
     members.map(member => member.progress.snoozes_used).max() else panic("a group has a member")

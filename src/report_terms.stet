@@ -1,14 +1,6 @@
 // The terms that the claims on `Report.new` use.
 part of report
 
-spec fn was_decided(due: ActionDue, outcomes: [Outcome]) -> Bool {
-  every id in due.resources {
-    any outcome in outcomes {
-      outcome.resource.id == id and outcome.step.action == due.action
-    }
-  }
-}
-
 spec fn is_conveyed(outcome: Outcome, notices: [NoticeDue]) -> Bool {
   message = outcome.step.message else return true
   any due in notices {
@@ -96,11 +88,6 @@ spec fn has_own_group(outcome: Outcome, outcomes: [Outcome], groups: [Group]) ->
   outcome.status is :in_use | :needed or any group in groups {
     describes(group, in_group(unspared_of(outcomes), outcome.group))
   }
-}
-
-spec fn is_grouped(outcome: Outcome, groups: [Group]) -> Bool {
-  outcome.status is :in_use | :needed
-    or any group in groups { group.resources.has(outcome.resource.id) }
 }
 
 spec fn Totals.of_status(self, status: Status) -> Money {

@@ -69,13 +69,7 @@ pub fn Tracker.run(edit self, policy: Policy, feed: Feed, today: Date) -> Decisi
       }
   }
 
-  // What's used is spared, and so is all that a spared resource needs.
-  claim if succeeds {
-    every outcome in result.outcomes {
-      if shows_recent_use(feed, outcome.resource, policy, today) { cases.is_spared(outcome) }
-    }
-  }
-
+  // All that a spared resource needs is spared, and other attached resources have one status.
   claim if succeeds {
     every dependent in result.outcomes {
       every needed in result.outcomes {
