@@ -41,6 +41,9 @@ pub fn Tracker.new() -> Tracker { Tracker { staff: Staff() } }
 // day on which the notices are really sent. A run that fails changes nothing.
 pub fn Tracker.run(edit self, policy: Policy, feed: Feed, today: Date) -> Decisions
     fails NotAfterLastRun | InvalidFeed | NeverJoined | DeadlinePastCalendar {
+  // --- Refusing and finishing ---
+
+  // A run that fails changes nothing.
   claim if fails { identical(self, old self) }
 
   // Bad input is refused, and good input only if a deadline would fall after the year 9999.
@@ -57,6 +60,7 @@ pub fn Tracker.run(edit self, policy: Policy, feed: Feed, today: Date) -> Decisi
     }
   }
 
+  // The day is remembered, so it can't be run again.
   claim if succeeds { @last_run == today }
 
   // Each resource has exactly one outcome, and the next run goes on from it.
@@ -69,17 +73,18 @@ pub fn Tracker.run(edit self, policy: Policy, feed: Feed, today: Date) -> Decisi
       }
   }
 
-  // All that a spared resource needs is spared, and other attached resources have one status.
+  // A resource that the feed doesn't list loses its notice, and nothing else.
   claim if succeeds {
-    every dependent in result.outcomes {
-      every needed in result.outcomes {
-        if feed.attaches(dependent.resource.id, needed.resource.id) {
-          cases.is_spared(needed)
-            or (not cases.is_spared(dependent) and dependent.status == needed.status)
-        }
+    every id: ResourceId {
+      if not feed.resources.any(resource => resource.id == id) {
+        is_set_aside((old self).progress_of(id), @progress_of(id))
+          and identical(@history_of(id), (old self).history_of(id))
+          and @handover_of(id) == (old self).handover_of(id)
       }
     }
   }
+
+  // --- Use ---
 
   // A resource is in use for one of two causes: use within its idle period, whichever feed brought
   // it, or new use of any age while it's at risk.
@@ -93,34 +98,13 @@ pub fn Tracker.run(edit self, policy: Policy, feed: Feed, today: Date) -> Decisi
     }
   }
 
-  // The next run knows of all the use that this one did, and of just the days that were measured
-  // since the thresholds last became stricter.
+  // What's in use is spared, with all that it needs. Nothing else is, such as resources that just
+  // need each other.
   claim if succeeds {
-    every resource in feed.resources {
-      (old self).remembers_readings(@history_of(resource.id), feed, resource, policy, today)
-    }
-  }
-
-  // No use is ever forgotten, whether or not the feed lists the resource.
-  claim every id: ResourceId {
-    every date: Date {
-      if (old self).history_of(id).knows_use_since(date) { @history_of(id).knows_use_since(date) }
-    }
-  }
-
-  // A warning, a stop and a deletion all need every day of the idle period to be measured.
-  claim if succeeds {
-    every outcome in result.outcomes {
-      if stages.escalates(outcome.step) {
-        (old self).is_period_measured(feed, outcome.resource, policy, today)
+    every at, outcome in result.outcomes {
+      cases.is_spared(outcome) == any user in 0..result.outcomes.size {
+        result.outcomes[user].status is :in_use and links.leads_to(feed.links(), user, at)
       }
-    }
-  }
-
-  // An outcome's missing days are just those of its idle period that aren't measured.
-  claim if succeeds {
-    every outcome in result.outcomes {
-      (old self).is_missing_just(outcome.missing, feed, outcome.resource, policy, today)
     }
   }
 
@@ -137,14 +121,41 @@ pub fn Tracker.run(edit self, policy: Policy, feed: Feed, today: Date) -> Decisi
     }
   }
 
-  // Only what's in use and what it needs are spared, and not resources that just need each other.
+  // No use is ever forgotten, whether or not the feed lists the resource.
+  claim every id: ResourceId {
+    every date: Date {
+      if (old self).history_of(id).knows_use_since(date) { @history_of(id).knows_use_since(date) }
+    }
+  }
+
+  // --- Measured days ---
+
+  // The next run knows of all the use that this one did, and of just the days that were measured
+  // since the thresholds last became stricter.
   claim if succeeds {
-    every at, outcome in result.outcomes {
-      cases.is_spared(outcome) == any user in 0..result.outcomes.size {
-        result.outcomes[user].status is :in_use and links.leads_to(feed.links(), user, at)
+    every resource in feed.resources {
+      (old self).remembers_readings(@history_of(resource.id), feed, resource, policy, today)
+    }
+  }
+
+  // An outcome's missing days are just those of its idle period that aren't measured.
+  claim if succeeds {
+    every outcome in result.outcomes {
+      (old self).is_missing_just(outcome.missing, feed, outcome.resource, policy, today)
+    }
+  }
+
+  // A warning, a stop and a deletion each need the idle period's last day to be measured, and no
+  // more of its days to be missing than the kind allows.
+  claim if succeeds {
+    every outcome in result.outcomes {
+      if stages.escalates(outcome.step) {
+        (old self).is_period_measured(feed, outcome.resource, policy, today)
       }
     }
   }
+
+  // --- Groups ---
 
   // Two resources are in one group exactly when attachments join them, in either direction and
   // through nothing that's spared.
@@ -168,11 +179,19 @@ pub fn Tracker.run(edit self, policy: Policy, feed: Feed, today: Date) -> Decisi
     }
   }
 
-  // A group has one status, and it only gets as far as a warning if each member has an owner.
+  // A group has one status.
   claim if succeeds { cases.groups_have_one_status(result.outcomes) }
+
+  // All that a spared resource needs is spared, and a needed resource that isn't spared has the
+  // status of those that are attached to it.
   claim if succeeds {
-    every outcome in result.outcomes {
-      if outcome.status is :warned | :stopped | :deleting { outcome.owner is not none }
+    every dependent in result.outcomes {
+      every needed in result.outcomes {
+        if feed.attaches(dependent.resource.id, needed.resource.id) {
+          cases.is_spared(needed)
+            or (not cases.is_spared(dependent) and dependent.status == needed.status)
+        }
+      }
     }
   }
 
@@ -186,6 +205,19 @@ pub fn Tracker.run(edit self, policy: Policy, feed: Feed, today: Date) -> Decisi
         }
       }
     }
+  }
+
+  // --- Stages ---
+
+  // After the replies, a group that's ready moves on, and one that isn't waits. Each resource gets
+  // just the notice and the action that are due, which for a restart are a withdrawal and a start.
+  claim if succeeds {
+    standings.are_decided(
+      (old self).settled(result, @staff, policy, feed, today),
+      result.outcomes,
+      policy,
+      today,
+    )
   }
 
   // Each stage waits for full notice and then for late readings, and only sparing a resource clears
@@ -208,48 +240,6 @@ pub fn Tracker.run(edit self, policy: Policy, feed: Feed, today: Date) -> Decisi
         }
       }
     }
-  }
-
-  claim if succeeds {
-    every outcome in result.outcomes {
-      outcome.progress.snoozes_used
-        <= max((old self).progress_of(outcome.resource.id).snoozes_used, policy.max_snoozes)
-    }
-  }
-
-  claim if succeeds {
-    every id: ResourceId {
-      if not feed.resources.any(resource => resource.id == id) {
-        is_set_aside((old self).progress_of(id), @progress_of(id))
-          and identical(@history_of(id), (old self).history_of(id))
-          and @handover_of(id) == (old self).handover_of(id)
-      }
-    }
-  }
-
-  claim if succeeds { @staff.follows(old @staff, feed.staff_changes) }
-
-  // Every reply is answered, and is refused only for its stated cause.
-  claim if succeeds {
-    result.answers.map(answer => answer.reply) == feed.replies
-      and standings.are_right(
-        result.answers,
-        (old self).openings(result, @staff, policy, feed, today),
-        @staff,
-        policy,
-        today,
-      )
-  }
-
-  // After the replies, a group that's ready moves on, and one that isn't waits. Each resource gets
-  // just the notice and the action that are due, which for a restart are a withdrawal and a start.
-  claim if succeeds {
-    standings.are_decided(
-      (old self).settled(result, @staff, policy, feed, today),
-      result.outcomes,
-      policy,
-      today,
-    )
   }
 
   // Every member of a stopped group has had its stop, and stays stopped until it's spared. Then
@@ -276,6 +266,20 @@ pub fn Tracker.run(edit self, policy: Policy, feed: Feed, today: Date) -> Decisi
     }
   }
 
+  // --- Replies and snoozes ---
+
+  // Every reply is answered, and is refused only for its stated cause.
+  claim if succeeds {
+    result.answers.map(answer => answer.reply) == feed.replies
+      and standings.are_right(
+        result.answers,
+        (old self).openings(result, @staff, policy, feed, today),
+        @staff,
+        policy,
+        today,
+      )
+  }
+
   // A snooze that's granted counts for every member of the group, and a refused one for none.
   claim if succeeds {
     every outcome in result.outcomes {
@@ -288,6 +292,19 @@ pub fn Tracker.run(edit self, policy: Policy, feed: Feed, today: Date) -> Decisi
         or is_snoozed((old self).progress_of(outcome.resource.id), outcome, granted, policy, today)
     }
   }
+
+  // A count of used snoozes never rises past the limit, though a lowered limit may leave it there.
+  claim if succeeds {
+    every outcome in result.outcomes {
+      outcome.progress.snoozes_used
+        <= max((old self).progress_of(outcome.resource.id).snoozes_used, policy.max_snoozes)
+    }
+  }
+
+  // --- Owners ---
+
+  // Staff changes take effect in order.
+  claim if succeeds { @staff.follows(old @staff, feed.staff_changes) }
 
   // The owner is whoever was last handed the resource today, or else whoever stands in for the
   // person who's named. The next run knows of the handover.
@@ -334,6 +351,13 @@ pub fn Tracker.run(edit self, policy: Policy, feed: Feed, today: Date) -> Decisi
     every outcome in result.outcomes {
       (if outcome.owner is some(person) { @staff.is_present(person) })
         and cases.concerns_only_owner(outcome)
+    }
+  }
+
+  // A group only gets as far as a warning if each member has an owner.
+  claim if succeeds {
+    every outcome in result.outcomes {
+      if outcome.status is :warned | :stopped | :deleting { outcome.owner is not none }
     }
   }
 
