@@ -13,7 +13,7 @@ import ./stages { DeadlinePastCalendar, Message, Progress }
 import ./standings { Standing }
 import ./usage { Finding, History }
 
-part laws, tracker_terms, proofs/tracker
+part laws, tracker_rules, tracker_terms, proofs/tracker
 
 pub type Tracker {
   pub readonly last_run: Date? = none,
@@ -38,11 +38,10 @@ pub data Decisions { outcomes: List<Outcome>, answers: List<Answer> }
 pub fn Tracker.new() -> Tracker { Tracker { staff: Staff() } }
 
 // Takes in a feed and decides what's due. Notice periods count from `today`, so it has to be the
-// day on which the notices are really sent. A run that fails changes nothing.
+// day on which the notices are really sent. The rules that its claims name are spelled out in
+// tracker_rules.stet.
 pub fn Tracker.run(edit self, policy: Policy, feed: Feed, today: Date) -> Decisions
     fails NotAfterLastRun | InvalidFeed | NeverJoined | DeadlinePastCalendar {
-  // --- Refusing and finishing ---
-
   // A run that fails changes nothing.
   claim if fails { identical(self, old self) }
 
@@ -63,303 +62,81 @@ pub fn Tracker.run(edit self, policy: Policy, feed: Feed, today: Date) -> Decisi
   // The day is remembered, so it can't be run again.
   claim if succeeds { @last_run == today }
 
-  // Each resource has exactly one outcome, and the next run goes on from it.
+  // Listed and unlisted resources.
+  claim if succeeds { has_one_outcome_each(self, result.outcomes, feed) }
+  claim if succeeds { sets_aside_the_unlisted(old self, self, feed) }
+
+  // Use.
   claim if succeeds {
-    result.outcomes.size == feed.resources.size
-      and feed.has_distinct_ids()
-      and every at, outcome in result.outcomes {
-        outcome.resource == feed.resources[at]
-          and @progress_of(outcome.resource.id) == outcome.progress
-      }
+    is_in_use_just_for_cause(old self, result.outcomes, policy, feed, today)
   }
 
-  // A resource that the feed doesn't list loses its notice, and nothing else.
+  claim if succeeds { spares_just_what_use_needs(result.outcomes, feed) }
   claim if succeeds {
-    every id: ResourceId {
-      if not feed.resources.any(resource => resource.id == id) {
-        is_set_aside((old self).progress_of(id), @progress_of(id))
-          and identical(@history_of(id), (old self).history_of(id))
-          and @handover_of(id) == (old self).handover_of(id)
-      }
-    }
+    late_use_clears_notices(old self, result.outcomes, policy, feed)
   }
 
-  // --- Use ---
+  claim forgets_no_use(old self, self)
 
-  // A resource is in use for one of two causes: use within its idle period, whichever feed brought
-  // it, or new use of any age while it's at risk.
+  // Measured days.
+  claim if succeeds { remembers_all_readings(old self, self, policy, feed, today) }
   claim if succeeds {
-    every at, outcome in result.outcomes {
-      (outcome.status is :in_use)
-        == (shows_recent_use(feed, outcome.resource, policy, today)
-          or (old self).knows_recent_use(outcome.resource, policy, today)
-          or ((old self).learns_of_use(feed, outcome.resource, policy)
-            and (old self).is_at_risk(feed, at)))
-    }
+    finds_just_the_missing_days(old self, result.outcomes, policy, feed, today)
   }
 
-  // What's in use is spared, with all that it needs. Nothing else is, such as resources that just
-  // need each other.
   claim if succeeds {
-    every at, outcome in result.outcomes {
-      cases.is_spared(outcome) == any user in 0..result.outcomes.size {
-        result.outcomes[user].status is :in_use and links.leads_to(feed.links(), user, at)
-      }
-    }
+    escalates_only_if_measured(old self, result.outcomes, policy, feed, today)
   }
 
-  // However late use is reported, no earlier notice stands on the resource or on what it needs.
-  claim if succeeds {
-    every user, resource in feed.resources {
-      every at, outcome in result.outcomes {
-        if (old self).learns_of_use(feed, resource, policy)
-            and links.leads_to(feed.links(), user, at)
-            and (old self).progress_of(outcome.resource.id).notice is not none {
-          cases.is_spared(outcome) and outcome.progress.notice is none
-        }
-      }
-    }
-  }
-
-  // No use is ever forgotten, whether or not the feed lists the resource.
-  claim every id: ResourceId {
-    every date: Date {
-      if (old self).history_of(id).knows_use_since(date) { @history_of(id).knows_use_since(date) }
-    }
-  }
-
-  // --- Measured days ---
-
-  // The next run knows of all the use that this one did, and of just the days that were measured
-  // since the thresholds last became stricter.
-  claim if succeeds {
-    every resource in feed.resources {
-      (old self).remembers_readings(@history_of(resource.id), feed, resource, policy, today)
-    }
-  }
-
-  // An outcome's missing days are just those of its idle period that aren't measured.
-  claim if succeeds {
-    every outcome in result.outcomes {
-      (old self).is_missing_just(outcome.missing, feed, outcome.resource, policy, today)
-    }
-  }
-
-  // A warning, a stop and a deletion each need the idle period's last day to be measured, and no
-  // more of its days to be missing than the kind allows.
-  claim if succeeds {
-    every outcome in result.outcomes {
-      if stages.escalates(outcome.step) {
-        (old self).is_period_measured(feed, outcome.resource, policy, today)
-      }
-    }
-  }
-
-  // --- Groups ---
-
-  // Two resources are in one group exactly when attachments join them, in either direction and
-  // through nothing that's spared.
-  claim if succeeds {
-    every a, one in result.outcomes {
-      every b, other in result.outcomes {
-        (one.group == other.group)
-          == links.leads_to(links.ties(feed.links(), result.outcomes.map(cases.is_spared)), a, b)
-      }
-    }
-  }
-
-  // Whatever needs a resource that isn't spared, however indirectly, is in its group.
-  claim if succeeds {
-    every user, dependent in result.outcomes {
-      every at, needed in result.outcomes {
-        if links.leads_to(feed.links(), user, at) and not cases.is_spared(needed) {
-          not cases.is_spared(dependent) and dependent.group == needed.group
-        }
-      }
-    }
-  }
-
-  // A group has one status.
+  // Groups.
+  claim if succeeds { groups_by_attachments(result.outcomes, feed) }
+  claim if succeeds { groups_all_dependents(result.outcomes, feed) }
   claim if succeeds { cases.groups_have_one_status(result.outcomes) }
+  claim if succeeds { attached_have_one_status(result.outcomes, feed) }
+  claim if succeeds { deletes_nothing_still_needed(result.outcomes, feed) }
 
-  // All that a spared resource needs is spared, and a needed resource that isn't spared has the
-  // status of those that are attached to it.
+  // Stages.
   claim if succeeds {
-    every dependent in result.outcomes {
-      every needed in result.outcomes {
-        if feed.attaches(dependent.resource.id, needed.resource.id) {
-          cases.is_spared(needed)
-            or (not cases.is_spared(dependent) and dependent.status == needed.status)
-        }
-      }
-    }
+    takes_the_due_steps(old self, self, result, policy, feed, today)
   }
 
-  // Nothing is deleted from under a resource that stays.
   claim if succeeds {
-    every dependent in result.outcomes {
-      every needed in result.outcomes {
-        if feed.attaches(dependent.resource.id, needed.resource.id)
-            and needed.step.action == :delete {
-          dependent.step.action == :delete
-        }
-      }
-    }
+    waits_for_full_notice(old self, result.outcomes, policy, today)
   }
 
-  // --- Stages ---
-
-  // After the replies, a group that's ready moves on, and one that isn't waits. Each resource gets
-  // just the notice and the action that are due, which for a restart are a withdrawal and a start.
   claim if succeeds {
-    standings.are_decided(
-      (old self).settled(result, @staff, policy, feed, today),
-      result.outcomes,
-      policy,
-      today,
-    )
+    waits_for_every_member(old self, result.outcomes, policy, today)
   }
 
-  // Each stage waits for full notice and then for late readings, and only sparing a resource clears
-  // its deadline and its snoozes.
+  claim if succeeds { stays_stopped_until_spared(old self, result.outcomes) }
   claim if succeeds {
-    every outcome in result.outcomes {
-      delay = policy.delay_of(outcome.resource.kind)
-      cases.is_fair((old self).progress_of(outcome.resource.id), outcome, delay, policy, today)
-    }
+    withdraws_held_notices(old self, result.outcomes, result.answers)
   }
 
-  // The wait after a deadline is long enough for the readings of every member of the group.
+  // Replies and snoozes.
   claim if succeeds {
-    every outcome in result.outcomes {
-      every member in result.outcomes {
-        if member.group == outcome.group {
-          was = (old self).progress_of(outcome.resource.id)
-          delay = policy.delay_of(member.resource.kind)
-          stages.acts_after_notice(was, outcome.step, outcome.owner, delay, today)
-        }
-      }
-    }
+    answers_every_reply(old self, self, result, policy, feed, today)
   }
 
-  // Every member of a stopped group has had its stop, and stays stopped until it's spared. Then
-  // it's started.
   claim if succeeds {
-    every outcome in result.outcomes {
-      was_stopped = (old self).progress_of(outcome.resource.id).is_stopped
-      (outcome.status is not :stopped | :deleting or outcome.progress.is_stopped)
-        and outcome.progress.is_stopped
-          == (outcome.step.action == :stop or (was_stopped and not cases.is_spared(outcome)))
-        and (outcome.step.action == :start) == (was_stopped and cases.is_spared(outcome))
-    }
+    counts_snoozes_for_all_members(old self, self, result, policy, feed, today)
   }
 
-  // An owner who holds a notice on a resource that they keep is told when it's spared.
-  claim if succeeds {
-    every outcome in result.outcomes {
-      if cases.is_spared(outcome)
-          and (old self).progress_of(outcome.resource.id).notice is some(notice)
-          and outcome.owner == notice.to
-          and standings.last_recipient(result.answers, outcome.resource.id) is none {
-        outcome.step.message == Message { to: notice.to, kind: :withdrawal }
-      }
-    }
-  }
+  claim if succeeds { keeps_to_the_snooze_limit(old self, result.outcomes, policy) }
 
-  // --- Replies and snoozes ---
-
-  // Every reply is answered, and is refused only for its stated cause.
-  claim if succeeds {
-    result.answers.map(answer => answer.reply) == feed.replies
-      and standings.are_right(
-        result.answers,
-        (old self).openings(result, @staff, policy, feed, today),
-        @staff,
-        policy,
-        today,
-      )
-  }
-
-  // A snooze that's granted counts for every member of the group, and a refused one for none.
-  claim if succeeds {
-    every outcome in result.outcomes {
-      granted = standings.snoozes_granted(
-        (old self).openings(result, @staff, policy, feed, today),
-        result.answers,
-        outcome.group,
-      )
-      cases.is_spared(outcome)
-        or is_snoozed((old self).progress_of(outcome.resource.id), outcome, granted, policy, today)
-    }
-  }
-
-  // A count of used snoozes never rises past the limit, though a lowered limit may leave it there.
-  claim if succeeds {
-    every outcome in result.outcomes {
-      outcome.progress.snoozes_used
-        <= max((old self).progress_of(outcome.resource.id).snoozes_used, policy.max_snoozes)
-    }
-  }
-
-  // --- Owners ---
-
-  // Staff changes take effect in order.
+  // Owners.
   claim if succeeds { @staff.follows(old @staff, feed.staff_changes) }
-
-  // The owner is whoever was last handed the resource today, or else whoever stands in for the
-  // person who's named. The next run knows of the handover.
   claim if succeeds {
-    every outcome in result.outcomes {
-      if standings.last_recipient(result.answers, outcome.resource.id) is some(to) {
-        listed_owner = (old self).listed_owner_of(outcome.resource)
-        outcome.owner == to
-          and @handover_of(outcome.resource.id) == StandingHandover { listed_owner, to }
-      } else {
-        outcome.owner == (old self).owner_of(outcome.resource, @staff, policy)
-          and @handover_of(outcome.resource.id) == (old self).standing_handover(outcome.resource)
-      }
-    }
+    finds_the_right_owners(old self, self, result.outcomes, result.answers, policy)
   }
 
-  // Nobody else is told in place of an owner that the feed names and who's still here, unless the
-  // resource has been handed over.
+  claim if succeeds { keeps_named_owners(self, result.outcomes) }
   claim if succeeds {
-    every outcome in result.outcomes {
-      if outcome.resource.owner is some(named)
-          and @staff.is_present(named)
-          and @handover_of(outcome.resource.id) is none {
-        outcome.owner == named and if outcome.step.message is some(message) { message.to == named }
-      }
-    }
+    keeps_handovers(old self, self, result.outcomes, result.answers)
   }
 
-  // Someone who was handed a resource, and is still here, only loses it to a person that a reply or
-  // the feed has newly named.
-  claim if succeeds {
-    every outcome in result.outcomes {
-      if (old self).handover_of(outcome.resource.id) is some(handover)
-          and @staff.is_present(handover.to)
-          and outcome.owner != handover.to {
-        standings.last_recipient(result.answers, outcome.resource.id) is not none
-          or (outcome.resource.owner is some(named) and handover.listed_owner != named)
-      }
-    }
-  }
-
-  // Owners work here, and no notice is sent to anyone else or kept for them.
-  claim if succeeds {
-    every outcome in result.outcomes {
-      (if outcome.owner is some(person) { @staff.is_present(person) })
-        and cases.concerns_only_owner(outcome)
-    }
-  }
-
-  // A group only gets as far as a warning if each member has an owner.
-  claim if succeeds {
-    every outcome in result.outcomes {
-      if outcome.status is :warned | :stopped | :deleting { outcome.owner is not none }
-    }
-  }
+  claim if succeeds { tells_only_present_owners(self, result.outcomes) }
+  claim if succeeds { warns_only_if_owned(result.outcomes) }
 
   if @last_run is some(last_run) and today <= last_run { fail NotAfterLastRun { last_run } }
 
@@ -386,6 +163,7 @@ pub fn Tracker.run(edit self, policy: Policy, feed: Feed, today: Date) -> Decisi
   proof spares_what_is_needed(outcomes, feed.links(), opened.map(case => case.activity is :active))
   proof links.chains_stay_in_groups(feed.links(), grouping.is_spared, grouping.groups)
   proof attached_move_together(outcomes, feed, inventory.links)
+  proof replies_shorten_no_wait(self, listed, outcomes, policy, today)
   proof snoozes_take_effect(self, start, answers, outcomes, policy, today)
   proof standings.keeps_resources(start, answers, policy, today)
   prove every at, case in listed {

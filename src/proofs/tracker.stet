@@ -44,6 +44,32 @@ proof fn attached_move_together(outcomes: [Outcome], feed: Feed, attached: [link
   }
 }
 
+// `tracker` is as it was before the run, and `listed` has the cases after the replies.
+proof fn replies_shorten_no_wait(
+  tracker: Tracker,
+  listed: [Case],
+  outcomes: [Outcome],
+  policy: Policy,
+  today: Date,
+) {
+  require outcomes.size == listed.size
+  require every at, outcome in outcomes {
+    stages.is_no_sooner(tracker.progress_of(outcome.resource.id), listed[at].record.progress)
+  }
+
+  require every at, outcome in outcomes {
+    every member in outcomes {
+      if member.group == outcome.group {
+        delay = policy.delay_of(member.resource.kind)
+        progress = listed[at].record.progress
+        stages.acts_after_notice(progress, outcome.step, outcome.owner, delay, today)
+      }
+    }
+  }
+
+  claim waits_for_every_member(tracker, outcomes, policy, today)
+}
+
 // `tracker` is as it was before the run.
 proof fn snoozes_take_effect(
   tracker: Tracker,
